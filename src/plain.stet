@@ -1,0 +1,76 @@
+// The plain hour-by-hour simulation of a tank that starts full. It defines the right answers, and
+// the program's faster code is checked against it, so the two must share no logic.
+import ./units { Change, Spell, Volume }
+
+// The level after all of these hours.
+spec fn final_level(changes: [Change], capacity: Volume) -> Int {
+  claim 0 <= result <= capacity
+
+  last = changes.last() else return capacity
+  (final_level(changes[..changes.size - 1], capacity) + last).clamp(0, capacity)
+}
+
+// How many of these hours want more water than there is.
+spec fn dry_hours(changes: [Change], capacity: Volume) -> Int {
+  last = changes.last() else return 0
+  earlier = changes[..changes.size - 1]
+  dry_hours(earlier, capacity) + if final_level(earlier, capacity) + last < 0 { 1 } else { 0 }
+}
+
+// Returns the level at the end of each hour.
+pub fn levels(changes: [Change], capacity: Volume) -> List<Volume> {
+  claim result.size == changes.size
+  claim every hour in 0..changes.size { result[hour] == final_level(changes[..hour + 1], capacity) }
+  claim every level in result { 0 <= level <= capacity }
+
+  var found = List<Volume>(), level = capacity
+  for hour, change in changes {
+    invariant level == final_level(changes[..hour], capacity)
+
+    level = (level + change).clamp(0, capacity)
+    found.push(level)
+  }
+
+  found
+}
+
+// Returns the runs of hours whose use can't be met in full, in order.
+pub fn dry_spells(changes: [Change], capacity: Volume) -> List<Spell> {
+  claim result.sum(spell => spell.hours()) == dry_hours(changes, capacity)
+
+  var spells = List<Spell>(), level = capacity, start: Size = 0
+  for hour, change in changes {
+    invariant level == final_level(changes[..hour], capacity)
+    invariant start <= hour
+    invariant spells.sum(spell => spell.hours()) + hour - start
+      == dry_hours(changes[..hour], capacity)
+
+    if level + change >= 0 {
+      if start < hour { spells.push(Spell { start, end: hour }) }
+      start = hour + 1
+    }
+
+    level = (level + change).clamp(0, capacity)
+  }
+
+  if start < changes.size { spells.push(Spell { start, end: changes.size }) }
+  spells
+}
+
+pub proof fn bigger_tank_is_never_drier(changes: [Change], small: Volume, big: Volume) {
+  require small <= big
+  claim dry_spells(changes, big).sum(spell => spell.hours())
+    <= dry_spells(changes, small).sum(spell => spell.hours())
+
+  bigger_tank_holds_more(changes, small, big)
+}
+
+proof fn bigger_tank_holds_more(changes: [Change], small: Volume, big: Volume) {
+  require small <= big
+  claim final_level(changes, big) >= final_level(changes, small)
+  claim dry_hours(changes, big) <= dry_hours(changes, small)
+
+  if changes.size > 0 {
+    bigger_tank_holds_more(changes[..changes.size - 1], small, big)
+  }
+}
