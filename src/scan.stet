@@ -1,0 +1,141 @@
+// Finds a tank's levels with a parallel prefix scan, in vector instructions.
+//
+// The record is cut into one stretch of hours for each vector lane. Then, in all lanes at once:
+// 1. Each stretch's hours are composed into a single step.
+// 2. A prefix scan over those steps gives the level at which each stretch starts.
+// 3. Each stretch is run from that level, so that every pass yields 32 hours' levels.
+//
+// Scanning neighboring hours within a vector takes over twice the instructions, and measured four
+// times slower.
+import ./plain
+import ./step { Step, add_changes }
+import ./units { Change, Volume }
+
+// This is four AVX2 vectors, which keeps the processor busy while each waits for its last result.
+const lanes = 32
+
+type Row = [Change; lanes]
+
+// A record's changes, laid out for the scan. The layout is the same for every size of tank.
+pub type Scan {
+  // `rows[i][lane]` is hour i of that lane's stretch. After the record's end come zeros, which
+  // change no level.
+  rows: List<Row>,
+
+  // The same stretches, with each run of gains or of losses added up. Most hours have no rain, so
+  // there are far fewer of these to compose.
+  runs: List<Row>,
+}
+
+pub fn Scan.new(changes: [Change]) -> Scan {
+  stretch_hours = changes.size.ceil_div(lanes)
+  var rows = List.filled(stretch_hours, [Change(0); lanes]), runs = List<Row>()
+  for lane in 0..lanes {
+    start = min(lane * stretch_hours, changes.size)
+    stretch = changes[start..min(start + stretch_hours, changes.size)]
+    fill_lane(edit rows, lane, stretch)
+    fill_lane(edit runs, lane, add_up_runs(stretch))
+  }
+
+  Scan { rows, runs }
+}
+
+fn fill_lane(edit rows: List<Row>, lane: Size, changes: [Change]) {
+  require lane < lanes
+
+  rows.grow_to(changes.size, [Change(0); lanes])
+  for at, change in changes { rows[at][lane] = change }
+}
+
+// `step.like_hours_add_up` shows that this keeps the level at the end.
+fn add_up_runs(changes: [Change]) -> List<Change> {
+  var totals = List<Change>(), total: Change = 0
+  for change in changes {
+    if (change < 0) != (total < 0) {
+      totals.push(total)
+      total = 0
+    }
+
+    total = add_changes(total, change)
+  }
+
+  totals.push(total)
+  totals
+}
+
+// A step for each lane, with each field in vectors of its own.
+type Steps { shift: Row, floor: [Volume; lanes], ceiling: [Volume; lanes] }
+
+inline fn Steps.unchanged(capacity: Volume) -> Steps {
+  Steps { shift: [0; lanes], floor: [0; lanes], ceiling: [capacity; lanes] }
+}
+
+inline fn Steps.get(self, lane: Size) -> Step {
+  Step { shift: @shift[lane], floor: @floor[lane], ceiling: @ceiling[lane] }
+}
+
+inline fn Steps.set(edit self, lane: Size, step: Step) {
+  @shift[lane] = step.shift
+  @floor[lane] = step.floor
+  @ceiling[lane] = step.ceiling
+}
+
+// Moves each step `distance` lanes up, and fills the lanes below with steps that do nothing.
+inline fn Steps.moved_up(self, distance: Size, capacity: Volume) -> Steps {
+  var moved = Steps.unchanged(capacity)
+  for lane in distance..lanes { moved.set(lane, @get(lane - distance)) }
+  moved
+}
+
+// Returns the level at the start of each stretch, for a tank that starts the first one full.
+simd fn starting_levels(runs: [Row], capacity: Volume) -> [Volume; lanes] {
+  var stretches = Steps.unchanged(capacity)
+  for row in runs {
+    for lane in 0..lanes {
+      stretches.set(lane, stretches.get(lane).then(Step.of_hour(row[lane], capacity)))
+    }
+  }
+
+  // Each lane starts with the stretch just before its own, and every round doubles how many it has.
+  var before = stretches.moved_up(1, capacity)
+  for distance in [1, 2, 4, 8, 16] {
+    earlier = before.moved_up(distance, capacity)
+    for lane in 0..lanes { before.set(lane, earlier.get(lane).then(before.get(lane))) }
+  }
+
+  var starts = [Volume(0); lanes]
+  for lane in 0..lanes { starts[lane] = before.get(lane).apply(capacity) }
+  starts
+}
+
+simd fn level_rows(
+  rows: [Row],
+  starts: [Volume; lanes],
+  capacity: Volume,
+) -> List<[Volume; lanes]> {
+  var found = List<[Volume; lanes]>(), level = starts
+  for row in rows {
+    for lane in 0..lanes {
+      level[lane] = Step.of_hour(row[lane], capacity).apply(level[lane])
+    }
+
+    found.push(level)
+  }
+
+  found
+}
+
+// Returns the level at the end of each hour, for a tank that starts full.
+pub fn levels(changes: [Change], capacity: Volume) -> List<Volume> {
+  tested claim same as plain.levels
+
+  scan = Scan.new(changes)
+  rows = level_rows(scan.rows, starting_levels(scan.runs, capacity), capacity)
+  var in_order = List<Volume>()
+  for lane in 0..lanes {
+    for row in rows { in_order.push(row[lane]) }
+  }
+
+  in_order.truncate(changes.size)
+  in_order
+}

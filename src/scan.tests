@@ -1,0 +1,41 @@
+import random
+import ./units { max_volume }
+
+fn expect_plain_answers(changes: [Change], capacity: Volume) {
+  expect levels(changes, capacity) == plain.levels(changes, capacity)
+}
+
+// Steady use, with rain in about one hour out of `rain_gap` that makes up for it on average.
+fn showers(seed: Int, hours: Size, use: Int, rain_gap: Int) -> List<Change> {
+  var rng = random.new(seed)
+  List.filled_by(hours, _ => {
+    rain = if rng.below(rain_gap) == 0 { rng.between(0, 2 * rain_gap * use) } else { 0 }
+    Change(rain - use)
+  })
+}
+
+test "any changes give the plain answers" (changes: List<Change>, capacity: Volume) {
+  expect_plain_answers(changes, capacity)
+}
+
+test "showers give the plain answers" (seed: u32, hours: u16, capacity: u8, rain_gap: u8) {
+  expect_plain_answers(showers(seed, hours % 4000, 3, 1 + rain_gap % 40), capacity)
+}
+
+test "every short length gives the plain answers" {
+  capacity: Volume = each(0, 1, 9)
+  for hours in 0..=100 { expect_plain_answers(showers(hours, hours, 2, 4), capacity) }
+}
+
+test "a tank that never fills or empties carries its level through every lane" {
+  changes = List.filled_by(5000, hour => Change(if hour % 3 == 2 { 1 } else { -1 }))
+  expect_plain_answers(changes, 100_000)
+}
+
+test "the largest changes don't overflow a lane" (seed: u32, capacity: Volume) {
+  var rng = random.new(seed)
+  extremes: List<Change> = [-max_volume, 1 - max_volume, -1, 0, 1, max_volume - 1, max_volume]
+  changes = List.filled_by(1500, _ => extremes[rng.below(extremes.size)])
+  expect_plain_answers(changes, capacity)
+  expect_plain_answers(changes, max_volume)
+}
