@@ -9,17 +9,20 @@
 // times slower.
 import ./plain
 import ./step { Step, add_changes }
-import ./units { Change, Volume }
+import ./units { Change, Spell, Volume }
 
 // This is four AVX2 vectors, which keeps the processor busy while each waits for its last result.
 const lanes = 32
+
+// Dry hours are noted as the bits of a u32, so a stretch is a whole number of these.
+const word_hours = 32
 
 type Row = [Change; lanes]
 
 // A record's changes, laid out for the scan. The layout is the same for every size of tank.
 pub type Scan {
   // `rows[i][lane]` is hour i of that lane's stretch. After the record's end come zeros, which
-  // change no level.
+  // change no level and are never dry.
   rows: List<Row>,
 
   // The same stretches, with each run of gains or of losses added up. Most hours have no rain, so
@@ -28,7 +31,7 @@ pub type Scan {
 }
 
 pub fn Scan.new(changes: [Change]) -> Scan {
-  stretch_hours = changes.size.ceil_div(lanes)
+  stretch_hours = changes.size.ceil_div(lanes).round_up(word_hours)
   var rows = List.filled(stretch_hours, [Change(0); lanes]), runs = List<Row>()
   for lane in 0..lanes {
     start = min(lane * stretch_hours, changes.size)
@@ -138,4 +141,50 @@ pub fn levels(changes: [Change], capacity: Volume) -> List<Volume> {
 
   in_order.truncate(changes.size)
   in_order
+}
+
+// Returns a bit for each hour, which is set if the hour is dry. A word's lowest bit is its first.
+simd fn dry_words(rows: [Row], starts: [Volume; lanes], capacity: Volume) -> List<[u32; lanes]> {
+  var words = List<[u32; lanes]>(), level = starts
+  words.reserve(rows.size / word_hours)
+  for block in rows.chunks(word_hours) {
+    var dry = [u32(0); lanes]
+    for row in block {
+      for lane in 0..lanes {
+        sign_bit = u32.wrap(level[lane] + row[lane]) & 0x8000_0000
+        dry[lane] = (dry[lane] >> 1) | sign_bit
+        level[lane] = Step.of_hour(row[lane], capacity).apply(level[lane])
+      }
+    }
+
+    words.push(dry)
+  }
+
+  words
+}
+
+// Returns the runs of hours whose use can't be met in full, for a tank that starts full.
+pub fn Scan.dry_spells(self, capacity: Volume) -> List<Spell> {
+  words = dry_words(@rows, starting_levels(@runs, capacity), capacity)
+  var spells = List<Spell>(), first_hour: Size = 0, start: Size = 0, was_dry: u32 = 0
+  for lane in 0..lanes {
+    for row in words {
+      dry = row[lane]
+
+      // A spell starts or ends at each hour that differs from the one before it.
+      var edges = dry ^ ((dry <<% 1) | was_dry)
+      while edges != 0 {
+        bit = edges.trailing_zeros()
+        hour = first_hour + bit
+        if ((dry >> bit) & 1) == 1 { start = hour } else { spells.push(Spell { start, end: hour }) }
+        edges &= edges - 1
+      }
+
+      was_dry = dry >> (word_hours - 1)
+      first_hour += word_hours
+    }
+  }
+
+  if was_dry == 1 { spells.push(Spell { start, end: first_hour }) }
+  spells
 }
