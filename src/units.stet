@@ -7,8 +7,18 @@ pub const millilitres_per_litre = 1000
 pub const max_litres = 1_000_000
 pub const max_volume = max_litres * millilitres_per_litre
 
+// A tank's size or a day's use, as people give them.
+pub type Litres = Int where 0 <= it <= max_litres, "has to be from 0 to 1,000,000 litres"
+
+// An hour's rain, in micrometres. The world record is well under this limit of a metre, which keeps
+// out the 9999 that some weather stations write for a missing reading.
+pub const max_rain = 1_000_000
+pub type Rain = i32 where 0 <= it <= max_rain
+
 // A tank's capacity, or the water that's in it, in millilitres.
 pub type Volume = i32 where 0 <= it <= max_volume
+
+pub fn volume_of(litres: Litres) -> Volume { Volume(litres * millilitres_per_litre) }
 
 // The rain that an hour adds less the water that it uses, in millilitres.
 pub type Change = i32 where -max_volume <= it <= max_volume

@@ -1,0 +1,42 @@
+// Turns rainfall into what each hour adds to a smallholding's tank, or takes from it.
+import ./units { Change, Litres, Rain, max_volume, volume_of }
+
+pub type SquareMetres = Int where 0 <= it <= u32.max_value(), "has to be from 0 to 4,294,967,295"
+
+pub data Holding { roof: SquareMetres, daily_use: Litres }
+
+// Returns the millilitres that are used in this hour of the record. A day's use is spread as evenly
+// as whole millilitres allow.
+fn Holding.use_in(self, hour: Size) -> Int {
+  claim 0 <= result and (24 * result - 1000 * @daily_use).abs() < 24
+
+  daily = Int(volume_of(@daily_use))
+  (hour % 24 + 1) * daily / 24 - (hour % 24) * daily / 24
+}
+
+pub proof fn a_day_uses_the_daily_amount(holding: Holding, day: u32) {
+  claim range_list(0, 24).sum(hour => holding.use_in(24 * day + hour)) == 1000 * holding.daily_use
+
+  use_so_far(holding, day, 24)
+}
+
+proof fn use_so_far(holding: Holding, day: u32, hours: Size) {
+  require hours <= 24
+  claim range_list(0, hours).sum(hour => holding.use_in(24 * day + hour))
+    == hours * 1000 * holding.daily_use / 24
+
+  if hours > 0 {
+    use_so_far(holding, day, hours - 1)
+    prove (24 * day + hours - 1) % 24 == hours - 1
+  }
+}
+
+// Returns each hour's runoff less its use. A gain stops at `max_volume`, which fills any tank.
+pub fn Holding.changes(self, rain: [Rain]) -> List<Change> {
+  claim result.size == rain.size
+  claim every hour in 0..rain.size {
+    result[hour] == min(rain[hour] * @roof - @use_in(hour), max_volume)
+  }
+
+  List.filled_by(rain.size, hour => Change(min(rain[hour] * @roof - @use_in(hour), max_volume)))
+}
