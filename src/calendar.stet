@@ -1,0 +1,27 @@
+// Hours on the calendar, with no time zone or clock changes.
+import time { Date }
+
+// The start of an hour, written as 2001-01-31T09:00.
+pub data Hour { date: Date, of_day: HourOfDay }
+
+pub type HourOfDay = Int where 0 <= it < 24
+
+// Also accepts a space for the T, as spreadsheets write it.
+pub fn Hour.parse(text: [u8]) -> Hour? {
+  if text.size != 16 or text[10] is not 'T' | ' ' or not text.ends_with(":00") { return none }
+  date = try Date.parse(text[..10])
+  Hour { date, of_day: try HourOfDay.of(try text[11..13].parse_digits(10)) }
+}
+
+pub Hour is Shown {
+  fn text(self) -> Text { "{@date}T{@of_day.zero_pad(2)}:00" }
+}
+
+// Counts from the start of 1970.
+pub fn Hour.number(self) -> Int { 24 * @date.day_number() + @of_day }
+
+// Returns none after the year 9999.
+pub fn Hour.plus(self, hours: Size) -> Hour? {
+  total = @of_day + hours
+  Hour { date: try @date.plus_days(total / 24), of_day: total % 24 }
+}

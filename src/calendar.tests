@@ -1,0 +1,17 @@
+fn hour(text: Str) -> Hour { Hour.parse(text) else panic("the test's hour is valid") }
+
+test "an hour reads back as it's written" (written: Hour) {
+  expect Hour.parse(written.text()) == written
+}
+
+test "only a whole hour that exists is read" {
+  expect hour("2001-01-31 09:00") == hour("2001-01-31T09:00")
+  text = each("", "2001-01-31", "2001-02-29T00:00", "2001-01-31T24:00", "2001-01-31T09:30")
+  expect Hour.parse(text) is none
+}
+
+test "hours carry into leap days and new years" {
+  expect hour("2004-02-28T23:00").plus(1) == hour("2004-02-29T00:00")
+  expect hour("2001-01-01T05:00").plus(8760) == hour("2002-01-01T05:00")
+  expect hour("9999-12-31T23:00").plus(1) is none
+}
