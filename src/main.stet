@@ -7,11 +7,14 @@ import ./rainfall { Record }
 import ./report
 import ./scan
 import ./units { Litres, volume_of }
+import ./weather { Climate }
 
 // Tells you how often each size of rainwater tank would run dry.
 type Command =
   // print one tank's level after every hour, as CSV
   | levels(rainfall: cli.FileOrDash, LevelsOptions)
+  // print made-up hourly rainfall, with seasons and droughts
+  | weather(WeatherOptions)
 
 Command is cli.Cli
 
@@ -24,6 +27,15 @@ data LevelsOptions {
 LevelsOptions is cli.Cli {
   roof as "--roof M2", use as "--use LITRES", tank as "--tank LITRES"
 }
+
+data WeatherOptions {
+  years: weather.Years = 50,              // how many years to make up
+  annual_rain: weather.AnnualRain = 800,  // the average rain in a year with no drought
+  wettest_month: weather.Month = 1,       // the peak of the wet season, where January is 1
+  seed: Int = 1,                          // each seed gives different weather
+}
+
+WeatherOptions is cli.Cli { annual_rain as "--annual-rain MM" }
 
 // Reads standard input if there's no path.
 fn read_rainfall(path: Path?) -> Record {
@@ -38,9 +50,16 @@ fn print_levels(record: Record, options: LevelsOptions) {
   io.with_stdout(add => report.write_levels(record, levels, add))
 }
 
+fn print_weather(options: WeatherOptions) {
+  climate = Climate { annual_rain: options.annual_rain, wettest_month: options.wettest_month }
+  record = weather.make_up(climate, options.years, options.seed)
+  io.with_stdout(add => record.write(add))
+}
+
 fn run(command: Command) {
   match command {
     :levels(file, options) => print_levels(read_rainfall(file.path()), options)
+    :weather(options) => print_weather(options)
   }
 }
 

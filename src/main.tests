@@ -30,6 +30,15 @@ test "levels prints each hour's level, from a file or standard input" with scena
   })
 }
 
+test "weather prints a file that the other commands read" with scenarios {
+  with_tool(() => {
+    made_up = run_command("weather --years 1 --annual-rain 0").stdout
+    expect made_up.starts_with("time,rain_mm\n2001-01-01T00:00,0\n")
+    levels = run_command("levels - --roof 50 --use 1 --tank 400", input: made_up).stdout
+    expect levels.ends_with("\n2001-12-31T23:00,35.000\n")
+  })
+}
+
 test "rainfall that can't be read ends with 1" with scenarios {
   options = "--roof 50 --use 240 --tank 15"
   with_tool(() => {
