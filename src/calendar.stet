@@ -1,6 +1,8 @@
 // Hours on the calendar, with no time zone or clock changes.
 import time { Date }
 
+const days_in_400_years = 146_097
+
 // The start of an hour, written as 2001-01-31T09:00.
 pub data Hour { date: Date, of_day: HourOfDay }
 
@@ -24,4 +26,12 @@ pub fn Hour.number(self) -> Int { 24 * @date.day_number() + @of_day }
 pub fn Hour.plus(self, hours: Size) -> Hour? {
   total = @of_day + hours
   Hour { date: try @date.plus_days(total / 24), of_day: total % 24 }
+}
+
+// Returns the number of days from `date` to its anniversary that many years later.
+pub fn days_in_years(date: Date, years: Size) -> Int {
+  // The calendar repeats every 400 years. Working in its first cycles keeps clear of its last year.
+  from = Date { ..date, year: date.year % 400 }
+  to = from.plus_months(12 * (years % 400)) else panic("that's before the year 800")
+  days_in_400_years * (years / 400) + time.days_between(from, to)
 }

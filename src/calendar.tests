@@ -15,3 +15,8 @@ test "hours carry into leap days and new years" {
   expect hour("2001-01-01T05:00").plus(8760) == hour("2002-01-01T05:00")
   expect hour("9999-12-31T23:00").plus(1) is none
 }
+
+test "years are as long as the calendar says" (date: Date, years: u16) {
+  anniversary = date.plus_months(12 * (years % 5000)) else return
+  expect days_in_years(date, years % 5000) == time.days_between(date, anniversary)
+}

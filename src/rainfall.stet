@@ -3,7 +3,7 @@
 //     time,rain_mm
 //     2001-01-01T00:00,0
 //     2001-01-01T01:00,1.2
-import ./calendar { Hour }
+import ./calendar { Hour, days_in_years }
 import ./units { Rain }
 
 const header = "time,rain_mm"
@@ -20,6 +20,22 @@ pub fn Record.hour(self, index: Size) -> Hour {
   require index < @rain.size
 
   @start.plus(index) else panic("a record ends by the year 9999")
+}
+
+// The hours of one year, by their indexes. `end` is the hour after it, and may be past the
+// record's.
+pub data Year { start: Size, end: Size }
+
+// Returns the years that the record reaches, which begin on the anniversaries of its first hour.
+pub fn Record.years(self) -> List<Year> {
+  var years = List<Year>(), start: Size = 0
+  while start < @rain.size {
+    end = Size(24 * days_in_years(@start.date, years.size + 1))
+    years.push(Year { start, end })
+    start = end
+  }
+
+  years
 }
 
 // Passes the record's file to `add`, a piece at a time.

@@ -53,3 +53,12 @@ test "a damaged file is read or refused, and never panics" (position: u8, new_by
   record = parse(file) catch _ { return }
   expect record.rain.size <= 2
 }
+
+test "years run from the first hour's anniversaries, and the last may be unfinished" {
+  record = Record { start: parse(two_hours).start, rain: List.filled(8785, Rain(0)) }
+  expect record.years() == [Year { start: 0, end: 8784 }, Year { start: 8784, end: 17_544 }]
+}
+
+test "a record can end with the calendar's last hour" {
+  expect parse("time,rain_mm\n9999-12-31T23:00,0").years() == [Year { start: 0, end: 8784 }]
+}
