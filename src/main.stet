@@ -6,17 +6,31 @@ import ./holding { Holding, SquareMetres }
 import ./rainfall { Record }
 import ./report
 import ./scan
+import ./shortage
+import ./tank_sizes { TankSizes }
 import ./units { Litres, volume_of }
 import ./weather { Climate }
 
 // Tells you how often each size of rainwater tank would run dry.
 type Command =
+  // compare tank sizes on a CSV file of hourly rain, or - for standard input
+  | size(rainfall: cli.FileOrDash, SizeOptions)
   // print one tank's level after every hour, as CSV
   | levels(rainfall: cli.FileOrDash, LevelsOptions)
   // print made-up hourly rainfall, with seasons and droughts
   | weather(WeatherOptions)
 
 Command is cli.Cli
+
+data SizeOptions {
+  roof: SquareMetres,                    // the area that drains to the tank, in square metres
+  use: Litres,                           // the water that's used each day
+  tanks: TankSizes = TankSizes.usual(),  // sizes in litres, or FIRST-LAST/STEP, with commas between
+}
+
+SizeOptions is cli.Cli {
+  roof as "--roof M2", use as "--use LITRES", tanks as "--tanks SIZES"
+}
 
 data LevelsOptions {
   roof: SquareMetres,  // the area that drains to the tank, in square metres
@@ -44,6 +58,12 @@ fn read_rainfall(path: Path?) -> Record {
   parser.finish()
 }
 
+fn print_sizes(record: Record, options: SizeOptions) {
+  holding = Holding { roof: options.roof, daily_use: options.use }
+  shortages = shortage.measure(holding.changes(record.rain), record.years(), options.tanks.list())
+  io.with_stdout(add => report.write_shortages(record, shortages, add))
+}
+
 fn print_levels(record: Record, options: LevelsOptions) {
   holding = Holding { roof: options.roof, daily_use: options.use }
   levels = scan.levels(holding.changes(record.rain), volume_of(options.tank))
@@ -58,6 +78,7 @@ fn print_weather(options: WeatherOptions) {
 
 fn run(command: Command) {
   match command {
+    :size(file, options) => print_sizes(read_rainfall(file.path()), options)
     :levels(file, options) => print_levels(read_rainfall(file.path()), options)
     :weather(options) => print_weather(options)
   }

@@ -13,6 +13,20 @@ fn with_tool(scene: fn()) {
   scenarios.run(main, autostart: false, files: [("shower.csv", shower)], scene)
 }
 
+test "size prints a line of CSV for each tank" with scenarios {
+  stdout = """
+    litres,dry_years,dry_spells,dry_hours,longest_spell_hours,longest_spell_start
+    5,1,1,2,2,2020-02-29T22:00
+    15,1,1,1,1,2020-02-29T23:00
+    20,0,0,0,0,
+
+    """
+  with_tool(() => {
+    expect run_command("size shower.csv --roof 50 --use 240 --tanks 20,5-15/10")
+      == CommandResult { stdout }
+  })
+}
+
 test "levels prints each hour's level, from a file or standard input" with scenarios {
   stdout = """
     time,litres

@@ -1,5 +1,6 @@
 // Writes the results, for people and as CSV.
 import ./rainfall { Record }
+import ./shortage { Shortage }
 import ./units { Volume }
 
 // Its units are millilitres, like Volume's.
@@ -11,4 +12,18 @@ pub fn write_levels<E>(record: Record, levels: [Volume], add: fn([u8]) fails E) 
 
   add("time,litres\n")
   for index, level in levels { add("{record.hour(index)},{ExactLitres.units(level)}\n") }
+}
+
+// Passes a CSV file to `add`, with a line for each tank.
+pub fn write_shortages<E>(record: Record, shortages: [Shortage], add: fn([u8]) fails E) {
+  add("litres,dry_years,dry_spells,dry_hours,longest_spell_hours,longest_spell_start\n")
+  for each in shortages {
+    longest: Text = if each.longest is some(spell) {
+      "{spell.hours()},{record.hour(spell.start)}"
+    } else {
+      "0,"
+    }
+
+    add("{each.tank},{each.dry_years},{each.dry_spells},{each.dry_hours},{longest}\n")
+  }
 }

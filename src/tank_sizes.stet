@@ -1,0 +1,53 @@
+// The tank sizes to compare, as they're written on the command line.
+import ./units { Litres }
+
+// Sizes and ranges with commas between them, as in 1000,2500,5000-30000/500.
+pub type TankSizes { ranges: List<Range> }
+
+// A single size is a range whose two ends are the same.
+data Range { first: Litres, last: Litres, step: Litres } where first <= last and step > 0
+
+// Returns 300 sizes, which span the tanks that a smallholder can buy.
+pub fn TankSizes.usual() -> TankSizes {
+  TankSizes { ranges: [Range { first: 500, last: 150_000, step: 500 }] }
+}
+
+// Returns each size once, from the smallest up.
+pub fn TankSizes.list(self) -> List<Litres> {
+  var sizes = Set<Litres>()
+  for range in @ranges {
+    for size in range.first..=range.last by range.step { sizes.add(size) }
+  }
+
+  sizes.keys().sorted()
+}
+
+pub TankSizes is Shown {
+  fn text(self) -> Text { @ranges.map(range => range.text()).join(",") }
+}
+
+fn Range.text(self) -> Text {
+  if @first == @last { "{@first}" } else { "{@first}-{@last}/{@step}" }
+}
+
+pub TankSizes is FromText {
+  misfit = "has to be litres up to 1000000, such as 1000,2500 or 5000-30000/500"
+
+  fn read(text: Str) -> TankSizes? {
+    var ranges = List<Range>()
+    for part in text.split(',') { ranges.push(try parse_range(part)) }
+    TankSizes { ranges }
+  }
+}
+
+fn parse_range(text: Str) -> Range? {
+  (first_text, range_text) = text.cut('-')
+  first = try parse_litres(first_text)
+  rest = range_text else return Range { first, last: first, step: 1 }
+  (last_text, step_text) = rest.cut('/')
+  last = try parse_litres(last_text)
+  step = try parse_litres(try step_text)
+  if first <= last and step > 0 { Range { first, last, step } } else { none }
+}
+
+fn parse_litres(text: Str) -> Litres? { Litres.of(try text.parse_digits(10)) }
