@@ -2,6 +2,7 @@
 import cli
 import io
 import system
+import ./csv_output
 import ./holding { Holding, SquareMetres }
 import ./rainfall { Record }
 import ./report
@@ -26,6 +27,7 @@ data SizeOptions {
   roof: SquareMetres,                    // the area that drains to the tank, in square metres
   use: Litres,                           // the water that's used each day
   tanks: TankSizes = TankSizes.usual(),  // sizes in litres, or FIRST-LAST/STEP, with commas between
+  csv: Bool,                             // print every size as CSV, in place of the report
 }
 
 SizeOptions is cli.Cli {
@@ -61,13 +63,17 @@ fn read_rainfall(path: Path?) -> Record {
 fn print_sizes(record: Record, options: SizeOptions) {
   holding = Holding { roof: options.roof, daily_use: options.use }
   shortages = shortage.measure(holding.changes(record.rain), record.years(), options.tanks.list())
-  io.with_stdout(add => report.write_shortages(record, shortages, add))
+  if options.csv {
+    io.with_stdout(add => csv_output.write_shortages(record, shortages, add))
+  } else {
+    io.with_stdout(add => add(report.text(record, holding, shortages)))
+  }
 }
 
 fn print_levels(record: Record, options: LevelsOptions) {
   holding = Holding { roof: options.roof, daily_use: options.use }
   levels = scan.levels(holding.changes(record.rain), volume_of(options.tank))
-  io.with_stdout(add => report.write_levels(record, levels, add))
+  io.with_stdout(add => csv_output.write_levels(record, levels, add))
 }
 
 fn print_weather(options: WeatherOptions) {

@@ -13,7 +13,30 @@ fn with_tool(scene: fn()) {
   scenarios.run(main, autostart: false, files: [("shower.csv", shower)], scene)
 }
 
-test "size prints a line of CSV for each tank" with scenarios {
+test "size prints a report" with scenarios {
+  stdout = """
+    Rain  3 mm in all, from 2020-02-29 to 2020-03-01
+    Roof  50 m², which catches 976 L on an average day
+    Use   240 L a day, from a tank that starts full
+
+    Tank  Dry years  Spells  Longest        From  Dry hours
+     5 L          1       1      2 h  2020-02-29          2  ################
+    15 L          1       1      1 h  2020-02-29          1  ########
+    20 L          0       0        -           -          0
+
+    The smallest of these tanks that ran dry
+      never  20 L
+
+    Careful: under 20 years of rainfall can easily miss a bad drought.
+
+    """
+  with_tool(() => {
+    expect run_command("size shower.csv --roof 50 --use 240 --tanks 5,15,20")
+      == CommandResult { stdout }
+  })
+}
+
+test "size --csv prints a line of CSV for each tank" with scenarios {
   stdout = """
     litres,dry_years,dry_spells,dry_hours,longest_spell_hours,longest_spell_start
     5,1,1,2,2,2020-02-29T22:00
@@ -22,7 +45,7 @@ test "size prints a line of CSV for each tank" with scenarios {
 
     """
   with_tool(() => {
-    expect run_command("size shower.csv --roof 50 --use 240 --tanks 20,5-15/10")
+    expect run_command("size shower.csv --roof 50 --use 240 --tanks 20,5-15/10 --csv")
       == CommandResult { stdout }
   })
 }

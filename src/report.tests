@@ -1,0 +1,61 @@
+import ./calendar { Hour }
+import ./units { Rain, Spell, max_litres, max_rain }
+
+fn steady_rain(hours: Size, rain: Rain) -> Record {
+  start = Hour.parse("2001-01-01T00:00") else panic("that's an hour")
+  Record { start, rain: List.filled(hours, rain) }
+}
+
+// A tank that's dry for 30 hours in each of that many years.
+fn dry_in(tank: Int, years: Size) -> Shortage {
+  longest: Spell? = if years > 0 { Spell { start: 48, end: 78 } } else { none }
+  Shortage { tank, dry_hours: 30 * years, dry_spells: years, dry_years: years, longest }
+}
+
+test "each goal gets the smallest tank that meets it" {
+  shortages = [dry_in(100, 26), dry_in(200, 25), dry_in(300, 6), dry_in(400, 5), dry_in(500, 2)]
+  expect suggestions(shortages, 50) == """
+    The smallest of these tanks that ran dry
+      in at most 1 year in 2   200 L  (at worst for 1 d  6 h on end)
+      in at most 1 year in 5   300 L  (at worst for 1 d  6 h on end)
+      in at most 1 year in 10  400 L  (at worst for 1 d  6 h on end)
+      in at most 1 year in 20  500 L  (at worst for 1 d  6 h on end)
+      never                     none
+
+    """
+}
+
+test "a goal needs that many whole years" {
+  holding = Holding { roof: 1, daily_use: 0 }
+  expect text(steady_rain(2 * 8760, 0), holding, [dry_in(1, 0)]).contains("1 year in 2")
+  expect not text(steady_rain(2 * 8760 - 1, 0), holding, [dry_in(1, 0)]).contains("1 year in 2")
+}
+
+test "the table stops at the first tank that never ran dry" {
+  shortages = [dry_in(500, 40), dry_in(1000, 1), dry_in(1500, 0), dry_in(2000, 0)]
+  expect shortage_table(steady_rain(100, 0), shortages) == """
+       Tank  Dry years  Spells   Longest        From  Dry hours
+      500 L         40      40  1 d  6 h  2001-01-03      1,200  ################
+    1,000 L          1       1  1 d  6 h  2001-01-03         30  #
+    1,500 L          0       0         -           -          0
+    No bigger tank ran dry either.
+
+    """
+}
+
+test "there's a caution just when the use is more than the roof catches" {
+  record = steady_rain(48, 1000)
+  expect cautions(record, Holding { roof: 10, daily_use: 240 }, 20) == ""
+  expect cautions(record, Holding { roof: 10, daily_use: 241 }, 20).contains("you use more")
+  expect cautions(record, Holding { roof: 10, daily_use: 240 }, 19).contains("under 20 years")
+}
+
+test "the largest numbers fit the overview" {
+  holding = Holding { roof: u32.max_value(), daily_use: max_litres }
+  expect overview(steady_rain(8760, max_rain), holding, 1) == """
+    Rain  8,766,000 mm a year, from 2001-01-01 to 2001-12-31
+    Roof  4,294,967,295 m², which catches 103,079,215,080,000 L on an average day
+    Use   1,000,000 L a day, from a tank that starts full
+
+    """
+}
