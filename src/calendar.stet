@@ -19,8 +19,14 @@ pub Hour is Shown {
   fn text(self) -> Text { "{@date}T{@of_day.zero_pad(2)}:00" }
 }
 
-// Counts from the start of 1970.
-pub fn Hour.number(self) -> Int { 24 * @date.day_number() + @of_day }
+// Returns whether this is the very next hour. It only counts days at midnight, as that's slow.
+pub fn Hour.follows(self, previous: Hour) -> Bool {
+  if @of_day > 0 {
+    return @of_day == previous.of_day + 1 and @date == previous.date
+  }
+
+  previous.of_day == 23 and time.days_between(previous.date, @date) == 1
+}
 
 // Returns none after the year 9999.
 pub fn Hour.plus(self, hours: Size) -> Hour? {

@@ -20,3 +20,11 @@ test "years are as long as the calendar says" (date: Date, years: u16) {
   anniversary = date.plus_months(12 * (years % 5000)) else return
   expect days_in_years(date, years % 5000) == time.days_between(date, anniversary)
 }
+
+test "only the next hour follows one" (first: Hour) {
+  for gap in 0..50 {
+    later = first.plus(gap) else return
+    expect later.follows(first) == (gap == 1)
+    expect not first.follows(later)
+  }
+}

@@ -88,7 +88,7 @@ pub fn Parser.add_line(edit self, line: [u8]) {
 fn Parser.add_hour(edit self, line: [u8]) {
   (time, some(amount)) = line.cut(',') else fail Problem.bad_time
   hour = Hour.parse(time) else fail Problem.bad_time
-  if @latest is some(previous) and hour.number() != previous.number() + 1 {
+  if @latest is some(previous) and not hour.follows(previous) {
     fail Problem.not_next_hour(previous, hour)
   }
 
@@ -98,6 +98,7 @@ fn Parser.add_hour(edit self, line: [u8]) {
 }
 
 fn parse_rain(text: [u8]) -> Rain? {
+  if text == "0".bytes { return 0 }  // Most hours have no rain.
   millimetres = try Millimetres.read(try text.utf8())
   Rain.of(millimetres.units)
 }
