@@ -1,0 +1,13 @@
+#!/bin/sh
+# Runs the built program at its limits.
+set -eu
+
+# The longest made-up record, through a pipe.
+"$PROGRAM" weather --years 7999 | "$PROGRAM" size - --roof 100 --use 150 > report
+grep -q 'from 2001-01-01 to 9999-12-31' report
+
+# Every size that there is. The largest holds exactly one day of this use.
+"$PROGRAM" weather --years 1 --annual-rain 0 > dry.csv
+"$PROGRAM" size dry.csv --roof 4294967295 --use 1000000 --tanks 0-1000000/1 --csv > sizes.csv
+test "$(wc -l < sizes.csv)" -eq 1000002
+test "$(tail -n 1 sizes.csv)" = 1000000,1,1,8736,8736,2001-01-02T00:00
