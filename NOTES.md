@@ -14,3 +14,21 @@
 5. The report counts every dry hour once, and a size that it suggests is the smallest of those tried
    that meets the goal.
 6. A rainfall file with a missing, repeated or unreadable hour is refused, and never guessed at.
+
+## Other rules
+- An hour's rain and use are netted before the level is clamped, so rain that would overflow a full
+  tank still meets that hour's use.
+- Any hour whose use is met ends a spell, so one drought with showers in it counts as several.
+- Years begin on the anniversaries of the record's first hour. A spell that crosses one makes both
+  years dry.
+- "At most 1 year in N" allows the record's whole years divided by N, rounded down. A last,
+  unfinished year counts if it's dry, but earns no allowance. With under N whole years, that goal
+  isn't shown.
+- Of two equally long spells, the earlier is reported as the longest.
+- The report warns if the use is more than the roof catches on average, or the record has under 20
+  whole years.
+- A rainfall file may have blank lines, CR LF, a byte-order mark, and a space in place of the T.
+- Made-up weather starts in 2001, and its rain is in tenths of a millimetre. `--annual-rain` is for a
+  year with no drought, so the whole record averages a little less.
+- A bad command line exits with 2. Rainfall that can't be read, or output that can't be written,
+  exits with 1.
