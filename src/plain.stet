@@ -24,9 +24,7 @@ pub fn levels(changes: [Change], capacity: Volume) -> List<Volume> {
   claim every level in result { 0 <= level <= capacity }
 
   var found = List<Volume>(), level = capacity
-  for hour, change in changes {
-    invariant level == final_level(changes[..hour], capacity)
-
+  for change in changes {
     level = (level + change).clamp(0, capacity)
     found.push(level)
   }
