@@ -51,3 +51,10 @@ test "the smallest tank that meets a goal is chosen, in any order" {
   expect smallest_tank(found, 1)?.tank == 8
   expect smallest_tank(found, 0) is none
 }
+
+test "a spell that's still going when the record ends is counted" {
+  hours = 1024  // This fills the scan's lanes exactly, so no padding ends the spell.
+  found = measure(List.filled(hours, Change(-1000)), short_years(hours), [4])
+  longest = Spell { start: 4, end: hours }
+  expect found == [Shortage { tank: 4, dry_hours: 1020, dry_spells: 1, dry_years: 255, longest }]
+}
