@@ -41,3 +41,29 @@ pub fn days_in_years(date: Date, years: Size) -> Int {
   to = from.plus_months(12 * (years % 400)) else panic("that's before the year 800")
   days_in_400_years * (years / 400) + time.days_between(from, to)
 }
+
+// The hours that a record covers.
+pub data Period { start: Hour, hours: Size } where hours > 0 and start.plus(hours - 1) is not none
+
+// Returns when the period's hour with this index begins.
+pub fn Period.hour(self, index: Size) -> Hour {
+  require index < @hours
+
+  @start.plus(index) else panic("a period ends by the year 9999")
+}
+
+// The hours of one year, by their indexes. `end` is the hour after it, and may be past the
+// period's.
+pub data Year { start: Size, end: Size }
+
+// Returns the years that the period reaches, which begin on the anniversaries of its first hour.
+pub fn Period.years(self) -> List<Year> {
+  var years = List<Year>(), start: Size = 0
+  while start < @hours {
+    end = Size(24 * days_in_years(@start.date, years.size + 1))
+    years.push(Year { start, end })
+    start = end
+  }
+
+  years
+}

@@ -1,3 +1,5 @@
+import ./units { max_hours }
+
 fn hour(text: Str) -> Hour { Hour.parse(text) else panic("the test's hour is valid") }
 
 test "an hour reads back as it's written" (written: Hour) {
@@ -27,4 +29,13 @@ test "only the next hour follows one" (first: Hour) {
     expect later.follows(first) == (gap == 1)
     expect not first.follows(later)
   }
+}
+
+test "years run from the first hour's anniversaries, and the last may be unfinished" {
+  period = Period { start: hour("2003-12-31T23:00"), hours: 8785 }
+  expect period.years() == [Year { start: 0, end: 8784 }, Year { start: 8784, end: 17_544 }]
+}
+
+test "the calendar has max_hours hours" {
+  expect hour("0000-01-01T00:00").plus(max_hours - 1) == hour("9999-12-31T23:00")
 }

@@ -62,18 +62,19 @@ fn read_rainfall(path: Path?) -> Record {
 
 fn print_sizes(record: Record, options: SizeOptions) {
   holding = Holding { roof: options.roof, daily_use: options.use }
-  shortages = shortage.measure(holding.changes(record.rain), record.years(), options.tanks.list())
+  changes = holding.changes(record.hourly())
+  shortages = shortage.measure(changes, record.period.years(), options.tanks.list())
   if options.csv {
-    io.with_stdout(add => csv_output.write_shortages(record, shortages, add))
+    io.with_stdout(add => csv_output.write_shortages(record.period, shortages, add))
   } else {
-    io.with_stdout(add => add(report.text(record, holding, shortages)))
+    io.with_stdout(add => add(report.text(record.totals(), holding, shortages)))
   }
 }
 
 fn print_levels(record: Record, options: LevelsOptions) {
   holding = Holding { roof: options.roof, daily_use: options.use }
-  levels = scan.levels(holding.changes(record.rain), volume_of(options.tank))
-  io.with_stdout(add => csv_output.write_levels(record, levels, add))
+  levels = scan.levels(holding.changes(record.hourly()), volume_of(options.tank))
+  io.with_stdout(add => csv_output.write_levels(record.period, levels, add))
 }
 
 fn print_weather(options: WeatherOptions) {

@@ -3,46 +3,36 @@
 //     time,rain_mm
 //     2001-01-01T00:00,0
 //     2001-01-01T01:00,1.2
-import ./calendar { Hour, days_in_years }
-import ./units { Rain }
+import ./calendar { Hour, Period }
+import ./units { Hours, Rain, Shower }
 
 const header = "time,rain_mm"
 
 // Its units are micrometres, like Rain's.
 type Millimetres = Decimal(3)
 
-// The rain in each hour from `start` on, with no gaps.
-pub data Record { start: Hour, rain: List<Rain> }
-  where not rain.is_empty() and start.plus(rain.size - 1) is not none
+// Most hours have no rain, so a record lists only those that do, in order.
+pub data Record { period: Period, showers: List<Shower> }
 
-// Returns when the record's hour with this index begins.
-pub fn Record.hour(self, index: Size) -> Hour {
-  require index < @rain.size
+// All that a report says about a record. Its rain is in micrometres.
+pub data Totals { period: Period, rain: Size }
 
-  @start.plus(index) else panic("a record ends by the year 9999")
+pub fn Record.totals(self) -> Totals {
+  Totals { period: @period, rain: @showers.sum(shower => Int(shower.rain)) }
 }
 
-// The hours of one year, by their indexes. `end` is the hour after it, and may be past the
-// record's.
-pub data Year { start: Size, end: Size }
-
-// Returns the years that the record reaches, which begin on the anniversaries of its first hour.
-pub fn Record.years(self) -> List<Year> {
-  var years = List<Year>(), start: Size = 0
-  while start < @rain.size {
-    end = Size(24 * days_in_years(@start.date, years.size + 1))
-    years.push(Year { start, end })
-    start = end
-  }
-
-  years
+// Returns the rain in every hour.
+pub fn Record.hourly(self) -> List<Rain> {
+  var rain = List.filled(@period.hours, Rain(0))
+  for shower in @showers { rain[shower.hour] = shower.rain }
+  rain
 }
 
 // Passes the record's file to `add`, a piece at a time.
 pub fn Record.write<E>(self, add: fn([u8]) fails E) {
   add("{header}\n")
-  for index, rain in @rain {
-    add("{@hour(index)},{Millimetres.units(rain).text().without_trailing_zeros()}\n")
+  for index, rain in @hourly() {
+    add("{@period.hour(index)},{Millimetres.units(rain).text().without_trailing_zeros()}\n")
   }
 }
 
@@ -68,7 +58,8 @@ pub type Parser {
   has_header: Bool = false,
   start: Hour? = none,
   latest: Hour? = none,
-  rain: List<Rain> = [],
+  hours: Hours = 0,
+  showers: List<Shower> = [],
 }
 
 pub fn Parser.new() -> Parser { Parser {} }
@@ -92,7 +83,9 @@ fn Parser.add_hour(edit self, line: [u8]) {
     fail Problem.not_next_hour(previous, hour)
   }
 
-  @rain.push(parse_rain(amount) else fail Problem.bad_rain)
+  rain = parse_rain(amount) else fail Problem.bad_rain
+  if rain > 0 { @showers.push(Shower { hour: @hours, rain }) }
+  @hours += 1
   if @start is none { @start = hour }
   @latest = hour
 }
@@ -105,5 +98,5 @@ fn parse_rain(text: [u8]) -> Rain? {
 
 pub fn Parser.finish(take self) -> Record {
   start = @start else fail Error.no_hours
-  Record { start, rain: take @rain }
+  Record { period: Period { start, hours: @hours }, showers: take @showers }
 }

@@ -1,3 +1,6 @@
+import ./calendar { Year }
+import ./samples { record_of }
+
 fn parse(file: [u8]) -> Record {
   var parser = Parser.new()
   for line in file.split('\n') { parser.add_line(line) }
@@ -13,13 +16,13 @@ const two_hours = "time,rain_mm\n2003-12-31T23:00,0.254\n2004-01-01T00:00,1000\n
 
 test "a file's hours are read exactly" {
   record = parse(two_hours)
-  expect record.start.text() == "2003-12-31T23:00"
-  expect record.rain == [254, 1_000_000]
+  expect record.period.start.text() == "2003-12-31T23:00"
+  expect record.hourly() == [254, 1_000_000]
 }
 
 test "a record reads back as it's written" (start: Hour, first: Rain, rest: List<Rain>) {
   if start.plus(rest.size) is none { return }  // The calendar ends before the record would.
-  record = Record { start, rain: [first] + rest }
+  record = record_of(start, [first] + rest)
   var file = List<u8>()
   record.write(piece => file.extend(piece))
   expect parse(file) == record
@@ -51,14 +54,10 @@ test "a damaged file is read or refused, and never panics" (position: u8, new_by
   index = position % file.size
   if new_byte is some(byte) { file[index] = byte } else { file.truncate(index) }
   record = parse(file) catch _ { return }
-  expect record.rain.size <= 2
-}
-
-test "years run from the first hour's anniversaries, and the last may be unfinished" {
-  record = Record { start: parse(two_hours).start, rain: List.filled(8785, Rain(0)) }
-  expect record.years() == [Year { start: 0, end: 8784 }, Year { start: 8784, end: 17_544 }]
+  expect record.period.hours <= 2
 }
 
 test "a record can end with the calendar's last hour" {
-  expect parse("time,rain_mm\n9999-12-31T23:00,0").years() == [Year { start: 0, end: 8784 }]
+  record = parse("time,rain_mm\n9999-12-31T23:00,0")
+  expect record.period.years() == [Year { start: 0, end: 8784 }]
 }

@@ -1,8 +1,9 @@
 // The report that helps a person pick a size. Its advice comes last, so that it's still on the
 // screen after a long table.
 import unicode
+import ./calendar { Period }
 import ./holding { Holding }
-import ./rainfall { Record }
+import ./rainfall { Totals }
 import ./shortage { Shortage }
 import ./units { millilitres_per_litre, volume_of }
 
@@ -15,11 +16,11 @@ const years_to_trust = 20
 const bar_width = 16
 
 // The shortages have to be in order of size.
-pub fn text(record: Record, holding: Holding, shortages: [Shortage]) -> Text {
-  whole_years = record.years().count(year => year.end <= record.rain.size)
+pub fn text(record: Totals, holding: Holding, shortages: [Shortage]) -> Text {
+  whole_years = record.period.years().count(year => year.end <= record.period.hours)
   sections = [
     overview(record, holding, whole_years),
-    shortage_table(record, shortages),
+    shortage_table(record.period, shortages),
     suggestions(shortages, whole_years),
     cautions(record, holding, whole_years),
   ]
@@ -27,25 +28,23 @@ pub fn text(record: Record, holding: Holding, shortages: [Shortage]) -> Text {
   sections.filter(section => not section.is_empty()).join("\n")
 }
 
-fn total_rain(record: Record) -> i128 { record.rain.sum(rain => Int(rain)) }
-
 // Returns the millilitres that the roof catches in an average day, rounded down.
-fn daily_runoff(record: Record, holding: Holding) -> Int {
-  Int(24 * total_rain(record) * holding.roof / record.rain.size)
+fn daily_runoff(record: Totals, holding: Holding) -> Int {
+  Int(24 * i128(record.rain) * holding.roof / record.period.hours)
 }
 
-fn overview(record: Record, holding: Holding, whole_years: Size) -> Text {
-  hours = record.rain.size
+fn overview(record: Totals, holding: Holding, whole_years: Size) -> Text {
+  hours = record.period.hours
   amount: Text = if whole_years == 0 {
-    "{Int(total_rain(record) / 1000).with_commas()} mm in all"
+    "{(record.rain / 1000).with_commas()} mm in all"
   } else {
     hours_per_year = 8766
-    "{Int(total_rain(record) * hours_per_year / hours / 1000).with_commas()} mm a year"
+    "{Int(i128(record.rain) * hours_per_year / hours / 1000).with_commas()} mm a year"
   }
 
   runoff = (daily_runoff(record, holding) / millilitres_per_litre).with_commas()
   rows: List<List<Text>> = [
-    ["Rain", "{amount}, from {record.start.date} to {record.hour(hours - 1).date}"],
+    ["Rain", "{amount}, from {record.period.start.date} to {record.period.hour(hours - 1).date}"],
     ["Roof", "{holding.roof.with_commas()} m², which catches {runoff} L on an average day"],
     ["Use", "{holding.daily_use.with_commas()} L a day, from a tank that starts full"],
   ]
@@ -54,7 +53,7 @@ fn overview(record: Record, holding: Holding, whole_years: Size) -> Text {
 }
 
 // Lists the tanks up to the first that never ran dry, since every bigger one would repeat its row.
-fn shortage_table(record: Record, shortages: [Shortage]) -> Text {
+fn shortage_table(period: Period, shortages: [Shortage]) -> Text {
   listed = min(shortages.count(each => each.dry_hours > 0) + 1, shortages.size)
   most_hours = shortages.first()?.dry_hours else 0
   var rows: List<List<Text>> = [["Tank", "Dry years", "Spells", "Longest", "From", "Dry hours"]]
@@ -64,7 +63,7 @@ fn shortage_table(record: Record, shortages: [Shortage]) -> Text {
       each.dry_years.with_commas(),
       each.dry_spells.with_commas(),
       each.longest.map(spell => duration(spell.hours())) else "-",
-      each.longest.map(spell => record.hour(spell.start).date.text()) else "-",
+      each.longest.map(spell => period.hour(spell.start).date.text()) else "-",
       each.dry_hours.with_commas(),
       bar(each.dry_hours, most_hours),
     ])
@@ -107,7 +106,7 @@ fn suggestion(goal: Str, shortages: [Shortage], max_dry_years: Size) -> List<Tex
   [goal, size, "(at worst for {duration(longest.hours())} on end)"]
 }
 
-fn cautions(record: Record, holding: Holding, whole_years: Size) -> Text {
+fn cautions(record: Totals, holding: Holding, whole_years: Size) -> Text {
   var lines = ""
   if daily_runoff(record, holding) < volume_of(holding.daily_use) {
     lines.add("Careful: you use more than the roof catches, so any tank runs dry in the end.\n")

@@ -1,9 +1,9 @@
 import ./calendar { Hour }
 import ./units { Rain, Spell, max_litres, max_rain }
 
-fn steady_rain(hours: Size, rain: Rain) -> Record {
+fn steady_rain(hours: Size, rain: Rain) -> Totals {
   start = Hour.parse("2001-01-01T00:00") else panic("that's an hour")
-  Record { start, rain: List.filled(hours, rain) }
+  Totals { period: Period { start, hours }, rain: hours * rain }
 }
 
 // A tank that's dry for 30 hours in each of that many years.
@@ -33,7 +33,7 @@ test "a goal needs that many whole years" {
 
 test "the table stops at the first tank that never ran dry" {
   shortages = [dry_in(500, 40), dry_in(1000, 1), dry_in(1500, 0), dry_in(2000, 0)]
-  expect shortage_table(steady_rain(100, 0), shortages) == """
+  expect shortage_table(steady_rain(100, 0).period, shortages) == """
        Tank  Dry years  Spells   Longest        From  Dry hours
       500 L         40      40  1 d  6 h  2001-01-03      1,200  ################
     1,000 L          1       1  1 d  6 h  2001-01-03         30  #

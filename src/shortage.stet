@@ -1,7 +1,7 @@
 // Measures how often, and for how long, each size of tank runs dry.
 import parallel
+import ./calendar { Year }
 import ./plain
-import ./rainfall { Year }
 import ./scan { Scan }
 import ./units { Change, Litres, Spell, volume_of }
 

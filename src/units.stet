@@ -23,6 +23,15 @@ pub fn volume_of(litres: Litres) -> Volume { Volume(litres * millilitres_per_lit
 // The rain that an hour adds less the water that it uses, in millilitres.
 pub type Change = i32 where -max_volume <= it <= max_volume
 
+// The calendar has this many hours, from the year 0 to 9999.
+pub const max_hours = 87_658_200
+
+// An hour of a record, counted from its first, or a number of its hours.
+pub type Hours = i32 where 0 <= it <= max_hours
+
+// An hour that has some rain.
+pub data Shower { hour: Hours, rain: Rain }
+
 // An unbroken run of dry hours, numbered from the record's first. `end` is the hour after it.
 pub data Spell { start: Size, end: Size } where start < end
 
