@@ -55,8 +55,12 @@ WeatherOptions is cli.Cli { annual_rain as "--annual-rain MM" }
 
 // Reads standard input if there's no path.
 fn read_rainfall(path: Path?) -> Record {
-  var parser = rainfall.Parser.new()
-  io.reader_or_stdin(path).each_line(line => parser.add_line(line))
+  var parser = rainfall.Parser.new(), input = io.reader_or_stdin(path)
+  while input.fill(1) > 0 {
+    parser.add(input.buffered())
+    input.skip(input.buffered().size)
+  }
+
   parser.finish()
 }
 

@@ -4,9 +4,11 @@
 //     2001-01-01T00:00,0
 //     2001-01-01T01:00,1.2
 import ./calendar { Hour, Period }
-import ./units { Hours, Rain, Shower }
+import ./month_page { MonthPage, Progress }
+import ./units { Rain, Shower }
 
 const header = "time,rain_mm"
+const byte_order_mark = "\u{feff}"
 
 // Its units are micrometres, like Rain's.
 type Millimetres = Decimal(3)
@@ -52,20 +54,69 @@ pub fn Error.message(self) -> Text {
   "line {number}: {reason}"
 }
 
-// Builds a record from a file's lines.
+// Builds a record from a file's bytes.
 pub type Parser {
   line_number: Size = 0,
   has_header: Bool = false,
   start: Hour? = none,
-  latest: Hour? = none,
-  hours: Hours = 0,
+  progress: Progress? = none,
   showers: List<Shower> = [],
+
+  // The start of a line that the last piece of the file cut short.
+  unfinished: List<u8> = [],
+
+  // What the lines will look like, to judge by the first hour's.
+  page: MonthPage? = none,
 }
 
 pub fn Parser.new() -> Parser { Parser {} }
 
-pub fn Parser.add_line(edit self, line: [u8]) {
+// Takes the file's next piece, which may start and end anywhere.
+pub fn Parser.add(edit self, piece: [u8]) {
+  var rest = piece
+  loop {
+    (line, after) = rest.cut('\n')
+    rest = after else {
+      @unfinished.extend(line)
+      return
+    }
+
+    if @unfinished.is_empty() {
+      @add_ended_line(line)
+    } else {
+      @unfinished.extend(line)
+      @add_ended_line(@unfinished.take())
+    }
+
+    rest = rest[@add_usual_lines(rest)..]
+  }
+}
+
+// Returns how many bytes it has read.
+fn Parser.add_usual_lines(edit self, lines: [u8]) -> Size {
+  page = @page else return 0
+  edit progress = @progress else return 0
+  hours_before = progress.hours
+  bytes = page.read(lines, edit progress, edit @showers)
+  @line_number += progress.hours - hours_before
+  bytes
+}
+
+// Takes a line without its LF.
+fn Parser.add_ended_line(edit self, line: [u8]) {
+  had_hours = @start is not none
+  @add_line(line.strip_suffix("\r") else line)
+  if not had_hours and @start is not none {
+    ending = if line.ends_with("\r") { "0\r" } else { "0" }
+    zero = if @showers.is_empty() { line["2001-01-31T09:00,".size..] } else { ending.bytes }
+    @page = MonthPage.of(line["2001-01-31".size], zero)
+  }
+}
+
+// Reads any line, without its ending. This decides what a file may hold.
+fn Parser.add_line(edit self, text: [u8]) {
   @line_number += 1
+  line = if @line_number == 1 { text.strip_prefix(byte_order_mark) else text } else { text }
   if line.is_empty() { return }
   if @has_header {
     @add_hour(line) catch problem { fail Error.bad_line(@line_number, problem) }
@@ -79,15 +130,15 @@ pub fn Parser.add_line(edit self, line: [u8]) {
 fn Parser.add_hour(edit self, line: [u8]) {
   (time, some(amount)) = line.cut(',') else fail Problem.bad_time
   hour = Hour.parse(time) else fail Problem.bad_time
-  if @latest is some(previous) and not hour.follows(previous) {
-    fail Problem.not_next_hour(previous, hour)
+  if @progress is some(so_far) and not hour.follows(so_far.latest) {
+    fail Problem.not_next_hour(so_far.latest, hour)
   }
 
   rain = parse_rain(amount) else fail Problem.bad_rain
-  if rain > 0 { @showers.push(Shower { hour: @hours, rain }) }
-  @hours += 1
+  index = @progress?.hours else 0
+  if rain > 0 { @showers.push(Shower { hour: index, rain }) }
   if @start is none { @start = hour }
-  @latest = hour
+  @progress = Progress { latest: hour, hours: index + 1 }
 }
 
 fn parse_rain(text: [u8]) -> Rain? {
@@ -97,6 +148,7 @@ fn parse_rain(text: [u8]) -> Rain? {
 }
 
 pub fn Parser.finish(take self) -> Record {
-  start = @start else fail Error.no_hours
-  Record { period: Period { start, hours: @hours }, showers: take @showers }
+  @add_line(@unfinished.take())
+  (some(start), some(progress)) = (@start, @progress) else fail Error.no_hours
+  Record { period: Period { start, hours: progress.hours }, showers: take @showers }
 }

@@ -1,9 +1,10 @@
+import random { Rng }
 import ./calendar { Year }
 import ./samples { record_of }
 
 fn parse(file: [u8]) -> Record {
   var parser = Parser.new()
-  for line in file.split('\n') { parser.add_line(line) }
+  parser.add(file)
   parser.finish()
 }
 
@@ -60,4 +61,120 @@ test "a damaged file is read or refused, and never panics" (position: u8, new_by
 test "a record can end with the calendar's last hour" {
   record = parse("time,rain_mm\n9999-12-31T23:00,0")
   expect record.period.years() == [Year { start: 0, end: 8784 }]
+}
+
+// The plain way to read a file, in which every line is parsed in full.
+fn parse_by_lines(file: [u8]) -> Record {
+  var parser = Parser.new()
+  lines = file.split('\n').list()
+  for index, line in lines {
+    parser.add_line(if index + 1 < lines.size { line.strip_suffix("\r") else line } else { line })
+  }
+
+  parser.finish()
+}
+
+fn parse_in_pieces(file: [u8], piece_size: Size) -> Record {
+  var parser = Parser.new()
+  for piece in file.chunks(piece_size) { parser.add(piece) }
+  parser.finish()
+}
+
+type Outcome = accepted(Record) | refused(Error)
+
+fn expect_plain_outcome(file: [u8], piece_size: Size) {
+  found = Outcome.accepted(parse_in_pieces(file, piece_size)) catch e { Outcome.refused(e) }
+  expect found == (Outcome.accepted(parse_by_lines(file)) catch e { Outcome.refused(e) })
+}
+
+const amounts: List<Text> = [
+  "0.1", "9.9", "3", "12.5", "0.25", "0.254", "999.999", "1000", "1000.000", "0", "0.0", "007",
+  "1.", ".5", "+2", "1e2", "-0", "0.1000", "00001", "0.00000000000000000000000000000",
+]
+
+// A good file, which mostly keeps to one way of spelling its lines.
+fn any_file(start: Hour, hours: Size, edit rng: Rng) -> List<u8> {
+  (separators, endings) = (["T", " "], ["\n", "\r\n", "\n\n", "\r\n\r\n"])
+  (separator, ending) = (separators[rng.below(2)], endings[rng.below(2)])
+  zero = ["0", "0", "0.0", "0.000", "0.0000000", "0.00000000000"][rng.below(6)]
+  var file = concat([["", byte_order_mark][rng.below(2)], header, ending])
+  for index in 0..hours {
+    hour = start.plus(index) else break
+    is_odd = rng.below(40) == 0
+    file.extend(hour.text().replace("T", if is_odd { separators[rng.below(2)] } else { separator }))
+    file.extend(",{if rng.below(8) == 0 { amounts[rng.below(amounts.size)][..] } else { zero }}")
+    file.extend(if is_odd { endings[rng.below(4)] } else { ending })
+  }
+
+  file
+}
+
+test "any good file gives the plain way's record" (start: Hour, seed: Int, piece_size: u16) {
+  var rng = random.new(seed)
+  file = any_file(start, 1 + rng.below(1000), edit rng)
+  expect parse_in_pieces(file, 1 + piece_size) == parse_by_lines(file)
+}
+
+test "a damaged file has the plain way's outcome" (start: Hour, seed: Int, byte: u8) {
+  var rng = random.new(seed)
+  var file = any_file(start, 1 + rng.below(100), edit rng)
+  at = rng.below(file.size)
+  match rng.below(5) {
+    0 => file[at] = byte
+    1 => file[at] = "0123456789.,\r\n"[rng.below(14)]
+    2 => file.insert(at, byte)
+    3 => file.remove_range(at, min(at + rng.below(22), file.size))
+    else => file.truncate(at)
+  }
+
+  expect_plain_outcome(file, 1 + rng.below(3000))
+}
+
+// Rainless lines for every hour of these days, whether the calendar has them or not.
+fn rainless_days(days: [Str]) -> Text {
+  var file = "{header}\n"
+  for day in days {
+    for hour in 0..24 { file.add("{day}T{hour.zero_pad(2)}:00,0\n") }
+  }
+
+  file
+}
+
+test "a change to any byte of the usual lines has the plain way's outcome" {
+  good = rainless_days(["2001-12-31"]).replace("9:00,0", "9:00,1.2").replace("0:00,0", "0:00,34")
+  byte = each(u8(0), '\n', '/', '1', ':')
+  for at in 0..good.size {
+    var file = copy good.bytes
+    file[at] = byte
+    expect_plain_outcome(file, file.size)
+  }
+}
+
+test "a month ends just where the calendar says" {
+  (last, next) = each(
+    ("2001-02-28", "2001-02-29"),
+    ("2001-02-28", "2001-03-01"),
+    ("2004-02-28", "2004-02-29"),
+    ("2004-02-28", "2004-03-01"),
+    ("2100-02-28", "2100-02-29"),
+    ("2001-04-30", "2001-04-31"),
+    ("2001-01-30", "2001-02-01"),
+    ("2001-01-31", "2001-01-01"),
+    ("2001-12-31", "2002-01-01"),
+    ("2001-12-31", "2001-01-01"),
+    ("2001-12-31", "2001-13-01"),
+    ("9999-12-31", "0000-01-01"),
+  )
+  expect_plain_outcome(rainless_days([last, next]), 9999)
+}
+
+test "too much rain is refused in the middle of a file too" {
+  amount = each("1000.001", "1001", "9999", "10000", "0.0001", "1.2.3", "1\r\r", ".", "")
+  file = rainless_days(["2001-01-01"]).replace("09:00,0", "09:00,{amount}")
+  expect parse(file) fails :bad_line(11, :bad_rain)
+}
+
+test "a CR with no LF doesn't end a line, and only the first line may have a byte-order mark" {
+  expect parse("{two_hours}2004-01-01T01:00,0\r") fails :bad_line(4, :bad_rain)
+  expect parse("\n{byte_order_mark}{two_hours}") fails :bad_line(2, :no_header)
 }

@@ -1,0 +1,190 @@
+// Reads a rainfall file's usual lines quickly, by knowing in advance what they will say.
+//
+// Every line's time follows from the one before, and most hours have no rain. So the file is
+// compared, 64 bytes at a time, with the text of a rainless month, and only what differs is parsed.
+// It stops at any line that it isn't sure of, which rainfall.Parser then reads or refuses.
+import masks
+import time { Date }
+import ./calendar { Hour }
+import ./units { Hours, Rain, Shower }
+
+const vector_bytes = 64
+const hours_in_longest_month = 31 * 24
+
+// A time is 16 bytes, which are two words: "2001-01-" and "31T09:00".
+const time_bytes = 16
+
+// A line that's parsed here is no longer than "2001-01-31T09:00,1000.000\r\n".
+const longest_line = 27
+
+type LineSize = Int where time_bytes < it <= longest_line
+
+// The lines of a rainless month, as one file spells them. Each has zero bytes in place of its first
+// word, so that the same page serves for every month.
+pub type MonthPage { text: List<u8>, line_size: LineSize }
+
+// The lines have `separator` between the date and the hour, and `zero` between the comma and the
+// LF. Returns none if they would be unusually long.
+pub fn MonthPage.of(separator: u8, zero: [u8]) -> MonthPage? {
+  line_size = try LineSize.of(time_bytes + zero.size + 2)
+  var line = concat([[u8(0); 10], [separator], "00:00,", zero, "\n"]), text = List<u8>()
+  text.reserve_exact(hours_in_longest_month * line_size + vector_bytes)
+  for day in 1..=31 {
+    line.store_le16(8, two_digits(day))
+    for of_day in 0..24 {
+      line.store_le16(11, two_digits(of_day))
+      text.extend(line)
+    }
+  }
+
+  text.grow_by(vector_bytes, 0)
+  MonthPage { text, line_size }
+}
+
+inline fn two_digits(number: Int) -> u16 {
+  require 0 <= number < 100
+
+  u16(0x3030 + number / 10 + 256 * (number % 10))
+}
+
+// Returns the first word of a time, as in "2001-01-".
+inline fn month_word(year: time.Year, month: time.Month) -> u64 {
+  u64(two_digits(year / 100))
+    | (u64(two_digits(year % 100)) << 16)
+    | (u64(two_digits(month)) << 40)
+    | (u64('-') << 32)
+    | (u64('-') << 56)
+}
+
+// How far reading has come: the last hour that was read, and how many there have been.
+pub data Progress { latest: Hour, hours: Hours }
+
+// Reads the whole lines that `input` starts with, for as long as each is plainly the next hour's.
+// Returns how many bytes they take.
+pub fn MonthPage.read(
+  self,
+  input: [u8],
+  edit progress: Progress,
+  edit showers: List<Shower>,
+) -> Size {
+  var year = progress.latest.date.year, month = progress.latest.date.month, at: Size = 0
+  var first = 24 * (progress.latest.date.day - 1) + progress.latest.of_day + 1
+  loop {
+    lines = Lines { first, end: 24 * time.days_in_month(year, month), first_hour: progress.hours }
+    (bytes, reached) = @read_month(input[at..], month_word(year, month), lines, edit showers)
+    at += bytes
+    if reached > first {
+      date = Date { year, month, day: (reached - 1) / 24 + 1 }
+      progress.latest = Hour { date, of_day: (reached - 1) % 24 }
+      progress.hours += i32(reached - first)
+    }
+
+    if reached < lines.end or (year, month) == (9999, 12) { return at }
+    if month == 12 { (year, month) = (year + 1, 1) } else { month += 1 }
+    first = 0
+  }
+}
+
+type Line = Int where 0 <= it <= hours_in_longest_month
+
+// The page's lines that are left in this month, and the record's hour for the first of them.
+data Lines { first: Line, end: Line, first_hour: Hours }
+
+// Returns how many bytes it read, and the page's first line that it didn't reach.
+simd fn MonthPage.read_month(
+  self,
+  input: [u8],
+  month: u64,
+  lines: Lines,
+  edit showers: List<Shower>,
+) -> (Size, Line) {
+  page = @text[..]
+  line_size = @line_size
+  stride = vector_bytes / line_size * line_size
+
+  // This is what the page's zero bytes stand for, in a vector that begins with a line.
+  var words = [u8(0); vector_bytes + 8]
+  for start in 0..vector_bytes by line_size { words.store_le64(start, month) }
+  var blanks = [u8(0); vector_bytes]
+  for k in 0..vector_bytes { blanks[k] = words[k] }
+
+  var at: Size = 0, line = lines.first
+  while line < lines.end {
+    expected = page[line * line_size..lines.end * line_size + vector_bytes - 1]
+    rainless = u32(matching_bytes(input[at..], expected, blanks, stride)) / u32(line_size)
+    skipped = min(Int(rainless), lines.end - line)
+    at += skipped * line_size
+    line += skipped
+
+    while line < lines.end {
+      if at + longest_line > input.size { return (at, line) }
+      text = input[at..at + longest_line]
+      if text.load_le64(0) != month or text.load_le64(8) != page.load_le64(line * line_size + 8) {
+        return (at, line)
+      }
+
+      (rain, size) = read_amount(text[time_bytes..]) else return (at, line)
+      if rain > 0 {
+        showers.push(Shower { hour: Hours(lines.first_hour + line - lines.first), rain })
+      }
+
+      at += time_bytes + size
+      line += 1
+      if rain == 0 { break }
+    }
+  }
+
+  (at, line)
+}
+
+// Returns how many bytes `input` starts with that are as expected, or fewer if either nearly ends.
+inline fn matching_bytes(
+  input: [u8],
+  expected: [u8],
+  blanks: [u8; vector_bytes],
+  stride: Size,
+) -> Size {
+  require stride > 0
+
+  last = min(input.size, expected.size) - vector_bytes
+  var at: Size = 0
+  while at <= last {
+    differences = masks.bitmask_x64(k => input[at + k] != (expected[at + k] | blanks[k]))
+    if differences != 0 { return at + masks.first_set_bit(differences) }
+    at += stride
+  }
+
+  at
+}
+
+// Reads a comma, some millimetres in plain digits, and a line's ending. Returns the rain, and how
+// many bytes all that takes.
+inline fn read_amount(text: [u8]) -> (Rain, Size)? {
+  require text.size == longest_line - time_bytes
+
+  // Most are like ",1.2\n".
+  word = text.load_le64(0) ^ 0x0a_30_2e_30_2c
+  (units, tenths) = ((word >> 8) & 0xff, (word >> 24) & 0xff)
+  if ((word & 0xff_00_ff_00_ff) == 0) & (units < 10) & (tenths < 10) {
+    return (Rain(1000 * units + 100 * tenths), 5)
+  }
+
+  if text[0] != ',' or not text[1].is_digit() { return none }
+  var at: Size = 1, micrometres = 0
+  while at < 5 and text[at].is_digit() {
+    micrometres = 10 * micrometres + 1000 * Int(text[at] - '0')
+    at += 1
+  }
+
+  if text[at] == '.' {
+    at += 1
+    for place in [100, 10, 1] {
+      if not text[at].is_digit() { break }
+      micrometres += place * Int(text[at] - '0')
+      at += 1
+    }
+  }
+
+  if text[at] == '\r' { at += 1 }
+  if text[at] == '\n' { (try Rain.of(micrometres), at + 1) } else { none }
+}
