@@ -19,6 +19,22 @@ pub Hour is Shown {
   fn text(self) -> Text { "{@date}T{@of_day.zero_pad(2)}:00" }
 }
 
+// Returns the bytes of a number's two digits, with the first in the low byte.
+pub inline fn two_digits(number: Int) -> u16 {
+  require 0 <= number < 100
+
+  u16(0x3030 + number / 10 + 256 * (number % 10))
+}
+
+// Returns the first eight bytes of an hour's text, as in "2001-01-".
+pub inline fn month_word(year: time.Year, month: time.Month) -> u64 {
+  u64(two_digits(year / 100))
+    | (u64(two_digits(year % 100)) << 16)
+    | (u64(two_digits(month)) << 40)
+    | (u64('-') << 32)
+    | (u64('-') << 56)
+}
+
 // Returns whether this is the very next hour. It only counts days at midnight, as that's slow.
 pub fn Hour.follows(self, previous: Hour) -> Bool {
   if @of_day > 0 {

@@ -1,17 +1,17 @@
 // Writes results as CSV, for spreadsheets and other programs.
 import ./calendar { Period }
+import ./rainfall { block_hours }
 import ./shortage { Shortage }
+import ./timed_lines { Cell, TimedLines }
 import ./units { Volume }
 
-// Its units are millilitres, like Volume's.
-type ExactLitres = Decimal(3)
-
-// Passes a CSV file to `add`, with the level at the end of each of the period's hours.
+// Passes a CSV file to `add`, with the level at the end of each of the record's hours.
 pub fn write_levels<E>(period: Period, levels: [Volume], add: fn([u8]) fails E) {
   require levels.size == period.hours
 
   add("time,litres\n")
-  for index, level in levels { add("{period.hour(index)},{ExactLitres.units(level)}\n") }
+  var lines = TimedLines.starting_at(period.start)
+  for block in levels.chunks(block_hours) { lines.write(block, Cell.of_thousandths, add) }
 }
 
 // Passes a CSV file to `add`, with a line for each tank.

@@ -5,7 +5,7 @@
 // It stops at any line that it isn't sure of, which rainfall.Parser then reads or refuses.
 import masks
 import time { Date }
-import ./calendar { Hour }
+import ./calendar { Hour, month_word, two_digits }
 import ./units { Hours, Rain, Shower }
 
 const vector_bytes = 64
@@ -39,21 +39,6 @@ pub fn MonthPage.of(separator: u8, zero: [u8]) -> MonthPage? {
 
   text.grow_by(vector_bytes, 0)
   MonthPage { text, line_size }
-}
-
-inline fn two_digits(number: Int) -> u16 {
-  require 0 <= number < 100
-
-  u16(0x3030 + number / 10 + 256 * (number % 10))
-}
-
-// Returns the first word of a time, as in "2001-01-".
-inline fn month_word(year: time.Year, month: time.Month) -> u64 {
-  u64(two_digits(year / 100))
-    | (u64(two_digits(year % 100)) << 16)
-    | (u64(two_digits(month)) << 40)
-    | (u64('-') << 32)
-    | (u64('-') << 56)
 }
 
 // How far reading has come: the last hour that was read, and how many there have been.

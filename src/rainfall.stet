@@ -5,6 +5,7 @@
 //     2001-01-01T01:00,1.2
 import ./calendar { Hour, Period }
 import ./month_page { MonthPage, Progress }
+import ./timed_lines { Cell, TimedLines }
 import ./units { Rain, Shower }
 
 const header = "time,rain_mm"
@@ -30,11 +31,30 @@ pub fn Record.hourly(self) -> List<Rain> {
   rain
 }
 
+// Some of a record's hours, which are few enough to spread out in a small buffer.
+pub data Block { first: Size, hours: Size, showers: [Shower] }
+
+// This is a whole number of days and of the scan's vectors, and its lines fit in a pipe's 64 KB.
+pub const block_hours = 84 * 24
+
+// Returns the block that starts with this hour.
+pub fn Record.block(self, first: Size) -> Block {
+  require first < @period.hours
+
+  hours = min(block_hours, @period.hours - first)
+  later = @showers[@showers.partition_point(shower => shower.hour < first)..]
+  Block { first, hours, showers: later[..later.partition_point(each => each.hour < first + hours)] }
+}
+
 // Passes the record's file to `add`, a piece at a time.
 pub fn Record.write<E>(self, add: fn([u8]) fails E) {
   add("{header}\n")
-  for index, rain in @hourly() {
-    add("{@period.hour(index)},{Millimetres.units(rain).text().without_trailing_zeros()}\n")
+  var lines = TimedLines.starting_at(@period.start), rain = [Rain(0); block_hours]
+  for first in 0..@period.hours by block_hours {
+    block = @block(first)
+    rain.fill(0)
+    for shower in block.showers { rain[shower.hour - first] = shower.rain }
+    lines.write(rain[..block.hours], amount => Cell.of_thousandths_trimmed(amount), add)
   }
 }
 

@@ -178,3 +178,17 @@ test "a CR with no LF doesn't end a line, and only the first line may have a byt
   expect parse("{two_hours}2004-01-01T01:00,0\r") fails :bad_line(4, :bad_rain)
   expect parse("\n{byte_order_mark}{two_hours}") fails :bad_line(2, :no_header)
 }
+
+test "a record of several blocks is written as plain formatting would" (start: Hour, seed: Int) {
+  var rng = random.new(seed), plain = "{header}\n", hourly = List<Rain>()
+  for index in 0..rng.between(1, 3 * block_hours) {
+    hour = start.plus(index) else break
+    rain = Rain(rng.below(2) * rng.below(3000))
+    hourly.push(rain)
+    plain.add("{hour},{Millimetres.units(rain).text().without_trailing_zeros()}\n")
+  }
+
+  var file = List<u8>()
+  record_of(start, hourly).write(piece => file.extend(piece))
+  expect file == plain.bytes
+}
