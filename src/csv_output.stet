@@ -1,17 +1,22 @@
 // Writes results as CSV, for spreadsheets and other programs.
 import ./calendar { Period }
-import ./rainfall { block_hours }
+import ./holding { Holding }
+import ./levels
+import ./rainfall { Record }
 import ./shortage { Shortage }
 import ./timed_lines { Cell, TimedLines }
 import ./units { Volume }
 
 // Passes a CSV file to `add`, with the level at the end of each of the record's hours.
-pub fn write_levels<E>(period: Period, levels: [Volume], add: fn([u8]) fails E) {
-  require levels.size == period.hours
-
+pub fn write_levels<E>(record: Record, holding: Holding, capacity: Volume, add: fn([u8]) fails E) {
   add("time,litres\n")
-  var lines = TimedLines.starting_at(period.start)
-  for block in levels.chunks(block_hours) { lines.write(block, Cell.of_thousandths, add) }
+  var lines = TimedLines.starting_at(record.period.start)
+  levels.each_block(
+    record,
+    holding,
+    capacity,
+    block => lines.write(block, Cell.of_thousandths, add),
+  )
 }
 
 // Passes a CSV file to `add`, with a line for each tank.

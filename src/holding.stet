@@ -31,12 +31,19 @@ proof fn use_so_far(holding: Holding, day: u32, hours: Size) {
   }
 }
 
-// Returns each hour's runoff less its use. A gain stops at `max_volume`, which fills any tank.
+// Returns an hour's runoff less its use. A gain stops at `max_volume`, which fills any tank.
+pub inline fn Holding.change_in(self, hour: Size, rain: Rain) -> Change {
+  claim result == min(rain * @roof - @use_in(hour), max_volume)
+
+  Change(min(rain * @roof - @use_in(hour), max_volume))
+}
+
+// Returns every hour's change, as the plain simulation takes them.
 pub fn Holding.changes(self, rain: [Rain]) -> List<Change> {
   claim result.size == rain.size
   claim every hour in 0..rain.size {
     result[hour] == min(rain[hour] * @roof - @use_in(hour), max_volume)
   }
 
-  List.filled_by(rain.size, hour => Change(min(rain[hour] * @roof - @use_in(hour), max_volume)))
+  List.filled_by(rain.size, hour => @change_in(hour, rain[hour]))
 }

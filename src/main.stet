@@ -6,7 +6,6 @@ import ./csv_output
 import ./holding { Holding, SquareMetres }
 import ./rainfall { Record }
 import ./report
-import ./scan
 import ./shortage
 import ./tank_sizes { TankSizes }
 import ./units { Litres, volume_of }
@@ -77,8 +76,7 @@ fn print_sizes(record: Record, options: SizeOptions) {
 
 fn print_levels(record: Record, options: LevelsOptions) {
   holding = Holding { roof: options.roof, daily_use: options.use }
-  levels = scan.levels(holding.changes(record.hourly()), volume_of(options.tank))
-  io.with_stdout(add => csv_output.write_levels(record.period, levels, add))
+  io.with_stdout(add => csv_output.write_levels(record, holding, volume_of(options.tank), add))
 }
 
 fn print_weather(options: WeatherOptions) {

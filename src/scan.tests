@@ -1,9 +1,17 @@
 import random
+import ./plain
 import ./units { max_volume }
 
 fn expect_plain_answers(changes: [Change], capacity: Volume) {
-  expect levels(changes, capacity) == plain.levels(changes, capacity)
-  expect Scan.new(changes).dry_spells(capacity) == plain.dry_spells(changes, capacity)
+  var found = List.filled(changes.size, Volume(0))
+  find_levels(changes, capacity, capacity, edit found)
+  expect found == plain.levels(changes, capacity)
+
+  // It can also carry on from any level.
+  half = changes.size / 2
+  var rest = List.filled(changes.size - half, Volume(0))
+  find_levels(changes[half..], found[..half].last() else capacity, capacity, edit rest)
+  expect rest == found[half..]
 }
 
 // Steady use, with rain in about one hour out of `rain_gap` that makes up for it on average.
@@ -39,16 +47,4 @@ test "the largest changes don't overflow a lane" (seed: u32, capacity: Volume) {
   changes = List.filled_by(1500, _ => extremes[rng.below(extremes.size)])
   expect_plain_answers(changes, capacity)
   expect_plain_answers(changes, max_volume)
-}
-
-test "one spell can cross every lane, and ends with the record" {
-  hours: Size = each(1023, 1024, 1025, 2048)
-  expect Scan.new(List.filled(hours, Change(-1))).dry_spells(3) == [Spell { start: 3, end: hours }]
-}
-
-test "a spell can start or end at the edge of a word or a lane" {
-  start = each(0, 31, 32, 63, 64)
-  end = each(65, 96, 127, 128, 2047, 2048)
-  changes = List.filled_by(2048, hour => Change(if start <= hour < end { -1 } else { 0 }))
-  expect Scan.new(changes).dry_spells(0) == [Spell { start, end }]
 }

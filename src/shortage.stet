@@ -2,7 +2,7 @@
 import parallel
 import ./calendar { Year }
 import ./plain
-import ./scan { Scan }
+import ./dry_scan { Scan }
 import ./units { Change, Litres, Spell, volume_of }
 
 pub data Shortage {
