@@ -1,5 +1,5 @@
 // Turns rainfall into what each hour adds to a smallholding's tank, or takes from it.
-import ./units { Change, Litres, Rain, max_volume, volume_of }
+import ./units { Change, Hours, Litres, Rain, max_volume, volume_of }
 
 pub type SquareMetres = Int where 0 <= it <= u32.max_value(), "has to be from 0 to 4,294,967,295"
 
@@ -12,6 +12,11 @@ fn Holding.use_in(self, hour: Size) -> Int {
 
   daily = Int(volume_of(@daily_use))
   (hour % 24 + 1) * daily / 24 - (hour % 24) * daily / 24
+}
+
+// Returns the millilitres that are used in all of the record's hours before this one.
+pub inline fn Holding.used_before(self, hour: Hours) -> Size {
+  Size(u64(hour) * u64(volume_of(@daily_use)) / 24)
 }
 
 pub proof fn a_day_uses_the_daily_amount(holding: Holding, day: u32) {

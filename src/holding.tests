@@ -9,6 +9,13 @@ test "any 24 hours in a row use exactly the daily amount" (daily_use: Litres, st
   expect changes.last_items(24).sum(change => Int(change)) == -1000 * daily_use
 }
 
+test "the use so far grows by each hour's" (holding: Holding, hours: Hours) {
+  expect holding.used_before(0) == 0
+  if hours > 0 {
+    expect holding.used_before(hours) - holding.used_before(hours - 1) == holding.use_in(hours - 1)
+  }
+}
+
 test "the heaviest rain on the largest roof fills the largest tank" {
   holding = Holding { roof: u32.max_value(), daily_use: max_litres }
   expect holding.changes([max_rain]) == [max_volume]

@@ -1,0 +1,40 @@
+import random
+import ./plain
+import ./samples { any_holding, any_record }
+
+fn hours_between(start: Int, end: Int) -> List<Int> {
+  List.filled_by(end - start, at => start + at)
+}
+
+test "draws are just the hours that take water, at the plain levels" (seed: Int, size: Volume) {
+  var rng = random.new(seed)
+  (record, holding) = (any_record(rng.between(1, 500), edit rng), any_holding(edit rng))
+  if holding.daily_use == 0 { return }
+  capacity = size % [1000, 1_000_000, max_volume + 1][rng.below(3)]
+
+  var draws = Draws.new(holding, Volume(capacity)), found = List<Draw>(), levels = List<Volume>()
+  for showers in record.showers.chunks(rng.between(1, 40)) {
+    draws.add(showers)
+    draws.pass_on((more, their_levels) => {
+      found.extend(more)
+      levels.extend(their_levels)
+    })
+  }
+
+  draws.finish(Hours(record.period.hours))
+  draws.pass_on((more, their_levels) => {
+    found.extend(more)
+    levels.extend(their_levels)
+  })
+
+  changes = holding.changes(record.hourly())
+  expect found.flat_map(draw => hours_between(draw.start, draw.end))
+    == hours_between(0, changes.size).filter(hour => changes[hour] < 0)
+
+  level_before = [Volume(capacity)] + plain.levels(changes, Volume(capacity))
+  expect levels == found.flat_map(draw => [level_before[draw.start], level_before[draw.end]])
+  for draw in found {
+    later = changes[draw.start..]
+    expect draw.run_end == draw.start + (later.find_where(change => change >= 0) else later.size)
+  }
+}
