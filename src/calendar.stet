@@ -58,6 +58,9 @@ pub fn days_in_years(date: Date, years: Size) -> Int {
   days_in_400_years * (years / 400) + time.days_between(from, to)
 }
 
+// For a record that starts with this hour, returns the hour after its year with that index.
+pub fn Hour.year_end(self, year: Size) -> Size { Size(24 * days_in_years(@date, year + 1)) }
+
 // The hours that a record covers.
 pub data Period { start: Hour, hours: Size } where hours > 0 and start.plus(hours - 1) is not none
 
@@ -76,7 +79,7 @@ pub data Year { start: Size, end: Size }
 pub fn Period.years(self) -> List<Year> {
   var years = List<Year>(), start: Size = 0
   while start < @hours {
-    end = Size(24 * days_in_years(@start.date, years.size + 1))
+    end = @start.year_end(years.size)
     years.push(Year { start, end })
     start = end
   }

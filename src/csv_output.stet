@@ -3,9 +3,8 @@ import ./calendar { Period }
 import ./holding { Holding }
 import ./levels
 import ./rainfall { Record }
-import ./shortage { Shortage }
 import ./timed_lines { Cell, TimedLines }
-import ./units { Volume }
+import ./units { Shortage, Volume }
 
 // Passes a CSV file to `add`, with the level at the end of each of the record's hours.
 pub fn write_levels<E>(record: Record, holding: Holding, capacity: Volume, add: fn([u8]) fails E) {

@@ -65,8 +65,7 @@ fn read_rainfall(path: Path?) -> Record {
 
 fn print_sizes(record: Record, options: SizeOptions) {
   holding = Holding { roof: options.roof, daily_use: options.use }
-  changes = holding.changes(record.hourly())
-  shortages = shortage.measure(changes, record.period.years(), options.tanks.list())
+  shortages = shortage.measure(record, holding, options.tanks.list())
   if options.csv {
     io.with_stdout(add => csv_output.write_shortages(record.period, shortages, add))
   } else {

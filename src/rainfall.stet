@@ -16,6 +16,9 @@ type Millimetres = Decimal(3)
 
 // Most hours have no rain, so a record lists only those that do, in order.
 pub data Record { period: Period, showers: List<Shower> }
+  where every at in 0..showers.size {
+    showers[at].hour < if at + 1 < showers.size { showers[at + 1].hour } else { period.hours }
+  }
 
 // All that a report says about a record. Its rain is in micrometres.
 pub data Totals { period: Period, rain: Size }

@@ -4,8 +4,8 @@ import unicode
 import ./calendar { Period }
 import ./holding { Holding }
 import ./rainfall { Totals }
-import ./shortage { Shortage }
-import ./units { millilitres_per_litre, volume_of }
+import ./shortage
+import ./units { Shortage, millilitres_per_litre, volume_of }
 
 // Each goal is to run dry in at most one year out of this many.
 const goals: List<Int> = [2, 5, 10, 20]

@@ -1,26 +1,64 @@
 // Measures how often, and for how long, each size of tank runs dry.
-import parallel
 import ./calendar { Year }
+import ./draws { Draws }
+import ./holding { Holding }
 import ./plain
-import ./dry_scan { Scan }
-import ./units { Change, Litres, Spell, volume_of }
+import ./rainfall { Record }
+import ./sweep { Shortages, Sweep }
+import ./units { Change, Hours, Litres, Shortage, Shower, Spell, volume_of }
 
-pub data Shortage {
-  tank: Litres,
-  dry_hours: Size,
-  dry_spells: Size,
-  dry_years: Size,  // years that have a dry hour
-  longest: Spell?,  // the earliest, if there's a tie
+// Measures tanks that start full, as a record's showers arrive.
+//
+// Its functions take `year_end`, which gives the hour after the record's year with that index.
+pub type Survey {
+  draws: Draws?,  // none if no water is used
+  sweep: Sweep,
 }
 
-// Returns the shortage of each of these tanks, which start full.
-pub fn measure(changes: [Change], years: [Year], tanks: [Litres]) -> List<Shortage> {
-  tested claim result == tanks.map(tank => {
-    summarize(tank, plain.dry_spells(changes, volume_of(tank)), years)
-  })
+pub fn Survey.new(holding: Holding, tanks: [Litres]) -> Survey {
+  require tanks.is_sorted()
 
-  scan = Scan.new(changes)
-  parallel.map(tanks, tank => summarize(tank, scan.dry_spells(volume_of(tank)), years))
+  largest = volume_of(tanks.last() else 0)
+  draws: Draws? = if holding.daily_use > 0 { Draws.new(holding, largest) } else { none }
+  Survey { draws, sweep: Sweep.new(holding, tanks) }
+}
+
+// This many at a time keeps the draws and their levels in the fastest cache.
+const showers_at_once = 256
+
+pub fn Survey.add(edit self, showers: [Shower], year_end: fn(Size) -> Size) {
+  edit draws = @draws else return
+  for batch in showers.chunks(showers_at_once) {
+    draws.add(batch)
+    draws.pass_on((ready, levels) => @sweep.add(ready, levels, year_end))
+  }
+}
+
+// Ends the record, after this many hours.
+pub fn Survey.finish(take self, hours: Hours, year_end: fn(Size) -> Size) -> Shortages {
+  if edit @draws is some(draws) {
+    draws.finish(hours)
+    draws.pass_on((ready, levels) => @sweep.add(ready, levels, year_end))
+  }
+
+  (take @sweep).finish()
+}
+
+// Returns the shortage of each of these tanks.
+pub fn measure(record: Record, holding: Holding, tanks: [Litres]) -> List<Shortage> {
+  require tanks.is_sorted()
+  tested claim result
+    == plain_measure(holding.changes(record.hourly()), record.period.years(), tanks)
+
+  start = record.period.start
+  var survey = Survey.new(holding, tanks)
+  survey.add(record.showers, year => start.year_end(year))
+  survey.finish(Hours(record.period.hours), year => start.year_end(year)).list()
+}
+
+// The plain way to measure tanks, which simulates every hour of each.
+pub fn plain_measure(changes: [Change], years: [Year], tanks: [Litres]) -> List<Shortage> {
+  tanks.map(tank => summarize(tank, plain.dry_spells(changes, volume_of(tank)), years))
 }
 
 // The spells have to be in order.

@@ -1,22 +1,48 @@
+import random
+import ./calendar { Hour }
+import ./samples { any_holding, any_record, record_of }
+import ./units { Rain, max_litres }
+import ./weather
+
 // A change of a few litres, which leans toward losses so that small tanks run dry.
 type SmallChange = Int where -3 <= it <= 2
 
-fn in_millilitres(litres: [SmallChange]) -> List<Change> { litres.map(each => Change(1000 * each)) }
+const first_hour = Hour.parse("2001-01-01T00:00") else panic("that's an hour")
 
 // Years of only four hours, so that a short record has several.
 fn short_years(hours: Size) -> List<Year> {
   List.filled_by(hours.ceil_div(4), year => Year { start: 4 * year, end: 4 * year + 4 })
 }
 
+// Like `measure`, with years of the test's own.
+fn measure_in(record: Record, holding: Holding, years: [Year], tanks: [Litres]) -> List<Shortage> {
+  var survey = Survey.new(holding, tanks)
+  survey.add(record.showers, year => years[year].end)
+  survey.finish(Hours(record.period.hours), year => years[year].end).list()
+}
+
+// Measures tanks on a record whose hours add these litres, in short years.
+fn measure_litres(litres: [SmallChange], tanks: [Litres]) -> List<Shortage> {
+  // A record can't be empty, so that gets one hour, which changes nothing.
+  changes: [SmallChange] = if litres.is_empty() { [0] } else { litres }
+  record = record_of(first_hour, changes.map(change => Rain(1000 * (change + 3))))
+  measure_in(
+    record,
+    Holding { roof: 1, daily_use: 3 * 24 },
+    short_years(record.period.hours),
+    tanks,
+  )
+}
+
 test "a spell that crosses a new year counts once, but in both years" {
-  changes = in_millilitres([0, 0, -3, -1, -1, 1, -2, -1, 0, 0, 0, 0, -1, -1])
+  changes: List<SmallChange> = [0, 0, -3, -1, -1, 1, -2, -1, 0, 0, 0, 0, -1, -1]
   longest = Spell { start: 2, end: 5 }
-  expect measure(changes, short_years(14), [2])
+  expect measure_litres(changes, [2])
     == [Shortage { tank: 2, dry_hours: 7, dry_spells: 3, dry_years: 3, longest }]
 }
 
 test "the earliest of two longest spells is reported" {
-  [found] = measure([-1, 0, -1], short_years(3), [0]) else panic("one tank has one shortage")
+  [found] = measure_litres([-1, 0, -1], [0]) else panic("one tank has one shortage")
   expect found.longest == Spell { start: 0, end: 1 }
 }
 
@@ -33,13 +59,13 @@ test "the counts match ones kept hour by hour" (litres: List<SmallChange>, size:
     years.add(hour / 4)
   }
 
-  found = measure(in_millilitres(litres), short_years(litres.size), [tank])[0]
+  found = measure_litres(litres, [tank])[0]
   expect (found.dry_hours, found.dry_spells, found.dry_years) == (hours, spells, years.size)
   expect (found.longest?.hours() else 0) == longest
 }
 
 test "a bigger tank is never worse" (litres: List<SmallChange>) {
-  found = measure(in_millilitres(litres), short_years(litres.size), [0, 1, 2, 3, 5, 8, 13])
+  found = measure_litres(litres, [0, 1, 2, 3, 5, 8, 13])
   for at in 1..found.size {
     expect found[at].dry_hours <= found[at - 1].dry_hours
     expect found[at].dry_years <= found[at - 1].dry_years
@@ -47,14 +73,70 @@ test "a bigger tank is never worse" (litres: List<SmallChange>) {
 }
 
 test "the smallest tank that meets a goal is chosen, in any order" {
-  found = measure(in_millilitres(List.filled(12, SmallChange(-1))), short_years(12), [9, 1, 8, 7])
+  in_order = measure_litres(List.filled(12, SmallChange(-1)), [1, 7, 8, 9])
+  found = [in_order[3], in_order[0], in_order[2], in_order[1]]
   expect smallest_tank(found, 1)?.tank == 8
   expect smallest_tank(found, 0) is none
 }
 
 test "a spell that's still going when the record ends is counted" {
-  hours = 1024  // This fills the scan's lanes exactly, so no padding ends the spell.
-  found = measure(List.filled(hours, Change(-1000)), short_years(hours), [4])
+  hours = 1024
+  found = measure_litres(List.filled(hours, SmallChange(-1)), [4])
   longest = Spell { start: 4, end: hours }
   expect found == [Shortage { tank: 4, dry_hours: 1020, dry_spells: 1, dry_years: 255, longest }]
+}
+
+fn expect_plain_shortages(record: Record, holding: Holding, years: [Year], tanks: [Litres]) {
+  expect measure_in(record, holding, years, tanks)
+    == plain_measure(holding.changes(record.hourly()), years, tanks)
+}
+
+test "any weather gives the plain simulation's shortages" (seed: Int) {
+  var rng = random.new(seed)
+  (record, holding) = (any_record(rng.between(1, 1200), edit rng), any_holding(edit rng))
+  step = [1, 5, 10, 100, max_litres / 20][rng.below(5)]
+  tanks = List.filled_by(rng.below(12), _ => Litres(step * rng.between(0, 20))).sorted()
+  year_hours = [1, 7, 100, 8760][rng.below(4)]
+  years = List.filled_by(record.period.hours.ceil_div(year_hours), year => {
+    Year { start: year_hours * year, end: year_hours * (year + 1) }
+  })
+
+  expect_plain_shortages(record, holding, years, tanks)
+}
+
+test "every short record gives the plain simulation's shortages" {
+  holding = Holding { roof: 1, daily_use: 2 * 24 }
+  for number in 0..5.pow(5) {
+    record =
+      record_of(first_hour, List.filled_by(5, hour => Rain(1000 * (number / 5.pow(hour) % 5))))
+    expect_plain_shortages(record, holding, short_years(5), [0, 1, 2, 3, 5])
+  }
+}
+
+test "made-up weather gives the plain simulation's shortages" {
+  record = weather.make_up(weather.Climate { annual_rain: 800, wettest_month: 1 }, 3, 1)
+  holding = each(Holding { roof: 100, daily_use: 151 }, Holding { roof: 50, daily_use: 1000 })
+  tanks: List<Litres> = [0, 10, 500, 510, 7500, 30_000]
+  expect measure(record, holding, tanks)
+    == plain_measure(holding.changes(record.hourly()), record.period.years(), tanks)
+}
+
+test "the largest changes give the plain simulation's shortages" (seed: Int) {
+  var rng = random.new(seed)
+  rain = List.filled_by(300, _ => Rain(if rng.below(20) == 0 { rng.below(3) * 500 } else { 0 }))
+  holding = Holding {
+    roof: [1_000_000, 2_000_000, u32.max_value()][rng.below(3)],
+    daily_use: max_litres,
+  }
+
+  tanks: List<Litres> = [0, 1, max_litres / 2, max_litres - 1, max_litres]
+  expect_plain_shortages(record_of(first_hour, rain), holding, short_years(300), tanks)
+}
+
+test "a spell can start or end anywhere among the showers that are taken at once" {
+  start = each(0, 255, 256, 257)
+  end = each(258, 512, 513, 1023, 1024)
+  changes = List.filled_by(1024, hour => SmallChange(if start <= hour < end { -1 } else { 0 }))
+  [found] = measure_litres(changes, [0]) else panic("one tank has one shortage")
+  expect (found.dry_spells, found.longest) == (1, Spell { start, end })
 }

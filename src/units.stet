@@ -36,3 +36,12 @@ pub data Shower { hour: Hours, rain: Rain }
 pub data Spell { start: Size, end: Size } where start < end
 
 pub fn Spell.hours(self) -> Size { @end - @start }
+
+// How often one size of tank ran dry, and for how long.
+pub data Shortage {
+  tank: Litres,
+  dry_hours: Size,
+  dry_spells: Size,
+  dry_years: Size,  // years that have a dry hour
+  longest: Spell?,  // the earliest, if there's a tie
+}
