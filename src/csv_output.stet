@@ -3,8 +3,9 @@ import ./calendar { Period }
 import ./holding { Holding }
 import ./levels
 import ./rainfall { Record }
+import ./sweep { Shortages }
 import ./timed_lines { Cell, TimedLines }
-import ./units { Shortage, Volume }
+import ./units { Volume }
 
 // Passes a CSV file to `add`, with the level at the end of each of the record's hours.
 pub fn write_levels<E>(record: Record, holding: Holding, capacity: Volume, add: fn([u8]) fails E) {
@@ -19,9 +20,10 @@ pub fn write_levels<E>(record: Record, holding: Holding, capacity: Volume, add: 
 }
 
 // Passes a CSV file to `add`, with a line for each tank.
-pub fn write_shortages<E>(period: Period, shortages: [Shortage], add: fn([u8]) fails E) {
+pub fn write_shortages<E>(period: Period, shortages: Shortages, add: fn([u8]) fails E) {
   add("litres,dry_years,dry_spells,dry_hours,longest_spell_hours,longest_spell_start\n")
-  for each in shortages {
+  for index in 0..shortages.count() {
+    each = shortages.get(index)
     longest: Text = if each.longest is some(spell) {
       "{spell.hours()},{period.hour(spell.start)}"
     } else {

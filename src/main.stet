@@ -2,13 +2,14 @@
 import cli
 import io
 import system
+import ./calendar { Hour }
 import ./csv_output
 import ./holding { Holding, SquareMetres }
-import ./rainfall { Record }
+import ./rainfall { Record, Totals }
 import ./report
-import ./shortage
+import ./shortage { Survey }
 import ./tank_sizes { TankSizes }
-import ./units { Litres, volume_of }
+import ./units { Hours, Litres, Shower, volume_of }
 import ./weather { Climate }
 
 // Tells you how often each size of rainwater tank would run dry.
@@ -53,28 +54,37 @@ data WeatherOptions {
 WeatherOptions is cli.Cli { annual_rain as "--annual-rain MM" }
 
 // Reads standard input if there's no path.
-fn read_rainfall(path: Path?) -> Record {
+fn read_rainfall(path: Path?, handle: fn(Hour, [Shower])) -> Totals {
   var parser = rainfall.Parser.new(), input = io.reader_or_stdin(path)
   while input.fill(1) > 0 {
-    parser.add(input.buffered())
+    parser.add(input.buffered(), handle)
     input.skip(input.buffered().size)
   }
 
-  parser.finish()
+  parser.finish(handle)
 }
 
-fn print_sizes(record: Record, options: SizeOptions) {
+fn print_sizes(path: Path?, options: SizeOptions) {
   holding = Holding { roof: options.roof, daily_use: options.use }
-  shortages = shortage.measure(record, holding, options.tanks.list())
+  var survey = Survey.new(holding, options.tanks.list())
+  record =
+    read_rainfall(path, (start, showers) => survey.add(showers, year => start.year_end(year)))
+  period = record.period
+  shortages = survey.finish(Hours(period.hours), year => period.start.year_end(year))
   if options.csv {
-    io.with_stdout(add => csv_output.write_shortages(record.period, shortages, add))
+    io.with_stdout(add => csv_output.write_shortages(period, shortages, add))
   } else {
-    io.with_stdout(add => add(report.text(record.totals(), holding, shortages)))
+    text = report.text(record, holding, shortages.list())
+    io.with_stdout(add => add(text))
   }
 }
 
-fn print_levels(record: Record, options: LevelsOptions) {
+// This keeps the whole record, so that nothing is printed for a file that turns out to be bad.
+fn print_levels(path: Path?, options: LevelsOptions) {
   holding = Holding { roof: options.roof, daily_use: options.use }
+  var showers = List<Shower>()
+  totals = read_rainfall(path, (_, more) => showers.extend(more))
+  record = Record { period: totals.period, showers }
   io.with_stdout(add => csv_output.write_levels(record, holding, volume_of(options.tank), add))
 }
 
@@ -86,8 +96,8 @@ fn print_weather(options: WeatherOptions) {
 
 fn run(command: Command) {
   match command {
-    :size(file, options) => print_sizes(read_rainfall(file.path()), options)
-    :levels(file, options) => print_levels(read_rainfall(file.path()), options)
+    :size(file, options) => print_sizes(file.path(), options)
+    :levels(file, options) => print_levels(file.path(), options)
     :weather(options) => print_weather(options)
   }
 }

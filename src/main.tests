@@ -87,6 +87,17 @@ test "rainfall that can't be read ends with 1" with scenarios {
   })
 }
 
+test "nothing is printed for a file whose last line is bad" with scenarios {
+  command = each("size - --csv", "size -", "levels - --tank 15")
+  with_tool(() => {
+    input = run_command("weather --years 1").stdout + "2002-01-01T01:00,0\n"
+    stderr = "raintank: bad rainfall file: line 8762: "
+      + "expected the hour after 2001-12-31T23:00, but found 2002-01-01T01:00\n"
+    expect run_command("{command} --roof 50 --use 240", input: input)
+      == CommandResult { exit_code: 1, stderr }
+  })
+}
+
 test "a number that's missing or out of range ends with 2" with scenarios {
   options = each(
     "--roof 50 --use 240",

@@ -23,10 +23,6 @@ pub data Record { period: Period, showers: List<Shower> }
 // All that a report says about a record. Its rain is in micrometres.
 pub data Totals { period: Period, rain: Size }
 
-pub fn Record.totals(self) -> Totals {
-  Totals { period: @period, rain: @showers.sum(shower => Int(shower.rain)) }
-}
-
 // Returns the rain in every hour.
 pub fn Record.hourly(self) -> List<Rain> {
   var rain = List.filled(@period.hours, Rain(0))
@@ -77,13 +73,17 @@ pub fn Error.message(self) -> Text {
   "line {number}: {reason}"
 }
 
-// Builds a record from a file's bytes.
+// Reads a file's bytes as they come. Its functions pass the showers that they find to `handle`,
+// with the record's first hour.
 pub type Parser {
   line_number: Size = 0,
   has_header: Bool = false,
   start: Hour? = none,
   progress: Progress? = none,
+
+  // The showers that haven't been passed on, and all the rain in those that have.
   showers: List<Shower> = [],
+  rain: Size = 0,
 
   // The start of a line that the last piece of the file cut short.
   unfinished: List<u8> = [],
@@ -95,7 +95,19 @@ pub type Parser {
 pub fn Parser.new() -> Parser { Parser {} }
 
 // Takes the file's next piece, which may start and end anywhere.
-pub fn Parser.add(edit self, piece: [u8]) {
+pub fn Parser.add(edit self, piece: [u8], handle: fn(Hour, [Shower])) {
+  @add_lines(piece)
+  @pass_on(handle)
+}
+
+fn Parser.pass_on(edit self, handle: fn(Hour, [Shower])) {
+  start = @start else return
+  handle(start, @showers)
+  @rain += @showers.sum(shower => Int(shower.rain))
+  @showers.clear()
+}
+
+fn Parser.add_lines(edit self, piece: [u8]) {
   var rest = piece
   loop {
     (line, after) = rest.cut('\n')
@@ -170,8 +182,9 @@ fn parse_rain(text: [u8]) -> Rain? {
   Rain.of(millimetres.units)
 }
 
-pub fn Parser.finish(take self) -> Record {
+pub fn Parser.finish(take self, handle: fn(Hour, [Shower])) -> Totals {
   @add_line(@unfinished.take())
+  @pass_on(handle)
   (some(start), some(progress)) = (@start, @progress) else fail Error.no_hours
-  Record { period: Period { start, hours: progress.hours }, showers: take @showers }
+  Totals { period: Period { start, hours: progress.hours }, rain: @rain }
 }

@@ -2,11 +2,7 @@ import random { Rng }
 import ./calendar { Year }
 import ./samples { record_of }
 
-fn parse(file: [u8]) -> Record {
-  var parser = Parser.new()
-  parser.add(file)
-  parser.finish()
-}
+fn parse(file: [u8]) -> Record { parse_in_pieces(file, file.size + 1) }
 
 fn complaint(file: Str) -> Text {
   _ = parse(file) catch e { return e.message() }
@@ -71,13 +67,19 @@ fn parse_by_lines(file: [u8]) -> Record {
     parser.add_line(if index + 1 < lines.size { line.strip_suffix("\r") else line } else { line })
   }
 
-  parser.finish()
+  finish_record(parser, [])
 }
 
 fn parse_in_pieces(file: [u8], piece_size: Size) -> Record {
-  var parser = Parser.new()
-  for piece in file.chunks(piece_size) { parser.add(piece) }
-  parser.finish()
+  var parser = Parser.new(), showers = List<Shower>()
+  for piece in file.chunks(piece_size) { parser.add(piece, (_, more) => showers.extend(more)) }
+  finish_record(parser, showers)
+}
+
+fn finish_record(take parser: Parser, take showers: List<Shower>) -> Record {
+  totals = parser.finish((_, more) => showers.extend(more))
+  expect totals.rain == showers.sum(shower => Int(shower.rain))
+  Record { period: totals.period, showers }
 }
 
 type Outcome = accepted(Record) | refused(Error)

@@ -141,7 +141,7 @@ inline fn Tally.offer_spell(edit self, start: Hours, end: Hours) {
 }
 
 // Every tank's shortage, from the smallest up, in under half the memory of a list of them.
-pub type Shortages { tallies: List<Tally>, next: Size = 0 }
+pub type Shortages { tallies: List<Tally> } where not tallies.is_empty()
 
 pub fn Sweep.finish(take self) -> Shortages {
   var tallies = take @tallies
@@ -162,20 +162,20 @@ pub fn Sweep.finish(take self) -> Shortages {
   Shortages { tallies }
 }
 
-pub Shortages is Iterator {
-  fn next(edit self) -> Shortage? {
-    tally = try @tallies.get(@next + 1)
-    tank = @tallies[@next].next_volume / millilitres_per_litre
-    @next += 1
+pub fn Shortages.count(self) -> Size { @tallies.size - 1 }
 
-    (start, hours) = (tally.longest_start, tally.longest_hours)
-    longest: Spell? = if hours > 0 { Spell { start, end: start + hours } } else { none }
-    Shortage {
-      tank,
-      dry_hours: tally.hours,
-      dry_spells: tally.spells,
-      dry_years: tally.years,
-      longest,
-    }
+pub inline fn Shortages.get(self, index: Size) -> Shortage {
+  require index < @count()
+
+  tally = @tallies[index + 1]
+  (start, hours) = (tally.longest_start, tally.longest_hours)
+  Shortage {
+    tank: @tallies[index].next_volume / millilitres_per_litre,
+    dry_hours: tally.hours,
+    dry_spells: tally.spells,
+    dry_years: tally.years,
+    longest: if hours > 0 { Spell { start, end: start + hours } } else { none },
   }
 }
+
+pub fn Shortages.list(self) -> List<Shortage> { List.filled_by(@count(), index => @get(index)) }
