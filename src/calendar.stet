@@ -35,6 +35,19 @@ pub inline fn month_word(year: time.Year, month: time.Month) -> u64 {
     | (u64('-') << 56)
 }
 
+// Returns the last eight bytes of an hour's text, as in "31T09:00".
+pub inline fn day_word(day: time.Day, of_day: HourOfDay) -> u64 {
+  u64(two_digits(day)) | (u64(two_digits(of_day)) << 24) | 0x30_30_3a_00_00_54_00_00
+}
+
+// Returns the same bytes as `text`, without allocating.
+pub inline fn Hour.bytes(self) -> [u8; 16] {
+  var bytes = [u8(0); 16]
+  bytes.store_le64(0, month_word(@date.year, @date.month))
+  bytes.store_le64(8, day_word(@date.day, @of_day))
+  bytes
+}
+
 // Returns whether this is the very next hour. It only counts days at midnight, as that's slow.
 pub fn Hour.follows(self, previous: Hour) -> Bool {
   if @of_day > 0 {

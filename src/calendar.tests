@@ -4,6 +4,7 @@ fn hour(text: Str) -> Hour { Hour.parse(text) else panic("the test's hour is val
 
 test "an hour reads back as it's written" (written: Hour) {
   expect Hour.parse(written.text()) == written
+  expect written.bytes()[..] == written.text().bytes
 }
 
 test "only a whole hour that exists is read" {

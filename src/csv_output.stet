@@ -21,15 +21,27 @@ pub fn write_levels<E>(record: Record, holding: Holding, capacity: Volume, add: 
 
 // Passes a CSV file to `add`, with a line for each tank.
 pub fn write_shortages<E>(period: Period, shortages: Shortages, add: fn([u8]) fails E) {
-  add("litres,dry_years,dry_spells,dry_hours,longest_spell_hours,longest_spell_start\n")
+  var lines = List<u8>()
+  lines.reserve(piece_bytes + 100)
+  lines.extend("litres,dry_years,dry_spells,dry_hours,longest_spell_hours,longest_spell_start\n")
   for index in 0..shortages.count() {
     each = shortages.get(index)
-    longest: Text = if each.longest is some(spell) {
-      "{spell.hours()},{period.hour(spell.start)}"
-    } else {
-      "0,"
+    longest_hours = each.longest?.hours() else 0
+    for number in [each.tank, each.dry_years, each.dry_spells, each.dry_hours, longest_hours] {
+      lines.extend_number(number, 10)
+      lines.push(',')
     }
 
-    add("{each.tank},{each.dry_years},{each.dry_spells},{each.dry_hours},{longest}\n")
+    if each.longest is some(spell) { lines.extend(period.hour(spell.start).bytes()) }
+    lines.push('\n')
+    if lines.size >= piece_bytes {
+      add(lines)
+      lines.clear()
+    }
   }
+
+  add(lines)
 }
+
+// Lines are passed on once there are this many bytes of them.
+const piece_bytes = 32 * 1024

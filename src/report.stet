@@ -1,11 +1,10 @@
 // The report that helps a person pick a size. Its advice comes last, so that it's still on the
 // screen after a long table.
-import unicode
 import ./calendar { Period }
 import ./holding { Holding }
 import ./rainfall { Totals }
 import ./shortage
-import ./units { Shortage, millilitres_per_litre, volume_of }
+import ./units { Shortage, Spell, millilitres_per_litre, volume_of }
 
 // Each goal is to run dry in at most one year out of this many.
 const goals: List<Int> = [2, 5, 10, 20]
@@ -13,6 +12,8 @@ const goals: List<Int> = [2, 5, 10, 20]
 // A shorter record may well have no drought in it.
 const years_to_trust = 20
 
+const headings: List<Text> = ["Tank", "Dry years", "Spells", "Longest", "From", "Dry hours"]
+const gap = 2
 const bar_width = 16
 
 // The shortages have to be in order of size.
@@ -43,40 +44,97 @@ fn overview(record: Totals, holding: Holding, whole_years: Size) -> Text {
   }
 
   runoff = (daily_runoff(record, holding) / millilitres_per_litre).with_commas()
-  rows: List<List<Text>> = [
-    ["Rain", "{amount}, from {record.period.start.date} to {record.period.hour(hours - 1).date}"],
-    ["Roof", "{holding.roof.with_commas()} m², which catches {runoff} L on an average day"],
-    ["Use", "{holding.daily_use.with_commas()} L a day, from a tank that starts full"],
-  ]
-
-  unicode.format_table(rows, [])
+  "Rain  {amount}, from {record.period.start.date} to {record.period.hour(hours - 1).date}\n"
+    + "Roof  {holding.roof.with_commas()} m², which catches {runoff} L on an average day\n"
+    + "Use   {holding.daily_use.with_commas()} L a day, from a tank that starts full\n"
 }
 
 // Lists the tanks up to the first that never ran dry, since every bigger one would repeat its row.
 fn shortage_table(period: Period, shortages: [Shortage]) -> Text {
-  listed = min(shortages.count(each => each.dry_hours > 0) + 1, shortages.size)
+  listed = shortages.first_items(shortages.count(each => each.dry_hours > 0) + 1)
   most_hours = shortages.first()?.dry_hours else 0
-  var rows: List<List<Text>> = [["Tank", "Dry years", "Spells", "Longest", "From", "Dry hours"]]
-  for each in shortages[..listed] {
-    rows.push([
-      "{each.tank.with_commas()} L",
-      each.dry_years.with_commas(),
-      each.dry_spells.with_commas(),
-      each.longest.map(spell => duration(spell.hours())) else "-",
-      each.longest.map(spell => period.hour(spell.start).date.text()) else "-",
-      each.dry_hours.with_commas(),
-      bar(each.dry_hours, most_hours),
-    ])
+
+  // Each cell is set against its column's right edge, in a line of spaces.
+  var edges = List.filled(headings.size, Size(0)), width: Size = 0
+  for column, cell in widest_cells(listed) {
+    edges[column] = width + max(headings[column].size, cell.size)
+    width = edges[column] + gap
   }
 
-  var table = unicode.format_table(rows, [:right, :right, :right, :right, :right, :right])
-  if listed < shortages.size { table.add("No bigger tank ran dry either.\n") }
-  table
+  var table = List.filled(width - gap, u8(' '))
+  table.reserve((listed.size + 1) * (width + bar_width + 1))
+  for column, heading in headings { put_text(edit table[..edges[column]], heading) }
+  table.push('\n')
+  for each in listed {
+    start = table.size
+    table.grow_by(width - gap, ' ')
+    put_row(edit table[start..], edges, period, each)
+    if each.dry_hours > 0 {
+      // This rounds up, so that any shortage at all can be seen.
+      table.grow_by(gap, ' ')
+      table.grow_by((bar_width * each.dry_hours).ceil_div(most_hours), '#')
+    }
+
+    table.push('\n')
+  }
+
+  if listed.size < shortages.size { table.extend("No bigger tank ran dry either.\n") }
+  table.into_text() else panic("the table is ASCII")
 }
 
-// Rounds up, so that any shortage at all can be seen.
-fn bar(hours: Size, most_hours: Size) -> Text {
-  if hours == 0 { "" } else { "#".repeat((bar_width * hours).ceil_div(most_hours)) }
+// Returns a cell for each column that's as wide as any in it.
+fn widest_cells(shortages: [Shortage]) -> List<Text> {
+  var tank = 0, years = 0, spells = 0, longest = 0, hours = 0
+  for each in shortages {
+    (tank, years) = (max(tank, each.tank), max(years, each.dry_years))
+    (spells, hours) = (max(spells, each.dry_spells), max(hours, each.dry_hours))
+    longest = max(longest, each.longest?.hours() else 0)
+  }
+
+  [
+    "{tank.with_commas()} L",
+    years.with_commas(),
+    spells.with_commas(),
+    duration(longest),
+    if longest > 0 { "2001-01-31" } else { "-" },
+    hours.with_commas(),
+  ]
+}
+
+fn put_row(edit line: [u8], edges: [Size], period: Period, row: Shortage) {
+  put_number(edit line[..edges[0]], row.tank, " L")
+  put_number(edit line[..edges[1]], row.dry_years, "")
+  put_number(edit line[..edges[2]], row.dry_spells, "")
+  put_number(edit line[..edges[5]], row.dry_hours, "")
+  spell = row.longest else {
+    put_text(edit line[..edges[3]], "-")
+    put_text(edit line[..edges[4]], "-")
+    return
+  }
+
+  days = spell.hours() / 24
+  put_number(edit line[..edges[3]], spell.hours() % 24, " h")
+  if days > 0 { put_number(edit line[..edges[3] - " 23 h".size], days, " d") }
+  put_text(edit line[..edges[4]], period.hour(spell.start).bytes()[.."2001-01-31".size])
+}
+
+// Writes the text at the end of `space`.
+inline fn put_text(edit space: [u8], text: [u8]) { space[space.size - text.size..].copy_from(text) }
+
+// Writes a number, with commas, and its unit at the end of `space`.
+inline fn put_number(edit space: [u8], number: Size, unit: Str) {
+  put_text(edit space, unit)
+  var at = space.size - unit.size, rest = number, digits = 0
+  loop {
+    at -= 1
+    space[at] = '0' + u8(rest % 10)
+    (rest, digits) = (rest / 10, digits + 1)
+    if rest == 0 { return }
+    if digits == 3 {
+      (at, digits) = (at - 1, 0)
+      space[at] = ','
+    }
+  }
 }
 
 fn duration(hours: Size) -> Text {
@@ -90,20 +148,33 @@ fn duration(hours: Size) -> Text {
 // Leaves out a goal that the record is too short to judge. Only whole years earn a dry one, so a
 // few extra days of record can't make a tank look better.
 fn suggestions(shortages: [Shortage], whole_years: Size) -> Text {
-  var rows = List<List<Text>>()
+  var rows = List<Suggestion>()
   for years in goals.filter(years => years <= whole_years) {
-    rows.push(suggestion("  in at most 1 year in {years}", shortages, whole_years / years))
+    rows.push(suggestion("in at most 1 year in {years}", shortages, whole_years / years))
   }
 
-  rows.push(suggestion("  never", shortages, 0))
-  "The smallest of these tanks that ran dry\n" + unicode.format_table(rows, [:left, :right])
+  rows.push(suggestion("never", shortages, 0))
+  goal_width = rows.map(row => row.goal.size).max() else 0
+  size_width = rows.map(row => row.size.size).max() else 0
+  var lines = "The smallest of these tanks that ran dry\n"
+  for row in rows {
+    lines.add("  {row.goal.pad_end(goal_width)}  {row.size.pad_start(size_width)}")
+    if row.longest is some(spell) {
+      lines.add("  (at worst for {duration(spell.hours())} on end)")
+    }
+
+    lines.add("\n")
+  }
+
+  lines
 }
 
-fn suggestion(goal: Str, shortages: [Shortage], max_dry_years: Size) -> List<Text> {
-  chosen = shortage.smallest_tank(shortages, max_dry_years) else return [goal, "none"]
-  size = "{chosen.tank.with_commas()} L"
-  longest = chosen.longest else return [goal, size]
-  [goal, size, "(at worst for {duration(longest.hours())} on end)"]
+data Suggestion { goal: Text, size: Text, longest: Spell? }
+
+fn suggestion(goal: Str, shortages: [Shortage], max_dry_years: Size) -> Suggestion {
+  chosen = shortage.smallest_tank(shortages, max_dry_years)
+    else return Suggestion { goal, size: "none", longest: none }
+  Suggestion { goal, size: "{chosen.tank.with_commas()} L", longest: chosen.longest }
 }
 
 fn cautions(record: Totals, holding: Holding, whole_years: Size) -> Text {

@@ -1,3 +1,5 @@
+import random
+import unicode
 import ./calendar { Hour }
 import ./units { Rain, Spell, max_litres, max_rain }
 
@@ -58,4 +60,50 @@ test "the largest numbers fit the overview" {
     Use   1,000,000 L a day, from a tank that starts full
 
     """
+}
+
+// The plain way to make the table, from a list of cells.
+fn plain_table(period: Period, shortages: [Shortage]) -> Text {
+  listed = min(shortages.count(each => each.dry_hours > 0) + 1, shortages.size)
+  most_hours = shortages.first()?.dry_hours else 0
+  var rows: List<List<Text>> = [["Tank", "Dry years", "Spells", "Longest", "From", "Dry hours"]]
+  for each in shortages[..listed] {
+    rows.push([
+      "{each.tank.with_commas()} L",
+      each.dry_years.with_commas(),
+      each.dry_spells.with_commas(),
+      each.longest.map(spell => duration(spell.hours())) else "-",
+      each.longest.map(spell => period.hour(spell.start).date.text()) else "-",
+      each.dry_hours.with_commas(),
+      bar(each.dry_hours, most_hours),
+    ])
+  }
+
+  var table = unicode.format_table(rows, [:right, :right, :right, :right, :right, :right])
+  if listed < shortages.size { table.add("No bigger tank ran dry either.\n") }
+  table
+}
+
+fn bar(hours: Size, most_hours: Size) -> Text {
+  if hours == 0 { "" } else { "#".repeat((bar_width * hours).ceil_div(most_hours)) }
+}
+
+test "the table is as a list of cells would make it" (seed: Int) {
+  var rng = random.new(seed), shortages = List<Shortage>(), tank = 0
+  period = steady_rain(20_000_000, 0).period
+  var hours = 10.pow(rng.below(8))
+  for _ in 0..rng.below(7) {
+    tank += rng.below(10.pow(rng.below(6)))
+    hours = rng.between(0, hours)
+    start = rng.below(10_000_000)
+    shortages.push(Shortage {
+      tank,
+      dry_hours: hours,
+      dry_spells: rng.between(0, hours),
+      dry_years: rng.between(0, hours),
+      longest: if hours > 0 { Spell { start, end: start + rng.between(1, hours) } } else { none },
+    })
+  }
+
+  expect shortage_table(period, shortages) == plain_table(period, shortages)
 }

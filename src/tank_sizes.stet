@@ -14,6 +14,11 @@ pub fn TankSizes.usual() -> TankSizes {
 
 // Returns each size once, from the smallest up.
 pub fn TankSizes.list(self) -> List<Litres> {
+  if @ranges is [only] {
+    count = (only.last - only.first) / only.step + 1
+    return List.filled_by(count, index => Litres(only.first + index * only.step))
+  }
+
   var sizes = Set<Litres>()
   for range in @ranges {
     for size in range.first..=range.last by range.step { sizes.add(size) }

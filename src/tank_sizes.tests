@@ -3,6 +3,11 @@ test "sizes come out in order and once each, and a range stops at or before its 
   expect TankSizes.read("1-1000000/999999")?.list() == [1, 1_000_000]
 }
 
+test "one range lists the same sizes as it does twice over" (first: u8, extra: u8, step: u8) {
+  range = "{first}-{Int(first) + extra}/{1 + step % 9}"
+  expect TankSizes.read(range)?.list() == TankSizes.read("{range},{range}")?.list()
+}
+
 test "the usual sizes read back as they're written" {
   expect TankSizes.usual().text() == "500-150000/500"
   expect TankSizes.read("500-150000/500") == TankSizes.usual()

@@ -1,0 +1,24 @@
+import random
+import ./samples { any_holding, any_record }
+import ./shortage { Survey }
+import ./units { Hours, Litres }
+
+test "shortages are written as plain formatting would" (seed: Int) {
+  var rng = random.new(seed)
+  record = any_record(rng.between(1, 500), edit rng)
+  period = record.period
+  tanks = List.filled_by([0, 1, 20, 3000][rng.below(4)], index => Litres(3 * index))
+  var survey = Survey.new(any_holding(edit rng), tanks)
+  survey.add(record.showers, year => period.start.year_end(year))
+  shortages = survey.finish(Hours(period.hours), year => period.start.year_end(year))
+
+  var plain = "litres,dry_years,dry_spells,dry_hours,longest_spell_hours,longest_spell_start\n"
+  for each in shortages.list() {
+    longest = each.longest.map(spell => "{spell.hours()},{period.hour(spell.start)}") else "0,"
+    plain.add("{each.tank},{each.dry_years},{each.dry_spells},{each.dry_hours},{longest}\n")
+  }
+
+  var file = List<u8>()
+  write_shortages(period, shortages, piece => file.extend(piece))
+  expect file == plain.bytes
+}
