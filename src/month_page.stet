@@ -6,6 +6,7 @@
 import masks
 import time { Date }
 import ./calendar { Hour, month_word, two_digits }
+import ./divisor { Divisor }
 import ./units { Hours, Rain, Shower }
 
 const vector_bytes = 64
@@ -21,7 +22,7 @@ type LineSize = Int where time_bytes < it <= longest_line
 
 // The lines of a rainless month, as one file spells them. Each has zero bytes in place of its first
 // word, so that the same page serves for every month.
-pub type MonthPage { text: List<u8>, line_size: LineSize }
+pub type MonthPage { text: List<u8>, line_size: LineSize, by_line_size: Divisor }
 
 // The lines have `separator` between the date and the hour, and `zero` between the comma and the
 // LF. Returns none if they would be unusually long.
@@ -38,7 +39,7 @@ pub fn MonthPage.of(separator: u8, zero: [u8]) -> MonthPage? {
   }
 
   text.grow_by(vector_bytes, 0)
-  MonthPage { text, line_size }
+  MonthPage { text, line_size, by_line_size: Divisor.of(u32(line_size)) }
 }
 
 // How far reading has come: the last hour that was read, and how many there have been.
@@ -83,7 +84,6 @@ simd fn MonthPage.read_month(
   lines: Lines,
   edit showers: List<Shower>,
 ) -> (Size, Line) {
-  page = @text[..]
   line_size = @line_size
   stride = vector_bytes / line_size * line_size
 
@@ -93,29 +93,25 @@ simd fn MonthPage.read_month(
   var blanks = [u8(0); vector_bytes]
   for k in 0..vector_bytes { blanks[k] = words[k] }
 
+  page = @text[..lines.end * line_size + vector_bytes - 1]
+  first_hour = lines.first_hour - lines.first - 1
+  last_start = input.size - longest_line
   var at: Size = 0, line = lines.first
   while line < lines.end {
-    expected = page[line * line_size..lines.end * line_size + vector_bytes - 1]
-    rainless = u32(matching_bytes(input[at..], expected, blanks, stride)) / u32(line_size)
-    skipped = min(Int(rainless), lines.end - line)
-    at += skipped * line_size
-    line += skipped
+    matching = matching_bytes(input[at..], page[line * line_size..], blanks, stride)
+    rainless = min(@by_line_size.divide(matching), lines.end - line)
+    at += rainless * line_size
+    line += rainless
 
+    // Then comes a storm, up to and including its first hour with no rain.
     while line < lines.end {
-      if at + longest_line > input.size { return (at, line) }
-      text = input[at..at + longest_line]
-      if text.load_le64(0) != month or text.load_le64(8) != page.load_le64(line * line_size + 8) {
-        return (at, line)
-      }
-
-      (rain, size) = read_amount(text[time_bytes..]) else return (at, line)
-      if rain > 0 {
-        showers.push(Shower { hour: Hours(lines.first_hour + line - lines.first), rain })
-      }
-
+      if at > last_start or input.load_le64(at) != month { return (at, line) }
+      if input.load_le64(at + 8) != page.load_le64(line * line_size + 8) { return (at, line) }
+      (rain, size) = read_amount(input[at + time_bytes..at + longest_line]) else return (at, line)
       at += time_bytes + size
       line += 1
       if rain == 0 { break }
+      showers.push(Shower { hour: Hours(line + first_hour), rain })
     }
   }
 
@@ -147,12 +143,16 @@ inline fn matching_bytes(
 inline fn read_amount(text: [u8]) -> (Rain, Size)? {
   require text.size == longest_line - time_bytes
 
-  // Most are like ",1.2\n".
-  word = text.load_le64(0) ^ 0x0a_30_2e_30_2c
-  (units, tenths) = ((word >> 8) & 0xff, (word >> 24) & 0xff)
-  if ((word & 0xff_00_ff_00_ff) == 0) & (units < 10) & (tenths < 10) {
-    return (Rain(1000 * units + 100 * tenths), 5)
+  // Most are like ",1.2\n" or ",1\n". Where they match, `word` has each digit's value, and zeros
+  // for the rest. Adding 6 to a digit's byte leaves it below 16 only if it is one.
+  word = u64(text.load_le32(0) ^ 0x30_2e_30_2c)
+  misfits = word | (word + 0x06_00_06_00)
+  if (misfits & 0xf0_ff_f0_ff) == 0 and text[4] == '\n' {
+    // The product has ten times the first digit plus the second in its fifth byte.
+    return (Rain(100 * (((word * 0x0a_00_01_00) >> 32) & 0xff)), 5)
   }
+
+  if (misfits & 0xf0_ff) == 0 and text[2] == '\n' { return (Rain(1000 * ((word >> 8) & 0xf)), 3) }
 
   if text[0] != ',' or not text[1].is_digit() { return none }
   var at: Size = 1, micrometres = 0
