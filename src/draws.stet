@@ -1,10 +1,11 @@
-// Cuts a record into draws, and finds a tank's level at each with the scan.
+// Finds a tank's level after every shower with the scan, and picks out the draws.
 //
 // A draw is some hours that all take water from the tank, with no rain after the first. Between
 // draws are hours that add water or leave it as it is. Fifty years have only some thousands.
+import masks
 import ./holding { Holding }
 import ./scan
-import ./units { Change, Hours, Shower, Volume, max_volume }
+import ./units { Change, Hours, Rain, Shower, Volume, max_volume, volume_of }
 
 pub data Draw {
   start: Hours,
@@ -16,107 +17,149 @@ pub data Draw {
 
   // The millilitres of rain in its first hour.
   drizzle: Volume,
+
+  start_level: Volume,
+  end_level: Volume,
 }
+
+// Showers are scanned this many at a time, which is one for each bit of a mask.
+const batch_size = 64
 
 pub type Draws {
   holding: Holding,
   capacity: Volume,
 
-  // The draws that haven't been passed on are the first `count`, and the rest is spare room. Those
-  // whose runs are over are the first `ready`.
-  draws: List<Draw> = [],
-  count: Size = 0,
+  // The last shower, whose draw isn't over, and the level before it. The record is taken to begin
+  // with a shower of no rain, which any real one in that hour cuts down to nothing.
+  last: Shower = Shower { hour: 0, rain: 0 },
+  level: Volume,
+
+  // The draws that haven't been passed on. Those whose runs are over are the first `ready`.
+  found: List<Draw> = [],
   ready: Size = 0,
-
-  // For each draw, the gain before it and then its loss, and the level after each of those.
-  changes: List<Change> = [],
-  levels: List<Volume> = [],
-
-  // The level after the last draw that was passed on.
-  level: Volume = 0,
-
-  // The draw that the next shower will end, and the gain before it. The first gain fills the tank.
-  start: Hours = 0,
-  drizzle: Volume = 0,
-  gain: Volume = max_volume,
 }
 
+// The tank starts full.
 pub fn Draws.new(holding: Holding, capacity: Volume) -> Draws {
   require holding.daily_use > 0  // Otherwise no hour takes any water.
 
-  Draws { holding, capacity }
-}
-
-fn Draws.make_room(edit self, more: Size) {
-  @draws.grow_to(@count + more, Draw { start: 0, end: 0, run_end: 0, drizzle: 0 })
-  @changes.grow_to(2 * (@count + more), 0)
+  Draws { holding, capacity, level: capacity }
 }
 
 // Takes the record's next showers.
 pub fn Draws.add(edit self, showers: [Shower]) {
-  @make_room(showers.size)
-  holding = @holding
-  var count = @count, ready = @ready, start = @start, drizzle = @drizzle, gain = @gain
+  known = @found.size
+  for batch in showers.chunks(batch_size) { @add_batch(batch) }
 
-  // What the weather does next can't be predicted, so this has no branches. It writes a draw for
-  // every shower, and only counts those that have some hours.
-  for shower in showers {
-    @draws[count] = Draw { start, end: shower.hour, run_end: 0, drizzle }
-    @changes[2 * count] = gain
-    has_hours = start < shower.hour
-    count += Int(has_hours)
-
-    change = holding.change_in(shower.hour, shower.rain)
-    is_gain = change >= 0
-    gain = min(gain * i32(not has_hours) + max(change, 0), max_volume)
-    start = shower.hour + i32(is_gain)
-    drizzle = Volume(shower.rain * holding.roof * Int(not is_gain))
-    ready = max(ready, count * Int(is_gain))
+  // The last run may go on, but the earlier ones are over.
+  for index in reverse max(known, 1)..@found.size {
+    if @found[index - 1].end < @found[index].start {
+      @ready = index
+      return
+    }
   }
-
-  (@count, @ready, @start, @drizzle, @gain) = (count, ready, start, drizzle, gain)
 }
 
 // Ends the record, after this many hours.
 pub fn Draws.finish(edit self, hours: Hours) {
-  if @start < hours {
-    @make_room(1)
-    @draws[@count] = Draw { start: @start, end: hours, run_end: 0, drizzle: @drizzle }
-    @changes[2 * @count] = @gain
-    @count += 1
+  @add_batch([Shower { hour: hours, rain: 0 }])
+  @ready = @found.size
+}
+
+// Scans the last shower and all of these but the last, each of which the next one ends.
+simd fn Draws.add_batch(edit self, showers: [Shower]) {
+  require 1 <= showers.size <= batch_size
+
+  var hours = [Hours(0); batch_size + 1], rain = [Rain(0); batch_size + 1]
+  (hours[0], rain[0]) = (@last.hour, @last.rain)
+  for k, shower in showers { (hours[k + 1], rain[k + 1]) = (shower.hour, shower.rain) }
+  effects = Effects.of(hours, rain, @holding)
+
+  var changes = [Change(0); 2 * batch_size], levels = [Volume(0); 2 * batch_size]
+  for k in 0..batch_size {
+    (changes[2 * k], changes[2 * k + 1]) = (effects.gains[k], -effects.losses[k])
   }
 
-  @ready = @count
+  scan.find_levels(changes, @level, @capacity, edit levels)
+
+  in_use = u64.max_value() >> (batch_size - showers.size)
+  var draws = masks.bitmask_x64(k => effects.losses[k] > 0) & in_use
+  while draws != 0 {
+    k = masks.first_set_bit(draws)
+    draws = masks.clear_first_set_bit(draws)
+    @found.push(Draw {
+      start: effects.starts[k],
+      end: hours[k + 1],
+      run_end: hours[k + 1],
+      drizzle: effects.drizzles[k],
+      start_level: levels[2 * k],
+      end_level: levels[2 * k + 1],
+    })
+  }
+
+  (@last, @level) = (showers[showers.size - 1], levels[2 * showers.size - 1])
 }
 
-// Passes on the draws whose runs are over, with two levels for each: at its start and at its end.
-pub inline fn Draws.pass_on(edit self, handle: fn([Draw], [Volume])) {
-  ready = @ready
-  if ready == 0 { return }
-  @find_levels()
-  handle(@draws[..ready], @levels[..2 * ready])
-
-  @draws.copy_items(ready, 0, @count - ready)
-  @changes.copy_items(2 * ready, 0, 2 * (@count - ready))
-  (@count, @ready) = (@count - ready, 0)
+// Each shower is two changes: what its hour gains, and then all that's lost until the next shower.
+// Both stop at `max_volume`, which fills or empties any tank. A loss is a draw, with that start and
+// drizzle.
+type Effects {
+  gains: [Volume; batch_size] = [0; batch_size],
+  losses: [Volume; batch_size] = [0; batch_size],
+  starts: [i32; batch_size] = [0; batch_size],
+  drizzles: [Volume; batch_size] = [0; batch_size],
 }
 
-// Also fills in the ready draws' losses, and where their runs end.
-fn Draws.find_levels(edit self) {
-  (holding, ready) = (@holding, @ready)
+// Less an hour's use, this is still over `max_volume`. Plus some, it still fits in a lane.
+const plenty = max_volume + max_volume / 2
+
+// The lanes that a short batch leaves over have hours that go back to 0, and meaningless effects.
+inline fn Effects.of(
+  hours: [Hours; batch_size + 1],
+  rain: [Rain; batch_size + 1],
+  holding: Holding,
+) -> Effects {
+  // Every hour uses `base` millilitres, and `odd` hours of each day use one more. Counting those
+  // apart, in a loop of their own, keeps the division to 32 bits, which vector code can do.
+  daily = u32(volume_of(holding.daily_use))
+  (base, odd) = (daily / 24, daily % 24)
+  var odd_during = [i32(0); batch_size], odd_after = [i32(0); batch_size]
+  for k in 0..batch_size {
+    (hour, next) = (u32(hours[k]), u32(hours[k + 1]))
+    so_far = i32((hour + 1) * odd / 24)
+    odd_during[k] = so_far - i32(hour * odd / 24)
+    odd_after[k] = i32(next * odd / 24) - so_far
+  }
+
+  var runoffs = [i32(0); batch_size], base_after = [i32(0); batch_size]
+  for k in 0..batch_size {
+    runoffs[k] = i32(min(Int(rain[k]) * holding.roof, plenty))
+    base_after[k] = i32((Int(hours[k + 1] - hours[k] - 1) * base).clamp(-plenty, plenty))
+  }
+
+  var effects = Effects {}
+  for k in 0..batch_size {
+    change = runoffs[k] - i32(base) - odd_during[k]
+    effects.gains[k] = change.clamp(0, max_volume)
+    effects.losses[k] = (base_after[k] + odd_after[k] - min(change, 0)).clamp(0, max_volume)
+    effects.starts[k] = hours[k] + i32(change >= 0)
+    effects.drizzles[k] = if change < 0 { runoffs[k] } else { 0 }
+  }
+
+  effects
+}
+
+// Passes on the draws whose runs are over.
+pub inline fn Draws.pass_on(edit self, handle: fn([Draw])) {
+  if @ready == 0 { return }
+  edit ready = @found[..@ready]
   var next_start: Hours = 0, run_end: Hours = 0
-  for index in reverse 0..ready {
-    edit draw = @draws[index]
+  for edit draw in reverse ready {
     run_end = if draw.end == next_start { run_end } else { draw.end }
-    draw.run_end = run_end
-    next_start = draw.start
-
-    // A loss of `max_volume` empties any tank.
-    loss = holding.used_before(draw.end) - holding.used_before(draw.start) - draw.drizzle
-    @changes[2 * index + 1] = Change(-min(loss, max_volume))
+    (draw.run_end, next_start) = (run_end, draw.start)
   }
 
-  @levels.grow_to(2 * ready, 0)
-  scan.find_levels(@changes[..2 * ready], @level, @capacity, edit @levels[..2 * ready])
-  @level = @levels[2 * ready - 1]
+  handle(ready)
+  @found.remove_range(0, @ready)
+  @ready = 0
 }

@@ -12,28 +12,22 @@ test "draws are just the hours that take water, at the plain levels" (seed: Int,
   if holding.daily_use == 0 { return }
   capacity = size % [1000, 1_000_000, max_volume + 1][rng.below(3)]
 
-  var draws = Draws.new(holding, Volume(capacity)), found = List<Draw>(), levels = List<Volume>()
-  for showers in record.showers.chunks(rng.between(1, 40)) {
+  var draws = Draws.new(holding, Volume(capacity)), found = List<Draw>()
+  for showers in record.showers.chunks(rng.between(1, 150)) {
     draws.add(showers)
-    draws.pass_on((more, their_levels) => {
-      found.extend(more)
-      levels.extend(their_levels)
-    })
+    draws.pass_on(more => found.extend(more))
   }
 
   draws.finish(Hours(record.period.hours))
-  draws.pass_on((more, their_levels) => {
-    found.extend(more)
-    levels.extend(their_levels)
-  })
+  draws.pass_on(more => found.extend(more))
 
   changes = holding.changes(record.hourly())
   expect found.flat_map(draw => hours_between(draw.start, draw.end))
     == hours_between(0, changes.size).filter(hour => changes[hour] < 0)
 
   level_before = [Volume(capacity)] + plain.levels(changes, Volume(capacity))
-  expect levels == found.flat_map(draw => [level_before[draw.start], level_before[draw.end]])
   for draw in found {
+    expect (draw.start_level, draw.end_level) == (level_before[draw.start], level_before[draw.end])
     later = changes[draw.start..]
     expect draw.run_end == draw.start + (later.find_where(change => change >= 0) else later.size)
   }

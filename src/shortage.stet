@@ -23,14 +23,14 @@ pub fn Survey.new(holding: Holding, tanks: [Litres]) -> Survey {
   Survey { draws, sweep: Sweep.new(holding, tanks) }
 }
 
-// This many at a time keeps the draws and their levels in the fastest cache.
+// This many at a time keeps the draws in the fastest cache.
 const showers_at_once = 256
 
 pub fn Survey.add(edit self, showers: [Shower], year_end: fn(Size) -> Size) {
   edit draws = @draws else return
   for batch in showers.chunks(showers_at_once) {
     draws.add(batch)
-    draws.pass_on((ready, levels) => @sweep.add(ready, levels, year_end))
+    draws.pass_on(ready => @sweep.add(ready, year_end))
   }
 }
 
@@ -38,7 +38,7 @@ pub fn Survey.add(edit self, showers: [Shower], year_end: fn(Size) -> Size) {
 pub fn Survey.finish(take self, hours: Hours, year_end: fn(Size) -> Size) -> Shortages {
   if edit @draws is some(draws) {
     draws.finish(hours)
-    draws.pass_on((ready, levels) => @sweep.add(ready, levels, year_end))
+    draws.pass_on(ready => @sweep.add(ready, year_end))
   }
 
   (take @sweep).finish()

@@ -134,7 +134,7 @@ test "the largest changes give the plain simulation's shortages" (seed: Int) {
 }
 
 test "a spell can start or end anywhere among the showers that are taken at once" {
-  start = each(0, 255, 256, 257)
+  start = each(0, 63, 64, 255, 256, 257)
   end = each(258, 512, 513, 1023, 1024)
   changes = List.filled_by(1024, hour => SmallChange(if start <= hour < end { -1 } else { 0 }))
   [found] = measure_litres(changes, [0]) else panic("one tank has one shortage")

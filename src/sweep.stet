@@ -59,10 +59,10 @@ pub fn Sweep.new(holding: Holding, tanks: [Litres]) -> Sweep {
   Sweep { holding, tallies, layers: [bottom] }
 }
 
-// Takes the next whole runs of draws, and the largest tank's level at the start and end of each.
+// Takes the next whole runs of draws, with the largest tank's levels.
 // `year_end` gives the hour after the record's year with that index.
-pub fn Sweep.add(edit self, draws: [Draw], levels: [Volume], year_end: fn(Size) -> Size) {
-  require levels.size == 2 * draws.size, @holding.daily_use > 0
+pub fn Sweep.add(edit self, draws: [Draw], year_end: fn(Size) -> Size) {
+  require @holding.daily_use > 0
 
   holding = @holding
   daily = Divisor.of(u32(volume_of(holding.daily_use)))
@@ -70,8 +70,8 @@ pub fn Sweep.add(edit self, draws: [Draw], levels: [Volume], year_end: fn(Size) 
   var top = @layers.pop() else panic("the bottom layer stays")
   var level = @level, run_end: Hours = 0, dry: Size = 0, dry_since: Hours = 0
   var new_year = year_end(@year)
-  for index, draw in draws {
-    peak = levels[2 * index]
+  for draw in draws {
+    peak = draw.start_level
     if draw.start >= run_end {
       // The gain before this run makes a new layer, which takes in those whose peaks it reaches.
       var floor: i32 = level
@@ -119,7 +119,7 @@ pub fn Sweep.add(edit self, draws: [Draw], levels: [Volume], year_end: fn(Size) 
       new_year = year_end(@year)
     }
 
-    level = levels[2 * index + 1]
+    level = draw.end_level
     top.dry = u32(dry)
     tallies[dry].hours += draw.end - dry_since
     tallies[dry].spells += i32(draw.end == run_end)
