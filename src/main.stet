@@ -2,10 +2,10 @@
 import cli
 import io
 import system
-import ./calendar { Hour }
 import ./csv_output
 import ./holding { Holding, SquareMetres }
-import ./rainfall { Record, Totals }
+import ./rainfall { Record }
+import ./reading
 import ./report
 import ./shortage { Survey }
 import ./tank_sizes { TankSizes }
@@ -53,22 +53,14 @@ data WeatherOptions {
 
 WeatherOptions is cli.Cli { annual_rain as "--annual-rain MM" }
 
-// Reads standard input if there's no path.
-fn read_rainfall(path: Path?, handle: fn(Hour, [Shower])) -> Totals {
-  var parser = rainfall.Parser.new(), input = io.reader_or_stdin(path)
-  while input.fill(1) > 0 {
-    parser.add(input.buffered(), handle)
-    input.skip(input.buffered().size)
-  }
-
-  parser.finish(handle)
-}
-
 fn print_sizes(path: Path?, options: SizeOptions) {
   holding = Holding { roof: options.roof, daily_use: options.use }
-  var survey = Survey.new(holding, options.tanks.list())
-  record =
-    read_rainfall(path, (start, showers) => survey.add(showers, year => start.year_end(year)))
+  (survey, record) = reading.read(
+    path,
+    Survey.new(holding, options.tanks.list()),
+    (edit survey, start, showers) => survey.add(showers, year => start.year_end(year)),
+  )
+
   period = record.period
   shortages = survey.finish(Hours(period.hours), year => period.start.year_end(year))
   if options.csv {
@@ -82,8 +74,7 @@ fn print_sizes(path: Path?, options: SizeOptions) {
 // This keeps the whole record, so that nothing is printed for a file that turns out to be bad.
 fn print_levels(path: Path?, options: LevelsOptions) {
   holding = Holding { roof: options.roof, daily_use: options.use }
-  var showers = List<Shower>()
-  totals = read_rainfall(path, (_, more) => showers.extend(more))
+  (showers, totals) = reading.read(path, List<Shower>(), (edit all, _, more) => all.extend(more))
   record = Record { period: totals.period, showers }
   io.with_stdout(add => csv_output.write_levels(record, holding, volume_of(options.tank), add))
 }

@@ -47,7 +47,7 @@ pub data Progress { latest: Hour, hours: Hours }
 
 // Reads the whole lines that `input` starts with, for as long as each is plainly the next hour's.
 // Returns how many bytes they take.
-pub fn MonthPage.read(
+pub fn MonthPage.read_lines(
   self,
   input: [u8],
   edit progress: Progress,

@@ -3,10 +3,11 @@
 //     time,rain_mm
 //     2001-01-01T00:00,0
 //     2001-01-01T01:00,1.2
+import time
 import ./calendar { Hour, Period }
 import ./month_page { MonthPage, Progress }
 import ./timed_lines { Cell, TimedLines }
-import ./units { Rain, Shower }
+import ./units { Hours, Rain, Shower }
 
 const header = "time,rain_mm"
 const byte_order_mark = "\u{feff}"
@@ -79,6 +80,7 @@ pub type Parser {
   line_number: Size = 0,
   has_header: Bool = false,
   start: Hour? = none,
+  first_index: Hours = 0,
   progress: Progress? = none,
 
   // The showers that haven't been passed on, and all the rain in those that have.
@@ -89,7 +91,7 @@ pub type Parser {
   unfinished: List<u8> = [],
 
   // What the lines will look like, to judge by the first hour's.
-  page: MonthPage? = none,
+  page: Frozen<MonthPage>? = none,
 }
 
 pub fn Parser.new() -> Parser { Parser {} }
@@ -132,7 +134,7 @@ fn Parser.add_usual_lines(edit self, lines: [u8]) -> Size {
   page = @page else return 0
   edit progress = @progress else return 0
   hours_before = progress.hours
-  bytes = page.read(lines, edit progress, edit @showers)
+  bytes = page.read_lines(lines, edit progress, edit @showers)
   @line_number += progress.hours - hours_before
   bytes
 }
@@ -144,7 +146,7 @@ fn Parser.add_ended_line(edit self, line: [u8]) {
   if not had_hours and @start is not none {
     ending = if line.ends_with("\r") { "0\r" } else { "0" }
     zero = if @showers.is_empty() { line["2001-01-31T09:00,".size..] } else { ending.bytes }
-    @page = MonthPage.of(line["2001-01-31".size], zero)
+    @page = MonthPage.of(line["2001-01-31".size], zero).map(page => Frozen.of(page))
   }
 }
 
@@ -163,17 +165,25 @@ fn Parser.add_line(edit self, text: [u8]) {
 }
 
 fn Parser.add_hour(edit self, line: [u8]) {
-  (time, some(amount)) = line.cut(',') else fail Problem.bad_time
-  hour = Hour.parse(time) else fail Problem.bad_time
+  (hour_text, some(amount)) = line.cut(',') else fail Problem.bad_time
+  hour = Hour.parse(hour_text) else fail Problem.bad_time
   if @progress is some(so_far) and not hour.follows(so_far.latest) {
     fail Problem.not_next_hour(so_far.latest, hour)
   }
 
   rain = parse_rain(amount) else fail Problem.bad_rain
-  index = @progress?.hours else 0
+  index = @progress?.hours else @begin_with(hour)
   if rain > 0 { @showers.push(Shower { hour: index, rain }) }
-  if @start is none { @start = hour }
   @progress = Progress { latest: hour, hours: index + 1 }
+}
+
+// Returns this hour's index in the record. It's only past 0 for the parser of a part.
+fn Parser.begin_with(edit self, hour: Hour) -> Hours {
+  start = @start else hour
+  @start = start
+  index = 24 * time.days_between(start.date, hour.date) + hour.of_day - start.of_day
+  @first_index = Hours.of(index) else fail Problem.not_next_hour(start, hour)
+  @first_index
 }
 
 fn parse_rain(text: [u8]) -> Rain? {
@@ -187,4 +197,47 @@ pub fn Parser.finish(take self, handle: fn(Hour, [Shower])) -> Totals {
   @pass_on(handle)
   (some(start), some(progress)) = (@start, @progress) else fail Error.no_hours
   Totals { period: Period { start, hours: progress.hours }, rain: @rain }
+}
+
+// Some of a file's bytes, which are parsed without waiting for the ones before them.
+pub type Part {
+  size: Size = 0,
+
+  // The bytes up to and including the first LF, which end a line that may have begun earlier.
+  head: List<u8> = [],
+
+  // This reads the rest. It's none once that has proved bad, or if the record's start wasn't known.
+  rest: Parser?,
+}
+
+// Returns an empty part, for bytes anywhere later in this file.
+pub fn Parser.new_part(self) -> Part {
+  if @start is none { return Part { rest: none } }
+  Part { rest: Parser { line_number: 1, has_header: true, start: @start, page: @page } }
+}
+
+pub fn Part.add(edit self, piece: [u8]) {
+  @size += piece.size
+  head_size = if @head.last() == '\n' { 0 } else { min(piece.find_or_end('\n') + 1, piece.size) }
+  @head.extend(piece[..head_size])
+  edit rest = @rest else return
+
+  // `join` leaves a bad part to be read again, since only then is the line's number known.
+  rest.add_lines(piece[head_size..]) catch _ { @rest = none }
+}
+
+// Takes the part that comes next in the file, and returns how many of its bytes that has dealt
+// with. If it's not all of them, the others have to be passed to `add`.
+pub fn Parser.join(edit self, part: Part, handle: fn(Hour, [Shower])) -> Size {
+  @add(part.head, handle)
+  rest = part.rest else return part.head.size
+  (some(start), some(so_far), some(later)) =
+    (@start, @progress, rest.progress) else return part.head.size
+  if rest.first_index != so_far.hours { return part.head.size }
+
+  handle(start, rest.showers)
+  @rain += rest.showers.sum(shower => Int(shower.rain))
+  @line_number += rest.line_number - 1
+  (@progress, @unfinished) = (later, rest.unfinished)
+  part.size
 }

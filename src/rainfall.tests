@@ -1,6 +1,6 @@
-import random { Rng }
+import random
 import ./calendar { Year }
-import ./samples { record_of }
+import ./samples { any_file, damage, record_of }
 
 fn parse(file: [u8]) -> Record { parse_in_pieces(file, file.size + 1) }
 
@@ -89,28 +89,6 @@ fn expect_plain_outcome(file: [u8], piece_size: Size) {
   expect found == (Outcome.accepted(parse_by_lines(file)) catch e { Outcome.refused(e) })
 }
 
-const amounts: List<Text> = [
-  "0.1", "9.9", "3", "12.5", "0.25", "0.254", "999.999", "1000", "1000.000", "0", "0.0", "007",
-  "1.", ".5", "+2", "1e2", "-0", "0.1000", "00001", "0.00000000000000000000000000000",
-]
-
-// A good file, which mostly keeps to one way of spelling its lines.
-fn any_file(start: Hour, hours: Size, edit rng: Rng) -> List<u8> {
-  (separators, endings) = (["T", " "], ["\n", "\r\n", "\n\n", "\r\n\r\n"])
-  (separator, ending) = (separators[rng.below(2)], endings[rng.below(2)])
-  zero = ["0", "0", "0.0", "0.000", "0.0000000", "0.00000000000"][rng.below(6)]
-  var file = concat([["", byte_order_mark][rng.below(2)], header, ending])
-  for index in 0..hours {
-    hour = start.plus(index) else break
-    is_odd = rng.below(40) == 0
-    file.extend(hour.text().replace("T", if is_odd { separators[rng.below(2)] } else { separator }))
-    file.extend(",{if rng.below(8) == 0 { amounts[rng.below(amounts.size)][..] } else { zero }}")
-    file.extend(if is_odd { endings[rng.below(4)] } else { ending })
-  }
-
-  file
-}
-
 test "any good file gives the plain way's record" (start: Hour, seed: Int, piece_size: u16) {
   var rng = random.new(seed)
   file = any_file(start, 1 + rng.below(1000), edit rng)
@@ -120,15 +98,7 @@ test "any good file gives the plain way's record" (start: Hour, seed: Int, piece
 test "a damaged file has the plain way's outcome" (start: Hour, seed: Int, byte: u8) {
   var rng = random.new(seed)
   var file = any_file(start, 1 + rng.below(100), edit rng)
-  at = rng.below(file.size)
-  match rng.below(5) {
-    0 => file[at] = byte
-    1 => file[at] = "0123456789.,\r\n"[rng.below(14)]
-    2 => file.insert(at, byte)
-    3 => file.remove_range(at, min(at + rng.below(22), file.size))
-    else => file.truncate(at)
-  }
-
+  damage(edit file, byte, edit rng)
   expect_plain_outcome(file, 1 + rng.below(3000))
 }
 

@@ -37,3 +37,37 @@ pub fn any_holding(edit rng: Rng) -> Holding {
     daily_use: [0, 1, 24, 120, 240, 240, rng.below(2000), max_litres][rng.below(8)],
   }
 }
+
+const amounts: List<Text> = [
+  "0.1", "9.9", "3", "12.5", "0.25", "0.254", "999.999", "1000", "1000.000", "0", "0.0", "007",
+  "1.", ".5", "+2", "1e2", "-0", "0.1000", "00001", "0.00000000000000000000000000000",
+]
+
+// A good file, which mostly keeps to one way of spelling its lines.
+pub fn any_file(start: Hour, hours: Size, edit rng: Rng) -> List<u8> {
+  (separators, endings) = (["T", " "], ["\n", "\r\n", "\n\n", "\r\n\r\n"])
+  (separator, ending) = (separators[rng.below(2)], endings[rng.below(2)])
+  zero = ["0", "0", "0.0", "0.000", "0.0000000", "0.00000000000"][rng.below(6)]
+  var file = concat([["", "\u{feff}"][rng.below(2)], "time,rain_mm", ending])
+  for index in 0..hours {
+    hour = start.plus(index) else break
+    is_odd = rng.below(40) == 0
+    file.extend(hour.text().replace("T", if is_odd { separators[rng.below(2)] } else { separator }))
+    file.extend(",{if rng.below(8) == 0 { amounts[rng.below(amounts.size)][..] } else { zero }}")
+    file.extend(if is_odd { endings[rng.below(4)] } else { ending })
+  }
+
+  file
+}
+
+// Makes one mistake in a file, which may use `byte`.
+pub fn damage(edit file: List<u8>, byte: u8, edit rng: Rng) {
+  at = rng.below(file.size)
+  match rng.below(5) {
+    0 => file[at] = byte
+    1 => file[at] = "0123456789.,\r\n"[rng.below(14)]
+    2 => file.insert(at, byte)
+    3 => file.remove_range(at, min(at + rng.below(22), file.size))
+    else => file.truncate(at)
+  }
+}
