@@ -7,6 +7,7 @@
 //
 // The dry tanks are always the smallest ones, so one number says which they are. Within a run of
 // draws it only grows, and only the hours in which it does take any work.
+import hint
 import ./divisor { Divisor }
 import ./draws { Draw }
 import ./holding { Holding }
@@ -17,13 +18,13 @@ import ./units {
 // What has happened while exactly some number of tanks were dry.
 data Tally {
   next_volume: i32,  // of the smallest tank that isn't among them
-  hours: Hours = 0,
-  spells: Hours = 0,  // the runs that ended with this many dry
-  years: Hours = 0,   // the years in which this was the most
+  hours: u32 = 0,
+  spells: u32 = 0,  // the runs that ended with this many dry
+  years: u32 = 0,   // the years in which this was the most
 
   // The longest time from when this many became dry to the end of that run.
-  longest_start: Hours = 0,
-  longest_hours: Hours = 0,
+  longest_start: u32 = 0,
+  longest_hours: u32 = 0,
 }
 
 // Water that's in the largest tank, above `floor`, since its level was at `peak`. `dry` is how many
@@ -36,15 +37,16 @@ pub type Sweep {
   // `tallies[n]` is for n dry tanks.
   tallies: List<Tally>,
 
-  // The newest is last, and the peaks go down. The first is below the bottom of the tank.
+  // The newest is at `top`, and the peaks go down. The first is below the bottom of the tank.
   layers: List<Layer>,
+  top: Int = 0,
 
   // The largest tank's level after the last draw.
   level: Volume = 0,
 
   // The year of the last draw, and the most tanks that have been dry in it.
   year: Size = 0,
-  most_dry: Size = 0,
+  most_dry: Int = 0,
 }
 
 pub fn Sweep.new(holding: Holding, tanks: [Litres]) -> Sweep {
@@ -66,78 +68,97 @@ pub fn Sweep.add(edit self, draws: [Draw], year_end: fn(Size) -> Size) {
 
   holding = @holding
   daily = Divisor.of(u32(volume_of(holding.daily_use)))
+  @layers.grow_to(@top + 1 + draws.size, Layer { floor: 0, peak: 0, dry: 0 })
+  edit layers = @layers[..]
   edit tallies = @tallies[..]
-  var top = @layers.pop() else panic("the bottom layer stays")
-  var level = @level, run_end: Hours = 0, dry: Size = 0, dry_since: Hours = 0
-  var new_year = year_end(@year)
+  var top = @top, level = @level, most_dry = @most_dry, new_year = year_end(@year)
+  var run = Run { end: 0, dry: 0, since: 0 }
   for draw in draws {
-    peak = draw.start_level
-    if draw.start >= run_end {
-      // The gain before this run makes a new layer, which takes in those whose peaks it reaches.
-      var floor: i32 = level
-      while top.peak <= peak {
-        floor = top.floor
-        top = @layers.pop() else panic("no level reaches the bottom layer's peak")
-      }
-
-      @layers.push(top)
-      top = Layer { floor, peak, dry: 0 }
-      (run_end, dry, dry_since) = (draw.run_end, 0, draw.start)
+    if draw.start >= run.end {
+      top = add_layer(edit layers, top, level, draw.start_level)
+      run = Run { end: draw.run_end, dry: 0, since: draw.start }
     }
 
     // Until the tank is empty, its level in this draw is `supply` less all the use so far.
-    supply = Int(peak) + draw.drizzle + holding.used_before(draw.start)
+    supply = Int(draw.start_level) + draw.drizzle + holding.used_before(draw.start)
     loop {
       end = Hours(min(draw.end, new_year))
       if end > draw.start {
         low = max(supply - holding.used_before(end), -1)
-        loop {
-          drawn = top.peak - max(low, top.floor)
-          while tallies[dry].next_volume < drawn {
-            hour = hour_past(supply - top.peak + tallies[dry].next_volume, daily)
-            tallies[dry].hours += hour - dry_since
-            (dry, dry_since) = (dry + 1, hour)
-            tallies[dry].offer_spell(hour, run_end)
-          }
-
-          if low >= top.floor { break }
-
-          // The tanks that were dry when the next layer was last drawn on are dry again at once.
-          hour = hour_past(supply - top.floor, daily)
-          top = @layers.pop() else panic("no level falls below the bottom layer")
-          tallies[dry].hours += hour - dry_since
-          (dry, dry_since) = (top.dry, hour)
-          tallies[dry].offer_spell(hour, run_end)
-        }
-
-        @most_dry = max(@most_dry, dry)
+        top = run.fall(edit tallies, layers, top, supply, low, daily)
+        most_dry = max(most_dry, run.dry)
       }
 
       if end == draw.end { break }
-      tallies[@most_dry].years += 1
-      (@year, @most_dry) = (@year + 1, 0)
+      tallies[most_dry].years += 1
+      (@year, most_dry) = (@year + 1, 0)
       new_year = year_end(@year)
     }
 
     level = draw.end_level
-    top.dry = u32(dry)
-    tallies[dry].hours += draw.end - dry_since
-    tallies[dry].spells += i32(draw.end == run_end)
-    dry_since = draw.end
+    layers[top].dry = u32(run.dry)
+    tallies[run.dry].spells += u32(draw.end == run.end)
+    tallies[run.dry].hours += u32(draw.end - run.since)
+    run.since = draw.end
   }
 
-  @layers.push(top)
-  @level = level
+  (@top, @level, @most_dry) = (top, level, most_dry)
+}
+
+// A gain makes a new layer, which takes in those whose peaks it reaches. Returns its index.
+inline fn add_layer(edit layers: [Layer], top: Int, level: Volume, peak: Volume) -> Int {
+  var below = top, floor: i32 = level
+  while layers[below].peak <= peak {
+    floor = layers[below].floor
+    below -= 1
+  }
+
+  (layers[below + 1].floor, layers[below + 1].peak) = (floor, peak)
+  below + 1
+}
+
+// The run that's under way: the hour after it, and how many tanks have been dry since which hour.
+type Run { end: Int, dry: Int, since: Int }
+
+// Follows the level down to `low`, from the layer at `top`. Returns the layer that it ends in.
+inline fn Run.fall(
+  edit self,
+  edit tallies: [Tally],
+  layers: [Layer],
+  top: Int,
+  supply: Int,
+  low: Int,
+  daily_use: Divisor,
+) -> Int {
+  var at = top
+  loop {
+    (floor, peak) = (layers[at].floor, layers[at].peak)
+    while tallies[@dry].next_volume < peak - max(low, floor) {
+      hour = hour_past(supply - peak + tallies[@dry].next_volume, daily_use)
+      @reach(edit tallies, @dry + 1, hour)
+    }
+
+    if low >= floor { return at }
+
+    // The tanks that were dry when the next layer was last drawn on are dry again at once.
+    at -= 1
+    @reach(edit tallies, layers[at].dry, hour_past(supply - floor, daily_use))
+  }
 }
 
 // Returns the hour in which the record's use so far first passes this many millilitres.
-inline fn hour_past(used: Int, daily_use: Divisor) -> Hours {
-  Hours(daily_use.divide(24 * used + 23))
-}
+inline fn hour_past(used: Int, daily_use: Divisor) -> Int { daily_use.divide(24 * used + 23) }
 
-// Spells have to be offered in order, so that the earliest wins a tie.
-inline fn Tally.offer_spell(edit self, start: Hours, end: Hours) {
-  if end - start > @longest_hours { (@longest_start, @longest_hours) = (start, end - start) }
+// Notes that this many tanks are dry from that hour on.
+inline fn Run.reach(edit self, edit tallies: [Tally], dry: Int, hour: Int) {
+  tallies[@dry].hours += u32(hour - @since)
+  (@dry, @since) = (dry, hour)
+
+  // The earliest spell wins a tie.
+  if @end - hour > tallies[dry].longest_hours {
+    hint.cold_path()
+    (tallies[dry].longest_start, tallies[dry].longest_hours) = (u32(hour), u32(@end - hour))
+  }
 }
 
 // Every tank's shortage, from the smallest up, in under half the memory of a list of them.
