@@ -12,7 +12,8 @@ pub fn each_block<E>(
   handle: fn([Volume]) fails E,
 ) {
   // A block is a whole number of days, so every one has the same use.
-  var changes = List.filled_by(block_hours, hour => holding.change_in(hour, 0))
+  rainless = List.filled_by(block_hours, hour => holding.change_in(hour, 0))
+  var changes = copy rainless
   var levels = [Volume(0); block_hours], level = capacity
   for first in 0..record.period.hours by block_hours {
     block = record.block(first)
@@ -21,7 +22,7 @@ pub fn each_block<E>(
     }
 
     scan.find_levels(changes[..block.hours], level, capacity, edit levels[..block.hours])
-    for each in block.showers { changes[each.hour - first] = holding.change_in(each.hour, 0) }
+    changes.copy_from(rainless)
 
     level = levels[block.hours - 1]
     handle(levels[..block.hours])

@@ -8,25 +8,26 @@ pub type Cell { head: u32, tail: u64, size: CellSize }
 
 type CellSize = Int where 2 <= it <= 12
 
-// "0000" to "1000".
-const four_digits: List<u32> = List.filled_by(1001, number => {
-  u32(two_digits(number / 100)) | (u32(two_digits(number % 100)) << 16)
+// How a number from 0 to 1000 is written: as four digits, and how many it needs.
+data Digits { four: u32, count: DigitCount }
+
+type DigitCount = u8 where 1 <= it <= 4
+
+const digits: List<Digits> = List.filled_by(1001, number => Digits {
+  four: number.zero_pad(4).bytes.load_le32(0),
+  count: DigitCount("{number}".size),
 })
 
 // Has all three decimal places, as in 1.500.
 pub inline fn Cell.of_thousandths(number: Volume) -> Cell {
-  whole = u32(number) / 1000
-  (thousands, ones, fraction) = (whole / 1000, whole % 1000, u32(number) % 1000)
+  (whole, thousands) = (u32(number) / 1000, u32(number) / 1_000_000)
+  (ones, fraction) = (digits[whole - 1000 * thousands], digits[u32(number) - 1000 * whole])
 
-  // The point takes the place of the fraction's leading 0.
-  tail = (u64(four_digits[ones]) >> 8) | (u64(four_digits[fraction] - '0' + '.') << 24)
-  digits = if thousands > 0 { 3 + digit_count(thousands) } else { digit_count(ones) }
-  Cell { head: four_digits[thousands], tail: tail | (u64('\n') << 56), size: digits + 5 }
-}
-
-// Returns how many digits a number below 10,000 has.
-inline fn digit_count(number: u32) -> Int {
-  if number < 10 { 1 } else if number < 100 { 2 } else if number < 1000 { 3 } else { 4 }
+  // The ones lose their leading 0, and the fraction's becomes the point.
+  padded = (u64(ones.four) >> 8) | (u64(fraction.four) << 24)
+  tail = padded ^ ((u64('0' ^ '.') << 24) | (u64('\n') << 56))
+  count = if thousands > 0 { 3 + Int(digits[thousands].count) } else { Int(ones.count) }
+  Cell { head: digits[thousands].four, tail, size: count + 5 }
 }
 
 // Has no more decimal places than it needs, as in 1.5 or 2.

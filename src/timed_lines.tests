@@ -30,12 +30,17 @@ test "lines are as plain formatting writes them" (start: Hour, numbers: List<Vol
 test "numbers of every length are written, with and without zeros at the end" {
   var numbers: List<Volume> = [0, max_volume]
   for power in 0..9 {
-    for digits in [1, 9, 12, 99, 101, 123_456] {
-      if Volume.of(digits * 10.pow(power)) is some(number) { numbers.extend([number - 1, number]) }
+    for leading in [1, 9, 12, 99, 101, 123_456] {
+      if Volume.of(leading * 10.pow(power)) is some(number) { numbers.extend([number - 1, number]) }
     }
   }
 
   expect_plain_lines(hour("2001-01-01T00:00"), numbers, 7)
+}
+
+test "every group of three digits is written" {
+  numbers = List.filled_by(1000, group => Volume(1_001_001 * group))
+  expect_plain_lines(hour("2001-01-01T07:00"), numbers, 1000)
 }
 
 test "times carry into new months and years, and reach the calendar's last hour" {
