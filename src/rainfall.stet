@@ -222,6 +222,11 @@ pub fn Part.add(edit self, piece: [u8]) {
   @head.extend(piece[..head_size])
   edit rest = @rest else return
 
+  // Room for a shower in every line of the first piece is usually enough for the whole part.
+  if @size == piece.size {
+    rest.showers.reserve(piece.size / "2001-01-31T09:00,1\n".size)
+  }
+
   // `join` leaves a bad part to be read again, since only then is the line's number known.
   rest.add_lines(piece[head_size..]) catch _ { @rest = none }
 }

@@ -23,15 +23,10 @@ pub fn Survey.new(holding: Holding, tanks: [Litres]) -> Survey {
   Survey { draws, sweep: Sweep.new(holding, tanks) }
 }
 
-// This many at a time keeps the draws in the fastest cache.
-const showers_at_once = 256
-
 pub fn Survey.add(edit self, showers: [Shower], year_end: fn(Size) -> Size) {
   edit draws = @draws else return
-  for batch in showers.chunks(showers_at_once) {
-    draws.add(batch)
-    draws.pass_on(ready => @sweep.add(ready, year_end))
-  }
+  draws.add(showers)
+  draws.pass_on(ready => @sweep.add(ready, year_end))
 }
 
 // Ends the record, after this many hours.

@@ -14,10 +14,16 @@ fn short_years(hours: Size) -> List<Year> {
   List.filled_by(hours.ceil_div(4), year => Year { start: 4 * year, end: 4 * year + 4 })
 }
 
-// Like `measure`, with years of the test's own.
-fn measure_in(record: Record, holding: Holding, years: [Year], tanks: [Litres]) -> List<Shortage> {
+// Like `measure`, with years of the test's own, and taking the showers some at a time.
+fn measure_in(
+  record: Record,
+  holding: Holding,
+  years: [Year],
+  tanks: [Litres],
+  at_once: Size = 256,
+) -> List<Shortage> {
   var survey = Survey.new(holding, tanks)
-  survey.add(record.showers, year => years[year].end)
+  for showers in record.showers.chunks(at_once) { survey.add(showers, year => years[year].end) }
   survey.finish(Hours(record.period.hours), year => years[year].end).list()
 }
 
@@ -87,8 +93,10 @@ test "a spell that's still going when the record ends is counted" {
 }
 
 fn expect_plain_shortages(record: Record, holding: Holding, years: [Year], tanks: [Litres]) {
-  expect measure_in(record, holding, years, tanks)
-    == plain_measure(holding.changes(record.hourly()), years, tanks)
+  expected = plain_measure(holding.changes(record.hourly()), years, tanks)
+  for at_once in [3, 256] {
+    expect measure_in(record, holding, years, tanks, at_once) == expected
+  }
 }
 
 test "any weather gives the plain simulation's shortages" (seed: Int) {
