@@ -32,7 +32,7 @@ pub fn Record.hourly(self) -> List<Rain> {
 }
 
 // Some of a record's hours, which are few enough to spread out in a small buffer.
-pub data Block { first: Size, hours: Size, showers: [Shower] }
+pub data Block { hours: Size, showers: [Shower] }
 
 // This is a whole number of days and of the scan's vectors, and its lines fit in a pipe's 64 KB.
 pub const block_hours = 84 * 24
@@ -43,7 +43,7 @@ pub fn Record.block(self, first: Size) -> Block {
 
   hours = min(block_hours, @period.hours - first)
   later = @showers[@showers.partition_point(shower => shower.hour < first)..]
-  Block { first, hours, showers: later[..later.partition_point(each => each.hour < first + hours)] }
+  Block { hours, showers: later[..later.partition_point(each => each.hour < first + hours)] }
 }
 
 // Passes the record's file to `add`, a piece at a time.
@@ -80,7 +80,7 @@ pub type Parser {
   line_number: Size = 0,
   has_header: Bool = false,
   start: Hour? = none,
-  first_index: Hours = 0,
+  first_index: Hours = 0,  // of the first hour that this has read, which is 0 except in a part
   progress: Progress? = none,
 
   // The showers that haven't been passed on, and all the rain in those that have.

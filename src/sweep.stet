@@ -1,13 +1,12 @@
 // Finds when every size of tank is dry, from the scanned levels of the largest alone.
 //
-// Take an hour in which the largest tank's level falls. Go back to the last time that it was as low
-// as it is now, and find its peak since. A smaller tank has missed none of the water that's been
-// drawn since that peak only if it can hold it all. So the tanks that are dry in this hour are
-// those that are smaller than the peak less the level, or all of them if the largest is dry.
+// Take an hour in which the largest tank's level falls. Go back to the last time that it was this
+// low, and find its peak since. Every tank has had to supply that whole fall, out of what it could
+// store of the rise before it. So the tanks that are dry in this hour are those that are smaller
+// than the peak less the level, or all of them if the largest is dry.
 //
 // The dry tanks are always the smallest ones, so one number says which they are. Within a run of
 // draws it only grows, and only the hours in which it does take any work.
-import hint
 import ./divisor { Divisor }
 import ./draws { Draw }
 import ./holding { Holding }
@@ -156,7 +155,6 @@ inline fn Run.reach(edit self, edit tallies: [Tally], dry: Int, hour: Int) {
 
   // The earliest spell wins a tie.
   if @end - hour > tallies[dry].longest_hours {
-    hint.cold_path()
     (tallies[dry].longest_start, tallies[dry].longest_hours) = (u32(hour), u32(@end - hour))
   }
 }
