@@ -3,15 +3,16 @@
 # nothing with it.
 set -eu
 
-roof=100
-use=151  # This doesn't divide evenly among a day's hours.
 "$PROGRAM" weather > rain.csv
-"$PROGRAM" size rain.csv --roof $roof --use $use --csv > sizes.csv
 
-# There are 300 sizes, and none is dry for more hours than the one before it.
-awk -F, 'NR > 2 && $4 > previous { wrong = 1 } { previous = $4 } END { exit wrong || NR != 301 }' sizes.csv
+# Takes a roof, a daily use and a tank.
+check() {
+  roof=$1 use=$2 tank=$3
+  "$PROGRAM" size rain.csv --roof $roof --use $use --csv > sizes.csv
 
-for tank in 500 7500 30000 150000; do
+  # There are 300 sizes, and none is dry for more hours than the one before it.
+  awk -F, 'NR > 2 && $4 > previous { wrong = 1 } { previous = $4 } END { exit wrong || NR != 301 }' sizes.csv
+
   awk -F, -v roof=$roof -v use=$use -v tank=$tank '
     NR == 1 { level = full = 1000 * tank; print "time,litres"; next }
     {
@@ -36,4 +37,10 @@ for tank in 500 7500 30000 150000; do
   "$PROGRAM" levels rain.csv --roof $roof --use $use --tank $tank > levels.csv
   cmp expected.csv levels.csv
   grep "^$tank," sizes.csv | diff row -
-done
+}
+
+# This use doesn't divide evenly among a day's hours.
+for size in 500 7500 30000 150000; do check 100 151 $size; done
+
+# Here half of the showers are too light to meet an hour's use.
+check 50 1000 1500
