@@ -3,6 +3,9 @@
 ## Open questions
 - **What is a dry hour?** SPEC.md doesn't say. Here it's an hour whose use the tank and that hour's
   rain can't meet in full. A tank that ends an hour at exactly zero has met it, so it isn't dry yet.
+- **Does each size need a scan of its own?** SPEC.md calls for a vector prefix scan that yields
+  levels. `levels` scans every hour of its tank. `size` scans only its largest tank, and works out
+  the smaller ones' dry hours from those levels, exactly.
 
 ## Rules that must always hold
 1. Every level is exactly what a plain hour-by-hour simulation gives.
@@ -30,5 +33,6 @@
 - A rainfall file may have blank lines, CR LF, a byte-order mark, and a space in place of the T.
 - Made-up weather starts in 2001, and its rain is in tenths of a millimetre. `--annual-rain` is for a
   year with no drought, so the whole record averages a little less.
+- A command prints nothing until it has read the whole rainfall file, and names the first bad line.
 - A bad command line exits with 2. Rainfall that can't be read, or output that can't be written,
   exits with 1.

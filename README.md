@@ -57,13 +57,21 @@ places. A file name of `-` reads standard input.
 ## How it works
 
 Water is counted in whole millilitres. An hour adds a number to the level and clamps it, and two
-such steps compose into one (src/step.stet). src/scan.stet gives each of 32 vector lanes a stretch
-of the record, composes each stretch, finds where each starts with a prefix scan, and then works out
-32 hours' levels at a time. The sizes are shared among the cores.
+such steps compose into one (src/step.stet). src/scan.stet runs a prefix scan over the steps in a
+vector's 16 lanes, which yields 16 levels at a time.
 
-On a four-core Xeon, 50 years and 300 sizes take about 40 ms, most of it to read the file. On one
-core, finding the dry spells is 6 times as fast as the plain simulation with AVX2, and 11 times
-with AVX-512.
+- `levels` scans every hour.
+- `size` scans only the largest tank, with the hours between two showers as one step
+  (src/draws.stet). Which smaller tanks are dry follows from how far that one's level has fallen
+  since its peak, so one sweep measures them all (src/sweep.stet).
+- A file is read by comparing it, in vector code, with the text of a month that has no rain
+  (src/month_page.stet). The parts of a large one are read on all cores (src/reading.stet).
+
+On a four-core Xeon, with 50 years of weather, `size` takes about 2 ms for 300 sizes and 5 ms for
+15,000. `levels` and `weather` take about 5 ms, plus the time to store their output. Each needs
+about 3 MB. bench/load.sh runs 428 such commands in about a second:
+
+    PROGRAM=tmp/raintank bench/load.sh tmp/load
 
 ## What's proved, and what's tested
 
@@ -72,15 +80,17 @@ Proved, for every input:
   spells' lengths add up to the number of dry hours, and a bigger tank never spends more hours dry
   than a smaller one.
 - Two steps composed into one give the same level as the two in turn, and nothing in them overflows.
-- Each hour's change is its rain times the roof less its use, or enough to fill any tank if that's
-  less. A day's 24 hours use exactly the daily amount.
+- In the plain simulation, each hour's change is its rain times the roof less its use, or enough to
+  fill any tank if that's less. A day's 24 hours use exactly the daily amount.
 - Given each tank's count of dry years and the number allowed, the tank that's picked is the
   smallest within that number, and one is picked whenever there is one.
 
 Only tested:
-- **That the vector scan gives the plain simulation's levels and spells.** So the rule about bigger
-  tanks is proved of the plain simulation, and reaches the program's output through these tests.
-  They use generated and extreme inputs, and compare every level of 50 years, for four sizes, with a
-  separate simulation in awk.
-- Counting spells and dry years, how many dry years each goal allows, reading and writing files, the
-  made-up weather and the report's wording.
+- **That the vector scan gives the plain simulation's levels, and that the sweep gives its dry
+  hours, spells and years.** That includes the changes that they're fed. So the rules about use and
+  bigger tanks are proved of the plain simulation, and reach the program's output through these
+  tests. They use generated and extreme inputs, and compare every level and figure of 50 years, for
+  five tanks, with a separate simulation in awk.
+- Reading and writing files, the made-up weather and the report's table, each against a plain
+  version. Files are read good and damaged, in order and in parts.
+- How many dry years each goal allows, and the report's wording.
