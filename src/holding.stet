@@ -1,21 +1,55 @@
 // Turns rainfall into what each hour adds to a smallholding's tank, or takes from it.
-import ./units { Change, Hours, Litres, Rain, max_volume, volume_of }
+import ./units { Change, Hours, Litres, Rain, Shower, max_volume, rain_in, volume_of }
 
 pub type SquareMetres = Int where 0 <= it <= u32.max_value(), "has to be from 0 to 4,294,967,295"
 
 pub data Holding { roof: SquareMetres, daily_use: Litres }
 
+// The millilitres that are used in the record's first hours.
+pub spec fn Holding.total_use(self, hours: Int) -> Int { hours * (1000 * @daily_use) / 24 }
+
+// What an hour with this much rain adds to the tank. A gain stops at `max_volume`.
+pub spec fn Holding.net(self, hour: Int, rain: Rain) -> Change {
+  require hour >= 0
+
+  proof every_hour_uses_its_share(self, hour)
+
+  Change(min(rain * @roof - (@total_use(hour + 1) - @total_use(hour)), max_volume))
+}
+
+// The changes in the first hours of a record that has these showers.
+pub spec fn Holding.changes_from(self, showers: [Shower], hours: Int) -> [Change] {
+  opaque
+
+  require hours >= 0
+  claim result.size == hours
+  claim every hour in 0..hours { result[hour] == @net(hour, rain_in(showers, hour)) }
+
+  range_list(0, hours).map(hour => @net(hour, rain_in(showers, hour)))
+}
+
+pub proof fn every_hour_uses_its_share(holding: Holding, hour: Int) {
+  require hour >= 0
+
+  spec use = holding.total_use(hour + 1) - holding.total_use(hour)
+  claim 0 <= use and (24 * use - 1000 * holding.daily_use).abs() < 24
+}
+
 // Returns the millilitres that are used in this hour of the record. A day's use is spread as evenly
 // as whole millilitres allow.
 fn Holding.use_in(self, hour: Size) -> Int {
   claim 0 <= result and (24 * result - 1000 * @daily_use).abs() < 24
+  claim result == @total_use(hour + 1) - @total_use(hour)
 
   daily = Int(volume_of(@daily_use))
+  prove hour * daily == 24 * (hour / 24 * daily) + hour % 24 * daily
   (hour % 24 + 1) * daily / 24 - (hour % 24) * daily / 24
 }
 
 // Returns the millilitres that are used in all of the record's hours before this one.
 pub inline fn Holding.used_before(self, hour: Hours) -> Size {
+  claim result == @total_use(hour)
+
   Size(u64(hour) * u64(volume_of(@daily_use)) / 24)
 }
 
@@ -39,6 +73,7 @@ proof fn use_so_far(holding: Holding, day: u32, hours: Size) {
 // Returns an hour's runoff less its use. A gain stops at `max_volume`, which fills any tank.
 pub inline fn Holding.change_in(self, hour: Size, rain: Rain) -> Change {
   claim result == min(rain * @roof - @use_in(hour), max_volume)
+  claim result == @net(hour, rain)
 
   Change(min(rain * @roof - @use_in(hour), max_volume))
 }

@@ -3,7 +3,7 @@
 import ./units { Change, Spell, Volume }
 
 // The level after all of these hours.
-spec fn final_level(changes: [Change], capacity: Volume) -> Int {
+pub spec fn final_level(changes: [Change], capacity: Volume) -> Int {
   claim 0 <= result <= capacity
 
   last = changes.last() else return capacity

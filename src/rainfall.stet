@@ -7,7 +7,7 @@ import time
 import ./calendar { Hour, Period }
 import ./month_page { MonthPage, Progress }
 import ./timed_lines { Cell, TimedLines }
-import ./units { Hours, Rain, Shower }
+import ./units { Hours, Rain, Shower, are_in_order, neighbours_give_the_order, rain_in }
 
 const header = "time,rain_mm"
 const byte_order_mark = "\u{feff}"
@@ -26,8 +26,16 @@ pub data Totals { period: Period, rain: Size }
 
 // Returns the rain in every hour.
 pub fn Record.hourly(self) -> List<Rain> {
+  claim result.size == @period.hours
+  claim every hour in 0..result.size { result[hour] == rain_in(@showers, hour) }
+
   var rain = List.filled(@period.hours, Rain(0))
-  for shower in @showers { rain[shower.hour] = shower.rain }
+  for at, shower in @showers {
+    invariant every hour in 0..rain.size { rain[hour] == rain_in(@showers[..at], hour) }
+
+    rain[shower.hour] = shower.rain
+  }
+
   rain
 }
 
@@ -40,10 +48,37 @@ pub const block_hours = 84 * 24
 // Returns the block that starts with this hour.
 pub fn Record.block(self, first: Size) -> Block {
   require first < @period.hours
+  claim result.hours == min(block_hours, @period.hours - first)
+  claim every hour in first..first + result.hours {
+    rain_in(result.showers, hour) == rain_in(@showers, hour)
+  }
 
+  proof neighbours_give_the_order(@showers)
   hours = min(block_hours, @period.hours - first)
-  later = @showers[@showers.partition_point(shower => shower.hour < first)..]
-  Block { hours, showers: later[..later.partition_point(each => each.hour < first + hours)] }
+  start = @showers.partition_point(shower => shower.hour < first)
+  end = start + @showers[start..].partition_point(shower => shower.hour < first + hours)
+  prove every hour in first..first + hours {
+    rain_in(@showers[start..end], hour) == rain_in(@showers, hour)
+  } by {
+    other_showers_do_not_matter(@showers, start, end, hour)
+  }
+
+  Block { hours, showers: @showers[start..end] }
+}
+
+proof fn other_showers_do_not_matter(showers: [Shower], start: Int, end: Int, hour: Int) {
+  require are_in_order(showers), 0 <= start <= end <= showers.size
+  require every at, shower in showers {
+    if shower.hour == hour { start <= at < end }
+  }
+
+  claim rain_in(showers[start..end], hour) == rain_in(showers, hour)
+
+  prove are_in_order(showers[start..end])
+
+  if showers.find_where(shower => shower.hour == hour) is some(at) {
+    prove showers[start..end][at - start] == showers[at]
+  }
 }
 
 // Passes the record's file to `add`, a piece at a time.

@@ -32,6 +32,32 @@ pub type Hours = i32 where 0 <= it <= max_hours
 // An hour that has some rain.
 pub data Shower { hour: Hours, rain: Rain }
 
+pub spec fn are_in_order(showers: [Shower]) -> Bool {
+  every later in 0..showers.size {
+    every earlier in 0..later { showers[earlier].hour < showers[later].hour }
+  }
+}
+
+pub proof fn neighbours_give_the_order(showers: [Shower]) {
+  require every at in 1..showers.size { showers[at - 1].hour < showers[at].hour }
+  claim are_in_order(showers)
+
+  if showers.size > 0 { neighbours_give_the_order(showers[..showers.size - 1]) }
+}
+
+// The rain in this hour of a record that has these showers.
+pub spec fn rain_in(showers: [Shower], hour: Int) -> Rain {
+  claim if every shower in showers { shower.hour != hour } { result == 0 }
+  claim if are_in_order(showers) {
+    every shower in showers {
+      if shower.hour == hour { result == shower.rain }
+    }
+  }
+
+  last = showers.last() else return 0
+  if last.hour == hour { last.rain } else { rain_in(showers[..showers.size - 1], hour) }
+}
+
 // An unbroken run of dry hours, numbered from the record's first. `end` is the hour after it.
 pub data Spell { start: Size, end: Size } where start < end
 
