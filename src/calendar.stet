@@ -63,16 +63,86 @@ pub fn Hour.plus(self, hours: Size) -> Hour? {
   Hour { date: try @date.plus_days(total / 24), of_day: total % 24 }
 }
 
+// The days from `date` to its anniversary that many years later. February 29 may become the 28th.
+spec fn days_to_anniversary(date: Date, years: Int) -> Int {
+  year = date.year + years
+  time.day_number(year, date.month, min(date.day, time.month_length(year, date.month)))
+    - time.day_number(date.year, date.month, date.day)
+}
+
 // Returns the number of days from `date` to its anniversary that many years later.
 pub fn days_in_years(date: Date, years: Size) -> Int {
+  claim result == days_to_anniversary(date, years)
+
   // The calendar repeats every 400 years. Working in its first cycles keeps clear of its last year.
   from = Date { ..date, year: date.year % 400 }
   to = from.plus_months(12 * (years % 400)) else panic("that's before the year 800")
+  prove to.month == date.month and to.year == from.year + years % 400
+  proof calendar_repeats(from.year, date.month, date.day, date.year / 400)
+  proof calendar_repeats(to.year, date.month, to.day, date.year / 400 + years / 400)
   days_in_400_years * (years / 400) + time.days_between(from, to)
 }
 
-// For a record that starts with this hour, returns the hour after its year with that index.
-pub fn Hour.year_end(self, year: Size) -> Size { Size(24 * days_in_years(@date, year + 1)) }
+proof fn calendar_repeats(year: Int, month: time.Month, day: Int, cycles: Int) {
+  require year >= 0, cycles >= 0
+  claim time.month_length(year + 400 * cycles, month) == time.month_length(year, month)
+  claim time.day_number(year + 400 * cycles, month, day)
+    == time.day_number(year, month, day) + days_in_400_years * cycles
+}
+
+// How a record is cut into years: at the anniversaries of its first day, or in tests, evenly.
+pub type Years = from(Date) | lasting(YearHours)
+
+pub type YearHours = Size where it > 0
+
+// The record's hour that begins the year with this index.
+pub spec fn Years.start(self, year: Int) -> Int {
+  opaque
+
+  match self {
+    :from(date) => 24 * days_to_anniversary(date, year)
+    :lasting(hours) => hours * year
+  }
+}
+
+// Returns the hour after the year with this index.
+pub fn Years.end(self, year: Size) -> Size {
+  claim result == @start(year + 1)
+
+  match self {
+    :from(date) => Size(24 * days_in_years(date, year + 1))
+    :lasting(hours) => hours * (year + 1)
+  }
+}
+
+pub proof fn years_are_in_order(years: Years, earlier: Int, later: Int) {
+  require 0 <= earlier <= later
+  decreases later
+  claim years.start(0) == 0
+  claim years.start(later) - years.start(earlier) >= later - earlier
+
+  unfold years.start(0)
+  if earlier < later {
+    years_are_in_order(years, earlier, later - 1)
+    no_year_is_empty(years, later - 1)
+  }
+}
+
+proof fn no_year_is_empty(years: Years, year: Int) {
+  require year >= 0
+  claim years.start(year) < years.start(year + 1)
+
+  unfold years.start(year)
+  unfold years.start(year + 1)
+  if years is :from(date) { a_year_has_365_or_366_days(date, year) }
+}
+
+pub proof fn a_year_has_365_or_366_days(date: Date, year: Int) {
+  require year >= 0
+  claim 365 <= days_to_anniversary(date, year + 1) - days_to_anniversary(date, year) <= 366
+
+  cases date.month
+}
 
 // The hours that a record covers.
 pub data Period { start: Hour, hours: Size } where hours > 0 and start.plus(hours - 1) is not none
@@ -90,9 +160,20 @@ pub data Year { start: Size, end: Size }
 
 // Returns the years that the period reaches, which begin on the anniversaries of its first hour.
 pub fn Period.years(self) -> List<Year> {
+  spec cuts = Years.from(@start.date)
+  claim every at, year in result {
+    year.start == cuts.start(at) and year.end == cuts.start(at + 1)
+  }
+
+  claim result.size > 0 and cuts.start(result.size - 1) < @hours <= cuts.start(result.size)
+
+  proof years_are_in_order(cuts, 0, 0)
   var years = List<Year>(), start: Size = 0
   while start < @hours {
-    end = @start.year_end(years.size)
+    invariant start == cuts.start(years.size)
+    invariant years.is_empty() or cuts.start(years.size - 1) < @hours
+
+    end = Years.from(@start.date).end(years.size)
     years.push(Year { start, end })
     start = end
   }

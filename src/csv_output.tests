@@ -8,9 +8,9 @@ test "shortages are written as plain formatting would" (seed: Int) {
   record = any_record(rng.between(1, 500), edit rng)
   period = record.period
   tanks = List.filled_by([0, 1, 20, 3000][rng.below(4)], index => Litres(3 * index))
-  var survey = Survey.new(any_holding(edit rng), tanks)
-  survey.add(record.showers, year => period.start.year_end(year))
-  shortages = survey.finish(Hours(period.hours), year => period.start.year_end(year))
+  var survey = Survey.new(any_holding(edit rng), :from(period.start.date), tanks)
+  survey.add(record.showers)
+  shortages = survey.finish(Hours(period.hours))
 
   var plain = "litres,dry_years,dry_spells,dry_hours,longest_spell_hours,longest_spell_start\n"
   for each in shortages.list() {

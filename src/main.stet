@@ -55,14 +55,16 @@ WeatherOptions is cli.Cli { annual_rain as "--annual-rain MM" }
 
 fn print_sizes(path: Path?, options: SizeOptions) {
   holding = Holding { roof: options.roof, daily_use: options.use }
-  (survey, record) = reading.read(
-    path,
-    Survey.new(holding, options.tanks.list()),
-    (edit survey, start, showers) => survey.add(showers, year => start.year_end(year)),
-  )
+  (survey, record) = reading.read<Survey?>(path, none, (edit begun, start, showers) => {
+    if begun is none {
+      begun = Survey.new(holding, :from(start.date), options.tanks.list())
+    }
+
+    if edit begun is some(so_far) { so_far.add(showers) }
+  })
 
   period = record.period
-  shortages = survey.finish(Hours(period.hours), year => period.start.year_end(year))
+  shortages = (survey else panic("a record has a first hour")).finish(Hours(period.hours))
   if options.csv {
     io.with_stdout(add => csv_output.write_shortages(period, shortages, add))
   } else {

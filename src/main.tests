@@ -1,5 +1,6 @@
 // These tests run the real main on a simulated machine.
 import server/scenarios { CommandResult, run_command, start_command }
+import ./calendar { Hour }
 
 const shower = """
   time,rain_mm
@@ -47,6 +48,18 @@ test "size --csv prints a line of CSV for each tank" with scenarios {
   with_tool(() => {
     expect run_command("size shower.csv --roof 50 --use 240 --tanks 20,5-15/10 --csv")
       == CommandResult { stdout }
+  })
+}
+
+test "size counts years from the file's first hour" with scenarios {
+  // The tank lasts 365 days, so its dry hours begin just before the anniversary, or just on it.
+  (first, dry_years) = each(("2003-07-01T05:00", 2), ("2004-07-01T05:00", 1))
+  start = Hour.parse(first) else panic("that's an hour")
+  var input = "time,rain_mm\n"
+  for hour in 0..367 * 24 { input.add("{start.plus(hour) else start},0\n") }
+  with_tool(() => {
+    stdout = run_command("size - --roof 1 --use 1 --tanks 365 --csv", input: input).stdout
+    expect stdout.lines()[1] == "365,{dry_years},1,48,48,{start.plus(365 * 24) else start}"
   })
 }
 

@@ -1,5 +1,5 @@
 // Measures how often, and for how long, each size of tank runs dry.
-import ./calendar { Year }
+import ./calendar { Year, Years }
 import ./draws { Draws }
 import ./holding { Holding }
 import ./plain
@@ -8,32 +8,30 @@ import ./sweep { Shortages, Sweep }
 import ./units { Change, Hours, Litres, Shortage, Shower, Spell, volume_of }
 
 // Measures tanks that start full, as a record's showers arrive.
-//
-// Its functions take `year_end`, which gives the hour after the record's year with that index.
 pub type Survey {
   draws: Draws?,  // none if no water is used
   sweep: Sweep,
 }
 
-pub fn Survey.new(holding: Holding, tanks: [Litres]) -> Survey {
+pub fn Survey.new(holding: Holding, years: Years, tanks: [Litres]) -> Survey {
   require tanks.is_sorted()
 
   largest = volume_of(tanks.last() else 0)
   draws: Draws? = if holding.daily_use > 0 { Draws.new(holding, largest) } else { none }
-  Survey { draws, sweep: Sweep.new(holding, tanks) }
+  Survey { draws, sweep: Sweep.new(holding, years, tanks) }
 }
 
-pub fn Survey.add(edit self, showers: [Shower], year_end: fn(Size) -> Size) {
+pub fn Survey.add(edit self, showers: [Shower]) {
   edit draws = @draws else return
   draws.add(showers)
-  draws.pass_on(ready => @sweep.add(ready, year_end))
+  draws.pass_on(ready => @sweep.add(ready))
 }
 
 // Ends the record, after this many hours.
-pub fn Survey.finish(take self, hours: Hours, year_end: fn(Size) -> Size) -> Shortages {
+pub fn Survey.finish(take self, hours: Hours) -> Shortages {
   if edit @draws is some(draws) {
     draws.finish(hours)
-    draws.pass_on(ready => @sweep.add(ready, year_end))
+    draws.pass_on(ready => @sweep.add(ready))
   }
 
   (take @sweep).finish()
@@ -45,10 +43,9 @@ pub fn measure(record: Record, holding: Holding, tanks: [Litres]) -> List<Shorta
   tested claim result
     == plain_measure(holding.changes(record.hourly()), record.period.years(), tanks)
 
-  start = record.period.start
-  var survey = Survey.new(holding, tanks)
-  survey.add(record.showers, year => start.year_end(year))
-  survey.finish(Hours(record.period.hours), year => start.year_end(year)).list()
+  var survey = Survey.new(holding, :from(record.period.start.date), tanks)
+  survey.add(record.showers)
+  survey.finish(Hours(record.period.hours)).list()
 }
 
 // The plain way to measure tanks, which simulates every hour of each.

@@ -1,5 +1,5 @@
 import random
-import ./calendar { Hour }
+import ./calendar { Hour, YearHours }
 import ./samples { any_holding, any_record, record_of }
 import ./units { Rain, max_litres }
 import ./weather
@@ -10,21 +10,19 @@ type SmallChange = Int where -3 <= it <= 2
 const first_hour = Hour.parse("2001-01-01T00:00") else panic("that's an hour")
 
 // Years of only four hours, so that a short record has several.
-fn short_years(hours: Size) -> List<Year> {
-  List.filled_by(hours.ceil_div(4), year => Year { start: 4 * year, end: 4 * year + 4 })
-}
+const short_year = 4
 
 // Like `measure`, with years of the test's own, and taking the showers some at a time.
 fn measure_in(
   record: Record,
   holding: Holding,
-  years: [Year],
+  year_hours: YearHours,
   tanks: [Litres],
   at_once: Size = 256,
 ) -> List<Shortage> {
-  var survey = Survey.new(holding, tanks)
-  for showers in record.showers.chunks(at_once) { survey.add(showers, year => years[year].end) }
-  survey.finish(Hours(record.period.hours), year => years[year].end).list()
+  var survey = Survey.new(holding, :lasting(year_hours), tanks)
+  for showers in record.showers.chunks(at_once) { survey.add(showers) }
+  survey.finish(Hours(record.period.hours)).list()
 }
 
 // Measures tanks on a record whose hours add these litres, in short years.
@@ -32,12 +30,7 @@ fn measure_litres(litres: [SmallChange], tanks: [Litres]) -> List<Shortage> {
   // A record can't be empty, so that gets one hour, which changes nothing.
   changes: [SmallChange] = if litres.is_empty() { [0] } else { litres }
   record = record_of(first_hour, changes.map(change => Rain(1000 * (change + 3))))
-  measure_in(
-    record,
-    Holding { roof: 1, daily_use: 3 * 24 },
-    short_years(record.period.hours),
-    tanks,
-  )
+  measure_in(record, Holding { roof: 1, daily_use: 3 * 24 }, short_year, tanks)
 }
 
 test "a spell that crosses a new year counts once, but in both years" {
@@ -92,10 +85,19 @@ test "a spell that's still going when the record ends is counted" {
   expect found == [Shortage { tank: 4, dry_hours: 1020, dry_spells: 1, dry_years: 255, longest }]
 }
 
-fn expect_plain_shortages(record: Record, holding: Holding, years: [Year], tanks: [Litres]) {
+fn expect_plain_shortages(
+  record: Record,
+  holding: Holding,
+  year_hours: YearHours,
+  tanks: [Litres],
+) {
+  years = List.filled_by(record.period.hours.ceil_div(year_hours), year => {
+    Year { start: year_hours * year, end: year_hours * (year + 1) }
+  })
+
   expected = plain_measure(holding.changes(record.hourly()), years, tanks)
   for at_once in [3, 256] {
-    expect measure_in(record, holding, years, tanks, at_once) == expected
+    expect measure_in(record, holding, year_hours, tanks, at_once) == expected
   }
 }
 
@@ -105,11 +107,7 @@ test "any weather gives the plain simulation's shortages" (seed: Int) {
   step = [1, 5, 10, 100, max_litres / 20][rng.below(5)]
   tanks = List.filled_by(rng.below(12), _ => Litres(step * rng.between(0, 20))).sorted()
   year_hours = [1, 7, 100, 8760][rng.below(4)]
-  years = List.filled_by(record.period.hours.ceil_div(year_hours), year => {
-    Year { start: year_hours * year, end: year_hours * (year + 1) }
-  })
-
-  expect_plain_shortages(record, holding, years, tanks)
+  expect_plain_shortages(record, holding, year_hours, tanks)
 }
 
 test "every short record gives the plain simulation's shortages" {
@@ -117,7 +115,7 @@ test "every short record gives the plain simulation's shortages" {
   for number in 0..5.pow(5) {
     record =
       record_of(first_hour, List.filled_by(5, hour => Rain(1000 * (number / 5.pow(hour) % 5))))
-    expect_plain_shortages(record, holding, short_years(5), [0, 1, 2, 3, 5])
+    expect_plain_shortages(record, holding, short_year, [0, 1, 2, 3, 5])
   }
 }
 
@@ -138,7 +136,7 @@ test "the largest changes give the plain simulation's shortages" (seed: Int) {
   }
 
   tanks: List<Litres> = [0, 1, max_litres / 2, max_litres - 1, max_litres]
-  expect_plain_shortages(record_of(first_hour, rain), holding, short_years(300), tanks)
+  expect_plain_shortages(record_of(first_hour, rain), holding, short_year, tanks)
 }
 
 test "a spell can start or end anywhere among the showers that are taken at once" {

@@ -7,6 +7,7 @@
 //
 // The dry tanks are always the smallest ones, so one number says which they are. Within a run of
 // draws it only grows, and only the hours in which it does take any work.
+import ./calendar { Years }
 import ./divisor { Divisor }
 import ./draws { Draw }
 import ./holding { Holding }
@@ -32,6 +33,7 @@ data Layer { floor: i32, peak: i32, dry: u32 }
 
 pub type Sweep {
   holding: Holding,
+  years: Years,
 
   // `tallies[n]` is for n dry tanks.
   tallies: List<Tally>,
@@ -48,7 +50,7 @@ pub type Sweep {
   most_dry: Int = 0,
 }
 
-pub fn Sweep.new(holding: Holding, tanks: [Litres]) -> Sweep {
+pub fn Sweep.new(holding: Holding, years: Years, tanks: [Litres]) -> Sweep {
   require tanks.is_sorted()
 
   // No level falls below -1 or rises above `max_volume`, so these two ends are never passed.
@@ -57,12 +59,11 @@ pub fn Sweep.new(holding: Holding, tanks: [Litres]) -> Sweep {
     Tally { next_volume: if dry < tanks.size { volume_of(tanks[dry]) } else { max_volume + 2 } }
   })
 
-  Sweep { holding, tallies, layers: [bottom] }
+  Sweep { holding, years, tallies, layers: [bottom] }
 }
 
 // Takes the next whole runs of draws, with the largest tank's levels.
-// `year_end` gives the hour after the record's year with that index.
-pub fn Sweep.add(edit self, draws: [Draw], year_end: fn(Size) -> Size) {
+pub fn Sweep.add(edit self, draws: [Draw]) {
   require @holding.daily_use > 0
 
   holding = @holding
@@ -70,7 +71,7 @@ pub fn Sweep.add(edit self, draws: [Draw], year_end: fn(Size) -> Size) {
   @layers.grow_to(@top + 1 + draws.size, Layer { floor: 0, peak: 0, dry: 0 })
   edit layers = @layers[..]
   edit tallies = @tallies[..]
-  var top = @top, level = @level, most_dry = @most_dry, new_year = year_end(@year)
+  var top = @top, level = @level, most_dry = @most_dry, new_year = @years.end(@year)
   var run = Run { end: 0, dry: 0, since: 0 }
   for draw in draws {
     if draw.start >= run.end {
@@ -91,7 +92,7 @@ pub fn Sweep.add(edit self, draws: [Draw], year_end: fn(Size) -> Size) {
       if end == draw.end { break }
       tallies[most_dry].years += 1
       (@year, most_dry) = (@year + 1, 0)
-      new_year = year_end(@year)
+      new_year = @years.end(@year)
     }
 
     level = draw.end_level
