@@ -158,14 +158,17 @@ pub fn Period.hour(self, index: Size) -> Hour {
 // period's.
 pub data Year { start: Size, end: Size }
 
+// The list has the first of these years, and enough of them to cover that many hours.
+pub spec fn Years.are_listed(self, list: [Year], hours: Int) -> Bool {
+  hours <= @start(list.size)
+    and every at, year in list { year.start == @start(at) and year.end == @start(at + 1) }
+}
+
 // Returns the years that the period reaches, which begin on the anniversaries of its first hour.
 pub fn Period.years(self) -> List<Year> {
   spec cuts = Years.from(@start.date)
-  claim every at, year in result {
-    year.start == cuts.start(at) and year.end == cuts.start(at + 1)
-  }
-
-  claim result.size > 0 and cuts.start(result.size - 1) < @hours <= cuts.start(result.size)
+  claim cuts.are_listed(result, @hours)
+  claim result.size > 0 and cuts.start(result.size - 1) < @hours
 
   proof years_are_in_order(cuts, 0, 0)
   var years = List<Year>(), start: Size = 0

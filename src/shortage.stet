@@ -1,11 +1,14 @@
 // Measures how often, and for how long, each size of tank runs dry.
+part proofs/shortage
+
 import ./calendar { Year, Years }
 import ./draws { Draws }
+import ./figures { Figures, are_right, figures_after, is_ever_dry, is_right }
 import ./holding { Holding }
 import ./plain
 import ./rainfall { Record }
 import ./sweep { Shortages, Sweep }
-import ./units { Change, Hours, Litres, Shortage, Shower, Spell, volume_of }
+import ./units { Change, Hours, Litres, Shortage, Shower, Spell, Volume, volume_of }
 
 // Measures tanks that start full, as a record's showers arrive.
 pub type Survey {
@@ -50,12 +53,32 @@ pub fn measure(record: Record, holding: Holding, tanks: [Litres]) -> List<Shorta
 
 // The plain way to measure tanks, which simulates every hour of each.
 pub fn plain_measure(changes: [Change], years: [Year], tanks: [Litres]) -> List<Shortage> {
-  tanks.map(tank => summarize(tank, plain.dry_spells(changes, volume_of(tank)), years))
+  claim every cuts: Years {
+    if cuts.are_listed(years, changes.size) { are_right(result, tanks, changes, cuts) }
+  }
+
+  tanks.map(tank => plain_shortage(changes, years, tank))
 }
 
-// The spells have to be in order.
-fn summarize(tank: Litres, spells: [Spell], years: [Year]) -> Shortage {
-  claim result.dry_hours == spells.sum(spell => spell.hours())
+fn plain_shortage(changes: [Change], years: [Year], tank: Litres) -> Shortage {
+  claim result.tank == tank and result.dry_hours == plain.dry_hours(changes, volume_of(tank))
+  claim every cuts: Years {
+    if cuts.are_listed(years, changes.size) { is_right(result, changes, cuts) }
+  }
+
+  capacity = volume_of(tank)
+  spells = plain.dry_spells(changes, capacity)
+  proof spells_give_the_figures(spells, changes, capacity, changes.size)
+  proof spells_have_the_dry_hours(spells, changes, capacity, changes.size)
+  prove every cuts: Years {
+    if cuts.are_listed(years, changes.size) {
+      years.count(year => overlaps(year, spells))
+        == figures.dry_years(changes, capacity, cuts, changes.size)
+    }
+  } by {
+    spells_give_the_years(spells, changes, capacity, cuts, years)
+    figures.enough_years(changes, capacity, cuts, years.size)
+  }
 
   Shortage {
     tank,
@@ -67,6 +90,8 @@ fn summarize(tank: Litres, spells: [Spell], years: [Year]) -> Shortage {
 }
 
 fn has_dry_hour(year: Year, spells: [Spell]) -> Bool {
+  claim if are_apart(spells) { result == overlaps(year, spells) }
+
   finished_before = spells.partition_point(spell => spell.end <= year.start)
   spells.get(finished_before) is some(spell) and spell.start < year.end
 }
