@@ -2,6 +2,8 @@
 //
 // A draw is some hours that all take water from the tank, with no rain after the first. Between
 // draws are hours that add water or leave it as it is. Fifty years have only some thousands.
+part proofs/draws
+
 import masks
 import ./holding { Holding }
 import ./scan
@@ -44,6 +46,11 @@ pub fn Draws.new(holding: Holding, capacity: Volume) -> Draws {
   require holding.daily_use > 0  // Otherwise no hour takes any water.
 
   Draws { holding, capacity, level: capacity }
+}
+
+// A shower of no rain may share its hour with the next.
+pub fn may_precede(shower: Shower, next: Hours) -> Bool {
+  shower.hour < next or (shower.hour == next and shower.rain == 0)
 }
 
 // Takes the record's next showers.
@@ -110,6 +117,25 @@ type Effects {
   drizzles: [Volume; batch_size] = [0; batch_size],
 }
 
+spec data Effect { gain: Int, loss: Int, start: Int, drizzle: Int }
+
+spec fn Effects.get(self, k: Int) -> Effect {
+  require 0 <= k < batch_size
+
+  Effect { gain: @gains[k], loss: @losses[k], start: @starts[k], drizzle: @drizzles[k] }
+}
+
+// A shower's effect up to hour `next`, with the runoff and the use of the plain simulation.
+spec fn effect_of(shower: Shower, next: Int, holding: Holding) -> Effect {
+  opaque
+
+  change = holding.net(shower.hour, shower.rain)
+  start = shower.hour + Int(change >= 0)
+  drizzle = if change < 0 { shower.rain * holding.roof } else { 0 }
+  loss = min(holding.total_use(next) - holding.total_use(start) - drizzle, max_volume)
+  Effect { gain: max(change, 0), loss, start, drizzle }
+}
+
 // Less an hour's use, this is still over `max_volume`. Plus some, it still fits in a lane.
 const plenty = max_volume + max_volume / 2
 
@@ -119,6 +145,13 @@ inline fn Effects.of(
   rain: [Rain; batch_size + 1],
   holding: Holding,
 ) -> Effects {
+  claim every k in 0..batch_size {
+    shower = Shower { hour: hours[k], rain: rain[k] }
+    if holding.daily_use > 0 and may_precede(shower, hours[k + 1]) {
+      result.get(k) == effect_of(shower, hours[k + 1], holding)
+    }
+  }
+
   // Every hour uses `base` millilitres, and `odd` hours of each day use one more. Counting those
   // apart, in a loop of their own, keeps the division to 32 bits, which vector code can do.
   daily = u32(volume_of(holding.daily_use))
@@ -139,6 +172,25 @@ inline fn Effects.of(
 
   var effects = Effects {}
   for k in 0..batch_size {
+    invariant every done in 0..k {
+      shower = Shower { hour: hours[done], rain: rain[done] }
+      if holding.daily_use > 0 and may_precede(shower, hours[done + 1]) {
+        effects.get(done) == effect_of(shower, hours[done + 1], holding)
+      }
+    }
+
+    proof {
+      use_in_two_parts(holding, hours[k], base, odd)
+      use_in_two_parts(holding, hours[k] + 1, base, odd)
+      use_in_two_parts(holding, hours[k + 1], base, odd)
+      unfold effect_of(Shower { hour: hours[k], rain: rain[k] }, hours[k + 1], holding)
+    }
+
+    prove base + odd_during[k] == holding.total_use(hours[k] + 1) - holding.total_use(hours[k])
+    prove 0 <= odd_during[k] <= 1
+    prove if hours[k] < hours[k + 1] { odd_after[k] >= 0 }
+    prove (hours[k + 1] - hours[k] - 1) * base + odd_after[k]
+      == holding.total_use(hours[k + 1]) - holding.total_use(hours[k] + 1)
     change = runoffs[k] - i32(base) - odd_during[k]
     effects.gains[k] = change.clamp(0, max_volume)
     effects.losses[k] = (base_after[k] + odd_after[k] - min(change, 0)).clamp(0, max_volume)

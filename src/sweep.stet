@@ -147,7 +147,16 @@ inline fn Run.fall(
 }
 
 // Returns the hour in which the record's use so far first passes this many millilitres.
-inline fn hour_past(used: Int, daily_use: Divisor) -> Int { daily_use.divide(24 * used + 23) }
+inline fn hour_past(used: Int, daily_use: Divisor) -> Int {
+  claim result >= 0
+  claim every holding: Holding {
+    if daily_use.value == 1000 * holding.daily_use {
+      holding.total_use(result) <= used < holding.total_use(result + 1)
+    }
+  }
+
+  daily_use.divide(24 * used + 23)
+}
 
 // Notes that this many tanks are dry from that hour on.
 inline fn Run.reach(edit self, edit tallies: [Tally], dry: Int, hour: Int) {
