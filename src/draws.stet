@@ -5,9 +5,13 @@
 part proofs/draws
 
 import masks
-import ./holding { Holding }
+import ./holding { Holding, every_hour_uses_its_share }
+import ./plain { is_dry, level_at }
 import ./scan
-import ./units { Change, Hours, Rain, Shower, Volume, max_volume, volume_of }
+import ./units {
+  Change, Hours, Rain, Shower, Volume, are_in_order, max_volume, neighbours_give_the_order, rain_in,
+  volume_of,
+}
 
 pub data Draw {
   start: Hours,
@@ -24,6 +28,78 @@ pub data Draw {
   end_level: Volume,
 }
 
+// A record's hours so far, as the plain simulation takes them, and the tank that's scanned.
+pub spec data History { holding: Holding, capacity: Volume, changes: List<Change> }
+
+pub spec fn History.of(
+  holding: Holding,
+  capacity: Volume,
+  showers: [Shower],
+  hours: Hours,
+) -> History {
+  History { holding, capacity, changes: holding.changes_from(showers, hours) }
+}
+
+pub spec fn History.leads_to(self, later: History) -> Bool {
+  @holding == later.holding and @capacity == later.capacity and @changes.is_prefix_of(later.changes)
+}
+
+pub spec fn History.level(self, hour: Int) -> Int { level_at(@changes, @capacity, hour) }
+
+pub spec fn History.never_falls(self, start: Int, end: Int) -> Bool {
+  0 <= start <= end <= @changes.size and every hour in start..end { @changes[hour] >= 0 }
+}
+
+pub spec fn History.always_falls(self, start: Int, end: Int) -> Bool {
+  0 <= start <= end <= @changes.size and every hour in start..end { @changes[hour] < 0 }
+}
+
+// Each of these hours takes its use, less the drizzle in the first.
+pub spec fn History.only_uses(self, start: Int, end: Int, drizzle: Int) -> Bool {
+  opaque
+
+  claim if result { start < end and @always_falls(start, end) }
+
+  start < end and @always_falls(start, end) and every hour in start..end {
+    @changes[hour]
+      == @holding.total_use(hour)
+        - @holding.total_use(hour + 1)
+        + if hour == start { drizzle } else { 0 }
+  }
+}
+
+// This is the next draw from hour `from` on, and it has the plain simulation's levels.
+pub spec fn History.has_draw(self, draw: Draw, from: Int) -> Bool {
+  opaque
+
+  @never_falls(from, draw.start)
+    and @only_uses(draw.start, draw.end, draw.drizzle)
+    and draw.start_level == @level(draw.start)
+    and draw.end_level == @level(draw.end)
+}
+
+// These are the next draws from hour `from` on. They begin a run, and have their runs' ends.
+pub spec fn History.has_runs(self, draws: [Draw], from: Hours) -> Bool {
+  (draws.is_empty() or begins_a_run(draws, from)) and every at, draw in draws {
+    @has_draw(draw, end_before(draws, at, from)) and has_its_run_end(draws, at)
+  }
+}
+
+pub spec fn end_before(draws: [Draw], at: Int, from: Hours) -> Hours {
+  if 0 < at <= draws.size { draws[at - 1].end } else { from }
+}
+
+pub spec fn begins_a_run(draws: [Draw], from: Int) -> Bool {
+  from == 0 or (draws.size > 0 and from < draws[0].start)
+}
+
+pub spec fn has_its_run_end(draws: [Draw], at: Int) -> Bool {
+  require 0 <= at < draws.size
+
+  goes_on = at + 1 < draws.size and draws[at + 1].start == draws[at].end
+  draws[at].run_end == if goes_on { draws[at + 1].run_end } else { draws[at].end }
+}
+
 // Showers are scanned this many at a time, which is one for each bit of a mask.
 const batch_size = 64
 
@@ -36,46 +112,133 @@ pub type Draws {
   last: Shower = Shower { hour: 0, rain: 0 },
   level: Volume,
 
-  // The draws that haven't been passed on. Those whose runs are over are the first `ready`.
+  // The first `ready` draws are those whose runs are over. The others' run may go on.
   found: List<Draw> = [],
   ready: Size = 0,
+
+  // All the showers so far, and the hour after the last run that is over.
+  pub readonly showers: ProofOnly<List<Shower>> = proof_only([]),
+  pub readonly ready_to: ProofOnly<Hours> = proof_only(0),
 }
 
 // The tank starts full.
 pub fn Draws.new(holding: Holding, capacity: Volume) -> Draws {
   require holding.daily_use > 0  // Otherwise no hour takes any water.
+  claim result.is_sound() and result.history() == History { holding, capacity, changes: [] }
+  claim result.showers.is_empty() and result.ready_to == 0
 
   Draws { holding, capacity, level: capacity }
 }
 
 // A shower of no rain may share its hour with the next.
-pub fn may_precede(shower: Shower, next: Hours) -> Bool {
+fn may_precede(shower: Shower, next: Hours) -> Bool {
   shower.hour < next or (shower.hour == next and shower.rain == 0)
 }
 
-// Takes the record's next showers.
+// Takes the record's next showers, and forgets the runs that were already over.
 pub fn Draws.add(edit self, showers: [Shower]) {
+  require showers.is_empty() or may_precede(@last, showers[0].hour)
+  require every at in 1..showers.size { showers[at - 1].hour < showers[at].hour }
+  spec before = old @history()
+  proved require @is_sound()
+  claim @is_sound() and @showers == old @showers + showers
+  claim before.leads_to(@history())
+  claim @history().has_runs(@whole_runs(), old @ready_to)
+  claim @ready_to == end_before(@whole_runs(), @whole_runs().size, old @ready_to)
+
+  @found.remove_range(0, @ready)
+  @ready = 0
   known = @found.size
-  for batch in showers.chunks(batch_size) { @add_batch(batch) }
+  spec last = @last
+  spec history =
+    History.of(@holding, @capacity, @showers + showers, (showers.last() else last).hour)
+  proof neighbours_give_the_order(showers)
+  proof more_showers(before, history, @showers, last, showers)
+  proof draws_stay(before, history, @found, @ready_to)
+  for first in 0..showers.size.ceil_div(batch_size) {
+    spec done = min(first * batch_size, showers.size)
+
+    invariant @has_followed(history) and @last == shower_before(showers, done, last)
+    invariant @showers == old @showers and @ready_to == old @ready_to and @ready == 0
+    invariant begins_a_run(@found, @ready_to)
+
+    @add_batch(showers[first * batch_size..].first_items(batch_size), proof_only(history))
+  }
 
   // The last run may go on, but the earlier ones are over.
-  for index in reverse max(known, 1)..@found.size {
-    if @found[index - 1].end < @found[index].start {
-      @ready = index
-      return
+  @ready = last_run_start(@found, known)
+  spec unmarked = @found
+  mark_run_ends(edit @found[..@ready])
+  proof split_at_a_run(history, unmarked, @ready_to, @ready)
+  proof marking_makes_runs(history, unmarked[..@ready], @found[..@ready], @ready_to)
+  prove @found[@ready..] == unmarked[@ready..]
+  @showers = proof_only(@showers + showers)
+  @ready_to = proof_only(end_before(unmarked, @ready, @ready_to))
+}
+
+// Returns the draws whose runs the last `add` ended.
+pub fn Draws.whole_runs(self) -> [Draw] { @found[..@ready] }
+
+// Ends the record after this many hours, and returns the draws that are left.
+pub fn Draws.finish(take self, hours: Hours) -> List<Draw> {
+  require may_precede(@last, hours)
+  spec before = old @history()
+  spec history = History.of(before.holding, before.capacity, old @showers, hours)
+  proved require @is_sound()
+  claim before.leads_to(history) and history.has_runs(result, @ready_to)
+  claim history.never_falls(end_before(result, result.size, @ready_to), hours)
+
+  @found.remove_range(0, @ready)
+  proof more_showers(before, history, @showers, @last, [])
+  proof draws_stay(before, history, @found, @ready_to)
+  @add_batch([Shower { hour: hours, rain: 0 }], proof_only(history))
+  spec unmarked = @found
+  mark_run_ends(edit @found)
+  proof marking_makes_runs(history, unmarked, @found, @ready_to)
+  take @found
+}
+
+// Returns 0 if the last run doesn't start at `from` or later.
+inline fn last_run_start(draws: [Draw], from: Size) -> Size {
+  claim result == 0 or (result < draws.size and draws[result - 1].end < draws[result].start)
+
+  for index in reverse max(from, 1)..draws.size {
+    if draws[index - 1].end < draws[index].start { return index }
+  }
+
+  0
+}
+
+inline fn mark_run_ends(edit draws: [Draw]) {
+  claim every at, draw in draws { draw == Draw { ..(old draws)[at], run_end: draw.run_end } }
+  claim every at in 0..draws.size { has_its_run_end(draws, at) }
+
+  var next_start: Hours = 0, run_end: Hours = 0
+  for at in reverse 0..draws.size {
+    invariant every index, draw in draws {
+      draw == Draw { ..(old draws)[index], run_end: draw.run_end }
     }
+
+    invariant every done in at..draws.size { has_its_run_end(draws, done) }
+    invariant next_start == (draws.get(at)?.start else 0)
+      and run_end == (draws.get(at)?.run_end else 0)
+
+    edit draw = draws[at]
+    run_end = if draw.end == next_start { run_end } else { draw.end }
+    (draw.run_end, next_start) = (run_end, draw.start)
   }
 }
 
-// Ends the record, after this many hours.
-pub fn Draws.finish(edit self, hours: Hours) {
-  @add_batch([Shower { hour: hours, rain: 0 }])
-  @ready = @found.size
-}
-
 // Scans the last shower and all of these but the last, each of which the next one ends.
-simd fn Draws.add_batch(edit self, showers: [Shower]) {
+simd fn Draws.add_batch(edit self, showers: [Shower], history: ProofOnly<History>) {
   require 1 <= showers.size <= batch_size
+  proved require @has_followed(history)
+  proved require every k, next in showers {
+    history.has_only(shower_before(showers, k, @last), next.hour)
+  }
+
+  claim @has_followed(history) and @last == showers[showers.size - 1]
+  claim (old @found).is_prefix_of(@found)
 
   var hours = [Hours(0); batch_size + 1], rain = [Rain(0); batch_size + 1]
   (hours[0], rain[0]) = (@last.hour, @last.rain)
@@ -84,26 +247,60 @@ simd fn Draws.add_batch(edit self, showers: [Shower]) {
 
   var changes = [Change(0); 2 * batch_size], levels = [Volume(0); 2 * batch_size]
   for k in 0..batch_size {
+    invariant every done in 0..k {
+      changes[2 * done] == effects.gains[done] and changes[2 * done + 1] == -effects.losses[done]
+    }
+
     (changes[2 * k], changes[2 * k + 1]) = (effects.gains[k], -effects.losses[k])
   }
 
+  prove every k in 0..batch_size {
+    changes[2 * k] == effects.gains[k] and changes[2 * k + 1] == -effects.losses[k]
+  }
+
   scan.find_levels(changes, @level, @capacity, edit levels)
+  prove every k in 0..showers.size {
+    history.has_only(Shower { hour: hours[k], rain: rain[k] }, hours[k + 1])
+  }
+
+  proof scanned_levels(history, hours, rain, effects, levels, showers.size)
 
   in_use = u64.max_value() >> (batch_size - showers.size)
-  var draws = masks.bitmask_x64(k => effects.losses[k] > 0) & in_use
+  proof low_bits_are_set(showers.size)
+  losing = masks.bitmask_x64(k => effects.losses[k] > 0)
+  var draws = losing & in_use
+  spec var next = 0
   while draws != 0 {
+    invariant 0 <= next <= showers.size and (old @found).is_prefix_of(@found)
+    invariant every k in 0..batch_size {
+      has_bit(draws, k) == (next <= k < showers.size and effects.losses[k] > 0)
+    }
+
+    invariant history.has_all_draws(@found, @ready_to, hours[next])
+
     k = masks.first_set_bit(draws)
     draws = masks.clear_first_set_bit(draws)
-    @found.push(Draw {
+    draw = Draw {
       start: effects.starts[k],
       end: hours[k + 1],
       run_end: hours[k + 1],
       drizzle: effects.drizzles[k],
       start_level: levels[2 * k],
       end_level: levels[2 * k + 1],
-    })
+    }
+
+    proof {
+      lanes_with_no_loss(history, hours, rain, effects, next, k)
+      one_shower(history, Shower { hour: hours[k], rain: rain[k] }, hours[k + 1])
+      one_more_draw(history, @found, @ready_to, hours[next], draw)
+    }
+
+    @found.push(draw)
+    spec next = k + 1
   }
 
+  proof zero_has_no_bits()
+  proof lanes_with_no_loss(history, hours, rain, effects, next, showers.size)
   (@last, @level) = (showers[showers.size - 1], levels[2 * showers.size - 1])
 }
 
@@ -199,19 +396,4 @@ inline fn Effects.of(
   }
 
   effects
-}
-
-// Passes on the draws whose runs are over.
-pub inline fn Draws.pass_on(edit self, handle: fn([Draw])) {
-  if @ready == 0 { return }
-  edit ready = @found[..@ready]
-  var next_start: Hours = 0, run_end: Hours = 0
-  for edit draw in reverse ready {
-    run_end = if draw.end == next_start { run_end } else { draw.end }
-    (draw.run_end, next_start) = (run_end, draw.start)
-  }
-
-  handle(ready)
-  @found.remove_range(0, @ready)
-  @ready = 0
 }

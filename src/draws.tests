@@ -15,11 +15,10 @@ test "draws are just the hours that take water, at the plain levels" (seed: Int,
   var draws = Draws.new(holding, Volume(capacity)), found = List<Draw>()
   for showers in record.showers.chunks(rng.between(1, 150)) {
     draws.add(showers)
-    draws.pass_on(more => found.extend(more))
+    found.extend(draws.whole_runs())
   }
 
-  draws.finish(Hours(record.period.hours))
-  draws.pass_on(more => found.extend(more))
+  found.extend(draws.finish(Hours(record.period.hours)))
 
   changes = holding.changes(record.hourly())
   expect found.flat_map(draw => hours_between(draw.start, draw.end))

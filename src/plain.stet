@@ -112,3 +112,24 @@ proof fn bigger_tank_holds_more(changes: [Change], small: Volume, big: Volume) {
     bigger_tank_holds_more(changes[..changes.size - 1], small, big)
   }
 }
+
+pub proof fn one_hour(changes: [Change], capacity: Volume, hour: Int) {
+  require 0 <= hour < changes.size
+
+  spec left = level_at(changes, capacity, hour) + changes[hour]
+  claim level_at(changes, capacity, hour + 1) == left.clamp(0, capacity)
+  claim is_dry(changes, capacity, hour) == (left < 0)
+}
+
+pub proof fn later_hours_do_not_matter(
+  first: [Change],
+  all: [Change],
+  capacity: Volume,
+  hour: Int,
+) {
+  require first.is_prefix_of(all), hour <= first.size
+  claim level_at(all, capacity, hour) == level_at(first, capacity, hour)
+  claim if hour < first.size { is_dry(all, capacity, hour) == is_dry(first, capacity, hour) }
+
+  prove all[..max(hour, 0)] == first[..max(hour, 0)]
+}

@@ -15,6 +15,7 @@ pub type Survey {
   draws: Draws?,  // none if no water is used
   sweep: Sweep,
 }
+  claim if @draws is some(draws) { draws.is_sound() }
 
 pub fn Survey.new(holding: Holding, years: Years, tanks: [Litres]) -> Survey {
   require tanks.is_sorted()
@@ -27,15 +28,12 @@ pub fn Survey.new(holding: Holding, years: Years, tanks: [Litres]) -> Survey {
 pub fn Survey.add(edit self, showers: [Shower]) {
   edit draws = @draws else return
   draws.add(showers)
-  draws.pass_on(ready => @sweep.add(ready))
+  @sweep.add(draws.whole_runs())
 }
 
 // Ends the record, after this many hours.
 pub fn Survey.finish(take self, hours: Hours) -> Shortages {
-  if edit @draws is some(draws) {
-    draws.finish(hours)
-    draws.pass_on(ready => @sweep.add(ready))
-  }
+  if take @draws is some(draws) { @sweep.add(draws.finish(hours)) }
 
   (take @sweep).finish()
 }

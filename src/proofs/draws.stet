@@ -4,3 +4,291 @@ proof fn use_in_two_parts(holding: Holding, hours: Int, base: Int, odd: Int) {
   require hours >= 0, base >= 0, 0 <= odd < 24, 24 * base + odd == 1000 * holding.daily_use
   claim holding.total_use(hours) == hours * base + hours * odd / 24
 }
+
+// The hours before the last shower.
+pub spec fn Draws.history(self) -> History { History.of(@holding, @capacity, @showers, @last.hour) }
+
+// What holds between calls.
+pub spec fn Draws.is_sound(self) -> Bool {
+  @holding.daily_use > 0
+    and ends_with(@showers, @last)
+    and @level == @history().level(@last.hour)
+    and @ready <= @found.size
+    and begins_a_run(@found[@ready..], @ready_to)
+    and @history().has_all_draws(@found[@ready..], @ready_to, @last.hour)
+}
+
+// What holds between batches. The history may go on past the last shower.
+spec fn Draws.has_followed(self, history: History) -> Bool {
+  @holding == history.holding
+    and @capacity == history.capacity
+    and @holding.daily_use > 0
+    and @level == history.level(@last.hour)
+    and history.has_all_draws(@found, @ready_to, @last.hour)
+}
+
+spec fn ends_with(showers: [Shower], last: Shower) -> Bool {
+  rain_in(showers, last.hour) == last.rain and every shower in showers { shower.hour <= last.hour }
+}
+
+spec fn shower_before(showers: [Shower], at: Int, last: Shower) -> Shower {
+  if 0 < at <= showers.size { showers[at - 1] } else { last }
+}
+
+spec fn History.has_draws(self, draws: [Draw], from: Hours) -> Bool {
+  every at, draw in draws { @has_draw(draw, end_before(draws, at, from)) }
+}
+
+spec fn History.has_all_draws(self, draws: [Draw], from: Hours, to: Int) -> Bool {
+  opaque
+
+  @has_draws(draws, from) and @never_falls(end_before(draws, draws.size, from), to)
+}
+
+// This shower is the only rain until hour `next`.
+spec fn History.has_only(self, shower: Shower, next: Hours) -> Bool {
+  opaque
+
+  claim if result { may_precede(shower, next) and next <= @changes.size }
+
+  @holding.daily_use > 0
+    and may_precede(shower, next)
+    and next <= @changes.size
+    and every hour in shower.hour..next {
+      @changes[hour] == @holding.net(hour, if hour == shower.hour { shower.rain } else { 0 })
+    }
+}
+
+proof fn rain_in_two(earlier: [Shower], later: [Shower], hour: Int) {
+  claim rain_in(earlier + later, hour)
+    == if any shower in later { shower.hour == hour } {
+      rain_in(later, hour)
+    } else {
+      rain_in(earlier, hour)
+    }
+
+  if later.size > 0 { rain_in_two(earlier, later[..later.size - 1], hour) }
+}
+
+// Later showers leave the hours before the last one as they were.
+proof fn more_showers(
+  before: History,
+  after: History,
+  earlier: [Shower],
+  last: Shower,
+  later: [Shower],
+) {
+  require before.holding == after.holding, after.holding.daily_use > 0
+  require before.changes == after.holding.changes_from(earlier, last.hour)
+  require after.changes == after.holding.changes_from(earlier + later, after.changes.size)
+  require ends_with(earlier, last),
+    are_in_order(later),
+    (later.last() else last).hour <= after.changes.size
+  require later.is_empty() or may_precede(last, later[0].hour)
+  claim before.changes.is_prefix_of(after.changes)
+  claim ends_with(earlier + later, later.last() else last)
+  claim every at, next in later { after.has_only(shower_before(later, at, last), next.hour) }
+  claim every end: Hours {
+    if later.is_empty() and end == after.changes.size and may_precede(last, end) {
+      after.has_only(last, end)
+    }
+  }
+
+  prove every shower in later {
+    last.hour <= later[0].hour <= shower.hour <= later[later.size - 1].hour
+  }
+
+  prove every hour in 0..last.hour { before.changes[hour] == after.changes[hour] } by {
+    rain_in_two(earlier, later, hour)
+  }
+
+  rain_in_two(earlier, later, (later.last() else last).hour)
+  prove every at, next in later { after.has_only(shower_before(later, at, last), next.hour) } by {
+    shower = shower_before(later, at, last)
+    prove every hour in shower.hour..next.hour {
+      rain_in(earlier + later, hour) == if hour == shower.hour { shower.rain } else { 0 }
+    } by {
+      rain_in_two(earlier, later, hour)
+    }
+
+    unfold after.has_only(shower, next.hour)
+  }
+}
+
+proof fn draws_stay(before: History, after: History, draws: [Draw], from: Hours) {
+  spec hours = before.changes.size
+
+  require before.holding == after.holding, before.capacity == after.capacity
+  require before.changes.is_prefix_of(after.changes), before.has_all_draws(draws, from, hours)
+
+  claim after.has_all_draws(draws, from, hours) and after.level(hours) == before.level(hours)
+
+  unfold before.has_all_draws(draws, from, hours)
+  unfold after.has_all_draws(draws, from, hours)
+  plain.later_hours_do_not_matter(before.changes, after.changes, after.capacity, hours)
+  prove every at, draw in draws { after.has_draw(draw, end_before(draws, at, from)) } by {
+    unfold before.has_draw(draw, end_before(draws, at, from))
+    unfold after.has_draw(draw, end_before(draws, at, from))
+    unfold before.only_uses(draw.start, draw.end, draw.drizzle)
+    unfold after.only_uses(draw.start, draw.end, draw.drizzle)
+    plain.later_hours_do_not_matter(before.changes, after.changes, after.capacity, draw.start)
+    plain.later_hours_do_not_matter(before.changes, after.changes, after.capacity, draw.end)
+  }
+}
+
+// In a draw, any tank has what it started with and the drizzle, less the use, until that runs out.
+pub proof fn during_a_draw(
+  history: History,
+  start: Int,
+  end: Int,
+  drizzle: Int,
+  capacity: Volume,
+  hour: Int,
+) {
+  require history.only_uses(start, end, drizzle), start <= hour < end
+  decreases hour
+
+  spec left = level_at(history.changes, capacity, start)
+    + drizzle
+    + history.holding.total_use(start)
+    - history.holding.total_use(hour + 1)
+  claim left < level_at(history.changes, capacity, start)
+  claim level_at(history.changes, capacity, hour + 1) == max(left, 0)
+  claim is_dry(history.changes, capacity, hour) == (left < 0)
+
+  unfold history.only_uses(start, end, drizzle)
+  plain.one_hour(history.changes, capacity, hour)
+  if hour > start {
+    during_a_draw(history, start, end, drizzle, capacity, hour - 1)
+  }
+}
+
+// A shower's gain and loss do to the tank just what its hours would do one by one.
+proof fn one_shower(history: History, shower: Shower, next: Hours) {
+  require history.has_only(shower, next)
+
+  spec effect = effect_of(shower, next, history.holding)
+  claim history.never_falls(shower.hour, effect.start)
+  claim if effect.loss > 0 {
+    history.only_uses(effect.start, next, effect.drizzle)
+  } else {
+    effect.start == next
+  }
+
+  claim history.level(effect.start)
+    == (history.level(shower.hour) + effect.gain).clamp(0, history.capacity)
+  claim history.level(next)
+    == (history.level(effect.start) - effect.loss).clamp(0, history.capacity)
+
+  unfold history.has_only(shower, next)
+  unfold effect_of(shower, next, history.holding)
+  every_hour_uses_its_share(history.holding, shower.hour)
+  if shower.hour < next {
+    plain.one_hour(history.changes, history.capacity, shower.hour)
+  }
+
+  if effect.start < next {
+    prove every hour in effect.start..next { history.changes[hour] < 0 } by {
+      every_hour_uses_its_share(history.holding, hour)
+    }
+
+    unfold history.only_uses(effect.start, next, effect.drizzle)
+    during_a_draw(history, effect.start, next, effect.drizzle, history.capacity, next - 1)
+  }
+}
+
+spec fn History.has_lanes(
+  self,
+  hours: [Hours; batch_size + 1],
+  rain: [Rain; batch_size + 1],
+  effects: Effects,
+  count: Int,
+) -> Bool {
+  0 <= count <= batch_size and hours[0] <= @changes.size and every k in 0..count {
+    shower = Shower { hour: hours[k], rain: rain[k] }
+    @has_only(shower, hours[k + 1]) and effects.get(k) == effect_of(shower, hours[k + 1], @holding)
+  }
+}
+
+proof fn scanned_levels(
+  history: History,
+  hours: [Hours; batch_size + 1],
+  rain: [Rain; batch_size + 1],
+  effects: Effects,
+  levels: [Volume; 2 * batch_size],
+  count: Int,
+) {
+  require history.has_lanes(hours, rain, effects, count)
+  require every k in 0..count {
+    before = if k == 0 { history.level(hours[0]) } else { Int(levels[2 * k - 1]) }
+    levels[2 * k] == (before + effects.gains[k]).clamp(0, history.capacity)
+      and levels[2 * k + 1] == (levels[2 * k] - effects.losses[k]).clamp(0, history.capacity)
+  }
+
+  claim every k in 0..count {
+    levels[2 * k] == history.level(effects.starts[k])
+      and levels[2 * k + 1] == history.level(hours[k + 1])
+  }
+
+  if count > 0 {
+    scanned_levels(history, hours, rain, effects, levels, count - 1)
+    one_shower(history, Shower { hour: hours[count - 1], rain: rain[count - 1] }, hours[count])
+  }
+}
+
+proof fn lanes_with_no_loss(
+  history: History,
+  hours: [Hours; batch_size + 1],
+  rain: [Rain; batch_size + 1],
+  effects: Effects,
+  from: Int,
+  to: Int,
+) {
+  require 0 <= from <= to, history.has_lanes(hours, rain, effects, to)
+  require every k in from..to { effects.losses[k] == 0 }
+  decreases to
+  claim history.never_falls(hours[from], hours[to])
+
+  if from < to {
+    lanes_with_no_loss(history, hours, rain, effects, from, to - 1)
+    one_shower(history, Shower { hour: hours[to - 1], rain: rain[to - 1] }, hours[to])
+  }
+}
+
+proof fn low_bits_are_set(count: Size) {
+  require 1 <= count <= 64
+  claim every k in 0..64 { has_bit(u64.max_value() >> (64 - count), k) == (k < count) }
+}
+
+proof fn one_more_draw(history: History, draws: [Draw], from: Hours, to: Int, draw: Draw) {
+  require history.has_all_draws(draws, from, to), history.never_falls(to, draw.start)
+  require history.only_uses(draw.start, draw.end, draw.drizzle)
+  require draw.start_level == history.level(draw.start), draw.end_level == history.level(draw.end)
+  claim history.has_all_draws(draws + [draw], from, draw.end)
+
+  unfold history.has_all_draws(draws, from, to)
+  unfold history.has_all_draws(draws + [draw], from, draw.end)
+  unfold history.has_draw(draw, end_before(draws, draws.size, from))
+}
+
+proof fn split_at_a_run(history: History, draws: [Draw], from: Hours, at: Int) {
+  require 0 <= at <= draws.size, history.has_all_draws(draws, from, history.changes.size)
+  claim history.has_draws(draws[..at], from)
+  claim history.has_all_draws(draws[at..], end_before(draws, at, from), history.changes.size)
+
+  unfold history.has_all_draws(draws, from, history.changes.size)
+  unfold history.has_all_draws(draws[at..], end_before(draws, at, from), history.changes.size)
+}
+
+proof fn marking_makes_runs(history: History, unmarked: [Draw], marked: [Draw], from: Hours) {
+  require history.has_draws(unmarked, from), unmarked.is_empty() or begins_a_run(unmarked, from)
+  require marked.size == unmarked.size
+  require every at, draw in marked { draw == Draw { ..unmarked[at], run_end: draw.run_end } }
+  require every at in 0..marked.size { has_its_run_end(marked, at) }
+  claim history.has_runs(marked, from)
+
+  prove every at, draw in marked { history.has_draw(draw, end_before(marked, at, from)) } by {
+    unfold history.has_draw(unmarked[at], end_before(unmarked, at, from))
+    unfold history.has_draw(draw, end_before(marked, at, from))
+  }
+}
