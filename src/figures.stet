@@ -45,7 +45,7 @@ pub spec fn Figures.of(shortage: Shortage) -> Figures {
 
 // The figures for the record's first hours.
 pub spec fn figures_after(changes: [Change], capacity: Volume, hours: Int) -> Figures {
-  claim result.longest_hours >= 0
+  claim result.longest_hours > 0 or result == Figures {}
 
   if hours <= 0 { return Figures {} }
   before = figures_after(changes, capacity, hours - 1)

@@ -7,9 +7,12 @@
 //
 // The dry tanks are always the smallest ones, so one number says which they are. Within a run of
 // draws it only grows, and only the hours in which it does take any work.
+part proofs/tallies
+
 import ./calendar { Years }
 import ./divisor { Divisor }
 import ./draws { Draw }
+import ./figures { Figures }
 import ./holding { Holding }
 import ./units {
   Hours, Litres, Shortage, Spell, Volume, max_volume, millilitres_per_litre, volume_of,
@@ -173,11 +176,29 @@ inline fn Run.reach(edit self, edit tallies: [Tally], dry: Int, hour: Int) {
 pub type Shortages { tallies: List<Tally> } where not tallies.is_empty()
 
 pub fn Sweep.finish(take self) -> Shortages {
+  claim result.tallies.size == @tallies.size
+  claim every tank in 0..@tallies.size - 1 {
+    result.tallies[tank].next_volume == @tallies[tank].next_volume
+      and result.tallies[tank + 1].figures() == tallied(@tallies, tank)
+      and result.tallies[tank + 1].years == tallied_years(@tallies, tank) + Int(tank < @most_dry)
+  }
+
+  spec open = self
   var tallies = take @tallies
   tallies[@most_dry].years += 1
+  spec closed = tallies
+  proof after_an_edit(open.tallies, closed, open.most_dry)
 
   // A tank is dry whenever any more than those below it are.
   for dry in reverse 1..tallies.size - 1 {
+    invariant tallies.size == closed.size
+    invariant every at in 0..closed.size { tallies[at].next_volume == closed[at].next_volume }
+    invariant every at in 0..min(dry, closed.size) { tallies[at] == closed[at] }
+    invariant every at in max(dry, 1)..closed.size {
+      tallies[at].figures() == tallied(closed, at - 1)
+        and tallies[at].years == tallied_years(closed, at - 1)
+    }
+
     more = tallies[dry + 1]
     edit tally = tallies[dry]
     tally.hours += more.hours

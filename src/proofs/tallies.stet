@@ -1,0 +1,121 @@
+// What the tallies say about each tank. Tanks are numbered from the smallest, and one's figures are
+// spread over the tallies for more dry tanks than its number.
+part of sweep
+
+spec fn Tally.figures(self) -> Figures {
+  Figures {
+    hours: @hours,
+    spells: @spells,
+    longest_start: @longest_start,
+    longest_hours: @longest_hours,
+  }
+}
+
+spec fn tallied(tallies: [Tally], tank: Int) -> Figures {
+  opaque
+
+  decreases tallies.size - tank
+
+  if tank < 0 or tank + 1 >= tallies.size { return Figures {} }
+  own = tallies[tank + 1].figures()
+  if tank + 2 == tallies.size { return own }
+  more = tallied(tallies, tank + 1)
+  is_beaten = more.longest_hours > own.longest_hours
+    or (more.longest_hours == own.longest_hours and more.longest_start < own.longest_start)
+  longest = if is_beaten { more } else { own }
+  Figures { ..longest, hours: own.hours + more.hours, spells: own.spells + more.spells }
+}
+
+spec fn tallied_years(tallies: [Tally], tank: Int) -> Int {
+  opaque
+
+  decreases tallies.size - tank
+
+  if tank < 0 or tank + 1 >= tallies.size { return 0 }
+  tallies[tank + 1].years + tallied_years(tallies, tank + 1)
+}
+
+spec fn all_start_by(tallies: [Tally], hour: Int) -> Bool {
+  every tally in tallies { tally.longest_start <= hour }
+}
+
+// Only the tally at `dry` has changed, and if it has a new spell, that's longer and starts last.
+spec fn is_an_edit(before: [Tally], after: [Tally], dry: Int) -> Bool {
+  if dry < 0 or dry >= before.size or before.size != after.size { return false }
+  (was, now) = (before[dry], after[dry])
+  (every at in 0..after.size { at == dry or after[at] == before[at] })
+    and if now.longest_hours > was.longest_hours {
+      all_start_by(before, now.longest_start)
+    } else {
+      now.longest_hours == was.longest_hours and now.longest_start == was.longest_start
+    }
+}
+
+spec fn edit_reaches(before: [Tally], after: [Tally], dry: Int, tank: Int) -> Bool {
+  require 0 <= dry < before.size, before.size == after.size
+
+  (was, now, so_far) = (before[dry], after[dry], tallied(before, tank))
+  if tank >= dry { return tallied(after, tank) == so_far }
+  is_longer = now.longest_hours > max(was.longest_hours, so_far.longest_hours)
+  longest = if is_longer { now.figures() } else { so_far }
+  tallied(after, tank) == Figures {
+    ..longest,
+    hours: so_far.hours + now.hours - was.hours,
+    spells: so_far.spells + now.spells - was.spells,
+  }
+}
+
+// An edit to the tally for some number of dry tanks reaches just those tanks' figures.
+proof fn after_an_edit(before: [Tally], after: [Tally], dry: Int) {
+  require is_an_edit(before, after, dry)
+  claim every tank in 0..after.size - 1 { edit_reaches(before, after, dry, tank) }
+  claim every tank in 0..after.size - 1 {
+    tallied_years(after, tank) - tallied_years(before, tank)
+      == if tank < dry { after[dry].years - before[dry].years } else { 0 }
+  }
+
+  prove every tank in 0..after.size - 1 { edit_reaches(before, after, dry, tank) } by {
+    one_tank_after_an_edit(before, after, dry, tank)
+  }
+
+  years_after_an_edit(before, after, dry, 0)
+}
+
+proof fn one_tank_after_an_edit(before: [Tally], after: [Tally], dry: Int, tank: Int) {
+  require is_an_edit(before, after, dry), 0 <= tank < after.size - 1
+  decreases after.size - tank
+  claim edit_reaches(before, after, dry, tank)
+
+  unfold tallied(before, tank)
+  unfold tallied(after, tank)
+  if tank + 2 < after.size {
+    one_tank_after_an_edit(before, after, dry, tank + 1)
+    longest_is_the_most(before, tank + 1, after[dry].longest_start)
+  }
+}
+
+proof fn years_after_an_edit(before: [Tally], after: [Tally], dry: Int, from: Int) {
+  require is_an_edit(before, after, dry), 0 <= from < after.size
+  decreases after.size - from
+  claim every tank in from..after.size {
+    tallied_years(after, tank) - tallied_years(before, tank)
+      == if tank < dry { after[dry].years - before[dry].years } else { 0 }
+  }
+
+  unfold tallied_years(before, from)
+  unfold tallied_years(after, from)
+  if from + 1 < after.size { years_after_an_edit(before, after, dry, from + 1) }
+}
+
+proof fn longest_is_the_most(tallies: [Tally], tank: Int, hour: Int) {
+  require 0 <= tank < tallies.size - 1
+  decreases tallies.size - tank
+  claim every at in tank + 1..tallies.size {
+    tallies[at].longest_hours <= tallied(tallies, tank).longest_hours
+  }
+
+  claim if all_start_by(tallies, hour) { tallied(tallies, tank).longest_start <= hour }
+
+  unfold tallied(tallies, tank)
+  if tank + 2 < tallies.size { longest_is_the_most(tallies, tank + 1, hour) }
+}
