@@ -7,7 +7,7 @@
 //
 // The dry tanks are always the smallest ones, so one number says which they are. Within a run of
 // draws it only grows, and only the hours in which it does take any work.
-part proofs/tallies
+part proofs/layers, proofs/tallies
 
 import ./calendar { Years }
 import ./divisor { Divisor }
@@ -38,15 +38,18 @@ pub type Sweep {
   holding: Holding,
   years: Years,
 
+  // The tanks' volumes, from the smallest up.
+  pub readonly sizes: ProofOnly<List<Volume>>,
+
   // `tallies[n]` is for n dry tanks.
   tallies: List<Tally>,
 
   // The newest is at `top`, and the peaks go down. The first is below the bottom of the tank.
   layers: List<Layer>,
-  top: Int = 0,
+  top: Int,
 
   // The largest tank's level after the last draw.
-  level: Volume = 0,
+  level: Volume,
 
   // The year of the last draw, and the most tanks that have been dry in it.
   year: Size = 0,
@@ -62,7 +65,18 @@ pub fn Sweep.new(holding: Holding, years: Years, tanks: [Litres]) -> Sweep {
     Tally { next_volume: if dry < tanks.size { volume_of(tanks[dry]) } else { max_volume + 2 } }
   })
 
-  Sweep { holding, years, tallies, layers: [bottom] }
+  // The tanks start full.
+  level = volume_of(tanks.last() else 0)
+  layers: List<Layer> = [bottom, Layer { floor: 0, peak: level, dry: 0 }]
+  Sweep {
+    holding,
+    years,
+    sizes: proof_only(tanks.map(tank => volume_of(tank))),
+    tallies,
+    layers,
+    top: 1,
+    level,
+  }
 }
 
 // Takes the next whole runs of draws, with the largest tank's levels.
@@ -78,7 +92,7 @@ pub fn Sweep.add(edit self, draws: [Draw]) {
   var run = Run { end: 0, dry: 0, since: 0 }
   for draw in draws {
     if draw.start >= run.end {
-      top = add_layer(edit layers, top, level, draw.start_level)
+      top = add_layer(edit layers, top, level, draw.start_level, @sizes)
       run = Run { end: draw.run_end, dry: 0, since: draw.start }
     }
 
@@ -109,14 +123,59 @@ pub fn Sweep.add(edit self, draws: [Draw]) {
 }
 
 // A gain makes a new layer, which takes in those whose peaks it reaches. Returns its index.
-inline fn add_layer(edit layers: [Layer], top: Int, level: Volume, peak: Volume) -> Int {
+inline fn add_layer(
+  edit layers: [Layer],
+  top: Int,
+  level: Volume,
+  peak: Volume,
+  sizes: ProofOnly<List<Volume>>,
+) -> Int {
+  spec was = old layers
+  spec is_gain = is_stack(was, top, sizes) and was[top].rests_at(level, sizes) and level <= peak
+  claim if is_gain {
+    is_stack(layers, result, sizes)
+      and layers[result].floor <= layers[result].peak
+      and layers[result].peak == peak
+  }
+
+  // Every tank gains what the largest does, or else is full.
+  claim if is_gain {
+    every size in sizes {
+      empty_at(layers, result, size) == max(peak - size, min(level, empty_at(was, top, size)))
+    }
+  }
+
   var below = top, floor: i32 = level
   while layers[below].peak <= peak {
+    invariant if is_gain {
+      is_stack(was, below, sizes) and was[below].rests_at(floor, sizes) and floor <= peak
+    }
+
+    invariant if is_gain {
+      every size in sizes {
+        max(peak - size, min(floor, empty_at(was, below, size)))
+          == max(peak - size, min(level, empty_at(was, top, size)))
+      }
+    }
+
+    proof unfold is_stack(was, below, sizes)
+    prove if is_gain {
+      every size in sizes {
+        empty_at(was, below, size)
+          == max(was[below].peak - size, min(was[below].floor, empty_at(was, below - 1, size)))
+      }
+    }
+
     floor = layers[below].floor
     below -= 1
   }
 
   (layers[below + 1].floor, layers[below + 1].peak) = (floor, peak)
+  proof if is_gain {
+    same_layers(was, layers, below, sizes)
+    unfold is_stack(layers, below + 1, sizes)
+  }
+
   below + 1
 }
 
