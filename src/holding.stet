@@ -28,6 +28,10 @@ pub spec fn Holding.changes_from(self, showers: [Shower], hours: Int) -> [Change
   range_list(0, hours).map(hour => @net(hour, rain_in(showers, hour)))
 }
 
+pub proof fn use_only_grows(holding: Holding, earlier: Int, later: Int) {
+  claim if 0 <= earlier <= later { holding.total_use(earlier) <= holding.total_use(later) }
+}
+
 pub proof fn every_hour_uses_its_share(holding: Holding, hour: Int) {
   require hour >= 0
 

@@ -133,3 +133,14 @@ pub proof fn later_hours_do_not_matter(
 
   prove all[..max(hour, 0)] == first[..max(hour, 0)]
 }
+
+pub proof fn smaller_tank_has_less_room(changes: [Change], small: Volume, big: Volume, hour: Int) {
+  require small <= big, 0 <= hour <= changes.size
+  claim small - level_at(changes, small, hour) <= big - level_at(changes, big, hour)
+
+  if hour > 0 {
+    smaller_tank_has_less_room(changes, small, big, hour - 1)
+    one_hour(changes, small, hour - 1)
+    one_hour(changes, big, hour - 1)
+  }
+}

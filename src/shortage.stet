@@ -2,40 +2,91 @@
 part proofs/shortage
 
 import ./calendar { Year, Years }
-import ./draws { Draws }
+import ./draws { Draws, History, end_before }
 import ./figures { Figures, are_right, figures_after, is_ever_dry, is_right }
 import ./holding { Holding }
 import ./plain
 import ./rainfall { Record }
-import ./sweep { Shortages, Sweep }
+import ./sweep { Shortages, Sweep, findings_stay }
 import ./units { Change, Hours, Litres, Shortage, Shower, Spell, Volume, volume_of }
 
 // Measures tanks that start full, as a record's showers arrive.
 pub type Survey {
   draws: Draws?,  // none if no water is used
   sweep: Sweep,
+
+  // All that it has been given.
+  pub readonly holding: ProofOnly<Holding>,
+  pub readonly years: ProofOnly<Years>,
+  pub readonly tanks: ProofOnly<List<Litres>>,
+  pub readonly showers: ProofOnly<List<Shower>> = proof_only([]),
 }
-  claim if @draws is some(draws) { draws.is_sound() }
+  claim @sweep.years == @years and @sweep.sizes == @tanks.map(tank => volume_of(tank))
+  claim if @draws is some(draws) {
+    draws.is_sound()
+      and draws.showers == @showers
+      and draws.history().holding == @holding
+      and @sweep.has_followed(draws.history(), draws.ready_to)
+  } else {
+    @holding.daily_use == 0 and @sweep.has_followed(no_hours(@holding, @tanks), 0)
+  }
+
+spec fn no_hours(holding: Holding, tanks: [Litres]) -> History {
+  History { holding, capacity: volume_of(tanks.last() else 0), changes: [] }
+}
 
 pub fn Survey.new(holding: Holding, years: Years, tanks: [Litres]) -> Survey {
   require tanks.is_sorted()
+  claim result.holding == holding and result.years == years and result.tanks == tanks
+  claim result.showers.is_empty()
 
   largest = volume_of(tanks.last() else 0)
-  draws: Draws? = if holding.daily_use > 0 { Draws.new(holding, largest) } else { none }
-  Survey { draws, sweep: Sweep.new(holding, years, tanks) }
+  Survey {
+    draws: if holding.daily_use > 0 { Draws.new(holding, largest) } else { none },
+    sweep: Sweep.new(holding, years, tanks),
+    holding: proof_only(holding),
+    years: proof_only(years),
+    tanks: proof_only(tanks),
+  }
 }
 
+// Takes the record's next showers, in order.
 pub fn Survey.add(edit self, showers: [Shower]) {
+  claim @showers == old @showers + showers
+  claim @holding == old @holding and @years == old @years and @tanks == old @tanks
+
+  @showers = proof_only(@showers + showers)
   edit draws = @draws else return
+  spec (before, from) = (draws.history(), draws.ready_to)
   draws.add(showers)
-  @sweep.add(draws.whole_runs())
+  proof findings_stay(@sweep, before, draws.history(), from)
+  @sweep.add(draws.whole_runs(), proof_only(draws.history()), proof_only(from))
 }
 
 // Ends the record, after this many hours.
 pub fn Survey.finish(take self, hours: Hours) -> Shortages {
-  if take @draws is some(draws) { @sweep.add(draws.finish(hours)) }
+  spec changes = (old @holding).changes_from(old @showers, hours)
 
-  (take @sweep).finish()
+  // Every tank has the plain simulation's figures, however the showers were cut into pieces.
+  claim result.count() == @tanks.size
+  claim every at, tank in @tanks {
+    result.get(at).tank == tank and is_right(result.get(at), changes, @years)
+  }
+
+  Survey { draws, sweep, .. } = take self
+  spec unused = no_hours(old @holding, old @tanks)
+  rest = take draws else {
+    proof findings_stay(sweep, unused, History { ..unused, changes }, 0)
+    return sweep.finish(proof_only(History { ..unused, changes }), proof_only(0))
+  }
+
+  var swept = sweep
+  spec (history, from) = (History { ..rest.history(), changes }, rest.ready_to)
+  spec before = rest.history()
+  last = rest.finish(hours)
+  proof findings_stay(swept, before, history, from)
+  swept.add(last, proof_only(history), proof_only(from))
+  swept.finish(proof_only(history), proof_only(end_before(last, last.size, from)))
 }
 
 // Returns the shortage of each of these tanks.

@@ -7,15 +7,16 @@
 //
 // The dry tanks are always the smallest ones, so one number says which they are. Within a run of
 // draws it only grows, and only the hours in which it does take any work.
-part proofs/layers, proofs/tallies
+part proofs/layers, proofs/sweep, proofs/tallies
 
-import ./calendar { Years }
+import ./calendar { Years, years_are_in_order }
 import ./divisor { Divisor }
-import ./draws { Draw }
-import ./figures { Figures }
-import ./holding { Holding }
+import ./draws { Draw, History, during_a_draw, end_before }
+import ./figures { Figures, dry_years, figures_after, is_always_dry, is_ever_dry }
+import ./holding { Holding, use_only_grows }
+import ./plain { is_dry, level_at }
 import ./units {
-  Hours, Litres, Shortage, Spell, Volume, max_volume, millilitres_per_litre, volume_of,
+  Change, Hours, Litres, Shortage, Spell, Volume, max_volume, millilitres_per_litre, volume_of,
 }
 
 // What has happened while exactly some number of tanks were dry.
@@ -36,7 +37,7 @@ data Layer { floor: i32, peak: i32, dry: u32 }
 
 pub type Sweep {
   holding: Holding,
-  years: Years,
+  pub readonly years: Years,
 
   // The tanks' volumes, from the smallest up.
   pub readonly sizes: ProofOnly<List<Volume>>,
@@ -58,6 +59,11 @@ pub type Sweep {
 
 pub fn Sweep.new(holding: Holding, years: Years, tanks: [Litres]) -> Sweep {
   require tanks.is_sorted()
+  claim result.years == years and result.sizes == tanks.map(tank => volume_of(tank))
+  claim result.has_followed(
+    History { holding, capacity: volume_of(tanks.last() else 0), changes: [] },
+    0,
+  )
 
   // No level falls below -1 or rises above `max_volume`, so these two ends are never passed.
   bottom = Layer { floor: -1, peak: max_volume + 1, dry: u32(tanks.size) }
@@ -68,7 +74,7 @@ pub fn Sweep.new(holding: Holding, years: Years, tanks: [Litres]) -> Sweep {
   // The tanks start full.
   level = volume_of(tanks.last() else 0)
   layers: List<Layer> = [bottom, Layer { floor: 0, peak: level, dry: 0 }]
-  Sweep {
+  sweep = Sweep {
     holding,
     years,
     sizes: proof_only(tanks.map(tank => volume_of(tank))),
@@ -77,49 +83,100 @@ pub fn Sweep.new(holding: Holding, years: Years, tanks: [Litres]) -> Sweep {
     top: 1,
     level,
   }
+
+  proof tanks_start_full(sweep)
+  sweep
 }
 
-// Takes the next whole runs of draws, with the largest tank's levels.
-pub fn Sweep.add(edit self, draws: [Draw]) {
+// Takes the next whole runs of draws from hour `from` on, with the largest tank's levels.
+pub fn Sweep.add(edit self, draws: [Draw], history: ProofOnly<History>, from: ProofOnly<Hours>) {
   require @holding.daily_use > 0
+  proved require @has_followed(history, from) and history.has_runs(draws, from)
+  claim @has_followed(history, end_before(draws, draws.size, from))
 
+  spec scene = @scene(history)
+  spec first_layers = @layers
+  proof unfold @has_followed(history, from)
   holding = @holding
   daily = Divisor.of(u32(volume_of(holding.daily_use)))
   @layers.grow_to(@top + 1 + draws.size, Layer { floor: 0, peak: 0, dry: 0 })
+  prove scene.has_layers(@layers, @top, from) by {
+    same_layers(first_layers, @layers, @top, scene.sizes)
+    unfold scene.has_layers(first_layers, @top, from)
+    unfold scene.has_layers(@layers, @top, from)
+  }
+
   edit layers = @layers[..]
   edit tallies = @tallies[..]
   var top = @top, level = @level, most_dry = @most_dry, new_year = @years.end(@year)
   var run = Run { end: 0, dry: 0, since: 0 }
-  for draw in draws {
+  for at, draw in draws {
+    spec now = end_before(draws, at, from)
+
+    invariant level == history.level(now) and scene.has_paused(now, run, tallies, layers, top)
+    invariant new_year == scene.years.start(@year + 1)
+      and scene.has_years(tallies, @year, most_dry, now)
+    invariant run.end == if at == 0 { 0 } else { draws[at - 1].run_end }
+
+    proof next_draw(scene, draws, from, at)
+    proof years_over_a_gain(scene, tallies, @year, most_dry, now, draw.start)
     if draw.start >= run.end {
+      spec (was, was_top) = (layers, top)
       top = add_layer(edit layers, top, level, draw.start_level, @sizes)
       run = Run { end: draw.run_end, dry: 0, since: draw.start }
+      proof a_run_begins(scene, draw, now, tallies, was, was_top, layers, top)
+    } else {
+      proof a_run_goes_on(scene, draw, run, tallies, layers, top)
     }
 
     // Until the tank is empty, its level in this draw is `supply` less all the use so far.
     supply = Int(draw.start_level) + draw.drizzle + holding.used_before(draw.start)
+    spec var hour = Int(draw.start)
     loop {
+      invariant draw.start <= hour < draw.end and (hour == draw.start or hour < new_year)
+      invariant scene.has_fallen(draw, hour, run, tallies, layers, top)
+      invariant new_year == scene.years.start(@year + 1)
+        and scene.has_years(tallies, @year, most_dry, hour)
+
       end = Hours(min(draw.end, new_year))
       if end > draw.start {
+        spec (stretch, before) = (Stretch { scene, draw, start: hour, end }, tallies)
         low = max(supply - holding.used_before(end), -1)
-        top = run.fall(edit tallies, layers, top, supply, low, daily)
+        top = run.fall(edit tallies, layers, top, supply, low, daily, proof_only(stretch))
+        proof years_over_a_stretch(stretch, before, tallies, @year, most_dry, run.dry)
         most_dry = max(most_dry, run.dry)
+        spec hour = end
       }
 
       if end == draw.end { break }
+      spec open = tallies
       tallies[most_dry].years += 1
+      proof {
+        a_year_ends(scene, open, tallies, @year, most_dry, hour)
+        years_leave_the_run(scene, draw, hour, run, open, tallies, layers, top, most_dry)
+        years_are_in_order(scene.years, @year + 1, @year + 2)
+      }
+
       (@year, most_dry) = (@year + 1, 0)
       new_year = @years.end(@year)
     }
 
+    spec (drawn, counted) = (layers, tallies)
     level = draw.end_level
     layers[top].dry = u32(run.dry)
     tallies[run.dry].spells += u32(draw.end == run.end)
     tallies[run.dry].hours += u32(draw.end - run.since)
+    proof {
+      unfold scene.has_fallen(draw, draw.end, run, counted, drawn, top)
+      layers_after_a_draw(scene, draw, run, counted, drawn, layers, top)
+      tallies_after_a_draw(scene, draw, run, counted, tallies, @year, most_dry)
+    }
+
     run.since = draw.end
   }
 
   (@top, @level, @most_dry) = (top, level, most_dry)
+  proof unfold @has_followed(history, end_before(draws, draws.size, from))
 }
 
 // A gain makes a new layer, which takes in those whose peaks it reaches. Returns its index.
@@ -191,20 +248,50 @@ inline fn Run.fall(
   supply: Int,
   low: Int,
   daily_use: Divisor,
+  stretch: ProofOnly<Stretch>,
 ) -> Int {
+  spec scene = stretch.scene
+  spec draw = stretch.draw
+  proved require scene.is_valid()
+    and scene.has_draw(draw)
+    and draw.start <= stretch.start < stretch.end <= draw.end
+  proved require scene.has_fallen(draw, stretch.start, self, tallies, layers, top)
+  proved require supply == scene.supply(draw, scene.history.capacity)
+    and low == scene.low(draw, stretch.end)
+  proved require daily_use.value == 1000 * scene.history.holding.daily_use
+  claim scene.has_fallen(draw, stretch.end, self, tallies, layers, result)
+  claim scene.are_dry(@dry, stretch.end - 1) and same_tanks_and_years(old tallies, tallies)
+
+  proof unfold scene.has_fallen(draw, stretch.start, self, tallies, layers, top)
+  proof the_level_falls(stretch)
   var at = top
   loop {
+    invariant stretch.is_falling(self, tallies, layers, at)
+      and same_tanks_and_years(old tallies, tallies)
+
     (floor, peak) = (layers[at].floor, layers[at].peak)
     while tallies[@dry].next_volume < peak - max(low, floor) {
+      invariant stretch.is_falling(self, tallies, layers, at)
+        and same_tanks_and_years(old tallies, tallies)
+
       hour = hour_past(supply - peak + tallies[@dry].next_volume, daily_use)
-      @reach(edit tallies, @dry + 1, hour)
+      proof use_only_grows(scene.history.holding, stretch.end, hour)
+      @reach(edit tallies, @dry + 1, hour, stretch)
     }
 
-    if low >= floor { return at }
+    prove are_below(scene.sizes, @dry, peak - max(low, floor))
+    if low >= floor {
+      proof unfold scene.has_fallen(draw, stretch.end, self, tallies, layers, at)
+      proof the_dry_tanks(scene, draw, stretch.end, self, tallies, layers, at)
+      return at
+    }
 
     // The tanks that were dry when the next layer was last drawn on are dry again at once.
+    proof below_a_layer(layers, at, scene.sizes, @dry)
     at -= 1
-    @reach(edit tallies, layers[at].dry, hour_past(supply - floor, daily_use))
+    hour = hour_past(supply - floor, daily_use)
+    proof use_only_grows(scene.history.holding, stretch.end, hour)
+    @reach(edit tallies, layers[at].dry, hour, stretch)
   }
 }
 
@@ -221,28 +308,49 @@ inline fn hour_past(used: Int, daily_use: Divisor) -> Int {
 }
 
 // Notes that this many tanks are dry from that hour on.
-inline fn Run.reach(edit self, edit tallies: [Tally], dry: Int, hour: Int) {
+inline fn Run.reach(
+  edit self,
+  edit tallies: [Tally],
+  dry: Int,
+  hour: Int,
+  stretch: ProofOnly<Stretch>,
+) {
+  spec scene = stretch.scene
+  spec draw = stretch.draw
+  proved require scene.has_draw(draw) and @end == draw.run_end and 0 <= hour < draw.end
+  proved require scene.has_sizes(tallies)
+    and scene.has_run(self, tallies, draw.start)
+    and @dry <= dry < tallies.size
+  proved require every tank in @dry..dry {
+    scene.used(hour) <= scene.supply(draw, scene.sizes[tank]) < scene.used(hour + 1)
+  }
+
+  claim self == Run { end: old @end, dry, since: hour } and scene.has_run(self, tallies, draw.start)
+  claim same_tanks_and_years(old tallies, tallies)
+
   tallies[@dry].hours += u32(hour - @since)
+  spec counted = tallies
   (@dry, @since) = (dry, hour)
 
   // The earliest spell wins a tie.
   if @end - hour > tallies[dry].longest_hours {
     (tallies[dry].longest_start, tallies[dry].longest_hours) = (u32(hour), u32(@end - hour))
   }
+
+  proof spells_are_tallied(old self, self, old tallies, counted, tallies)
+  proof more_tanks_run_out(scene, draw, old self, self, old tallies, tallies)
 }
 
 // Every tank's shortage, from the smallest up, in under half the memory of a list of them.
 pub type Shortages { tallies: List<Tally> } where not tallies.is_empty()
 
-pub fn Sweep.finish(take self) -> Shortages {
-  claim result.tallies.size == @tallies.size
-  claim every tank in 0..@tallies.size - 1 {
-    result.tallies[tank].next_volume == @tallies[tank].next_volume
-      and result.tallies[tank + 1].figures() == tallied(@tallies, tank)
-      and result.tallies[tank + 1].years == tallied_years(@tallies, tank) + Int(tank < @most_dry)
-  }
+// The last draw ended at hour `from`.
+pub fn Sweep.finish(take self, history: ProofOnly<History>, from: ProofOnly<Hours>) -> Shortages {
+  proved require @has_followed(history, from) and history.never_falls(from, history.changes.size)
+  claim result.are_right(@sizes, history.changes, @years)
 
   spec open = self
+  proof nothing_is_left(self, history, from)
   var tallies = take @tallies
   tallies[@most_dry].years += 1
   spec closed = tallies
@@ -269,6 +377,14 @@ pub fn Sweep.finish(take self) -> Shortages {
   }
 
   Shortages { tallies }
+}
+
+pub spec fn Shortages.are_right(self, sizes: [Volume], changes: [Change], years: Years) -> Bool {
+  @tallies.size == sizes.size + 1 and every tank, size in sizes {
+    @tallies[tank].next_volume == size
+      and @tallies[tank + 1].figures() == figures_after(changes, size, changes.size)
+      and @tallies[tank + 1].years == dry_years(changes, size, years, changes.size)
+  }
 }
 
 pub fn Shortages.count(self) -> Size { @tallies.size - 1 }

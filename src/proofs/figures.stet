@@ -99,3 +99,32 @@ proof fn years_fall_with_size(
     }
   }
 }
+
+pub proof fn figures_stay(first: [Change], all: [Change], capacity: Volume, hours: Int) {
+  require first.is_prefix_of(all), hours <= first.size
+  claim figures_after(all, capacity, hours) == figures_after(first, capacity, hours)
+  claim dry_streak(all, capacity, hours) == dry_streak(first, capacity, hours)
+  claim every hour in 0..hours { is_dry(all, capacity, hour) == is_dry(first, capacity, hour) }
+
+  if hours > 0 {
+    figures_stay(first, all, capacity, hours - 1)
+    plain.later_hours_do_not_matter(first, all, capacity, hours - 1)
+  }
+}
+
+pub proof fn years_stay(
+  first: [Change],
+  all: [Change],
+  capacity: Volume,
+  years: Years,
+  count: Int,
+) {
+  require first.is_prefix_of(all), count >= 0, years.start(count) <= first.size
+  claim dry_years(all, capacity, years, count) == dry_years(first, capacity, years, count)
+
+  if count > 0 {
+    years_are_in_order(years, count - 1, count)
+    years_stay(first, all, capacity, years, count - 1)
+    figures_stay(first, all, capacity, first.size)
+  }
+}

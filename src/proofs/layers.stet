@@ -34,6 +34,7 @@ spec fn is_stack(layers: [Layer], top: Int, sizes: [Volume]) -> Bool {
     0 <= top < layers.size and (top == 0) == (layers[top].floor < 0)
   }
 
+  claim if result { layers[top].peak <= max_volume + 1 }
   claim if result and top == 0 { layers[0].floor == -1 and layers[0].peak == max_volume + 1 }
 
   layer = layers.get(top) else return false

@@ -35,8 +35,30 @@ spec fn tallied_years(tallies: [Tally], tank: Int) -> Int {
   tallies[tank + 1].years + tallied_years(tallies, tank + 1)
 }
 
+// What the tallies will say when the run ends, unless this tank is yet to become dry in it.
+spec fn Run.figures(self, tallies: [Tally], tank: Int) -> Figures {
+  so_far = tallied(tallies, tank)
+  if tank >= @dry { return so_far }
+  Figures { ..so_far, hours: so_far.hours + @end - @since, spells: so_far.spells + 1 }
+}
+
+// No tallied spell starts later than `since`, and the dry tanks' spell is among them.
+spec fn Run.is_in_step(self, tallies: [Tally]) -> Bool {
+  0 <= @dry < tallies.size
+    and all_start_by(tallies, @since)
+    and (@dry == 0 or tallies[@dry].longest_hours >= @end - @since)
+}
+
 spec fn all_start_by(tallies: [Tally], hour: Int) -> Bool {
   every tally in tallies { tally.longest_start <= hour }
+}
+
+spec fn same_tanks_and_years(before: [Tally], after: [Tally]) -> Bool {
+  before.size == after.size
+    and (every at in 0..after.size { after[at].next_volume == before[at].next_volume })
+    and every tank in 0..after.size - 1 {
+      tallied_years(after, tank) == tallied_years(before, tank)
+    }
 }
 
 // Only the tally at `dry` has changed, and if it has a new spell, that's longer and starts last.
@@ -118,4 +140,48 @@ proof fn longest_is_the_most(tallies: [Tally], tank: Int, hour: Int) {
 
   unfold tallied(tallies, tank)
   if tank + 2 < tallies.size { longest_is_the_most(tallies, tank + 1, hour) }
+}
+
+// Each tank that has become dry gets one more spell, to the end of the run.
+spec fn has_new_spells(was: Run, run: Run, before: [Tally], after: [Tally]) -> Bool {
+  every tank in 0..after.size - 1 {
+    so_far = was.figures(before, tank)
+    run.figures(after, tank)
+      == if was.dry <= tank < run.dry { so_far.with_spell(run.since, run.end) } else { so_far }
+  }
+}
+
+// The two edits of `Run.reach`.
+proof fn spells_are_tallied(was: Run, run: Run, before: [Tally], counted: [Tally], after: [Tally]) {
+  require was.is_in_step(before),
+    was.dry <= run.dry,
+    was.since <= run.since < run.end,
+    was.end == run.end
+  require is_an_edit(before, counted, was.dry), is_an_edit(counted, after, run.dry)
+  require counted[was.dry] == Tally { ..before[was.dry], hours: counted[was.dry].hours }
+  require counted[was.dry].hours == before[was.dry].hours + run.since - was.since
+
+  spec now = after[run.dry]
+
+  require now == Tally {
+    ..counted[run.dry],
+    longest_start: now.longest_start,
+    longest_hours: now.longest_hours,
+  }
+
+  require now.longest_hours == max(counted[run.dry].longest_hours, run.end - run.since)
+  require now == counted[run.dry] or now.longest_start == run.since
+
+  claim run.is_in_step(after) and same_tanks_and_years(before, after)
+  claim has_new_spells(was, run, before, after)
+
+  after_an_edit(before, counted, was.dry)
+  after_an_edit(counted, after, run.dry)
+  prove every tank in 0..run.dry {
+    longest = tallied(counted, tank).longest_hours
+    longest >= counted[run.dry].longest_hours
+      and (tank >= was.dry or longest >= run.end - run.since)
+  } by {
+    longest_is_the_most(counted, tank, run.since)
+  }
 }
