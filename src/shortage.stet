@@ -73,6 +73,24 @@ pub fn Survey.finish(take self, hours: Hours) -> Shortages {
     result.get(at).tank == tank and is_right(result.get(at), changes, @years)
   }
 
+  // A bigger tank never spends more hours dry than a smaller one.
+  claim every big in 0..@tanks.size {
+    every small in 0..@tanks.size {
+      if @tanks[small] <= @tanks[big] { result.get(big).dry_hours <= result.get(small).dry_hours }
+    }
+  }
+
+  prove every big in @tanks {
+    every small in @tanks {
+      if small <= big {
+        figures_after(changes, volume_of(big), hours).hours
+          <= figures_after(changes, volume_of(small), hours).hours
+      }
+    }
+  } by {
+    figures.figures_fall_with_size(changes, volume_of(small), volume_of(big), hours)
+  }
+
   Survey { draws, sweep, .. } = take self
   spec unused = no_hours(old @holding, old @tanks)
   rest = take draws else {
@@ -89,15 +107,45 @@ pub fn Survey.finish(take self, hours: Hours) -> Shortages {
   swept.finish(proof_only(history), proof_only(end_before(last, last.size, from)))
 }
 
-// Returns the shortage of each of these tanks.
-pub fn measure(record: Record, holding: Holding, tanks: [Litres]) -> List<Shortage> {
+// Returns the shortage of each of these tanks. It feeds a Survey piece by piece, as main does.
+pub fn measure(
+  record: Record,
+  holding: Holding,
+  tanks: [Litres],
+  pieces: [Size] = [],
+) -> List<Shortage> {
   require tanks.is_sorted()
-  tested claim result
-    == plain_measure(holding.changes(record.hourly()), record.period.years(), tanks)
+  claim if plain_measure_record(record, holding, tanks) returns expected { result == expected }
 
-  var survey = Survey.new(holding, :from(record.period.start.date), tanks)
-  survey.add(record.showers)
-  survey.finish(Hours(record.period.hours)).list()
+  years = Years.from(record.period.start.date)
+  var survey = Survey.new(holding, years, tanks), at: Size = 0
+  for size in pieces {
+    invariant at <= record.showers.size and survey.showers == record.showers[..at]
+
+    piece = record.showers[at..].first_items(size)
+    survey.add(piece)
+    at += piece.size
+  }
+
+  survey.add(record.showers[at..])
+  prove survey.showers == record.showers
+  shortages = survey.finish(Hours(record.period.hours)).list()
+  spec changes = holding.changes_from(record.showers, record.period.hours)
+  prove are_right(shortages, tanks, changes, years)
+  proof if plain_measure_record(record, holding, tanks) returns expected {
+    only_one_is_right(shortages, expected, tanks, changes, years)
+  }
+
+  shortages
+}
+
+fn plain_measure_record(record: Record, holding: Holding, tanks: [Litres]) -> List<Shortage> {
+  spec all = holding.changes_from(record.showers, record.period.hours)
+  claim are_right(result, tanks, all, :from(record.period.start.date))
+
+  changes = holding.changes(record.hourly())
+  prove changes == all
+  plain_measure(changes, record.period.years(), tanks)
 }
 
 // The plain way to measure tanks, which simulates every hour of each.

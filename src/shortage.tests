@@ -110,6 +110,22 @@ test "any weather gives the plain simulation's shortages" (seed: Int) {
   expect_plain_shortages(record, holding, year_hours, tanks)
 }
 
+type Gaps = List<(u8, Rain)> where it.size <= 40
+
+test "any showers, in any pieces, give the plain simulation's shortages" (
+  start: Hour,
+  gaps: Gaps,
+  holding: Holding,
+  tanks: List<Litres>,
+  pieces: List<Size>,
+) {
+  hourly = gaps.flat_map(((hours, rain)) => List.filled(hours, Rain(0)) + [rain])
+  if hourly.is_empty() or start.plus(hourly.size - 1) is none { return }  // That's not a record.
+  record = record_of(start, hourly)
+  expect measure(record, holding, tanks.sorted(), pieces)
+    == plain_measure_record(record, holding, tanks.sorted())
+}
+
 test "every short record gives the plain simulation's shortages" {
   holding = Holding { roof: 1, daily_use: 2 * 24 }
   for number in 0..5.pow(5) {
@@ -123,7 +139,7 @@ test "made-up weather gives the plain simulation's shortages" {
   record = weather.make_up(weather.Climate { annual_rain: 800, wettest_month: 1 }, 3, 1)
   holding = each(Holding { roof: 100, daily_use: 151 }, Holding { roof: 50, daily_use: 1000 })
   tanks: List<Litres> = [0, 10, 500, 510, 7500, 30_000]
-  expect measure(record, holding, tanks)
+  expect measure(record, holding, tanks, each(List<Size>(), [0, 1, 700, 0, 64]))
     == plain_measure(holding.changes(record.hourly()), record.period.years(), tanks)
 }
 

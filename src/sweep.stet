@@ -403,4 +403,8 @@ pub inline fn Shortages.get(self, index: Size) -> Shortage {
   }
 }
 
-pub fn Shortages.list(self) -> List<Shortage> { List.filled_by(@count(), index => @get(index)) }
+pub fn Shortages.list(self) -> List<Shortage> {
+  claim result.size == @count() and every index, shortage in result { shortage == @get(index) }
+
+  List.filled_by(@count(), index => @get(index))
+}

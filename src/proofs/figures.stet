@@ -67,7 +67,7 @@ proof fn a_streak_is_dry(changes: [Change], capacity: Volume, end: Int) {
   if end > 0 { a_streak_is_dry(changes, capacity, end - 1) }
 }
 
-proof fn figures_fall_with_size(changes: [Change], small: Volume, big: Volume, hours: Int) {
+pub proof fn figures_fall_with_size(changes: [Change], small: Volume, big: Volume, hours: Int) {
   require small <= big, hours >= 0
   claim dry_streak(changes, big, hours) <= dry_streak(changes, small, hours)
   claim figures_after(changes, big, hours).hours <= figures_after(changes, small, hours).hours

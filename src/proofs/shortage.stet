@@ -81,3 +81,16 @@ proof fn spells_give_the_years(
     prove overlaps(last, spells) == is_ever_dry(changes, capacity, last.start, last.end)
   }
 }
+
+proof fn only_one_is_right(
+  first: [Shortage],
+  second: [Shortage],
+  tanks: [Litres],
+  changes: [Change],
+  years: Years,
+) {
+  require are_right(first, tanks, changes, years), are_right(second, tanks, changes, years)
+  claim first == second
+
+  prove every at in 0..first.size { first[at] == second[at] }
+}
