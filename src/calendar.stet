@@ -183,3 +183,13 @@ pub fn Period.years(self) -> List<Year> {
 
   years
 }
+
+// Returns how many of its years the period finishes.
+pub fn Period.whole_years(self) -> Size {
+  spec cuts = Years.from(@start.date)
+  claim cuts.start(result) <= @hours < cuts.start(result + 1)
+
+  years = @years()
+  proof years_are_in_order(cuts, years.size, years.size + 1)
+  if years[years.size - 1].end == @hours { years.size } else { years.size - 1 }
+}

@@ -138,6 +138,16 @@ pub proof fn hours_are_the_plain_count(changes: [Change], capacity: Volume, hour
   }
 }
 
+// A tank that's suggested as never dry has no dry hour at all.
+pub proof fn every_dry_hour_is_in_a_dry_year(shortage: Shortage, changes: [Change], years: Years) {
+  require is_right(shortage, changes, years), shortage.dry_years == 0
+  claim shortage.dry_hours == 0
+
+  years_are_in_order(years, 0, changes.size)
+  years_cover_the_hours(changes, volume_of(shortage.tank), years, changes.size)
+  over_met_hours(changes, volume_of(shortage.tank), 0, changes.size)
+}
+
 // Paying for a bigger tank never buys more dry hours, more dry years or a longer spell.
 pub proof fn bigger_is_never_worse(
   small: Shortage,

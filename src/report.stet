@@ -1,13 +1,10 @@
 // The report that helps a person pick a size. Its advice comes last, so that it's still on the
 // screen after a long table.
+import ./advice
 import ./calendar { Period }
 import ./holding { Holding }
 import ./rainfall { Totals }
-import ./shortage
 import ./units { Shortage, Spell, millilitres_per_litre, volume_of }
-
-// Each goal is to run dry in at most one year out of this many.
-const goals: List<Int> = [2, 5, 10, 20]
 
 // A shorter record may well have no drought in it.
 const years_to_trust = 20
@@ -18,7 +15,7 @@ const bar_width = 16
 
 // The shortages have to be in order of size.
 pub fn text(record: Totals, holding: Holding, shortages: [Shortage]) -> Text {
-  whole_years = record.period.years().count(year => year.end <= record.period.hours)
+  whole_years = record.period.whole_years()
   sections = [
     overview(record, holding, whole_years),
     shortage_table(record.period, shortages),
@@ -51,7 +48,7 @@ fn overview(record: Totals, holding: Holding, whole_years: Size) -> Text {
 
 // Lists the tanks up to the first that never ran dry, since every bigger one would repeat its row.
 fn shortage_table(period: Period, shortages: [Shortage]) -> Text {
-  listed = shortages.first_items(shortages.count(each => each.dry_hours > 0) + 1)
+  listed = shortages[..row_count(shortages)]
   most_hours = shortages.first()?.dry_hours else 0
 
   // Each cell is set against its column's right edge, in a line of spaces.
@@ -80,6 +77,16 @@ fn shortage_table(period: Period, shortages: [Shortage]) -> Text {
 
   if listed.size < shortages.size { table.extend("No bigger tank ran dry either.\n") }
   table.into_text() else panic("the table is ASCII")
+}
+
+fn row_count(shortages: [Shortage]) -> Size {
+  claim result <= shortages.size
+
+  // The table never leaves out a tank that ran dry.
+  claim every at in result..shortages.size { shortages[at].dry_hours == 0 }
+
+  last_dry = shortages.find_last_where(each => each.dry_hours > 0) else -1
+  min(last_dry + 2, shortages.size)
 }
 
 // Returns a cell for each column that's as wide as any in it.
@@ -145,15 +152,8 @@ fn duration(hours: Size) -> Text {
   }
 }
 
-// Leaves out a goal that the record is too short to judge. Only whole years earn a dry one, so a
-// few extra days of record can't make a tank look better.
 fn suggestions(shortages: [Shortage], whole_years: Size) -> Text {
-  var rows = List<Suggestion>()
-  for years in goals.filter(years => years <= whole_years) {
-    rows.push(suggestion("in at most 1 year in {years}", shortages, whole_years / years))
-  }
-
-  rows.push(suggestion("never", shortages, 0))
+  rows = advice.picks(shortages, whole_years).map(pick => suggestion(pick))
   goal_width = rows.map(row => row.goal.size).max() else 0
   size_width = rows.map(row => row.size.size).max() else 0
   var lines = "The smallest of these tanks that ran dry\n"
@@ -171,9 +171,13 @@ fn suggestions(shortages: [Shortage], whole_years: Size) -> Text {
 
 data Suggestion { goal: Text, size: Text, longest: Spell? }
 
-fn suggestion(goal: Str, shortages: [Shortage], max_dry_years: Size) -> Suggestion {
-  chosen = shortage.smallest_tank(shortages, max_dry_years)
-    else return Suggestion { goal, size: "none", longest: none }
+fn suggestion(pick: advice.Pick) -> Suggestion {
+  goal: Text = match pick.goal {
+    :one_year_in(years) => "in at most 1 year in {years}"
+    :never_dry => "never"
+  }
+
+  chosen = pick.chosen else return Suggestion { goal, size: "none", longest: none }
   Suggestion { goal, size: "{chosen.tank.with_commas()} L", longest: chosen.longest }
 }
 

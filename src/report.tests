@@ -33,6 +33,13 @@ test "a goal needs that many whole years" {
   expect not text(steady_rain(2 * 8760 - 1, 0), holding, [dry_in(1, 0)]).contains("1 year in 2")
 }
 
+test "an unfinished year earns no allowance" {
+  holding = Holding { roof: 1, daily_use: 0 }
+  (four_years, shortages) = (4 * 8760 + 24, [dry_in(1, 2), dry_in(2, 1)])
+  expect text(steady_rain(four_years, 0), holding, shortages).contains("1 year in 2   1 L")
+  expect text(steady_rain(four_years - 1, 0), holding, shortages).contains("1 year in 2   2 L")
+}
+
 test "the table stops at the first tank that never ran dry" {
   shortages = [dry_in(500, 40), dry_in(1000, 1), dry_in(1500, 0), dry_in(2000, 0)]
   expect shortage_table(steady_rain(100, 0).period, shortages) == """

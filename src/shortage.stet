@@ -192,16 +192,3 @@ fn has_dry_hour(year: Year, spells: [Spell]) -> Bool {
   finished_before = spells.partition_point(spell => spell.end <= year.start)
   spells.get(finished_before) is some(spell) and spell.start < year.end
 }
-
-// Returns the smallest tank that ran dry in no more than that many years.
-pub fn smallest_tank(shortages: [Shortage], max_dry_years: Size) -> Shortage? {
-  claim (result is none) == shortages.all(each => each.dry_years > max_dry_years)
-  claim if result is some(chosen) { shortages.has(chosen) and chosen.dry_years <= max_dry_years }
-  claim if result is some(chosen) {
-    every other in shortages {
-      if other.tank < chosen.tank { other.dry_years > max_dry_years }
-    }
-  }
-
-  shortages.filter(each => each.dry_years <= max_dry_years).min_by(each => each.tank)
-}

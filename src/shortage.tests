@@ -1,4 +1,5 @@
 import random
+import ./advice { smallest_tank }
 import ./calendar { Hour, YearHours }
 import ./samples { any_holding, any_record, record_of }
 import ./units { Rain, max_litres }

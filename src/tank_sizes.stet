@@ -14,6 +14,8 @@ pub fn TankSizes.usual() -> TankSizes {
 
 // Returns each size once, from the smallest up.
 pub fn TankSizes.list(self) -> List<Litres> {
+  claim every at in 1..result.size { result[at - 1] < result[at] }
+
   if @ranges is [only] {
     count = (only.last - only.first) / only.step + 1
     return List.filled_by(count, index => Litres(only.first + index * only.step))

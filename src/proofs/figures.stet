@@ -128,3 +128,12 @@ pub proof fn years_stay(
     figures_stay(first, all, capacity, first.size)
   }
 }
+
+proof fn years_cover_the_hours(changes: [Change], capacity: Volume, years: Years, count: Int) {
+  require count >= 0
+  claim dry_years(changes, capacity, years, count)
+    >= Int(is_ever_dry(changes, capacity, 0, years.start(count)))
+
+  years_are_in_order(years, 0, count)
+  if count > 0 { years_cover_the_hours(changes, capacity, years, count - 1) }
+}
