@@ -1,15 +1,64 @@
 // Hours on the calendar, with no time zone or clock changes.
 import time { Date }
+import ./units { max_hours }
 
 const days_in_400_years = 146_097
+const days_before_1970 = 719_528
 
 // The start of an hour, written as 2001-01-31T09:00.
 pub data Hour { date: Date, of_day: HourOfDay }
 
 pub type HourOfDay = Int where 0 <= it < 24
 
+// How many hours this comes after the calendar's first.
+pub spec fn Hour.number(self) -> Int {
+  claim 0 <= result < max_hours
+
+  proof time.epoch_day_round_trip(@date)
+
+  24 * (time.epoch_day(@date) + days_before_1970) + @of_day
+}
+
+// The number of a month's first hour.
+pub spec fn month_start(year: time.Year, month: time.Month) -> Int {
+  opaque
+
+  Hour { date: Date { year, month, day: 1 }, of_day: 0 }.number()
+}
+
+pub proof fn hours_count_from_the_month(hour: Hour) {
+  spec date = hour.date
+  claim hour.number() == month_start(date.year, date.month) + 24 * (date.day - 1) + hour.of_day
+}
+
+pub proof fn months_follow_on(year: time.Year, month: time.Month) {
+  spec end = month_start(year, month) + 24 * time.month_length(year, month)
+  claim if month < 12 { end == month_start(year, month + 1) }
+  claim if month == 12 and year < 9999 { end == month_start(year + 1, 1) }
+
+  time.year_length(year)
+}
+
+// The hour that this text stands for, if any.
+pub spec fn spelled_hour(text: [u8]) -> Hour? {
+  opaque
+
+  claim if result is not none {
+    text.size == 16 and every byte in text { byte != ',' and byte != '\n' }
+  }
+
+  if text.size != 16 or text[10] is not 'T' | ' ' or text[13..] != ":00" { return none }
+  if not text[11].is_digit() or not text[12].is_digit() { return none }
+  of_day = 10 * (text[11] - '0') + (text[12] - '0')
+  if of_day >= 24 { return none }
+  Hour { date: try time.parsed_date(text[..10]), of_day }
+}
+
 // Also accepts a space for the T, as spreadsheets write it.
 pub fn Hour.parse(text: [u8]) -> Hour? {
+  claim result == spelled_hour(text)
+
+  proof unfold spelled_hour(text)
   if text.size != 16 or text[10] is not 'T' | ' ' or not text.ends_with(":00") { return none }
   date = try Date.parse(text[..10])
   Hour { date, of_day: try HourOfDay.of(try text[11..13].parse_digits(10)) }
@@ -50,6 +99,10 @@ pub inline fn Hour.bytes(self) -> [u8; 16] {
 
 // Returns whether this is the very next hour. It only counts days at midnight, as that's slow.
 pub fn Hour.follows(self, previous: Hour) -> Bool {
+  claim result == (@number() == previous.number() + 1)
+
+  proof time.epoch_day_round_trip(@date)
+  proof time.epoch_day_round_trip(previous.date)
   if @of_day > 0 {
     return @of_day == previous.of_day + 1 and @date == previous.date
   }
@@ -59,6 +112,13 @@ pub fn Hour.follows(self, previous: Hour) -> Bool {
 
 // Returns none after the year 9999.
 pub fn Hour.plus(self, hours: Size) -> Hour? {
+  claim if result is some(later) {
+    later.number() == @number() + hours
+  } else {
+    @number() + hours >= max_hours
+  }
+
+  proof time.date_round_trip_from_day(time.epoch_day(@date) + (@of_day + hours) / 24)
   total = @of_day + hours
   Hour { date: try @date.plus_days(total / 24), of_day: total % 24 }
 }

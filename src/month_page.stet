@@ -5,7 +5,9 @@
 // It stops at any line that it isn't sure of, which rainfall.Parser then reads or refuses.
 import masks
 import time { Date }
-import ./calendar { Hour, month_word, two_digits }
+import ./calendar {
+  Hour, hours_count_from_the_month, month_start, month_word, months_follow_on, two_digits,
+}
 import ./divisor { Divisor }
 import ./units { Hours, Rain, Shower }
 
@@ -53,9 +55,20 @@ pub fn MonthPage.read_lines(
   edit progress: Progress,
   edit showers: List<Shower>,
 ) -> Size {
+  claim progress.hours >= old progress.hours
+    and progress.latest.number()
+      == (old progress.latest).number() + progress.hours - old progress.hours
+
+  proof hours_count_from_the_month(progress.latest)
   var year = progress.latest.date.year, month = progress.latest.date.month, at: Size = 0
   var first = 24 * (progress.latest.date.day - 1) + progress.latest.of_day + 1
   loop {
+    invariant month_start(year, month) + first == progress.latest.number() + 1
+    invariant 0 <= first <= 24 * time.month_length(year, month)
+      and progress.hours >= old progress.hours
+    invariant progress.latest.number()
+      == (old progress.latest).number() + progress.hours - old progress.hours
+
     lines = Lines { first, end: 24 * time.days_in_month(year, month), first_hour: progress.hours }
     (bytes, reached) = @read_month(input[at..], month_word(year, month), lines, edit showers)
     at += bytes
@@ -63,9 +76,11 @@ pub fn MonthPage.read_lines(
       date = Date { year, month, day: (reached - 1) / 24 + 1 }
       progress.latest = Hour { date, of_day: (reached - 1) % 24 }
       progress.hours += i32(reached - first)
+      proof hours_count_from_the_month(progress.latest)
     }
 
     if reached < lines.end or (year, month) == (9999, 12) { return at }
+    proof months_follow_on(year, month)
     if month == 12 { (year, month) = (year + 1, 1) } else { month += 1 }
     first = 0
   }
@@ -84,6 +99,8 @@ simd fn MonthPage.read_month(
   lines: Lines,
   edit showers: List<Shower>,
 ) -> (Size, Line) {
+  claim lines.first <= result.1 <= max(lines.first, lines.end)
+
   line_size = @line_size
   stride = vector_bytes / line_size * line_size
 

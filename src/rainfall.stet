@@ -5,12 +5,13 @@
 //     2001-01-01T01:00,1.2
 import time
 import ./calendar { Hour, Period }
+import ./file_rules { Contents, spelled_line, spelled_rain, without_cr }
 import ./month_page { MonthPage, Progress }
 import ./timed_lines { Cell, TimedLines }
 import ./units { Hours, Rain, Shower, are_in_order, neighbours_give_the_order, rain_in }
 
-const header = "time,rain_mm"
-const byte_order_mark = "\u{feff}"
+pub const header = "time,rain_mm"
+pub const byte_order_mark = "\u{feff}"
 
 // Its units are micrometres, like Rain's.
 type Millimetres = Decimal(3)
@@ -97,6 +98,14 @@ pub type Problem = no_header | bad_time | bad_rain | not_next_hour(previous: Hou
 
 pub type Error = bad_line(number: Size, Problem) | no_hours
 
+// It names the first bad line, or else says that there were no hours.
+pub spec fn Error.is_for(self, contents: Contents) -> Bool {
+  match self {
+    :bad_line(number, _) => contents.is_refused and number == contents.lines
+    :no_hours => not contents.is_refused and contents.hours == 0
+  }
+}
+
 pub fn Error.message(self) -> Text {
   :bad_line(number, problem) = self else return "it has no hours of rainfall"
   reason: Text = match problem {
@@ -127,6 +136,27 @@ pub type Parser {
 
   // What the lines will look like, to judge by the first hour's.
   page: Frozen<MonthPage>? = none,
+
+  passed_on: ProofOnly<List<Shower>> = proof_only([]),
+}
+  claim if @has_header { @line_number > 0 } else { @start is none }
+  claim if @progress is some(so_far) {
+    @start is some(start)
+      and so_far.hours == so_far.latest.number() - start.number() + 1
+      and so_far.hours > 0
+  }
+
+// All that it has read.
+pub spec fn Parser.contents(self) -> Contents {
+  Contents {
+    lines: @line_number,
+    has_header: @has_header,
+    start: @start,
+    first_index: @first_index,
+    hours: @progress?.hours else 0,
+    showers: @passed_on + @showers,
+    unfinished: @unfinished,
+  }
 }
 
 pub fn Parser.new() -> Parser { Parser {} }
@@ -187,6 +217,11 @@ fn Parser.add_ended_line(edit self, line: [u8]) {
 
 // Reads any line, without its ending. This decides what a file may hold.
 fn Parser.add_line(edit self, text: [u8]) {
+  spec expected = (old @contents()).after_line(text)
+  claim if succeeds { @contents() == expected } else { expected.is_refused }
+  claim if fails error { error.is_for(expected) }
+
+  proof unfold @contents().after_line(text)
   @line_number += 1
   line = if @line_number == 1 { text.strip_prefix(byte_order_mark) else text } else { text }
   if line.is_empty() { return }
@@ -200,6 +235,14 @@ fn Parser.add_line(edit self, text: [u8]) {
 }
 
 fn Parser.add_hour(edit self, line: [u8]) {
+  proved require @has_header
+  claim if (old @contents()).after_hour(line) is some(expected) {
+    succeeds and @contents() == expected
+  } else {
+    fails
+  }
+
+  prove if spelled_line(line) is not none { line.find(',') == 16 }
   (hour_text, some(amount)) = line.cut(',') else fail Problem.bad_time
   hour = Hour.parse(hour_text) else fail Problem.bad_time
   if @progress is some(so_far) and not hour.follows(so_far.latest) {
@@ -214,6 +257,8 @@ fn Parser.add_hour(edit self, line: [u8]) {
 
 // Returns this hour's index in the record. It's only past 0 for the parser of a part.
 fn Parser.begin_with(edit self, hour: Hour) -> Hours {
+  proved require @has_header and @progress is none
+
   start = @start else hour
   @start = start
   index = 24 * time.days_between(start.date, hour.date) + hour.of_day - start.of_day
@@ -221,7 +266,7 @@ fn Parser.begin_with(edit self, hour: Hour) -> Hours {
   @first_index
 }
 
-fn parse_rain(text: [u8]) -> Rain? {
+pub fn parse_rain(text: [u8]) -> Rain? {
   if text == "0".bytes { return 0 }  // Most hours have no rain.
   millimetres = try Millimetres.read(try text.utf8())
   Rain.of(millimetres.units)
@@ -273,7 +318,7 @@ pub fn Parser.join(edit self, part: Part, handle: fn(Hour, [Shower])) -> Size {
   rest = part.rest else return part.head.size
   (some(start), some(so_far), some(later)) =
     (@start, @progress, rest.progress) else return part.head.size
-  if rest.first_index != so_far.hours { return part.head.size }
+  if rest.start != start or rest.first_index != so_far.hours { return part.head.size }
 
   handle(start, rest.showers)
   @rain += rest.showers.sum(shower => Int(shower.rain))

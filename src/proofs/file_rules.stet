@@ -1,0 +1,76 @@
+part of file_rules
+
+spec fn Contents.agrees_with(self, cut: Lines) -> Bool {
+  lines = cut.not_blank
+  @lines == cut.count
+    and @unfinished == cut.unfinished
+    and @has_header == (lines.size > 0)
+    and @hours == max(lines.size - 1, 0)
+    and (@start is none) == (@hours == 0)
+    and (lines.is_empty() or lines[0] == header.bytes)
+    and (if @start is some(start) { has_every_hour(lines, start) })
+    and has_the_rain(lines, @showers)
+    and every shower in @showers { shower.hour < @hours }
+}
+
+proof fn one_line_agrees(before: Contents, cut: Lines, text: [u8]) {
+  require before.agrees_with(cut)
+
+  spec after = Contents { ..before, unfinished: [] }.after_line(text)
+  claim after.is_refused or after.agrees_with(cut.and_then(text))
+
+  unfold Contents { ..before, unfinished: [] }.after_line(text)
+  prove every hour in 0..before.hours {
+    rain_in(after.showers, hour) == rain_in(before.showers, hour)
+  }
+}
+
+proof fn bytes_agree(bytes: [u8]) {
+  spec found = Contents {}.after(bytes)
+  claim found.is_refused or found.agrees_with(Lines.of(bytes))
+
+  unfold Contents {}.after(bytes)
+  if bytes.size > 0 {
+    earlier = bytes[..bytes.size - 1]
+    before = Contents {}.after(earlier)
+    bytes_agree(earlier)
+    if not before.is_refused {
+      one_line_agrees(before, Lines.of(earlier), without_cr(before.unfinished))
+    }
+  }
+}
+
+proof fn a_good_line_passes(before: Contents, cut: Lines, text: [u8], start: Hour) {
+  require not before.is_refused,
+    before.agrees_with(cut),
+    has_every_hour(cut.and_then(text).not_blank, start)
+  claim not Contents { ..before, unfinished: [] }.after_line(text).is_refused
+
+  unfold Contents { ..before, unfinished: [] }.after_line(text)
+  lines = cut.and_then(text).not_blank
+  if before.start is some(first) {
+    prove lines[1] == cut.not_blank[1]
+    prove first.number() == start.number()
+  }
+
+  if lines.size > cut.not_blank.size {
+    prove lines[cut.not_blank.size] == if cut.count == 0 { without_mark(text) } else { text }
+  }
+}
+
+proof fn good_bytes_pass(bytes: [u8], start: Hour) {
+  require has_every_hour(Lines.of(bytes).not_blank, start)
+  claim not Contents {}.after(bytes).is_refused
+
+  unfold Contents {}.after(bytes)
+  if bytes.size > 0 {
+    earlier = bytes[..bytes.size - 1]
+    before = Contents {}.after(earlier)
+    prove Lines.of(earlier).not_blank.is_prefix_of(Lines.of(bytes).not_blank)
+    good_bytes_pass(earlier, start)
+    bytes_agree(earlier)
+    if bytes.last() == '\n' {
+      a_good_line_passes(before, Lines.of(earlier), without_cr(before.unfinished), start)
+    }
+  }
+}
