@@ -3,13 +3,16 @@
 // Every line's time follows from the one before, and most hours have no rain. So the file is
 // compared, 64 bytes at a time, with the text of a rainless month, and only what differs is parsed.
 // It stops at any line that it isn't sure of, which rainfall.Parser then reads or refuses.
+part proofs/amounts
+
 import masks
 import time { Date }
 import ./calendar {
   Hour, hours_count_from_the_month, month_start, month_word, months_follow_on, two_digits,
 }
 import ./divisor { Divisor }
-import ./units { Hours, Rain, Shower }
+import ./file_rules { spelled_rain, without_cr }
+import ./units { Hours, Rain, Shower, max_rain }
 
 const vector_bytes = 64
 const hours_in_longest_month = 31 * 24
@@ -159,25 +162,39 @@ inline fn matching_bytes(
 // many bytes all that takes.
 inline fn read_amount(text: [u8]) -> (Rain, Size)? {
   require text.size == longest_line - time_bytes
+  claim if result is some((rain, size)) { size <= text.size and is_amount(text[..size], rain) }
 
   // Most are like ",1.2\n" or ",1\n". Where they match, `word` has each digit's value, and zeros
   // for the rest. Adding 6 to a digit's byte leaves it below 16 only if it is one.
   word = u64(text.load_le32(0) ^ 0x30_2e_30_2c)
   misfits = word | (word + 0x06_00_06_00)
   if (misfits & 0xf0_ff_f0_ff) == 0 and text[4] == '\n' {
+    prove text[0] == ',' and text[1].is_digit() and text[2] == '.' and text[3].is_digit()
+    prove ((word * 0x0a_00_01_00) >> 32) & 0xff == 10 * (text[1] - '0') + (text[3] - '0')
+    proof plain_amount(text, 2, 4, 5)
+
     // The product has ten times the first digit plus the second in its fifth byte.
     return (Rain(100 * (((word * 0x0a_00_01_00) >> 32) & 0xff)), 5)
   }
 
-  if (misfits & 0xf0_ff) == 0 and text[2] == '\n' { return (Rain(1000 * ((word >> 8) & 0xf)), 3) }
+  if (misfits & 0xf0_ff) == 0 and text[2] == '\n' {
+    prove text[0] == ',' and text[1].is_digit() and (word >> 8) & 0xf == text[1] - '0'
+    proof plain_amount(text, 2, 2, 3)
+    return (Rain(1000 * ((word >> 8) & 0xf)), 3)
+  }
 
   if text[0] != ',' or not text[1].is_digit() { return none }
   var at: Size = 1, micrometres = 0
   while at < 5 and text[at].is_digit() {
+    invariant 1 <= at <= 5 and every earlier in 1..at { text[earlier].is_digit() }
+    invariant micrometres == plain_value(text[1..at], at - 1)
+
     micrometres = 10 * micrometres + 1000 * Int(text[at] - '0')
     at += 1
   }
 
+  spec point = at
+  prove is_plain(text[1..at], point - 1) and micrometres == plain_value(text[1..at], point - 1)
   if text[at] == '.' {
     at += 1
     for place in [100, 10, 1] {
@@ -187,6 +204,9 @@ inline fn read_amount(text: [u8]) -> (Rain, Size)? {
     }
   }
 
+  spec end = at
+  prove is_plain(text[1..end], point - 1) and micrometres == plain_value(text[1..end], point - 1)
   if text[at] == '\r' { at += 1 }
+  proof if text[at] == '\n' { plain_amount(text, point, end, at + 1) }
   if text[at] == '\n' { (try Rain.of(micrometres), at + 1) } else { none }
 }
