@@ -3,16 +3,17 @@
 // Every line's time follows from the one before, and most hours have no rain. So the file is
 // compared, 64 bytes at a time, with the text of a rainless month, and only what differs is parsed.
 // It stops at any line that it isn't sure of, which rainfall.Parser then reads or refuses.
-part proofs/amounts
+part proofs/amounts, proofs/month_page
 
 import masks
 import time { Date }
 import ./calendar {
-  Hour, hours_count_from_the_month, month_start, month_word, months_follow_on, two_digits,
+  Hour, hours_count_from_the_month, month_start, month_word, months_follow_on, spelled_hour,
+  two_digits,
 }
 import ./divisor { Divisor }
-import ./file_rules { spelled_rain, without_cr }
-import ./units { Hours, Rain, Shower, max_rain }
+import ./file_rules { Contents, spelled_rain, without_cr }
+import ./units { Hours, Rain, Shower, max_hours, max_rain }
 
 const vector_bytes = 64
 const hours_in_longest_month = 31 * 24
@@ -27,24 +28,60 @@ type LineSize = Int where time_bytes < it <= longest_line
 
 // The lines of a rainless month, as one file spells them. Each has zero bytes in place of its first
 // word, so that the same page serves for every month.
-pub type MonthPage { text: List<u8>, line_size: LineSize, by_line_size: Divisor }
+pub type MonthPage {
+  text: List<u8>,
+  line_size: LineSize,
+  by_line_size: Divisor,
+  spelling: ProofOnly<Spelling>,
+}
+  claim @spelling.is_good() and @spelling.lines(hours_in_longest_month).is_prefix_of(@text)
+  claim @line_size == time_bytes + @spelling.zero.size + 2 and @by_line_size.value == @line_size
+
+spec data Spelling { separator: u8, zero: List<u8> }
 
 // The lines have `separator` between the date and the hour, and `zero` between the comma and the
 // LF. Returns none if they would be unusually long.
 pub fn MonthPage.of(separator: u8, zero: [u8]) -> MonthPage? {
+  proved require separator is 'T' | ' '
+    and spelled_rain(without_cr(zero)) == 0
+    and not zero.has('\n')
+
+  spec spelling = Spelling { separator, zero }
+  proof a_zero_is_an_amount(spelling)
   line_size = try LineSize.of(time_bytes + zero.size + 2)
   var line = concat([[u8(0); 10], [separator], "00:00,", zero, "\n"]), text = List<u8>()
   text.reserve_exact(hours_in_longest_month * line_size + vector_bytes)
-  for day in 1..=31 {
-    line.store_le16(8, two_digits(day))
+  spec blank = line
+  for day in 0..31 {
+    invariant text == spelling.lines(24 * day)
+    invariant line.size == blank.size
+      and every at in 0..line.size { at is 8 | 9 | 11 | 12 or line[at] == blank[at] }
+
+    line.store_le16(8, two_digits(day + 1))
     for of_day in 0..24 {
+      invariant text == spelling.lines(24 * day + of_day)
+      invariant line.size == blank.size
+        and every at in 0..line.size { at is 8 | 9 | 11 | 12 or line[at] == blank[at] }
+      invariant line[8..10] == digit_pair(day + 1)
+
       line.store_le16(11, two_digits(of_day))
+      prove line[11..13] == digit_pair(of_day)
+      prove line == spelling.line(24 * day + of_day) by {
+        unfold spelling.day_text(24 * day + of_day)
+      }
+
+      proof unfold spelling.lines(24 * day + of_day + 1)
       text.extend(line)
     }
   }
 
   text.grow_by(vector_bytes, 0)
-  MonthPage { text, line_size, by_line_size: Divisor.of(u32(line_size)) }
+  MonthPage {
+    text,
+    line_size,
+    by_line_size: Divisor.of(u32(line_size)),
+    spelling: proof_only(spelling),
+  }
 }
 
 // How far reading has come: the last hour that was read, and how many there have been.
@@ -57,12 +94,18 @@ pub fn MonthPage.read_lines(
   input: [u8],
   edit progress: Progress,
   edit showers: List<Shower>,
+  before: ProofOnly<Contents>,
 ) -> Size {
+  proved require before.awaits(progress.latest.number() + 1) and before.hours == progress.hours
+  claim result <= input.size
+    and (old showers).is_prefix_of(showers)
+    and before.reads(input[..result], progress.hours - before.hours, showers[old showers.size..])
   claim progress.hours >= old progress.hours
     and progress.latest.number()
       == (old progress.latest).number() + progress.hours - old progress.hours
 
   proof hours_count_from_the_month(progress.latest)
+  proof unfold before.after(input[..0])
   var year = progress.latest.date.year, month = progress.latest.date.month, at: Size = 0
   var first = 24 * (progress.latest.date.day - 1) + progress.latest.of_day + 1
   loop {
@@ -72,8 +115,22 @@ pub fn MonthPage.read_lines(
     invariant progress.latest.number()
       == (old progress.latest).number() + progress.hours - old progress.hours
 
-    lines = Lines { first, end: 24 * time.days_in_month(year, month), first_hour: progress.hours }
-    (bytes, reached) = @read_month(input[at..], month_word(year, month), lines, edit showers)
+    invariant at <= input.size
+      and (old showers).is_prefix_of(showers)
+      and before.reads(input[..at], progress.hours - before.hours, showers[old showers.size..])
+
+    lines = Lines {
+      year,
+      month,
+      first,
+      end: 24 * time.days_in_month(year, month),
+      first_hour: progress.hours,
+    }
+
+    (bytes, reached) =
+      @read_month(input[at..], lines, edit showers, proof_only(before.after(input[..at])))
+    prove input[..at + bytes] == input[..at] + input[at..][..bytes]
+    proof file_rules.in_two_pieces(before, input[..at], input[at..][..bytes])
     at += bytes
     if reached > first {
       date = Date { year, month, day: (reached - 1) / 24 + 1 }
@@ -92,24 +149,49 @@ pub fn MonthPage.read_lines(
 type Line = Int where 0 <= it <= hours_in_longest_month
 
 // The page's lines that are left in this month, and the record's hour for the first of them.
-data Lines { first: Line, end: Line, first_hour: Hours }
+data Lines { year: time.Year, month: time.Month, first: Line, end: Line, first_hour: Hours }
 
 // Returns how many bytes it read, and the page's first line that it didn't reach.
 simd fn MonthPage.read_month(
   self,
   input: [u8],
-  month: u64,
   lines: Lines,
   edit showers: List<Shower>,
+  before: ProofOnly<Contents>,
 ) -> (Size, Line) {
-  claim lines.first <= result.1 <= max(lines.first, lines.end)
+  proved require lines.come_after(before)
+  claim lines.first <= result.1 <= lines.end
+  claim result.0 <= input.size
+    and (old showers).is_prefix_of(showers)
+    and before.reads(input[..result.0], result.1 - lines.first, showers[old showers.size..])
 
+  month = month_word(lines.year, lines.month)
   line_size = @line_size
   stride = vector_bytes / line_size * line_size
 
   // This is what the page's zero bytes stand for, in a vector that begins with a line.
   var words = [u8(0); vector_bytes + 8]
-  for start in 0..vector_bytes by line_size { words.store_le64(start, month) }
+  spec var filled = 0
+  for start in 0..vector_bytes by line_size {
+    invariant start % line_size == 0 and filled == min(start, vector_bytes)
+    invariant every k in 0..vector_bytes {
+      words[k] == if k < filled { blank_at(lines, line_size, k) } else { 0 }
+    }
+
+    words.store_le64(start, month)
+    prove words[start..start + 8] == lines.month_text() by {
+      the_month_word_is_its_text(lines)
+      loads_64(words, start)
+      little_endian_same(words[start..start + 8], lines.month_text())
+    }
+
+    proof blanks_repeat(lines, line_size, start)
+    spec filled = min(start + line_size, vector_bytes)
+    prove every k in 0..vector_bytes {
+      words[k] == if k < filled { blank_at(lines, line_size, k) } else { 0 }
+    }
+  }
+
   var blanks = [u8(0); vector_bytes]
   for k in 0..vector_bytes { blanks[k] = words[k] }
 
@@ -117,17 +199,46 @@ simd fn MonthPage.read_month(
   first_hour = lines.first_hour - lines.first - 1
   last_start = input.size - longest_line
   var at: Size = 0, line = lines.first
+  spec var found = List<Shower>()
+  proof unfold before.after(input[..0])
   while line < lines.end {
-    matching = matching_bytes(input[at..], page[line * line_size..], blanks, stride)
+    invariant lines.first <= line <= lines.end and showers == old showers + found
+    invariant at <= input.size and before.reads(input[..at], line - lines.first, found)
+
+    matching = matching_bytes(
+      input[at..],
+      page[line * line_size..],
+      blanks,
+      stride,
+      proof_only((lines, line_size)),
+    )
     rainless = min(@by_line_size.divide(matching), lines.end - line)
+    prove 0 <= rainless * line_size <= matching
+    proof rainless_lines(before, lines, self, input, at, line, found, rainless)
     at += rainless * line_size
     line += rainless
 
     // Then comes a storm, up to and including its first hour with no rain.
     while line < lines.end {
+      invariant lines.first <= line <= lines.end and showers == old showers + found
+      invariant at <= input.size and before.reads(input[..at], line - lines.first, found)
+
       if at > last_start or input.load_le64(at) != month { return (at, line) }
       if input.load_le64(at + 8) != page.load_le64(line * line_size + 8) { return (at, line) }
       (rain, size) = read_amount(input[at + time_bytes..at + longest_line]) else return (at, line)
+      proof equal_words_are_equal_text(self, lines, input, at, line)
+      proof one_more_line(
+        before,
+        lines,
+        @spelling,
+        input,
+        at,
+        at + time_bytes + size,
+        line,
+        found,
+        rain,
+      )
+      spec found = with_shower(found, before.hours + line - lines.first, rain)
       at += time_bytes + size
       line += 1
       if rain == 0 { break }
@@ -144,13 +255,31 @@ inline fn matching_bytes(
   expected: [u8],
   blanks: [u8; vector_bytes],
   stride: Size,
+  layout: ProofOnly<(Lines, LineSize)>,
 ) -> Size {
   require stride > 0
+  spec lines = layout.0
+  spec line_size = layout.1
+  proved require stride <= vector_bytes and stride % line_size == 0
+  proved require every k in 0..vector_bytes { blanks[k] == blank_at(lines, line_size, k) }
+  claim result <= min(input.size, expected.size)
+    and every k in 0..result { input[k] == expected[k] | blank_at(lines, line_size, k) }
 
   last = min(input.size, expected.size) - vector_bytes
   var at: Size = 0
   while at <= last {
+    invariant at % line_size == 0 and at <= min(input.size, expected.size)
+    invariant every k in 0..at { input[k] == expected[k] | blank_at(lines, line_size, k) }
+
     differences = masks.bitmask_x64(k => input[at + k] != (expected[at + k] | blanks[k]))
+    proof blanks_repeat(lines, line_size, at)
+    prove every k in at..at + masks.first_set_bit(differences) {
+      input[k] == expected[k] | blank_at(lines, line_size, k)
+    } by {
+      prove not has_bit(differences, k - at)
+      prove blank_at(lines, line_size, at + (k - at)) == blanks[k - at]
+    }
+
     if differences != 0 { return at + masks.first_set_bit(differences) }
     at += stride
   }

@@ -4,7 +4,7 @@
 //     2001-01-01T00:00,0
 //     2001-01-01T01:00,1.2
 import time
-import ./calendar { Hour, Period }
+import ./calendar { Hour, Period, spelled_hour }
 import ./file_rules { Contents, spelled_line, spelled_rain, without_cr }
 import ./month_page { MonthPage, Progress }
 import ./timed_lines { Cell, TimedLines }
@@ -139,6 +139,7 @@ pub type Parser {
 
   passed_on: ProofOnly<List<Shower>> = proof_only([]),
 }
+  claim not @unfinished.has('\n')
   claim if @has_header { @line_number > 0 } else { @start is none }
   claim if @progress is some(so_far) {
     @start is some(start)
@@ -175,12 +176,26 @@ fn Parser.pass_on(edit self, handle: fn(Hour, [Shower])) {
 }
 
 fn Parser.add_lines(edit self, piece: [u8]) {
+  spec expected = (old @contents()).after(piece)
+  claim if succeeds { @contents() == expected } else { expected.is_refused }
+  claim if fails error { error.is_for(expected) }
+
   var rest = piece
   loop {
+    invariant @contents().after(rest) == expected
+
+    spec whole = rest
     (line, after) = rest.cut('\n')
     rest = after else {
+      proof file_rules.within_a_line(@contents(), line)
       @unfinished.extend(line)
       return
+    }
+
+    proof {
+      prove whole == line + "\n" + rest
+      file_rules.in_two_pieces(@contents(), line + "\n", rest)
+      file_rules.a_line_ends(@contents(), line)
     }
 
     if @unfinished.is_empty() {
@@ -190,27 +205,48 @@ fn Parser.add_lines(edit self, piece: [u8]) {
       @add_ended_line(@unfinished.take())
     }
 
-    rest = rest[@add_usual_lines(rest)..]
+    spec before = @contents()
+    usual = @add_usual_lines(rest)
+    prove rest == rest[..usual] + rest[usual..]
+    proof file_rules.in_two_pieces(before, rest[..usual], rest[usual..])
+    rest = rest[usual..]
   }
 }
 
 // Returns how many bytes it has read.
 fn Parser.add_usual_lines(edit self, lines: [u8]) -> Size {
+  spec before = old @contents()
+  proved require @unfinished.is_empty()
+  claim result <= lines.size and @contents() == before.after(lines[..result])
+
+  proof unfold before.after(lines[..0])
   page = @page else return 0
   edit progress = @progress else return 0
   hours_before = progress.hours
-  bytes = page.read_lines(lines, edit progress, edit @showers)
+  bytes = page.read_lines(lines, edit progress, edit @showers, proof_only(before))
   @line_number += progress.hours - hours_before
   bytes
 }
 
 // Takes a line without its LF.
 fn Parser.add_ended_line(edit self, line: [u8]) {
+  spec expected = (old @contents()).after_line(without_cr(line))
+  proved require not line.has('\n')
+  claim if succeeds { @contents() == expected } else { expected.is_refused }
+  claim if fails error { error.is_for(expected) }
+
+  proof unfold @contents().after_line(without_cr(line))
   had_hours = @start is not none
   @add_line(line.strip_suffix("\r") else line)
   if not had_hours and @start is not none {
     ending = if line.ends_with("\r") { "0\r" } else { "0" }
     zero = if @showers.is_empty() { line["2001-01-31T09:00,".size..] } else { ending.bytes }
+    proof {
+      unfold spelled_hour(without_cr(line)[..16])
+      unfold spelled_rain("0")
+      prove without_cr(line)[17..] == without_cr(line[17..])
+    }
+
     @page = MonthPage.of(line["2001-01-31".size], zero).map(page => Frozen.of(page))
   }
 }

@@ -5,7 +5,7 @@ part of month_page
 spec fn is_amount(text: [u8], rain: Int) -> Bool {
   opaque
 
-  text.size > 2
+  text.size >= 2
     and text[0] == ','
     and text[text.size - 1] == '\n'
     and (every at in 0..text.size - 1 { text[at] != '\n' })

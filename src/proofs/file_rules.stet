@@ -74,3 +74,71 @@ proof fn good_bytes_pass(bytes: [u8], start: Hour) {
     }
   }
 }
+
+// A line has just ended, and the next has to be for the hour with this number.
+pub spec fn Contents.awaits(self, number: Int) -> Bool {
+  not @is_refused
+    and @has_header
+    and @lines > 0
+    and @hours > 0
+    and @unfinished.is_empty()
+    and @start is some(start)
+    and start.number() + @hours == number
+}
+
+// These bytes are whole lines for the next `count` hours, which have those showers.
+pub spec fn Contents.reads(self, bytes: [u8], count: Int, showers: [Shower]) -> Bool {
+  @after(bytes) == Contents {
+    ..self,
+    lines: @lines + count,
+    hours: @hours + count,
+    showers: @showers + showers,
+  }
+}
+
+pub proof fn in_two_pieces(before: Contents, first: [u8], second: [u8]) {
+  decreases second.size
+  claim before.after(first + second) == before.after(first).after(second)
+  claim if before.after(first).is_refused { before.after(first + second) == before.after(first) }
+
+  unfold before.after(first).after(second)
+  if second.size > 0 {
+    unfold before.after(first + second)
+    in_two_pieces(before, first, second[..second.size - 1])
+  }
+}
+
+pub proof fn within_a_line(before: Contents, bytes: [u8]) {
+  require not before.is_refused, not bytes.has('\n')
+  claim before.after(bytes) == Contents { ..before, unfinished: before.unfinished + bytes }
+
+  unfold before.after(bytes)
+  if bytes.size > 0 { within_a_line(before, bytes[..bytes.size - 1]) }
+}
+
+pub proof fn a_line_ends(before: Contents, bytes: [u8]) {
+  require not before.is_refused, not bytes.has('\n')
+  claim before.after(bytes + "\n")
+    == Contents { ..before, unfinished: [] }.after_line(without_cr(before.unfinished + bytes))
+
+  within_a_line(before, bytes)
+  unfold before.after(bytes + "\n")
+}
+
+pub proof fn the_next_hour(before: Contents, stamp: [u8], amount: [u8], rain: Rain) {
+  require spelled_hour(stamp) is some(hour) and before.awaits(hour.number())
+  require spelled_rain(without_cr(amount)) == rain, not amount.has('\n')
+  claim before.hours < max_hours
+    and before.reads(
+      stamp + "," + amount + "\n",
+      1,
+      if rain > 0 { [Shower { hour: Hours(before.hours), rain }] } else { [] },
+    )
+
+  line = without_cr(stamp + "," + amount)
+  prove line == stamp + "," + without_cr(amount)
+  prove line[..16] == stamp and line[17..] == without_cr(amount)
+  a_line_ends(before, stamp + "," + amount)
+  prove Contents { ..before, unfinished: [] } == before
+  unfold before.after_line(line)
+}
