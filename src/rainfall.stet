@@ -127,19 +127,18 @@ pub type Parser {
   first_index: Hours = 0,  // of the first hour that this has read, which is 0 except in a part
   progress: Progress? = none,
 
-  // The showers that haven't been passed on, and all the rain in those that have.
+  // The showers that have been passed on, and those that haven't.
+  passed: Passed = Passed {},
   showers: List<Shower> = [],
-  rain: Size = 0,
 
   // The start of a line that the last piece of the file cut short.
   unfinished: List<u8> = [],
 
   // What the lines will look like, to judge by the first hour's.
   page: Frozen<MonthPage>? = none,
-
-  passed_on: ProofOnly<List<Shower>> = proof_only([]),
 }
   claim not @unfinished.has('\n')
+  claim @progress is not none or @showers.is_empty()
   claim if @has_header { @line_number > 0 } else { @start is none }
   claim if @progress is some(so_far) {
     @start is some(start)
@@ -155,23 +154,47 @@ pub spec fn Parser.contents(self) -> Contents {
     start: @start,
     first_index: @first_index,
     hours: @progress?.hours else 0,
-    showers: @passed_on + @showers,
+    showers: @passed.showers + @showers,
     unfinished: @unfinished,
   }
 }
 
-pub fn Parser.new() -> Parser { Parser {} }
+type Passed { rain: Size = 0, showers: ProofOnly<List<Shower>> = proof_only([]) }
+  claim @rain == @showers.sum(shower => Int(shower.rain))
+
+// Every call of a `handle` is made here.
+fn Passed.add(edit self, start: Hour, showers: [Shower], handle: fn(Hour, [Shower])) {
+  claim @showers == old @showers + showers
+
+  handle(start, showers)
+  @rain += showers.sum(shower => Int(shower.rain))
+  @showers = proof_only(@showers + showers)
+}
+
+pub fn Parser.new() -> Parser {
+  claim result.contents() == Contents {}
+
+  Parser {}
+}
 
 // Takes the file's next piece, which may start and end anywhere.
 pub fn Parser.add(edit self, piece: [u8], handle: fn(Hour, [Shower])) {
+  spec expected = (old @contents()).after(piece)
+  claim if succeeds {
+    @contents() == expected and @passed.showers == expected.showers
+  }
+
+  claim if fails error { expected.is_refused and error.is_for(expected) }
+
   @add_lines(piece)
   @pass_on(handle)
 }
 
 fn Parser.pass_on(edit self, handle: fn(Hour, [Shower])) {
+  claim @contents() == old @contents() and @showers.is_empty()
+
   start = @start else return
-  handle(start, @showers)
-  @rain += @showers.sum(shower => Int(shower.rain))
+  @passed.add(start, @showers, handle)
   @showers.clear()
 }
 
@@ -309,10 +332,19 @@ pub fn parse_rain(text: [u8]) -> Rain? {
 }
 
 pub fn Parser.finish(take self, handle: fn(Hour, [Shower])) -> Totals {
+  spec expected = (old @contents()).at_end()
+  claim succeeds == expected.is_accepted()
+  claim if fails error { error.is_for(expected) }
+  claim if succeeds {
+    result.period.start == expected.start
+      and result.period.hours == expected.hours
+      and result.rain == expected.showers.sum(shower => Int(shower.rain))
+  }
+
   @add_line(@unfinished.take())
   @pass_on(handle)
   (some(start), some(progress)) = (@start, @progress) else fail Error.no_hours
-  Totals { period: Period { start, hours: progress.hours }, rain: @rain }
+  Totals { period: Period { start, hours: progress.hours }, rain: @passed.rain }
 }
 
 // Some of a file's bytes, which are parsed without waiting for the ones before them.
@@ -324,19 +356,39 @@ pub type Part {
 
   // This reads the rest. It's none once that has proved bad, or if the record's start wasn't known.
   rest: Parser?,
+
+  pub readonly bytes: ProofOnly<List<u8>> = proof_only([]),
 }
+  claim @size == @bytes.size and @head.is_prefix_of(@bytes)
+  claim @head.last() == '\n' or @head.size == @size
+  claim if @rest is some(rest) { rest.passed.showers.is_empty() }
+  claim if @rest is some(rest) {
+    rest.start is some(start)
+      and rest.contents() == Contents.midway(start).after(@bytes[@head.size..])
+  }
 
 // Returns an empty part, for bytes anywhere later in this file.
 pub fn Parser.new_part(self) -> Part {
+  claim result.bytes.is_empty()
+
   if @start is none { return Part { rest: none } }
   Part { rest: Parser { line_number: 1, has_header: true, start: @start, page: @page } }
 }
 
 pub fn Part.add(edit self, piece: [u8]) {
+  claim @bytes == old @bytes + piece
+
+  spec earlier = @bytes[@head.size..]
+  @bytes = proof_only(@bytes + piece)
   @size += piece.size
   head_size = if @head.last() == '\n' { 0 } else { min(piece.find_or_end('\n') + 1, piece.size) }
   @head.extend(piece[..head_size])
+  prove @bytes[@head.size..] == earlier + piece[head_size..]
   edit rest = @rest else return
+  proof if rest.start is some(start) {
+    file_rules.in_two_pieces(Contents.midway(start), earlier, piece[head_size..])
+    file_rules.a_part_keeps_its_start(start, earlier + piece[head_size..])
+  }
 
   // Room for a shower in every line of the first piece is usually enough for the whole part.
   if @size == piece.size {
@@ -350,14 +402,35 @@ pub fn Part.add(edit self, piece: [u8]) {
 // Takes the part that comes next in the file, and returns how many of its bytes that has dealt
 // with. If it's not all of them, the others have to be passed to `add`.
 pub fn Parser.join(edit self, part: Part, handle: fn(Hour, [Shower])) -> Size {
+  spec before = old @contents()
+
+  // It makes no difference that the part was parsed apart.
+  claim if succeeds {
+    result <= part.bytes.size
+      and @contents() == before.after(part.bytes[..result])
+      and @passed.showers == @contents().showers
+  }
+
+  claim if fails error {
+    before.after(part.bytes).is_refused and error.is_for(before.after(part.bytes))
+  }
+
+  spec tail = part.bytes[part.head.size..]
+  prove part.bytes == part.head + tail and part.bytes[..part.head.size] == part.head
+  proof file_rules.in_two_pieces(before, part.head, tail)
   @add(part.head, handle)
   rest = part.rest else return part.head.size
   (some(start), some(so_far), some(later)) =
     (@start, @progress, rest.progress) else return part.head.size
   if rest.start != start or rest.first_index != so_far.hours { return part.head.size }
 
-  handle(start, rest.showers)
-  @rain += rest.showers.sum(shower => Int(shower.rain))
+  proof {
+    unfold Contents.midway(start).after(tail)
+    file_rules.nothing_is_unfinished(before, part.head)
+    file_rules.a_part_fits(@contents(), start, tail)
+  }
+
+  @passed.add(start, rest.showers, handle)
   @line_number += rest.line_number - 1
   (@progress, @unfinished) = (later, rest.unfinished)
   part.size

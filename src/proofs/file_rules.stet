@@ -142,3 +142,56 @@ pub proof fn the_next_hour(before: Contents, stamp: [u8], amount: [u8], rain: Ra
   prove Contents { ..before, unfinished: [] } == before
   unfold before.after_line(line)
 }
+
+pub proof fn nothing_is_unfinished(before: Contents, bytes: [u8]) {
+  require bytes.last() == '\n', not before.after(bytes).is_refused
+  claim before.after(bytes).unfinished.is_empty()
+
+  unfold before.after(bytes)
+}
+
+// All that a part knows of the lines before it.
+pub spec fn Contents.midway(start: Hour) -> Contents {
+  Contents { lines: 1, has_header: true, start }
+}
+
+pub proof fn a_part_keeps_its_start(start: Hour, bytes: [u8]) {
+  spec part = Contents.midway(start).after(bytes)
+  claim part.start == start and part.has_header and part.lines > 0 and part.hours >= 0
+
+  unfold Contents.midway(start).after(bytes)
+  if bytes.size > 0 { a_part_keeps_its_start(start, bytes[..bytes.size - 1]) }
+}
+
+pub spec fn Contents.joined(self, part: Contents) -> Contents {
+  Contents {
+    ..self,
+    lines: @lines + part.lines - 1,
+    hours: if part.hours > 0 { part.hours } else { @hours },
+    showers: @showers + part.showers,
+    unfinished: part.unfinished,
+  }
+}
+
+// A part whose first hour is the next one says just what its bytes would have said in order.
+pub proof fn a_part_fits(before: Contents, start: Hour, bytes: [u8]) {
+  spec part = Contents.midway(start).after(bytes)
+
+  require before.start == start, before.awaits(start.number() + before.hours)
+  require not part.is_refused, part.hours == 0 or part.first_index == before.hours
+
+  claim before.after(bytes) == before.joined(part)
+
+  unfold Contents.midway(start).after(bytes)
+  unfold before.after(bytes)
+  if bytes.size > 0 {
+    earlier = bytes[..bytes.size - 1]
+    so_far = Contents.midway(start).after(earlier)
+    a_part_keeps_its_start(start, earlier)
+    unfold Contents { ..so_far, unfinished: [] }.after_line(without_cr(so_far.unfinished))
+    a_part_fits(before, start, earlier)
+    unfold Contents { ..before.after(earlier), unfinished: [] }.after_line(
+      without_cr(so_far.unfinished)
+    )
+  }
+}
