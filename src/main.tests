@@ -1,6 +1,8 @@
 // These tests run the real main on a simulated machine.
+import random
 import server/scenarios { CommandResult, run_command, start_command }
 import ./calendar { Hour }
+import ./samples { any_holding, any_record }
 
 const shower = """
   time,rain_mm
@@ -77,6 +79,42 @@ test "levels prints each hour's level, from a file or standard input" with scena
     expect run_command("levels shower.csv {options}") == CommandResult { stdout }
     from_spreadsheet = "\u{feff}" + shower.replace("\n", "\r\n")
     expect run_command("levels - {options}", input: from_spreadsheet) == CommandResult { stdout }
+  })
+}
+
+// Works out one tank's `levels` output and its line of `size --csv`, from README.md's rules alone.
+// The record has to be shorter than a year.
+fn model(record: Record, holding: Holding, tank: Int) -> (Text, Text) {
+  var level = 1000 * tank, levels = "time,litres\n"
+  var hours = 0, spells = 0, streak = 0, longest = 0, from = ""
+  for hour, rain in record.hourly() {
+    daily = 1000 * holding.daily_use
+    left = level + rain * holding.roof - (daily * (hour + 1) / 24 - daily * hour / 24)
+    level = left.clamp(0, 1000 * tank)
+    levels.add("{record.period.hour(hour)},{level / 1000}.{(level % 1000).zero_pad(3)}\n")
+    streak = if left < 0 { streak + 1 } else { 0 }
+    (hours, spells) = (hours + Int(streak > 0), spells + Int(streak == 1))
+    if streak > longest {
+      (longest, from) = (streak, "{record.period.hour(hour + 1 - streak)}")
+    }
+  }
+
+  (levels, "{tank},{Int(hours > 0)},{spells},{hours},{longest},{from}")
+}
+
+// No proof covers the way from the command line to the proved code, or from there to the output.
+test "what's printed for any weather matches a model" (seed: Int) with scenarios {
+  var rng = random.new(seed), file = List<u8>()
+  (record, holding) = (any_record(rng.between(1, 200), edit rng), any_holding(edit rng))
+  record.write(piece => file.extend(piece))
+  (small, big) = (rng.below(50), rng.between(50, 2000))
+  (levels, small_line) = model(record, holding, small)
+  (input, options) = (file.utf8_lossy(), "--roof {holding.roof} --use {holding.daily_use}")
+  with_tool(() => {
+    expect run_command("levels - {options} --tank {small}", input: input)
+      == CommandResult { stdout: levels }
+    sizes = run_command("size - {options} --tanks {big},{small} --csv", input: input).stdout
+    expect sizes.cut('\n').1 == "{small_line}\n{model(record, holding, big).1}\n"
   })
 }
 

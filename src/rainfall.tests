@@ -36,6 +36,20 @@ test "rain that's missing, out of range or too fine is refused" {
   expect parse("{two_hours}2004-01-01T01:00,{amount}\n") fails :bad_line(4, :bad_rain)
 }
 
+test "every spelling of an amount has its value" {
+  (amount, rain) = each(
+    ("007", 7000),
+    ("1.", 1000),
+    (".5", 500),
+    ("+2", 2000),
+    ("1e2", 100_000),
+    ("25e-3", 25),
+    ("-0", 0),
+    ("0.1000", 100),
+  )
+  expect parse("{two_hours}2004-01-01T01:00,{amount}\n").hourly()[2] == rain
+}
+
 test "a line with no time is refused, and blank lines count in its number" {
   line = each("0.2", "2004-01-01T01:00", "2004-01-01T01:30,0", "2004-01-01T01:00;0")
   expect parse("{two_hours}\n{line}\n") fails :bad_line(5, :bad_time)
@@ -138,6 +152,41 @@ test "a month ends just where the calendar says" {
     ("9999-12-31", "0000-01-01"),
   )
   expect_plain_outcome(rainless_days([last, next]), 9999)
+}
+
+// The claims would let `join` leave every part to be read again, which is right but slow.
+test "a good part is taken whole, whatever pieces it came in" {
+  file = rainless_days(["2001-01-01", "2001-01-02"]).replace("9:00,0", "9:00,1.2").into_bytes()
+  (cut, piece_size) = (each(40, 51, 52), each(1, 7, 9999))
+  var parser = Parser.new(), showers = List<Shower>()
+  parser.add(file[..cut], (_, more) => showers.extend(more))
+  var part = parser.new_part()
+  for piece in file[cut..].chunks(piece_size) { part.add(piece) }
+  expect parser.join(part, (_, more) => showers.extend(more)) == file.size - cut
+  expect finish_record(parser, showers) == parse_by_lines(file)
+}
+
+test "a part that counts from another file's start isn't taken" {
+  var parser = Parser.new(), other = Parser.new()
+  parser.add("{header}\n2001-01-01T00:00,0\n", (_, _) => {})
+  other.add("{header}\n2002-01-01T00:00,0\n", (_, _) => {})
+  var part = other.new_part()
+  part.add("\n2002-01-01T01:00,0\n")
+  expect parser.join(part, (_, _) => {}) == 1
+}
+
+// The claims would let the month page read nothing.
+test "the month page reads all the usual lines, up to the last few bytes" {
+  (separator, ending) = each(("T", "\n"), (" ", ".0\r\n"))
+  lines = rainless_days(["2001-12-31", "2002-01-01"])
+    .trim_prefix("{header}\n")
+    .replace("9:00,0", "9:00,12")
+    .replace("T", separator)
+    .replace("\n", ending)
+  first_size = lines.find_or_end('\n') + 1
+  var parser = Parser.new()
+  parser.add("{header}\n{lines[..first_size]}", (_, _) => {})
+  expect parser.add_usual_lines(lines[first_size..]) == lines.size - 2 * first_size
 }
 
 test "too much rain is refused in the middle of a file too" {

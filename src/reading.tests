@@ -1,7 +1,7 @@
 import random
 import system { FakeDisk, FakeStdin }
 import ./rainfall
-import ./samples { any_file, damage }
+import ./samples { any_file, any_record, damage }
 
 with Fs, Disk, FileInfo, FileControl = FakeDisk.new()
 
@@ -61,4 +61,21 @@ test "the cores may finish their parts in any order" {
   start = Hour.parse("2001-01-31T09:00") else panic("that's an hour")
   file = any_file(start, 40, edit rng)
   simulate(only: [], () => { expect outcome_in_parts(file, 80, 150) is :accepted(_, _) })
+}
+
+test "a part that's longer than the buffer loses no bytes" {
+  var rng = random.new(1), file = List<u8>()
+  record = any_record(6000, edit rng)
+  record.write(piece => file.extend(piece))
+  totals = Totals { period: record.period, rain: record.showers.sum(shower => Int(shower.rain)) }
+  expect outcome_in_parts(file, 256, 2 * buffer_bytes + each(0, 1))
+    == :accepted(record.showers, totals)
+}
+
+test "a file that has become shorter is refused" {
+  io.save("rain.csv", "time,rain_mm\n")
+  expect each_piece(io.open("rain.csv"), Range { start: 0, end: 14 }, _ => {}) fails io.Error {
+    reason: :busy,
+    ..,
+  }
 }
