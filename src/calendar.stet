@@ -58,7 +58,6 @@ pub spec fn spelled_hour(text: [u8]) -> Hour? {
 pub fn Hour.parse(text: [u8]) -> Hour? {
   claim result == spelled_hour(text)
 
-  proof unfold spelled_hour(text)
   if text.size != 16 or text[10] is not 'T' | ' ' or not text.ends_with(":00") { return none }
   date = try Date.parse(text[..10])
   Hour { date, of_day: try HourOfDay.of(try text[11..13].parse_digits(10)) }
@@ -101,8 +100,6 @@ pub inline fn Hour.bytes(self) -> [u8; 16] {
 pub fn Hour.follows(self, previous: Hour) -> Bool {
   claim result == (@number() == previous.number() + 1)
 
-  proof time.epoch_day_round_trip(@date)
-  proof time.epoch_day_round_trip(previous.date)
   if @of_day > 0 {
     return @of_day == previous.of_day + 1 and @date == previous.date
   }
@@ -118,7 +115,6 @@ pub fn Hour.plus(self, hours: Size) -> Hour? {
     @number() + hours >= max_hours
   }
 
-  proof time.date_round_trip_from_day(time.epoch_day(@date) + (@of_day + hours) / 24)
   total = @of_day + hours
   Hour { date: try @date.plus_days(total / 24), of_day: total % 24 }
 }
@@ -137,7 +133,6 @@ pub fn days_in_years(date: Date, years: Size) -> Int {
   // The calendar repeats every 400 years. Working in its first cycles keeps clear of its last year.
   from = Date { ..date, year: date.year % 400 }
   to = from.plus_months(12 * (years % 400)) else panic("that's before the year 800")
-  prove to.month == date.month and to.year == from.year + years % 400
   proof calendar_repeats(from.year, date.month, date.day, date.year / 400)
   proof calendar_repeats(to.year, date.month, to.day, date.year / 400 + years / 400)
   days_in_400_years * (years / 400) + time.days_between(from, to)
@@ -181,27 +176,12 @@ pub proof fn years_are_in_order(years: Years, earlier: Int, later: Int) {
   claim years.start(0) == 0
   claim years.start(later) - years.start(earlier) >= later - earlier
 
-  unfold years.start(0)
-  if earlier < later {
-    years_are_in_order(years, earlier, later - 1)
-    no_year_is_empty(years, later - 1)
-  }
-}
-
-proof fn no_year_is_empty(years: Years, year: Int) {
-  require year >= 0
-  claim years.start(year) < years.start(year + 1)
-
-  unfold years.start(year)
-  unfold years.start(year + 1)
-  if years is :from(date) { a_year_has_365_or_366_days(date, year) }
+  if earlier < later { years_are_in_order(years, earlier, later - 1) }
 }
 
 pub proof fn a_year_has_365_or_366_days(date: Date, year: Int) {
   require year >= 0
   claim 365 <= days_to_anniversary(date, year + 1) - days_to_anniversary(date, year) <= 366
-
-  cases date.month
 }
 
 // The hours that a record covers.
@@ -230,11 +210,9 @@ pub fn Period.years(self) -> List<Year> {
   claim cuts.are_listed(result, @hours)
   claim result.size > 0 and cuts.start(result.size - 1) < @hours
 
-  proof years_are_in_order(cuts, 0, 0)
   var years = List<Year>(), start: Size = 0
   while start < @hours {
     invariant start == cuts.start(years.size)
-    invariant years.is_empty() or cuts.start(years.size - 1) < @hours
 
     end = Years.from(@start.date).end(years.size)
     years.push(Year { start, end })

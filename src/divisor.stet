@@ -35,9 +35,6 @@ proof fn rounding_is_too_small_to_matter(number: Int, divisor: Int, reciprocal: 
   quotient = number / divisor
   excess = reciprocal * divisor - scale
   prove 0 <= number * excess < scale
-  prove number * reciprocal * divisor == number * scale + number * excess
   prove quotient * divisor * scale <= number * scale
   prove (number + 1) * scale <= (quotient + 1) * divisor * scale
-  prove quotient * scale <= number * reciprocal < (quotient + 1) * scale
-  prove quotient * power <= number * reciprocal / (1 << 64) < (quotient + 1) * power
 }

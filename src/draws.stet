@@ -152,17 +152,14 @@ pub fn Draws.add(edit self, showers: [Shower]) {
   spec last = @last
   spec history =
     History.of(@holding, @capacity, @showers + showers, (showers.last() else last).hour)
-  proof neighbours_give_the_order(showers)
   proof more_showers(before, history, @showers, last, showers)
   proof draws_stay(before, history, @found, @ready_to)
-  for first in 0..showers.size.ceil_div(batch_size) {
-    spec done = min(first * batch_size, showers.size)
+  for batch in 0..showers.size.ceil_div(batch_size) {
+    spec done = min(batch * batch_size, showers.size)
 
     invariant @has_followed(history) and @last == shower_before(showers, done, last)
-    invariant @showers == old @showers and @ready_to == old @ready_to and @ready == 0
-    invariant begins_a_run(@found, @ready_to)
 
-    @add_batch(showers[first * batch_size..].first_items(batch_size), proof_only(history))
+    @add_batch(showers[batch * batch_size..].first_items(batch_size), proof_only(history))
   }
 
   // The last run may go on, but the earlier ones are over.
@@ -171,7 +168,6 @@ pub fn Draws.add(edit self, showers: [Shower]) {
   mark_run_ends(edit @found[..@ready])
   proof split_at_a_run(history, unmarked, @ready_to, @ready)
   proof marking_makes_runs(history, unmarked[..@ready], @found[..@ready], @ready_to)
-  prove @found[@ready..] == unmarked[@ready..]
   @showers = proof_only(@showers + showers)
   @ready_to = proof_only(end_before(unmarked, @ready, @ready_to))
 }
@@ -189,12 +185,9 @@ pub fn Draws.finish(take self, hours: Hours) -> List<Draw> {
   claim history.never_falls(end_before(result, result.size, @ready_to), hours)
 
   @found.remove_range(0, @ready)
-  proof more_showers(before, history, @showers, @last, [])
   proof draws_stay(before, history, @found, @ready_to)
   @add_batch([Shower { hour: hours, rain: 0 }], proof_only(history))
-  spec unmarked = @found
   mark_run_ends(edit @found)
-  proof marking_makes_runs(history, unmarked, @found, @ready_to)
   take @found
 }
 
@@ -215,11 +208,6 @@ inline fn mark_run_ends(edit draws: [Draw]) {
 
   var next_start: Hours = 0, run_end: Hours = 0
   for at in reverse 0..draws.size {
-    invariant every index, draw in draws {
-      draw == Draw { ..(old draws)[index], run_end: draw.run_end }
-    }
-
-    invariant every done in at..draws.size { has_its_run_end(draws, done) }
     invariant next_start == (draws.get(at)?.start else 0)
       and run_end == (draws.get(at)?.run_end else 0)
 
@@ -254,24 +242,15 @@ simd fn Draws.add_batch(edit self, showers: [Shower], history: ProofOnly<History
     (changes[2 * k], changes[2 * k + 1]) = (effects.gains[k], -effects.losses[k])
   }
 
-  prove every k in 0..batch_size {
-    changes[2 * k] == effects.gains[k] and changes[2 * k + 1] == -effects.losses[k]
-  }
-
   scan.find_levels(changes, @level, @capacity, edit levels)
-  prove every k in 0..showers.size {
-    history.has_only(Shower { hour: hours[k], rain: rain[k] }, hours[k + 1])
-  }
 
   proof scanned_levels(history, hours, rain, effects, levels, showers.size)
 
   in_use = u64.max_value() >> (batch_size - showers.size)
-  proof low_bits_are_set(showers.size)
   losing = masks.bitmask_x64(k => effects.losses[k] > 0)
   var draws = losing & in_use
   spec var next = 0
   while draws != 0 {
-    invariant 0 <= next <= showers.size and (old @found).is_prefix_of(@found)
     invariant every k in 0..batch_size {
       has_bit(draws, k) == (next <= k < showers.size and effects.losses[k] > 0)
     }
@@ -299,7 +278,6 @@ simd fn Draws.add_batch(edit self, showers: [Shower], history: ProofOnly<History
     spec next = k + 1
   }
 
-  proof zero_has_no_bits()
   proof lanes_with_no_loss(history, hours, rain, effects, next, showers.size)
   (@last, @level) = (showers[showers.size - 1], levels[2 * showers.size - 1])
 }
@@ -383,11 +361,6 @@ inline fn Effects.of(
       unfold effect_of(Shower { hour: hours[k], rain: rain[k] }, hours[k + 1], holding)
     }
 
-    prove base + odd_during[k] == holding.total_use(hours[k] + 1) - holding.total_use(hours[k])
-    prove 0 <= odd_during[k] <= 1
-    prove if hours[k] < hours[k + 1] { odd_after[k] >= 0 }
-    prove (hours[k + 1] - hours[k] - 1) * base + odd_after[k]
-      == holding.total_use(hours[k + 1]) - holding.total_use(hours[k] + 1)
     change = runoffs[k] - i32(base) - odd_during[k]
     effects.gains[k] = change.clamp(0, max_volume)
     effects.losses[k] = (base_after[k] + odd_after[k] - min(change, 0)).clamp(0, max_volume)

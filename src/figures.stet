@@ -123,7 +123,6 @@ pub proof fn no_spell_is_longer(
     no_spell_is_longer(changes, capacity, hours - 1, start, end)
   } else {
     streak_grows(changes, capacity, start, end)
-    the_longest_spell_is_dry(changes, capacity, hours)
   }
 }
 
@@ -132,10 +131,7 @@ pub proof fn hours_are_the_plain_count(changes: [Change], capacity: Volume, hour
   require 0 <= hours <= changes.size
   claim figures_after(changes, capacity, hours).hours == plain.dry_hours(changes[..hours], capacity)
 
-  if hours > 0 {
-    hours_are_the_plain_count(changes, capacity, hours - 1)
-    unfold is_dry(changes, capacity, hours - 1)
-  }
+  if hours > 0 { hours_are_the_plain_count(changes, capacity, hours - 1) }
 }
 
 // A tank that's suggested as never dry has no dry hour at all.
@@ -143,7 +139,6 @@ pub proof fn every_dry_hour_is_in_a_dry_year(shortage: Shortage, changes: [Chang
   require is_right(shortage, changes, years), shortage.dry_years == 0
   claim shortage.dry_hours == 0
 
-  years_are_in_order(years, 0, changes.size)
   years_cover_the_hours(changes, volume_of(shortage.tank), years, changes.size)
   over_met_hours(changes, volume_of(shortage.tank), 0, changes.size)
 }

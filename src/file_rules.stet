@@ -134,7 +134,6 @@ pub proof fn nothing_is_guessed(file: [u8]) {
   claim found.start is some(start) and has_every_hour(lines_in(file), start)
 
   bytes_agree(file)
-  one_line_agrees(Contents {}.after(file), Lines.of(file), Lines.of(file).unfinished)
 }
 
 pub proof fn a_good_file_is_accepted(file: [u8], start: Hour) {
@@ -143,6 +142,5 @@ pub proof fn a_good_file_is_accepted(file: [u8], start: Hour) {
 
   bytes_agree(file)
   good_bytes_pass(file, start)
-  one_line_agrees(Contents {}.after(file), Lines.of(file), Lines.of(file).unfinished)
   a_good_line_passes(Contents {}.after(file), Lines.of(file), Lines.of(file).unfinished, start)
 }

@@ -47,7 +47,6 @@ pub fn MonthPage.of(separator: u8, zero: [u8]) -> MonthPage? {
     and not zero.has('\n')
 
   spec spelling = Spelling { separator, zero }
-  proof a_zero_is_an_amount(spelling)
   line_size = try LineSize.of(time_bytes + zero.size + 2)
   var line = concat([[u8(0); 10], [separator], "00:00,", zero, "\n"]), text = List<u8>()
   text.reserve_exact(hours_in_longest_month * line_size + vector_bytes)
@@ -60,17 +59,13 @@ pub fn MonthPage.of(separator: u8, zero: [u8]) -> MonthPage? {
     line.store_le16(8, two_digits(day + 1))
     for of_day in 0..24 {
       invariant text == spelling.lines(24 * day + of_day)
-      invariant line.size == blank.size
-        and every at in 0..line.size { at is 8 | 9 | 11 | 12 or line[at] == blank[at] }
       invariant line[8..10] == digit_pair(day + 1)
 
       line.store_le16(11, two_digits(of_day))
-      prove line[11..13] == digit_pair(of_day)
       prove line == spelling.line(24 * day + of_day) by {
         unfold spelling.day_text(24 * day + of_day)
       }
 
-      proof unfold spelling.lines(24 * day + of_day + 1)
       text.extend(line)
     }
   }
@@ -104,17 +99,11 @@ pub fn MonthPage.read_lines(
     and progress.latest.number()
       == (old progress.latest).number() + progress.hours - old progress.hours
 
-  proof hours_count_from_the_month(progress.latest)
-  proof unfold before.after(input[..0])
   var year = progress.latest.date.year, month = progress.latest.date.month, at: Size = 0
   var first = 24 * (progress.latest.date.day - 1) + progress.latest.of_day + 1
   loop {
+    // The page's line `first` is for the hour after the last one that was read.
     invariant month_start(year, month) + first == progress.latest.number() + 1
-    invariant 0 <= first <= 24 * time.month_length(year, month)
-      and progress.hours >= old progress.hours
-    invariant progress.latest.number()
-      == (old progress.latest).number() + progress.hours - old progress.hours
-
     invariant at <= input.size
       and (old showers).is_prefix_of(showers)
       and before.reads(input[..at], progress.hours - before.hours, showers[old showers.size..])
@@ -129,7 +118,6 @@ pub fn MonthPage.read_lines(
 
     (bytes, reached) =
       @read_month(input[at..], lines, edit showers, proof_only(before.after(input[..at])))
-    prove input[..at + bytes] == input[..at] + input[at..][..bytes]
     proof file_rules.in_two_pieces(before, input[..at], input[at..][..bytes])
     at += bytes
     if reached > first {
@@ -181,15 +169,11 @@ simd fn MonthPage.read_month(
     words.store_le64(start, month)
     prove words[start..start + 8] == lines.month_text() by {
       the_month_word_is_its_text(lines)
-      loads_64(words, start)
       little_endian_same(words[start..start + 8], lines.month_text())
     }
 
     proof blanks_repeat(lines, line_size, start)
     spec filled = min(start + line_size, vector_bytes)
-    prove every k in 0..vector_bytes {
-      words[k] == if k < filled { blank_at(lines, line_size, k) } else { 0 }
-    }
   }
 
   var blanks = [u8(0); vector_bytes]
@@ -200,9 +184,7 @@ simd fn MonthPage.read_month(
   last_start = input.size - longest_line
   var at: Size = 0, line = lines.first
   spec var found = List<Shower>()
-  proof unfold before.after(input[..0])
   while line < lines.end {
-    invariant lines.first <= line <= lines.end and showers == old showers + found
     invariant at <= input.size and before.reads(input[..at], line - lines.first, found)
 
     matching = matching_bytes(
@@ -213,7 +195,6 @@ simd fn MonthPage.read_month(
       proof_only((lines, line_size)),
     )
     rainless = min(@by_line_size.divide(matching), lines.end - line)
-    prove 0 <= rainless * line_size <= matching
     proof rainless_lines(before, lines, self, input, at, line, found, rainless)
     at += rainless * line_size
     line += rainless
@@ -268,17 +249,8 @@ inline fn matching_bytes(
   last = min(input.size, expected.size) - vector_bytes
   var at: Size = 0
   while at <= last {
-    invariant at % line_size == 0 and at <= min(input.size, expected.size)
-    invariant every k in 0..at { input[k] == expected[k] | blank_at(lines, line_size, k) }
-
     differences = masks.bitmask_x64(k => input[at + k] != (expected[at + k] | blanks[k]))
     proof blanks_repeat(lines, line_size, at)
-    prove every k in at..at + masks.first_set_bit(differences) {
-      input[k] == expected[k] | blank_at(lines, line_size, k)
-    } by {
-      prove not has_bit(differences, k - at)
-      prove blank_at(lines, line_size, at + (k - at)) == blanks[k - at]
-    }
 
     if differences != 0 { return at + masks.first_set_bit(differences) }
     at += stride

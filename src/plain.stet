@@ -113,34 +113,9 @@ proof fn bigger_tank_holds_more(changes: [Change], small: Volume, big: Volume) {
   }
 }
 
-pub proof fn one_hour(changes: [Change], capacity: Volume, hour: Int) {
-  require 0 <= hour < changes.size
-
-  spec left = level_at(changes, capacity, hour) + changes[hour]
-  claim level_at(changes, capacity, hour + 1) == left.clamp(0, capacity)
-  claim is_dry(changes, capacity, hour) == (left < 0)
-}
-
-pub proof fn later_hours_do_not_matter(
-  first: [Change],
-  all: [Change],
-  capacity: Volume,
-  hour: Int,
-) {
-  require first.is_prefix_of(all), hour <= first.size
-  claim level_at(all, capacity, hour) == level_at(first, capacity, hour)
-  claim if hour < first.size { is_dry(all, capacity, hour) == is_dry(first, capacity, hour) }
-
-  prove all[..max(hour, 0)] == first[..max(hour, 0)]
-}
-
 pub proof fn smaller_tank_has_less_room(changes: [Change], small: Volume, big: Volume, hour: Int) {
   require small <= big, 0 <= hour <= changes.size
   claim small - level_at(changes, small, hour) <= big - level_at(changes, big, hour)
 
-  if hour > 0 {
-    smaller_tank_has_less_room(changes, small, big, hour - 1)
-    one_hour(changes, small, hour - 1)
-    one_hour(changes, big, hour - 1)
-  }
+  if hour > 0 { smaller_tank_has_less_room(changes, small, big, hour - 1) }
 }

@@ -31,11 +31,7 @@ pub fn Record.hourly(self) -> List<Rain> {
   claim every hour in 0..result.size { result[hour] == rain_in(@showers, hour) }
 
   var rain = List.filled(@period.hours, Rain(0))
-  for at, shower in @showers {
-    invariant every hour in 0..rain.size { rain[hour] == rain_in(@showers[..at], hour) }
-
-    rain[shower.hour] = shower.rain
-  }
+  for shower in @showers { rain[shower.hour] = shower.rain }
 
   rain
 }
@@ -58,28 +54,8 @@ pub fn Record.block(self, first: Size) -> Block {
   hours = min(block_hours, @period.hours - first)
   start = @showers.partition_point(shower => shower.hour < first)
   end = start + @showers[start..].partition_point(shower => shower.hour < first + hours)
-  prove every hour in first..first + hours {
-    rain_in(@showers[start..end], hour) == rain_in(@showers, hour)
-  } by {
-    other_showers_do_not_matter(@showers, start, end, hour)
-  }
 
   Block { hours, showers: @showers[start..end] }
-}
-
-proof fn other_showers_do_not_matter(showers: [Shower], start: Int, end: Int, hour: Int) {
-  require are_in_order(showers), 0 <= start <= end <= showers.size
-  require every at, shower in showers {
-    if shower.hour == hour { start <= at < end }
-  }
-
-  claim rain_in(showers[start..end], hour) == rain_in(showers, hour)
-
-  prove are_in_order(showers[start..end])
-
-  if showers.find_where(shower => shower.hour == hour) is some(at) {
-    prove showers[start..end][at - start] == showers[at]
-  }
 }
 
 // Passes the record's file to `add`, a piece at a time.
@@ -230,7 +206,6 @@ fn Parser.add_lines(edit self, piece: [u8]) {
 
     spec before = @contents()
     usual = @add_usual_lines(rest)
-    prove rest == rest[..usual] + rest[usual..]
     proof file_rules.in_two_pieces(before, rest[..usual], rest[usual..])
     rest = rest[usual..]
   }
@@ -242,7 +217,6 @@ fn Parser.add_usual_lines(edit self, lines: [u8]) -> Size {
   proved require @unfinished.is_empty()
   claim result <= lines.size and @contents() == before.after(lines[..result])
 
-  proof unfold before.after(lines[..0])
   page = @page else return 0
   edit progress = @progress else return 0
   hours_before = progress.hours
@@ -265,7 +239,6 @@ fn Parser.add_ended_line(edit self, line: [u8]) {
     ending = if line.ends_with("\r") { "0\r" } else { "0" }
     zero = if @showers.is_empty() { line["2001-01-31T09:00,".size..] } else { ending.bytes }
     proof {
-      unfold spelled_hour(without_cr(line)[..16])
       unfold spelled_rain("0")
       prove without_cr(line)[17..] == without_cr(line[17..])
     }
@@ -280,7 +253,6 @@ fn Parser.add_line(edit self, text: [u8]) {
   claim if succeeds { @contents() == expected } else { expected.is_refused }
   claim if fails error { error.is_for(expected) }
 
-  proof unfold @contents().after_line(text)
   @line_number += 1
   line = if @line_number == 1 { text.strip_prefix(byte_order_mark) else text } else { text }
   if line.is_empty() { return }
@@ -383,7 +355,6 @@ pub fn Part.add(edit self, piece: [u8]) {
   @size += piece.size
   head_size = if @head.last() == '\n' { 0 } else { min(piece.find_or_end('\n') + 1, piece.size) }
   @head.extend(piece[..head_size])
-  prove @bytes[@head.size..] == earlier + piece[head_size..]
   edit rest = @rest else return
   proof if rest.start is some(start) {
     file_rules.in_two_pieces(Contents.midway(start), earlier, piece[head_size..])

@@ -42,11 +42,6 @@ inline fn Steps.reach_back(
     earlier.set(lane, if lane >= distance { step } else { Step.of_hour(0, capacity) })
   }
 
-  prove every lane in 0..lanes {
-    earlier.get(lane).apply(path[max(lane + 1 - 2 * distance, 0)])
-      == path[max(lane + 1 - distance, 0)]
-  }
-
   for lane in 0..lanes { @set(lane, earlier.get(lane).then(@get(lane))) }
 }
 
@@ -77,10 +72,12 @@ pub simd fn find_levels(changes: [Change], start: Volume, capacity: Volume, edit
 
   var level = start, at: Size = 0
   while at + lanes <= changes.size {
-    invariant at <= changes.size and level == level_after(changes, start, capacity, at)
+    // The vectors so far have given the same levels as taking the hours one at a time.
     invariant every hour in 0..at {
       found[hour] == level_after(changes, start, capacity, hour + 1)
     }
+
+    invariant at <= changes.size and level == level_after(changes, start, capacity, at)
 
     spec path =
       range_list(0, lanes + 1).map(lane => level_after(changes, start, capacity, at + lane))

@@ -7,6 +7,8 @@
 //
 // The dry tanks are always the smallest ones, so one number says which they are. Within a run of
 // draws it only grows, and only the hours in which it does take any work.
+//
+// `stet doc src/sweep.stet --code` prints this without its proof, which is in proofs/sweep.stet.
 part proofs/layers, proofs/sweep, proofs/tallies
 
 import ./calendar { Years, years_are_in_order }
@@ -96,14 +98,11 @@ pub fn Sweep.add(edit self, draws: [Draw], history: ProofOnly<History>, from: Pr
 
   spec scene = @scene(history)
   spec first_layers = @layers
-  proof unfold @has_followed(history, from)
   holding = @holding
   daily = Divisor.of(u32(volume_of(holding.daily_use)))
   @layers.grow_to(@top + 1 + draws.size, Layer { floor: 0, peak: 0, dry: 0 })
   prove scene.has_layers(@layers, @top, from) by {
     same_layers(first_layers, @layers, @top, scene.sizes)
-    unfold scene.has_layers(first_layers, @top, from)
-    unfold scene.has_layers(@layers, @top, from)
   }
 
   edit layers = @layers[..]
@@ -133,8 +132,9 @@ pub fn Sweep.add(edit self, draws: [Draw], history: ProofOnly<History>, from: Pr
     supply = Int(draw.start_level) + draw.drizzle + holding.used_before(draw.start)
     spec var hour = Int(draw.start)
     loop {
-      invariant draw.start <= hour < draw.end and (hour == draw.start or hour < new_year)
+      // Each pass follows the draw to the end of a year, and `hour` is how far it has come.
       invariant scene.has_fallen(draw, hour, run, tallies, layers, top)
+      invariant draw.start <= hour < draw.end and (hour == draw.start or hour < new_year)
       invariant new_year == scene.years.start(@year + 1)
         and scene.has_years(tallies, @year, most_dry, hour)
 
@@ -167,7 +167,6 @@ pub fn Sweep.add(edit self, draws: [Draw], history: ProofOnly<History>, from: Pr
     tallies[run.dry].spells += u32(draw.end == run.end)
     tallies[run.dry].hours += u32(draw.end - run.since)
     proof {
-      unfold scene.has_fallen(draw, draw.end, run, counted, drawn, top)
       layers_after_a_draw(scene, draw, run, counted, drawn, layers, top)
       tallies_after_a_draw(scene, draw, run, counted, tallies, @year, most_dry)
     }
@@ -215,23 +214,11 @@ inline fn add_layer(
       }
     }
 
-    proof unfold is_stack(was, below, sizes)
-    prove if is_gain {
-      every size in sizes {
-        empty_at(was, below, size)
-          == max(was[below].peak - size, min(was[below].floor, empty_at(was, below - 1, size)))
-      }
-    }
-
     floor = layers[below].floor
     below -= 1
   }
 
   (layers[below + 1].floor, layers[below + 1].peak) = (floor, peak)
-  proof if is_gain {
-    same_layers(was, layers, below, sizes)
-    unfold is_stack(layers, below + 1, sizes)
-  }
 
   below + 1
 }
@@ -262,13 +249,8 @@ inline fn Run.fall(
   claim scene.has_fallen(draw, stretch.end, self, tallies, layers, result)
   claim scene.are_dry(@dry, stretch.end - 1) and same_tanks_and_years(old tallies, tallies)
 
-  proof unfold scene.has_fallen(draw, stretch.start, self, tallies, layers, top)
-  proof the_level_falls(stretch)
   var at = top
   loop {
-    invariant stretch.is_falling(self, tallies, layers, at)
-      and same_tanks_and_years(old tallies, tallies)
-
     (floor, peak) = (layers[at].floor, layers[at].peak)
     while tallies[@dry].next_volume < peak - max(low, floor) {
       invariant stretch.is_falling(self, tallies, layers, at)
@@ -279,9 +261,9 @@ inline fn Run.fall(
       @reach(edit tallies, @dry + 1, hour, stretch)
     }
 
+    // Now the dry tanks are just those that are smaller than the fall from this layer's peak.
     prove are_below(scene.sizes, @dry, peak - max(low, floor))
     if low >= floor {
-      proof unfold scene.has_fallen(draw, stretch.end, self, tallies, layers, at)
       proof the_dry_tanks(scene, draw, stretch.end, self, tallies, layers, at)
       return at
     }
@@ -358,8 +340,6 @@ pub fn Sweep.finish(take self, history: ProofOnly<History>, from: ProofOnly<Hour
 
   // A tank is dry whenever any more than those below it are.
   for dry in reverse 1..tallies.size - 1 {
-    invariant tallies.size == closed.size
-    invariant every at in 0..closed.size { tallies[at].next_volume == closed[at].next_volume }
     invariant every at in 0..min(dry, closed.size) { tallies[at] == closed[at] }
     invariant every at in max(dry, 1)..closed.size {
       tallies[at].figures() == tallied(closed, at - 1)

@@ -77,7 +77,4 @@ proof fn plain_amount(text: [u8], point: Int, end: Int, size: Int) {
   claim if rain <= max_rain { is_amount(text[..size], rain) }
 
   if rain <= max_rain { plain_digits_are_rain(text[1..end], point - 1) }
-  prove every at in 1..end { text[at] == text[1..end][at - 1] and text[at] >= '.' }
-  prove without_cr(text[..size][1..size - 1]) == text[1..end]
-  unfold is_amount(text[..size], rain)
 }

@@ -94,24 +94,15 @@ proof fn more_showers(
     }
   }
 
-  prove every shower in later {
-    last.hour <= later[0].hour <= shower.hour <= later[later.size - 1].hour
-  }
-
   prove every hour in 0..last.hour { before.changes[hour] == after.changes[hour] } by {
     rain_in_two(earlier, later, hour)
   }
 
-  rain_in_two(earlier, later, (later.last() else last).hour)
   prove every at, next in later { after.has_only(shower_before(later, at, last), next.hour) } by {
     shower = shower_before(later, at, last)
     prove every hour in shower.hour..next.hour {
       rain_in(earlier + later, hour) == if hour == shower.hour { shower.rain } else { 0 }
-    } by {
-      rain_in_two(earlier, later, hour)
     }
-
-    unfold after.has_only(shower, next.hour)
   }
 }
 
@@ -122,18 +113,6 @@ proof fn draws_stay(before: History, after: History, draws: [Draw], from: Hours)
   require before.changes.is_prefix_of(after.changes), before.has_all_draws(draws, from, hours)
 
   claim after.has_all_draws(draws, from, hours) and after.level(hours) == before.level(hours)
-
-  unfold before.has_all_draws(draws, from, hours)
-  unfold after.has_all_draws(draws, from, hours)
-  plain.later_hours_do_not_matter(before.changes, after.changes, after.capacity, hours)
-  prove every at, draw in draws { after.has_draw(draw, end_before(draws, at, from)) } by {
-    unfold before.has_draw(draw, end_before(draws, at, from))
-    unfold after.has_draw(draw, end_before(draws, at, from))
-    unfold before.only_uses(draw.start, draw.end, draw.drizzle)
-    unfold after.only_uses(draw.start, draw.end, draw.drizzle)
-    plain.later_hours_do_not_matter(before.changes, after.changes, after.capacity, draw.start)
-    plain.later_hours_do_not_matter(before.changes, after.changes, after.capacity, draw.end)
-  }
 }
 
 // In a draw, any tank has what it started with and the drizzle, less the use, until that runs out.
@@ -156,8 +135,6 @@ pub proof fn during_a_draw(
   claim level_at(history.changes, capacity, hour + 1) == max(left, 0)
   claim is_dry(history.changes, capacity, hour) == (left < 0)
 
-  unfold history.only_uses(start, end, drizzle)
-  plain.one_hour(history.changes, capacity, hour)
   if hour > start {
     during_a_draw(history, start, end, drizzle, capacity, hour - 1)
   }
@@ -180,19 +157,7 @@ proof fn one_shower(history: History, shower: Shower, next: Hours) {
   claim history.level(next)
     == (history.level(effect.start) - effect.loss).clamp(0, history.capacity)
 
-  unfold history.has_only(shower, next)
-  unfold effect_of(shower, next, history.holding)
-  every_hour_uses_its_share(history.holding, shower.hour)
-  if shower.hour < next {
-    plain.one_hour(history.changes, history.capacity, shower.hour)
-  }
-
   if effect.start < next {
-    prove every hour in effect.start..next { history.changes[hour] < 0 } by {
-      every_hour_uses_its_share(history.holding, hour)
-    }
-
-    unfold history.only_uses(effect.start, next, effect.drizzle)
     during_a_draw(history, effect.start, next, effect.drizzle, history.capacity, next - 1)
   }
 }
@@ -251,13 +216,7 @@ proof fn lanes_with_no_loss(
 
   if from < to {
     lanes_with_no_loss(history, hours, rain, effects, from, to - 1)
-    one_shower(history, Shower { hour: hours[to - 1], rain: rain[to - 1] }, hours[to])
   }
-}
-
-proof fn low_bits_are_set(count: Size) {
-  require 1 <= count <= 64
-  claim every k in 0..64 { has_bit(u64.max_value() >> (64 - count), k) == (k < count) }
 }
 
 proof fn one_more_draw(history: History, draws: [Draw], from: Hours, to: Int, draw: Draw) {
@@ -265,19 +224,12 @@ proof fn one_more_draw(history: History, draws: [Draw], from: Hours, to: Int, dr
   require history.only_uses(draw.start, draw.end, draw.drizzle)
   require draw.start_level == history.level(draw.start), draw.end_level == history.level(draw.end)
   claim history.has_all_draws(draws + [draw], from, draw.end)
-
-  unfold history.has_all_draws(draws, from, to)
-  unfold history.has_all_draws(draws + [draw], from, draw.end)
-  unfold history.has_draw(draw, end_before(draws, draws.size, from))
 }
 
 proof fn split_at_a_run(history: History, draws: [Draw], from: Hours, at: Int) {
   require 0 <= at <= draws.size, history.has_all_draws(draws, from, history.changes.size)
   claim history.has_draws(draws[..at], from)
   claim history.has_all_draws(draws[at..], end_before(draws, at, from), history.changes.size)
-
-  unfold history.has_all_draws(draws, from, history.changes.size)
-  unfold history.has_all_draws(draws[at..], end_before(draws, at, from), history.changes.size)
 }
 
 proof fn marking_makes_runs(history: History, unmarked: [Draw], marked: [Draw], from: Hours) {
@@ -286,9 +238,4 @@ proof fn marking_makes_runs(history: History, unmarked: [Draw], marked: [Draw], 
   require every at, draw in marked { draw == Draw { ..unmarked[at], run_end: draw.run_end } }
   require every at in 0..marked.size { has_its_run_end(marked, at) }
   claim history.has_runs(marked, from)
-
-  prove every at, draw in marked { history.has_draw(draw, end_before(marked, at, from)) } by {
-    unfold history.has_draw(unmarked[at], end_before(unmarked, at, from))
-    unfold history.has_draw(draw, end_before(marked, at, from))
-  }
 }

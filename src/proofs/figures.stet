@@ -46,7 +46,6 @@ pub proof fn enough_years(changes: [Change], capacity: Volume, years: Years, cou
   claim dry_years(changes, capacity, years, count)
     == dry_years(changes, capacity, years, changes.size)
 
-  years_are_in_order(years, 0, changes.size)
   over_met_years(changes, capacity, years, min(count, changes.size), max(count, changes.size))
 }
 
@@ -106,10 +105,7 @@ pub proof fn figures_stay(first: [Change], all: [Change], capacity: Volume, hour
   claim dry_streak(all, capacity, hours) == dry_streak(first, capacity, hours)
   claim every hour in 0..hours { is_dry(all, capacity, hour) == is_dry(first, capacity, hour) }
 
-  if hours > 0 {
-    figures_stay(first, all, capacity, hours - 1)
-    plain.later_hours_do_not_matter(first, all, capacity, hours - 1)
-  }
+  if hours > 0 { figures_stay(first, all, capacity, hours - 1) }
 }
 
 pub proof fn years_stay(
@@ -123,7 +119,6 @@ pub proof fn years_stay(
   claim dry_years(all, capacity, years, count) == dry_years(first, capacity, years, count)
 
   if count > 0 {
-    years_are_in_order(years, count - 1, count)
     years_stay(first, all, capacity, years, count - 1)
     figures_stay(first, all, capacity, first.size)
   }
@@ -134,6 +129,5 @@ proof fn years_cover_the_hours(changes: [Change], capacity: Volume, years: Years
   claim dry_years(changes, capacity, years, count)
     >= Int(is_ever_dry(changes, capacity, 0, years.start(count)))
 
-  years_are_in_order(years, 0, count)
   if count > 0 { years_cover_the_hours(changes, capacity, years, count - 1) }
 }

@@ -13,30 +13,13 @@ spec fn Contents.agrees_with(self, cut: Lines) -> Bool {
     and every shower in @showers { shower.hour < @hours }
 }
 
-proof fn one_line_agrees(before: Contents, cut: Lines, text: [u8]) {
-  require before.agrees_with(cut)
-
-  spec after = Contents { ..before, unfinished: [] }.after_line(text)
-  claim after.is_refused or after.agrees_with(cut.and_then(text))
-
-  unfold Contents { ..before, unfinished: [] }.after_line(text)
-  prove every hour in 0..before.hours {
-    rain_in(after.showers, hour) == rain_in(before.showers, hour)
-  }
-}
-
 proof fn bytes_agree(bytes: [u8]) {
   spec found = Contents {}.after(bytes)
   claim found.is_refused or found.agrees_with(Lines.of(bytes))
 
-  unfold Contents {}.after(bytes)
   if bytes.size > 0 {
     earlier = bytes[..bytes.size - 1]
-    before = Contents {}.after(earlier)
     bytes_agree(earlier)
-    if not before.is_refused {
-      one_line_agrees(before, Lines.of(earlier), without_cr(before.unfinished))
-    }
   }
 }
 
@@ -46,27 +29,17 @@ proof fn a_good_line_passes(before: Contents, cut: Lines, text: [u8], start: Hou
     has_every_hour(cut.and_then(text).not_blank, start)
   claim not Contents { ..before, unfinished: [] }.after_line(text).is_refused
 
-  unfold Contents { ..before, unfinished: [] }.after_line(text)
   lines = cut.and_then(text).not_blank
-  if before.start is some(first) {
-    prove lines[1] == cut.not_blank[1]
-    prove first.number() == start.number()
-  }
-
-  if lines.size > cut.not_blank.size {
-    prove lines[cut.not_blank.size] == if cut.count == 0 { without_mark(text) } else { text }
-  }
+  if before.start is some(first) { prove lines[1] == cut.not_blank[1] }
 }
 
 proof fn good_bytes_pass(bytes: [u8], start: Hour) {
   require has_every_hour(Lines.of(bytes).not_blank, start)
   claim not Contents {}.after(bytes).is_refused
 
-  unfold Contents {}.after(bytes)
   if bytes.size > 0 {
     earlier = bytes[..bytes.size - 1]
     before = Contents {}.after(earlier)
-    prove Lines.of(earlier).not_blank.is_prefix_of(Lines.of(bytes).not_blank)
     good_bytes_pass(earlier, start)
     bytes_agree(earlier)
     if bytes.last() == '\n' {
@@ -101,18 +74,13 @@ pub proof fn in_two_pieces(before: Contents, first: [u8], second: [u8]) {
   claim before.after(first + second) == before.after(first).after(second)
   claim if before.after(first).is_refused { before.after(first + second) == before.after(first) }
 
-  unfold before.after(first).after(second)
-  if second.size > 0 {
-    unfold before.after(first + second)
-    in_two_pieces(before, first, second[..second.size - 1])
-  }
+  if second.size > 0 { in_two_pieces(before, first, second[..second.size - 1]) }
 }
 
 pub proof fn within_a_line(before: Contents, bytes: [u8]) {
   require not before.is_refused, not bytes.has('\n')
   claim before.after(bytes) == Contents { ..before, unfinished: before.unfinished + bytes }
 
-  unfold before.after(bytes)
   if bytes.size > 0 { within_a_line(before, bytes[..bytes.size - 1]) }
 }
 
@@ -122,7 +90,6 @@ pub proof fn a_line_ends(before: Contents, bytes: [u8]) {
     == Contents { ..before, unfinished: [] }.after_line(without_cr(before.unfinished + bytes))
 
   within_a_line(before, bytes)
-  unfold before.after(bytes + "\n")
 }
 
 pub proof fn the_next_hour(before: Contents, stamp: [u8], amount: [u8], rain: Rain) {
@@ -135,19 +102,12 @@ pub proof fn the_next_hour(before: Contents, stamp: [u8], amount: [u8], rain: Ra
       if rain > 0 { [Shower { hour: Hours(before.hours), rain }] } else { [] },
     )
 
-  line = without_cr(stamp + "," + amount)
-  prove line == stamp + "," + without_cr(amount)
-  prove line[..16] == stamp and line[17..] == without_cr(amount)
   a_line_ends(before, stamp + "," + amount)
-  prove Contents { ..before, unfinished: [] } == before
-  unfold before.after_line(line)
 }
 
 pub proof fn nothing_is_unfinished(before: Contents, bytes: [u8]) {
   require bytes.last() == '\n', not before.after(bytes).is_refused
   claim before.after(bytes).unfinished.is_empty()
-
-  unfold before.after(bytes)
 }
 
 // All that a part knows of the lines before it.
@@ -159,7 +119,6 @@ pub proof fn a_part_keeps_its_start(start: Hour, bytes: [u8]) {
   spec part = Contents.midway(start).after(bytes)
   claim part.start == start and part.has_header and part.lines > 0 and part.hours >= 0
 
-  unfold Contents.midway(start).after(bytes)
   if bytes.size > 0 { a_part_keeps_its_start(start, bytes[..bytes.size - 1]) }
 }
 
@@ -182,16 +141,11 @@ pub proof fn a_part_fits(before: Contents, start: Hour, bytes: [u8]) {
 
   claim before.after(bytes) == before.joined(part)
 
-  unfold Contents.midway(start).after(bytes)
-  unfold before.after(bytes)
   if bytes.size > 0 {
     earlier = bytes[..bytes.size - 1]
     so_far = Contents.midway(start).after(earlier)
     a_part_keeps_its_start(start, earlier)
     unfold Contents { ..so_far, unfinished: [] }.after_line(without_cr(so_far.unfinished))
     a_part_fits(before, start, earlier)
-    unfold Contents { ..before.after(earlier), unfinished: [] }.after_line(
-      without_cr(so_far.unfinished)
-    )
   }
 }

@@ -52,11 +52,5 @@ proof fn same_layers(before: [Layer], after: [Layer], top: Int, sizes: [Volume])
   claim is_stack(after, top, sizes)
   claim every size in sizes { empty_at(after, top, size) == empty_at(before, top, size) }
 
-  unfold is_stack(before, top, sizes)
-  unfold is_stack(after, top, sizes)
   if top > 0 { same_layers(before, after, top - 1, sizes) }
-  prove every size in sizes { empty_at(after, top, size) == empty_at(before, top, size) } by {
-    unfold empty_at(before, top, size)
-    unfold empty_at(after, top, size)
-  }
 }

@@ -50,7 +50,6 @@ proof fn where_a_line_is(spelling: Spelling, count: Int, line: Int) {
   decreases count
   claim appears_at(spelling.lines(count), spelling.line(line), spelling.lines(line).size)
 
-  unfold spelling.lines(count)
   if line < count - 1 { where_a_line_is(spelling, count - 1, line) }
 }
 
@@ -61,15 +60,6 @@ proof fn the_page_has_a_line(page: MonthPage, line: Int) {
   where_a_line_is(page.spelling, hours_in_longest_month, line)
 }
 
-proof fn a_zero_is_an_amount(spelling: Spelling) {
-  require spelled_rain(without_cr(spelling.zero)) == 0, not spelling.zero.has('\n')
-  claim is_amount(spelling.no_rain(), 0)
-
-  prove spelling.no_rain()[1..spelling.zero.size + 1] == spelling.zero
-
-  unfold is_amount(spelling.no_rain(), 0)
-}
-
 proof fn the_month_word_is_its_text(lines: Lines) {
   claim month_word(lines.year, lines.month) == little_endian(lines.month_text())
 
@@ -77,8 +67,6 @@ proof fn the_month_word_is_its_text(lines: Lines) {
     (two_digits(lines.year / 100), two_digits(lines.year % 100), two_digits(lines.month))
   prove month_word(lines.year, lines.month)
     == century + (Int(year) << 16) + (45 << 32) + (Int(month) << 40) + (45 << 56)
-  unfold lines.month_text()
-  unfold little_endian(lines.month_text()) 9
 }
 
 proof fn a_time_is_spelled(lines: Lines, spelling: Spelling, line: Int) {
@@ -135,10 +123,7 @@ proof fn one_more_line(
   claim before.reads(input[..end], line + 1 - lines.first, with_shower(found, index, rain))
 
   (stamp, amount) = (input[at..at + time_bytes], input[at + time_bytes..end])
-  unfold is_amount(amount, rain)
   digits = amount[1..amount.size - 1]
-  prove stamp == lines.month_text() + spelling.day_text(line)
-  prove input[..end] == input[..at] + (stamp + "," + digits + "\n")
   a_time_is_spelled(lines, spelling, line)
   file_rules.the_next_hour(before.after(input[..at]), stamp, digits, rain)
   file_rules.in_two_pieces(before, input[..at], stamp + "," + digits + "\n")
@@ -161,13 +146,7 @@ proof fn equal_words_are_equal_text(
   claim input[at..at + 8] == lines.month_text()
   claim input[at + 8..at + time_bytes] == page.spelling.day_text(line)
 
-  the_month_word_is_its_text(lines)
   the_page_has_a_line(page, line)
-  loads_64(input, at)
-  loads_64(input, at + 8)
-  loads_64(page.text, start)
-  little_endian_same(input[at..at + 8], lines.month_text())
-  little_endian_same(input[at + 8..at + time_bytes], page.text[start..start + 8])
 }
 
 // The month's text where each line starts, and zeros for the rest.
@@ -186,8 +165,6 @@ proof fn blanks_repeat(lines: Lines, line_size: LineSize, start: Int) {
   claim every k in 0..line_size {
     blank_at(lines, line_size, start + k) == (lines.month_text().get(k) else 0)
   }
-
-  cases line_size
 }
 
 proof fn rainless_lines(
@@ -218,16 +195,9 @@ proof fn rainless_lines(
     start = at + offset
     rainless_lines(before, lines, page, input, at, line, found, count - 1)
     the_page_has_a_line(page, last)
-    blanks_repeat(lines, size, offset)
     expected = lines.month_text() + page.spelling.day_text(last) + page.spelling.no_rain()
-    prove every k in 0..size { input[start + k] == expected[k] } by {
-      prove input[start + k]
-        == page.text[line * size + (offset + k)] | blank_at(lines, size, offset + k)
-      prove page.text[line * size + (offset + k)] == page.spelling.line(last)[k]
-    }
+    prove every k in 0..size { input[start + k] == expected[k] }
 
-    prove input[start..start + size] == expected
-    prove input[start + time_bytes..start + size] == page.spelling.no_rain()
     one_more_line(before, lines, page.spelling, input, start, start + size, last, found, 0)
   }
 }

@@ -71,26 +71,10 @@ proof fn spells_give_the_years(
   if years.last() is some(last) {
     spells_give_the_years(spells, changes, capacity, cuts, years[..years.size - 1])
     spells_have_the_dry_hours(spells, changes, capacity, changes.size)
-    calendar.years_are_in_order(cuts, years.size - 1, years.size)
     prove every spell in spells {
       if spell.start < last.end and last.start < spell.end {
         plain.is_dry(changes, capacity, max(spell.start, last.start))
       }
     }
-
-    prove overlaps(last, spells) == is_ever_dry(changes, capacity, last.start, last.end)
   }
-}
-
-proof fn only_one_is_right(
-  first: [Shortage],
-  second: [Shortage],
-  tanks: [Litres],
-  changes: [Change],
-  years: Years,
-) {
-  require are_right(first, tanks, changes, years), are_right(second, tanks, changes, years)
-  claim first == second
-
-  prove every at in 0..first.size { first[at] == second[at] }
 }

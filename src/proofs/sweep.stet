@@ -221,7 +221,6 @@ proof fn a_run_always_falls(history: History, draws: [Draw], from: Hours, at: In
   claim draws[at].end <= draws[at].run_end
     and history.always_falls(draws[at].start, draws[at].run_end)
 
-  unfold history.has_draw(draws[at], end_before(draws, at, from))
   if at + 1 < draws.size { a_run_always_falls(history, draws, from, at + 1) }
 }
 
@@ -239,9 +238,7 @@ proof fn next_draw(scene: Scene, draws: [Draw], from: Hours, at: Int) {
     run_end <= now and (now == 0 or now < draw.start)
   }
 
-  unfold scene.history.has_draw(draw, now)
   a_run_always_falls(scene.history, draws, from, at)
-  after_a_gain(scene.history, 0, now, draw.start)
 }
 
 proof fn after_a_gain(history: History, size: Volume, start: Int, end: Int) {
@@ -251,12 +248,7 @@ proof fn after_a_gain(history: History, size: Volume, start: Int, end: Int) {
   claim level_at(history.changes, size, end)
     == min(level_at(history.changes, size, start) + history.level(end) - history.level(start), size)
 
-  if start < end {
-    after_a_gain(history, size, start, end - 1)
-    plain.one_hour(history.changes, size, end - 1)
-    plain.one_hour(history.changes, history.capacity, end - 1)
-    plain.smaller_tank_has_less_room(history.changes, size, history.capacity, end - 1)
-  }
+  if start < end { after_a_gain(history, size, start, end - 1) }
 }
 
 proof fn a_run_begins(
@@ -285,8 +277,6 @@ proof fn a_run_begins(
   spec run = Run { end: draw.run_end, dry: 0, since: draw.start }
   claim scene.has_fallen(draw, draw.start, run, tallies, layers, top)
 
-  unfold scene.has_figures(tallies, now)
-  unfold scene.has_layers(was, was_top, now)
   prove every size in scene.sizes {
     scene.level(size, draw.start) == draw.start_level - empty_at(layers, top, size)
   } by {
@@ -296,9 +286,6 @@ proof fn a_run_begins(
   prove every tank in 0..scene.sizes.size { scene.has_tank(tank, run, tallies, draw.start) } by {
     figures.over_met_hours(scene.history.changes, scene.sizes[tank], now, draw.start)
   }
-
-  unfold scene.has_run(run, tallies, draw.start)
-  unfold scene.has_fallen(draw, draw.start, run, tallies, layers, top)
 }
 
 proof fn a_run_goes_on(
@@ -313,9 +300,6 @@ proof fn a_run_goes_on(
     run.end == draw.run_end,
     scene.has_paused(draw.start, run, tallies, layers, top)
   claim scene.has_fallen(draw, draw.start, run, tallies, layers, top)
-
-  unfold scene.has_layers(layers, top, draw.start)
-  unfold scene.has_fallen(draw, draw.start, run, tallies, layers, top)
 }
 
 proof fn stays_dry(history: History, size: Volume, start: Int, end: Int) {
@@ -323,11 +307,7 @@ proof fn stays_dry(history: History, size: Volume, start: Int, end: Int) {
   decreases end
   claim is_always_dry(history.changes, size, start, end)
 
-  if start < end - 1 {
-    stays_dry(history, size, start, end - 1)
-    plain.one_hour(history.changes, size, end - 2)
-    plain.one_hour(history.changes, size, end - 1)
-  }
+  if start < end - 1 { stays_dry(history, size, start, end - 1) }
 }
 
 // A tank whose supply is passed in some hour has one spell, from then to the end of the run.
@@ -342,10 +322,8 @@ proof fn a_tank_runs_out(scene: Scene, draw: Draw, size: Volume, hour: Int) {
   during_a_draw(scene.history, draw.start, draw.end, draw.drizzle, size, hour)
   prove every earlier in draw.start..hour { not scene.is_dry(size, earlier) } by {
     during_a_draw(scene.history, draw.start, draw.end, draw.drizzle, size, earlier)
-    use_only_grows(scene.history.holding, earlier + 1, hour)
   }
 
-  stays_dry(scene.history, size, hour, draw.run_end)
   figures.over_met_hours(scene.history.changes, size, draw.start, hour)
   figures.over_a_spell(scene.history.changes, size, hour, draw.run_end)
 }
@@ -373,32 +351,9 @@ proof fn more_tanks_run_out(
 
   claim scene.has_run(run, after, draw.start)
 
-  unfold scene.has_run(was, before, draw.start)
   prove every tank in 0..scene.sizes.size { scene.has_tank(tank, run, after, draw.start) } by {
-    prove scene.has_tank(tank, was, before, draw.start)
     if was.dry <= tank < run.dry { a_tank_runs_out(scene, draw, scene.sizes[tank], run.since) }
   }
-
-  unfold scene.has_run(run, after, draw.start)
-}
-
-proof fn the_level_falls(stretch: Stretch) {
-  spec scene = stretch.scene
-  spec draw = stretch.draw
-
-  require scene.has_draw(draw), draw.start <= stretch.start < stretch.end <= draw.end
-
-  claim scene.low(draw, stretch.end) <= scene.low(draw, stretch.start)
-
-  during_a_draw(
-    scene.history,
-    draw.start,
-    draw.end,
-    draw.drizzle,
-    scene.history.capacity,
-    stretch.end - 1,
-  )
-  use_only_grows(scene.history.holding, stretch.start, stretch.end)
 }
 
 // Once a layer is used up, a tank that wasn't dry either runs out just then, or draws on the next.
@@ -417,18 +372,6 @@ proof fn below_a_layer(layers: [Layer], top: Int, sizes: [Volume], dry: Int) {
           empty_at(layers, top - 1, size)
         }
   }
-
-  unfold is_stack(layers, top, sizes)
-  if dry > 0 {
-    prove sizes[dry - 1] < layers[top - 1].peak - layers[top].floor
-  }
-
-  prove every size in sizes {
-    empty_at(layers, top, size)
-      == max(layers[top].peak - size, min(layers[top].floor, empty_at(layers, top - 1, size)))
-  } by {
-    unfold empty_at(layers, top, size)
-  }
 }
 
 proof fn the_dry_tanks(
@@ -444,10 +387,7 @@ proof fn the_dry_tanks(
   require scene.has_fallen(draw, end, run, tallies, layers, top)
   claim scene.are_dry(run.dry, end - 1)
 
-  unfold scene.has_fallen(draw, end, run, tallies, layers, top)
-  unfold scene.has_run(run, tallies, draw.start)
   prove every tank, size in scene.sizes { (tank < run.dry) == scene.is_dry(size, end - 1) } by {
-    prove scene.has_tank(tank, run, tallies, draw.start)
     during_a_draw(scene.history, draw.start, draw.end, draw.drizzle, size, end - 1)
   }
 }
@@ -462,15 +402,6 @@ proof fn years_over_a_gain(
 ) {
   require scene.has_years(tallies, year, most_dry, start), scene.history.never_falls(start, end)
   claim scene.has_years(tallies, year, most_dry, end)
-
-  unfold scene.has_years(tallies, year, most_dry, start)
-  unfold scene.has_years(tallies, year, most_dry, end)
-  prove every tank, size in scene.sizes {
-    scene.has_tank_years(size, tallied_years(tallies, tank), year, tank < most_dry, end)
-  } by {
-    unfold scene.has_tank_years(size, tallied_years(tallies, tank), year, tank < most_dry, start)
-    unfold scene.has_tank_years(size, tallied_years(tallies, tank), year, tank < most_dry, end)
-  }
 }
 
 proof fn years_over_a_stretch(
@@ -493,8 +424,6 @@ proof fn years_over_a_stretch(
 
   claim scene.has_years(after, year, max(most_dry, dry), stretch.end)
 
-  unfold scene.has_years(before, year, most_dry, stretch.start)
-  unfold scene.has_years(after, year, max(most_dry, dry), stretch.end)
   prove every tank, size in scene.sizes {
     scene.has_tank_years(
       size,
@@ -509,21 +438,6 @@ proof fn years_over_a_stretch(
     } by {
       stays_dry(scene.history, size, hour, stretch.end)
     }
-
-    unfold scene.has_tank_years(
-      size,
-      tallied_years(before, tank),
-      year,
-      tank < most_dry,
-      stretch.start,
-    )
-    unfold scene.has_tank_years(
-      size,
-      tallied_years(after, tank),
-      year,
-      tank < max(most_dry, dry),
-      stretch.end,
-    )
   }
 }
 
@@ -541,16 +455,8 @@ proof fn a_year_ends(
   require is_an_edit(before, after, most_dry), after[most_dry].years == before[most_dry].years + 1
   claim scene.has_years(after, year + 1, 0, now)
 
-  unfold scene.has_years(before, year, most_dry, now)
-  unfold scene.has_years(after, year + 1, 0, now)
   years_after_an_edit(before, after, most_dry, 0)
   years_are_in_order(scene.years, year + 1, year + 2)
-  prove every tank, size in scene.sizes {
-    scene.has_tank_years(size, tallied_years(after, tank), year + 1, false, now)
-  } by {
-    unfold scene.has_tank_years(size, tallied_years(before, tank), year, tank < most_dry, now)
-    unfold scene.has_tank_years(size, tallied_years(after, tank), year + 1, false, now)
-  }
 }
 
 proof fn years_leave_the_run(
@@ -569,15 +475,9 @@ proof fn years_leave_the_run(
     after[dry] == Tally { ..before[dry], years: after[dry].years }
   claim scene.has_fallen(draw, hour, run, after, layers, top)
 
-  unfold scene.has_fallen(draw, hour, run, before, layers, top)
-  unfold scene.has_run(run, before, draw.start)
   prove every tank in 0..scene.sizes.size { scene.has_tank(tank, run, after, draw.start) } by {
     prove scene.has_tank(tank, run, before, draw.start)
-    one_tank_after_an_edit(before, after, dry, tank)
   }
-
-  unfold scene.has_run(run, after, draw.start)
-  unfold scene.has_fallen(draw, hour, run, after, layers, top)
 }
 
 proof fn layers_after_a_draw(
@@ -596,7 +496,6 @@ proof fn layers_after_a_draw(
   require after == before.with_item_at(top, Layer { ..before[top], dry: after[top].dry })
   claim scene.has_layers(after, top, draw.end)
 
-  unfold scene.has_fallen(draw, draw.end, run, tallies, before, top)
   same_layers(before, after, top, scene.sizes)
   during_a_draw(
     scene.history,
@@ -611,8 +510,6 @@ proof fn layers_after_a_draw(
   } by {
     during_a_draw(scene.history, draw.start, draw.end, draw.drizzle, size, draw.end - 1)
   }
-
-  unfold scene.has_layers(after, top, draw.end)
 }
 
 proof fn tallies_after_a_draw(
@@ -643,7 +540,6 @@ proof fn tallies_after_a_draw(
     scene.has_figures(after, draw.end)
   }
 
-  unfold scene.has_run(run, before, draw.start)
   prove every tank in 0..scene.sizes.size {
     if draw.end < run.end {
       scene.has_tank(tank, paused, after, draw.end)
@@ -652,7 +548,6 @@ proof fn tallies_after_a_draw(
     }
   } by {
     size = scene.sizes[tank]
-    prove scene.has_tank(tank, run, before, draw.start)
     one_tank_after_an_edit(before, after, run.dry, tank)
     if tank >= run.dry {
       prove every hour in draw.start..draw.end {
@@ -664,12 +559,6 @@ proof fn tallies_after_a_draw(
       figures.over_met_hours(scene.history.changes, size, draw.start, draw.end)
     }
   }
-
-  unfold scene.has_run(paused, after, draw.end)
-  unfold scene.has_figures(after, draw.end)
-  years_after_an_edit(before, after, run.dry, 0)
-  unfold scene.has_years(before, year, most_dry, draw.end)
-  unfold scene.has_years(after, year, most_dry, draw.end)
 }
 
 // What the sweep has found stays true as the record grows.
@@ -678,27 +567,13 @@ pub proof fn findings_stay(sweep: Sweep, before: History, after: History, now: I
   claim sweep.has_followed(after, now)
 
   (was, scene) = (sweep.scene(before), sweep.scene(after))
-  unfold sweep.has_followed(before, now)
-  plain.later_hours_do_not_matter(before.changes, after.changes, after.capacity, now)
   prove every size in scene.sizes {
     scene.level(size, now) == was.level(size, now)
       and scene.figures(size, now) == was.figures(size, now)
   } by {
-    plain.later_hours_do_not_matter(before.changes, after.changes, size, now)
     figures.figures_stay(before.changes, after.changes, size, now)
   }
 
-  prove scene.has_layers(sweep.layers, sweep.top, now) by {
-    unfold was.has_layers(sweep.layers, sweep.top, now)
-    unfold scene.has_layers(sweep.layers, sweep.top, now)
-  }
-
-  prove scene.has_figures(sweep.tallies, now) by {
-    unfold was.has_figures(sweep.tallies, now)
-    unfold scene.has_figures(sweep.tallies, now)
-  }
-
-  unfold was.has_years(sweep.tallies, sweep.year, sweep.most_dry, now)
   prove every tank, size in scene.sizes {
     scene.has_tank_years(
       size,
@@ -717,17 +592,7 @@ pub proof fn findings_stay(sweep: Sweep, before: History, after: History, now: I
       tank < sweep.most_dry,
       now,
     )
-    unfold scene.has_tank_years(
-      size,
-      tallied_years(sweep.tallies, tank),
-      sweep.year,
-      tank < sweep.most_dry,
-      now,
-    )
   }
-
-  unfold scene.has_years(sweep.tallies, sweep.year, sweep.most_dry, now)
-  unfold sweep.has_followed(after, now)
 }
 
 // After the last draw, the tallies have the whole record's figures.
@@ -743,16 +608,7 @@ proof fn nothing_is_left(sweep: Sweep, history: History, now: Int) {
         == dry_years(changes, size, sweep.years, changes.size)
   } by {
     scene = sweep.scene(history)
-    unfold sweep.has_followed(history, now)
-    unfold scene.has_figures(sweep.tallies, now)
     unfold scene.has_years(sweep.tallies, sweep.year, sweep.most_dry, now)
-    unfold scene.has_tank_years(
-      size,
-      tallied_years(sweep.tallies, tank),
-      sweep.year,
-      tank < sweep.most_dry,
-      now,
-    )
     figures.over_met_hours(changes, size, now, changes.size)
     figures.enough_years(changes, size, sweep.years, sweep.year + 1)
   }
@@ -766,8 +622,6 @@ proof fn empty_tallies(tallies: [Tally], from: Int) {
     tallied(tallies, tank) == Figures {} and tallied_years(tallies, tank) == 0
   }
 
-  unfold tallied(tallies, from)
-  unfold tallied_years(tallies, from)
   if from + 1 < tallies.size { empty_tallies(tallies, from + 1) }
 }
 
@@ -786,27 +640,4 @@ proof fn tanks_start_full(sweep: Sweep) {
   claim sweep.has_followed(history, 0)
 
   empty_tallies(sweep.tallies, 0)
-  years_are_in_order(sweep.years, 0, 1)
-  prove every size: Volume { scene.level(size, 0) == size } by {
-    unfold level_at(history.changes, size, 0)
-  }
-
-  prove is_stack(sweep.layers, 1, scene.sizes) by {
-    unfold is_stack(sweep.layers, 1, scene.sizes) 2
-  }
-
-  prove every size in scene.sizes {
-    empty_at(sweep.layers, 1, size) == max(sweep.level - size, 0)
-  } by {
-    unfold empty_at(sweep.layers, 1, size) 2
-  }
-
-  prove every size in scene.sizes { scene.has_tank_years(size, 0, 0, false, 0) } by {
-    unfold scene.has_tank_years(size, 0, 0, false, 0)
-  }
-
-  unfold scene.has_layers(sweep.layers, 1, 0)
-  unfold scene.has_figures(sweep.tallies, 0)
-  unfold scene.has_years(sweep.tallies, 0, 0, 0)
-  unfold sweep.has_followed(history, 0)
 }

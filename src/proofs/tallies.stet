@@ -99,8 +99,6 @@ proof fn after_an_edit(before: [Tally], after: [Tally], dry: Int) {
   prove every tank in 0..after.size - 1 { edit_reaches(before, after, dry, tank) } by {
     one_tank_after_an_edit(before, after, dry, tank)
   }
-
-  years_after_an_edit(before, after, dry, 0)
 }
 
 proof fn one_tank_after_an_edit(before: [Tally], after: [Tally], dry: Int, tank: Int) {
@@ -108,8 +106,6 @@ proof fn one_tank_after_an_edit(before: [Tally], after: [Tally], dry: Int, tank:
   decreases after.size - tank
   claim edit_reaches(before, after, dry, tank)
 
-  unfold tallied(before, tank)
-  unfold tallied(after, tank)
   if tank + 2 < after.size {
     one_tank_after_an_edit(before, after, dry, tank + 1)
     longest_is_the_most(before, tank + 1, after[dry].longest_start)
@@ -124,8 +120,6 @@ proof fn years_after_an_edit(before: [Tally], after: [Tally], dry: Int, from: In
       == if tank < dry { after[dry].years - before[dry].years } else { 0 }
   }
 
-  unfold tallied_years(before, from)
-  unfold tallied_years(after, from)
   if from + 1 < after.size { years_after_an_edit(before, after, dry, from + 1) }
 }
 
@@ -138,7 +132,6 @@ proof fn longest_is_the_most(tallies: [Tally], tank: Int, hour: Int) {
 
   claim if all_start_by(tallies, hour) { tallied(tallies, tank).longest_start <= hour }
 
-  unfold tallied(tallies, tank)
   if tank + 2 < tallies.size { longest_is_the_most(tallies, tank + 1, hour) }
 }
 
