@@ -6,6 +6,8 @@
 - **Does each size need a scan of its own?** SPEC.md calls for a vector prefix scan that yields
   levels. `levels` scans every hour of its tank. `size` scans only its largest tank, and works out
   the smaller ones' dry hours from those levels, exactly.
+- **Should a file's last line need a line ending?** It doesn't now, since many editors leave it off.
+  So a file that's cut short inside its last amount, with 1 left of 12.5, is read as it stands.
 
 ## Rules that must always hold
 1. Every level is exactly what a plain hour-by-hour simulation gives.
@@ -31,6 +33,7 @@
 - The report warns if the use is more than the roof catches on average, or the record has under 20
   whole years.
 - A rainfall file may have blank lines, CR LF, a byte-order mark, and a space in place of the T.
+- An amount of rain may have a sign, an exponent or extra zeros, as in +2, 25e-3 or 0.1000.
 - Made-up weather starts in 2001, and its rain is in tenths of a millimetre. `--annual-rain` is for a
   year with no drought, so the whole record averages a little less.
 - A command prints nothing until it has read the whole rainfall file, and names the first bad line.

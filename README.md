@@ -75,22 +75,50 @@ about 3 MB. bench/load.sh runs 428 such commands in about a second:
 
 ## What's proved, and what's tested
 
+The right answers are defined by a plain hour-by-hour simulation (src/plain.stet), by what each
+figure means (src/figures.stet) and by the rules for a file (src/file_rules.stet). The longer proofs
+are in src/proofs/, and `stet doc FILE --code` prints a file without its proof lines.
+
 Proved, for every input:
-- In the plain hour-by-hour simulation (src/plain.stet), the level stays between empty and full, the
-  spells' lengths add up to the number of dry hours, and a bigger tank never spends more hours dry
-  than a smaller one.
-- Two steps composed into one give the same level as the two in turn, and nothing in them overflows.
-- In the plain simulation, each hour's change is its rain times the roof less its use, or enough to
-  fill any tank if that's less. A day's 24 hours use exactly the daily amount.
-- Given each tank's count of dry years and the number allowed, the tank that's picked is the
-  smallest within that number, and one is picked whenever there is one.
+- **Levels.** Given a record's showers, the vector scan gives the plain simulation's level for every
+  hour, once and in order, from block to block. It stays between empty and full.
+- **Steps.** Two steps composed into one give the same level as the two in turn, and nothing in them
+  overflows.
+- **Figures.** Given a record's showers, in any pieces, the sweep that `size` uses gives every tank
+  the plain simulation's dry hours, spells, longest spell and dry years. The tank is dry all through
+  its longest spell, and no spell is longer, or as long and earlier. Years begin on the record's
+  anniversaries, and a tank with no dry year has no dry hour.
+- **Bigger tanks.** In those figures, a bigger tank never has more dry hours, more dry years or a
+  longer longest spell than a smaller one. It may have more spells.
+- **Water.** For both commands, each hour's change is its rain times the roof less its use, or
+  enough to fill any tank if that's less. A day's 24 hours use exactly the daily amount, and each is
+  within a millilitre of an even share.
+- **Advice.** Each goal that the record is long enough to judge gets the smallest of the tanks tried
+  that meets it, whenever one does. "At most 1 year in N" is met just when N times the dry years is
+  no more than the record's whole years. The table is never cut off before a tank that ran dry.
+- **Files.** Given a file's bytes, in any pieces or parts, the parser accepts it just when its lines
+  that aren't blank are the header and then one or more readable hours, each straight after the
+  last. Each hour's rain is then what its line says. Otherwise it gives the first bad line's number,
+  or says that there are no hours. That holds whether a line is parsed in full, matched with the
+  rainless month, or read in a part.
+
+Checked as the program runs:
+- Except for steps, the proofs say that an answer is right, and not that there is one. An index out
+  of range or a number that overflows would stop the program. That it never does is only tested, on
+  generated and extreme inputs.
+- The sweep's showers have to arrive in order, or the program stops.
 
 Only tested:
-- **That the vector scan gives the plain simulation's levels, and that the sweep gives its dry
-  hours, spells and years.** That includes the changes that they're fed. So the rules about use and
-  bigger tanks are proved of the plain simulation, and reach the program's output through these
-  tests. They use generated and extreme inputs, and compare every level and figure of 50 years, for
-  five tanks, with a separate simulation in awk.
-- Reading and writing files, the made-up weather and the report's table, each against a plain
-  version. Files are read good and damaged, in order and in parts.
-- How many dry years each goal allows, and the report's wording.
+- **The way into the proved code:** reading the options and listing the sizes that `--tanks` names,
+  handing the parser a file's bytes and parts in order (src/reading.stet), and handing its showers
+  and first hour on to the scan or the sweep (src/main.stet).
+- **The way out:** the text of the report, the CSV files and the error messages, and the report's
+  overview and warnings.
+- Which amounts of rain are readable, and their values, other than 0 to 1,000 mm in plain digits
+  with up to four before the point and three after it. The file's rules share that function with the
+  parser.
+- The made-up weather.
+
+The tests compare what `levels` and `size --csv` print with a separate model on generated weather,
+and every level and figure of 50 years, for five tanks, with a simulation in awk. Files are read
+good and damaged, in order and in parts.
