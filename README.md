@@ -88,8 +88,8 @@ Proved, for every input:
   the plain simulation's dry hours, spells, longest spell and dry years. The tank is dry all through
   its longest spell, and no spell is longer, or as long and earlier. Years begin on the record's
   anniversaries, and a tank with no dry year has no dry hour.
-- **Bigger tanks.** In those figures, a bigger tank never has more dry hours, more dry years or a
-  longer longest spell than a smaller one. It may have more spells.
+- **Bigger tanks.** In those figures, a bigger tank never has more dry hours, dry years or spells
+  than a smaller one, and its longest spell is no longer.
 - **Water.** For both commands, each hour's change is its rain times the roof less its use, or
   enough to fill any tank if that's less. A day's 24 hours use exactly the daily amount, and each is
   within a millilitre of an even share.

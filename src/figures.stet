@@ -143,7 +143,7 @@ pub proof fn every_dry_hour_is_in_a_dry_year(shortage: Shortage, changes: [Chang
   over_met_hours(changes, volume_of(shortage.tank), 0, changes.size)
 }
 
-// Paying for a bigger tank never buys more dry hours, more dry years or a longer spell.
+// Paying for a bigger tank never buys more dry hours, years or spells, or a longer spell.
 pub proof fn bigger_is_never_worse(
   small: Shortage,
   big: Shortage,
@@ -152,6 +152,7 @@ pub proof fn bigger_is_never_worse(
 ) {
   require small.tank <= big.tank, is_right(small, changes, years), is_right(big, changes, years)
   claim big.dry_hours <= small.dry_hours and big.dry_years <= small.dry_years
+  claim big.dry_spells <= small.dry_spells
   claim Figures.of(big).longest_hours <= Figures.of(small).longest_hours
 
   figures_fall_with_size(changes, volume_of(small.tank), volume_of(big.tank), changes.size)

@@ -73,6 +73,10 @@ pub proof fn figures_fall_with_size(changes: [Change], small: Volume, big: Volum
   claim figures_after(changes, big, hours).longest_hours
     <= figures_after(changes, small, hours).longest_hours
 
+  // While only the small tank is dry, it's a spell ahead.
+  claim figures_after(changes, small, hours).spells - figures_after(changes, big, hours).spells
+    >= Int(is_dry(changes, small, hours - 1) and not is_dry(changes, big, hours - 1))
+
   if hours > 0 {
     figures_fall_with_size(changes, small, big, hours - 1)
     plain.smaller_tank_is_dry_too(changes, small, big, hours - 1)
