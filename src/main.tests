@@ -118,6 +118,31 @@ test "what's printed for any weather matches a model" (seed: Int) with scenarios
   })
 }
 
+// Turns a line of `size --csv` into the words of its row in the report, without commas or a bar.
+fn row_words(csv_line: Str) -> Text {
+  [tank, years, spells, hours, longest_text, from] =
+    csv_line.split(',').list() else panic("there are six columns")
+  longest = longest_text.to_int() else panic("that's a number")
+  days: Text = if longest >= 24 { "{longest / 24} d " } else { "" }
+  "{tank} L {years} {spells} {days}{longest % 24} h {from.cut('T').0} {hours}"
+}
+
+// A claim says how many rows the table needs, but none says that they're printed.
+test "the report has a row for every tank that ran dry" (seed: Int) with scenarios {
+  var rng = random.new(seed), file = List<u8>()
+  (record, holding) = (any_record(rng.between(1, 200), edit rng), any_holding(edit rng))
+  record.write(piece => file.extend(piece))
+  command = "size - --roof {holding.roof} --use {holding.daily_use} --tanks 0-{rng.below(1200)}/1"
+  with_tool(() => {
+    csv = run_command("{command} --csv", input: file.utf8_lossy()).stdout
+    printed = run_command(command, input: file.utf8_lossy()).stdout
+    ran_dry = csv.lines()[1..].filter(line => not line.ends_with(","))
+    barred = printed.lines().filter(line => line.ends_with("#"))
+    expect barred.map(row => row.trim_chars("#").replace(",", "").words().list().join(" "))
+      == ran_dry.map(line => row_words(line))
+  })
+}
+
 test "weather prints a file that the other commands read" with scenarios {
   with_tool(() => {
     made_up = run_command("weather --years 1 --annual-rain 0").stdout
