@@ -95,7 +95,8 @@ Proved, for every input:
   within a millilitre of an even share.
 - **Advice.** Each goal that the record is long enough to judge gets the smallest of the tanks tried
   that meets it, whenever one does. "At most 1 year in N" is met just when N times the dry years is
-  no more than the record's whole years. The table is never cut off before a tank that ran dry.
+  no more than the record's whole years. The number of rows that's chosen for the table takes in
+  every tank that ran dry.
 - **Files.** Given a file's bytes, in any pieces or parts, the parser accepts it just when its lines
   that aren't blank are the header and then one or more readable hours, each straight after the
   last. Each hour's rain is then what its line says. Otherwise it gives the first bad line's number,
@@ -109,11 +110,13 @@ Checked as the program runs:
 - The sweep's showers have to arrive in order, or the program stops.
 
 Only tested:
-- **The way into the proved code:** reading the options and listing the sizes that `--tanks` names,
-  handing the parser a file's bytes and parts in order (src/reading.stet), and handing its showers
-  and first hour on to the scan or the sweep (src/main.stet).
-- **The way out:** the text of the report, the CSV files and the error messages, and the report's
-  overview and warnings.
+- **The way in:** reading the options, listing the sizes that `--tanks` names, and handing the
+  parser a file's bytes and parts in order (src/reading.stet).
+- **The joins between the proved parts.** Each is proved for what it's given. It's only tested that
+  the scan and the sweep get your options and the parser's showers, first hour and length, and that
+  the advice gets the sweep's figures and the record's whole years.
+- **The way out:** that every level, row and suggestion is printed, the text of the report, the CSV
+  files and the error messages, and the report's overview and warnings.
 - Which amounts of rain are readable, and their values, other than 0 to 1,000 mm in plain digits
   with up to four before the point and three after it. The file's rules share that function with the
   parser.
