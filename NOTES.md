@@ -1,6 +1,13 @@
 # Notes
 
 ## Open questions
+- **Should 999 or 999.9 mm in an hour be refused?** Some stations write that for a missing reading.
+  Anything up to 1,000 mm counts as rain now, so it fills the tank with no warning. Four such hours
+  in README.md's weather take the tank that never ran dry from 59,000 to 53,500 L. A limit of 500 mm
+  would refuse them and no real rain, but would still let 99.9 through.
+- **Should `--tanks 10,000` be refused?** The report writes sizes that way, but the option reads it
+  as two, of 10 and 0 litres. Refusing leading zeros would catch that, but not 22,500. Only another
+  separator would catch both.
 - **What is a dry hour?** SPEC.md doesn't say. Here it's an hour whose use the tank and that hour's
   rain can't meet in full. A tank that ends an hour at exactly zero has met it, so it isn't dry yet.
 - **Does each size need a scan of its own?** SPEC.md calls for a vector prefix scan that yields
@@ -8,6 +15,8 @@
   the smaller ones' dry hours from those levels, exactly.
 - **Should a file's last line need a line ending?** It doesn't now, since many editors leave it off.
   So a file that's cut short inside its last amount, with 1 left of 12.5, is read as it stands.
+  That changes only the last hour. A file that's cut between lines passes either way, as a shorter
+  record: the report gives its last date, but `--csv` doesn't.
 
 ## Rules that must always hold
 1. Every level is exactly what a plain hour-by-hour simulation gives.
@@ -38,4 +47,4 @@
   year with no drought, so the whole record averages a little less.
 - A command prints nothing until it has read the whole rainfall file, and names the first bad line.
 - A bad command line exits with 2. Rainfall that can't be read, or output that can't be written,
-  exits with 1.
+  exits with 1. A closed pipe, as after `| head`, ends it quietly with 141.

@@ -35,7 +35,8 @@ The smallest of these tanks that ran dry
 - `--roof` is in square metres, and all of its rain reaches the tank. If you expect to lose a tenth,
   give a tenth less area. `--use` is in litres a day, and is spread evenly over the hours.
 - `--tanks` takes litres, as in `1000,2500,5000-30000/500`. Without it, 300 sizes from 500 to
-  150,000 litres are tried. Tanks and daily use go up to a million litres.
+  150,000 litres are tried. Tanks and daily use go up to a million litres. A comma always starts
+  another size, so write 22500 and not 22,500.
 - `--csv` prints every size's figures in place of the report.
 
 To follow one tank's level, hour by hour, on a drier climate's weather:
@@ -48,7 +49,9 @@ To follow one tank's level, hour by hour, on a drier climate's weather:
 `weather` makes up 50 years of storms, with a wet and a dry season, and a drought of 3 to 18 months
 about every eight years. **Use your own district's records before you buy a tank.** They need a line
 for every hour, in order, with no clock changes, and from 0 to 1,000 mm with at most three decimal
-places. A file name of `-` reads standard input.
+places. If your station marks a missing reading with a number such as 99.9 or 999.9, replace it
+first, or it counts as rain and makes a tank look better than it is. A file name of `-` reads
+standard input.
 
     time,rain_mm
     2001-01-01T00:00,0
