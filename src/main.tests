@@ -174,6 +174,40 @@ test "nothing is printed for a file whose last line is bad" with scenarios {
   })
 }
 
+// A file with these amounts, for the first hours of 2020.
+fn file_of(amounts: [Str]) -> Text {
+  var file = "time,rain_mm\n"
+  for hour, amount in amounts { file.add("2020-01-01T{hour.zero_pad(2)}:00,{amount}\n") }
+  file
+}
+
+test "a missing reading's code, or any hour over 500 mm, ends with 1" with scenarios {
+  command = each("size rain.csv", "levels - --tank 3000")
+  input = file_of(["0", "500", each("999.9", "999", "500.001", "6e2"), "0"])
+  stderr = "raintank: bad rainfall file: line 4: "
+    + "expected from 0 to 500 mm of rain, with at most three decimal places\n"
+  scenarios.run(main, autostart: false, files: [("rain.csv", input)], () => {
+    expect run_command("{command} --roof 100 --use 150", input: input)
+      == CommandResult { exit_code: 1, stderr }
+  })
+}
+
+test "500 mm counts as rain, and so does 99.9" with scenarios {
+  stdout = """
+    time,litres
+    2020-01-01T00:00,2000.000
+    2020-01-01T01:00,1500.000
+    2020-01-01T02:00,599.900
+    2020-01-01T03:00,99.900
+
+    """
+  input = file_of(["0", "500", "99.9", "5e2"])
+  with_tool(() => {
+    expect run_command("levels - --roof 1 --use 24000 --tank 3000", input: input)
+      == CommandResult { stdout }
+  })
+}
+
 test "a number that's missing or out of range ends with 2" with scenarios {
   options = each(
     "--roof 50 --use 240",
