@@ -136,6 +136,16 @@ pub proof fn nothing_is_guessed(file: [u8]) {
   bytes_agree(file)
 }
 
+// More than 500 mm has never fallen in an hour, so no tank is ever sized on it.
+pub proof fn no_hour_has_over_500_mm(file: [u8]) {
+  require Contents {}.after(file).at_end().is_accepted()
+  claim every line in lines_in(file)[1..] {
+    spelled_line(line) is some((_, rain)) and rain <= 500_000
+  }
+
+  nothing_is_guessed(file)
+}
+
 pub proof fn a_good_file_is_accepted(file: [u8], start: Hour) {
   require lines_in(file).size > 1, has_every_hour(lines_in(file), start)
   claim Contents {}.after(file).at_end().is_accepted()

@@ -1,7 +1,9 @@
-import random
+import random { Rng }
 import system { FakeDisk, FakeStdin }
+import ./calendar { Period }
 import ./rainfall
 import ./samples { any_file, any_record, damage }
+import ./units { Hours, Rain }
 
 with Fs, Disk, FileInfo, FileControl = FakeDisk.new()
 
@@ -45,6 +47,46 @@ test "a damaged file has the same outcome in parts" (start: Hour, seed: Int, byt
   }
 
   _ = outcome_in_parts(file, rng.below(120), rng.between(10, 300))
+}
+
+// Writes this many micrometres as millimetres, in one of the ways that a file may.
+fn any_spelling(micrometres: Int, edit rng: Rng) -> Text {
+  plain = "{micrometres / 1000}.{(micrometres % 1000).zero_pad(3)}"
+  match rng.below(7) {
+    0 => plain
+    1 => "0{plain}"
+    2 => "+{plain}"
+    3 => "{plain}00"
+    4 => "{micrometres}e-3"
+    5 => "{micrometres / 100_000}.{(micrometres % 100_000).zero_pad(5)}e2"
+    else => plain.without_trailing_zeros()
+  }
+}
+
+test "any hour is read up to 500 mm and refused above it, however it's spelled" (seed: Int) {
+  var rng = random.new(seed), file = "time,rain_mm\n"
+
+  // The largest would look small if it were cut down to 32 bits.
+  around = [500_000, 500_000, 999_900, rng.between(2000, 1_200_000), (1 << 32) + 2000][rng.below(5)]
+  micrometres = around + [1, 100, 1000][rng.below(3)] * rng.between(-1, 1)
+  start = Hour.parse("2001-01-31T09:00") else panic("that's an hour")
+  (hours, ending) = (rng.between(1, 60), ["\n", "\r\n"][rng.below(2)])
+  wet_hour = [0, rng.below(hours), rng.below(hours), hours - 1][rng.below(4)]
+  for hour in 0..hours {
+    amount: Text = if hour == wet_hour { any_spelling(micrometres, edit rng) } else { "0" }
+    file.add("{start.plus(hour) else start},{amount}")
+    if hour + 1 < hours or rng.below(2) == 0 { file.add(ending) }
+  }
+
+  found = outcome_in_parts(file, rng.below(min(file.size, 120)), rng.between(10, 300))
+  if micrometres <= 500_000 {
+    showers: List<Shower> = [Shower { hour: Hours(wet_hour), rain: Rain(micrometres) }]
+    expect found
+      == :accepted(showers, Totals { period: Period { start, hours }, rain: micrometres })
+  } else {
+    reason = "expected from 0 to 500 mm of rain, with at most three decimal places"
+    expect found == :refused("line {wet_hour + 2}: {reason}")
+  }
 }
 
 test "hours that skip, repeat or go back are refused wherever the parts are cut" {

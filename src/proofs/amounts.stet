@@ -34,11 +34,21 @@ spec fn plain_value(text: [u8], point: Int) -> Int {
 }
 
 spec fn is_read_plainly(text: [u8], point: Int) -> Bool {
-  spelled_rain(text) is some(rain) and rain == plain_value(text, point)
+  value = plain_value(text, point)
+  if spelled_rain(text) is some(rain) { rain == value } else { value > max_rain }
+}
+
+// Too much rain is refused, and never cut down to fit. The limit is the owner's, and not Rain's.
+pub proof fn plain_digits_are_read_up_to_500_mm(text: [u8], point: Int) {
+  require is_plain(text, point)
+  claim (spelled_rain(text) is not none) == (plain_value(text, point) <= 500_000)
+  claim if spelled_rain(text) is some(rain) { rain == plain_value(text, point) }
+
+  plain_digits_are_rain(text, point)
 }
 
 proof fn plain_digits_are_rain(text: [u8], point: Int) {
-  require is_plain(text, point), plain_value(text, point) <= max_rain
+  require is_plain(text, point)
   claim is_read_plainly(text, point)
 
   unfold spelled_rain(text)
