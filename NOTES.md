@@ -1,10 +1,6 @@
 # Notes
 
 ## Open questions
-- **Should 999 or 999.9 mm in an hour be refused?** Some stations write that for a missing reading.
-  Anything up to 1,000 mm counts as rain now, so it fills the tank with no warning. Four such hours
-  in README.md's weather take the tank that never ran dry from 59,000 to 53,500 L. A limit of 500 mm
-  would refuse them and no real rain, but would still let 99.9 through.
 - **Should `--tanks 10,000` be refused?** The report writes sizes that way, but the option reads it
   as two, of 10 and 0 litres. Refusing leading zeros would catch that, but not 22,500. Only another
   separator would catch both.
@@ -28,6 +24,8 @@
 5. The report counts every dry hour once, and a size that it suggests is the smallest of those tried
    that meets the goal.
 6. A rainfall file with a missing, repeated or unreadable hour is refused, and never guessed at.
+7. A file with more than 500 mm in any hour is refused, whatever its size and wherever that hour is.
+8. Whatever `weather` prints can be read by `size` and `levels`.
 
 ## Other rules
 - An hour's rain and use are netted before the level is clamped, so rain that would overflow a full

@@ -48,10 +48,10 @@ To follow one tank's level, hour by hour, on a drier climate's weather:
 
 `weather` makes up 50 years of storms, with a wet and a dry season, and a drought of 3 to 18 months
 about every eight years. **Use your own district's records before you buy a tank.** They need a line
-for every hour, in order, with no clock changes, and from 0 to 1,000 mm with at most three decimal
-places. If your station marks a missing reading with a number such as 99.9 or 999.9, replace it
-first, or it counts as rain and makes a tank look better than it is. A file name of `-` reads
-standard input.
+for every hour, in order, with no clock changes, and from 0 to 500 mm with at most three decimal
+places. So a file that marks a missing reading with 999 or 999.9 is refused. A code of 500 or less,
+such as 99.9, can't be told from a real downpour. Replace it first, or it counts as rain and makes a
+tank look better than it is. A file name of `-` reads standard input.
 
     time,rain_mm
     2001-01-01T00:00,0
@@ -105,6 +105,9 @@ Proved, for every input:
   last. Each hour's rain is then what its line says. Otherwise it gives the first bad line's number,
   or says that there are no hours. That holds whether a line is parsed in full, matched with the
   rainless month, or read in a part.
+- **Too much rain.** No line of a file that the parser accepts is read as more than 500 mm. An
+  amount in plain digits, with up to four before the point and three after it, is readable just when
+  it's 500 mm or less, and then has the value that it spells.
 
 Checked as the program runs:
 - Except for steps, the proofs say that an answer is right, and not that there is one. An index out
@@ -120,10 +123,9 @@ Only tested:
   the advice gets the sweep's figures and the record's whole years.
 - **The way out:** that every level, row and suggestion is printed, the text of the report, the CSV
   files and the error messages, and the report's overview and warnings.
-- Which amounts of rain are readable, and their values, other than 0 to 1,000 mm in plain digits
-  with up to four before the point and three after it. The file's rules share that function with the
-  parser.
-- The made-up weather.
+- Which amounts of rain are readable, and their values, if they aren't in such plain digits. That
+  includes refusing 6e2. The file's rules share that function with the parser.
+- The made-up weather, and that `size` and `levels` can read it.
 
 The tests compare what `levels` and `size --csv` print with a separate model on generated weather,
 and every level and figure of 50 years, for five tanks, with a simulation in awk. Files are read

@@ -21,7 +21,7 @@ const hours_in_longest_month = 31 * 24
 // A time is 16 bytes, which are two words: "2001-01-" and "31T09:00".
 const time_bytes = 16
 
-// A line that's parsed here is no longer than "2001-01-31T09:00,1000.000\r\n".
+// A line that's parsed here is no longer than "2001-01-31T09:00,0500.000\r\n".
 const longest_line = 27
 
 type LineSize = Int where time_bytes < it <= longest_line

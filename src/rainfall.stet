@@ -87,7 +87,7 @@ pub fn Error.message(self) -> Text {
   reason: Text = match problem {
     :no_header => "expected the header {header}"
     :bad_time => "expected a whole hour and a comma, as in 2001-01-31T09:00,0.2"
-    :bad_rain => "expected from 0 to 1000 mm of rain, with at most three decimal places"
+    :bad_rain => "expected from 0 to 500 mm of rain, with at most three decimal places"
     :not_next_hour(previous, found) => "expected the hour after {previous}, but found {found}"
   }
 

@@ -9,12 +9,12 @@ fn complaint(file: Str) -> Text {
   "none"
 }
 
-const two_hours = "time,rain_mm\n2003-12-31T23:00,0.254\n2004-01-01T00:00,1000\n"
+const two_hours = "time,rain_mm\n2003-12-31T23:00,0.254\n2004-01-01T00:00,500\n"
 
 test "a file's hours are read exactly" {
   record = parse(two_hours)
   expect record.period.start.text() == "2003-12-31T23:00"
-  expect record.hourly() == [254, 1_000_000]
+  expect record.hourly() == [254, 500_000]
 }
 
 test "a record reads back as it's written" (start: Hour, first: Rain, rest: List<Rain>) {
@@ -32,7 +32,7 @@ test "a missing, repeated or earlier hour is refused" {
 }
 
 test "rain that's missing, out of range or too fine is refused" {
-  amount = each("", "NA", "-0.1", "1000.001", "9999", "0.0001", "1,2", " 1", "0x")
+  amount = each("", "NA", "-0.1", "500.001", "1000.001", "9999", "0.0001", "1,2", " 1", "0x")
   expect parse("{two_hours}2004-01-01T01:00,{amount}\n") fails :bad_line(4, :bad_rain)
 }
 
@@ -190,7 +190,8 @@ test "the month page reads all the usual lines, up to the last few bytes" {
 }
 
 test "too much rain is refused in the middle of a file too" {
-  amount = each("1000.001", "1001", "9999", "10000", "0.0001", "1.2.3", "1\r\r", ".", "")
+  amount =
+    each("500.001", "501", "1000.001", "1001", "9999", "10000", "0.0001", "1.2.3", "1\r\r", ".", "")
   file = rainless_days(["2001-01-01"]).replace("09:00,0", "09:00,{amount}")
   expect parse(file) fails :bad_line(11, :bad_rain)
 }

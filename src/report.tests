@@ -62,8 +62,8 @@ test "there's a caution just when the use is more than the roof catches" {
 test "the largest numbers fit the overview" {
   holding = Holding { roof: u32.max_value(), daily_use: max_litres }
   expect overview(steady_rain(8760, max_rain), holding, 1) == """
-    Rain  8,766,000 mm a year, from 2001-01-01 to 2001-12-31
-    Roof  4,294,967,295 m², which catches 103,079,215,080,000 L on an average day
+    Rain  4,383,000 mm a year, from 2001-01-01 to 2001-12-31
+    Roof  4,294,967,295 m², which catches 51,539,607,540,000 L on an average day
     Use   1,000,000 L a day, from a tank that starts full
 
     """

@@ -39,7 +39,7 @@ pub fn any_holding(edit rng: Rng) -> Holding {
 }
 
 const amounts: List<Text> = [
-  "0.1", "9.9", "3", "12.5", "0.25", "0.254", "999.999", "1000", "1000.000", "0", "0.0", "007",
+  "0.1", "9.9", "3", "12.5", "0.25", "0.254", "499.999", "500", "0500.000", "0", "0.0", "007",
   "1.", ".5", "+2", "1e2", "-0", "0.1000", "00001", "0.00000000000000000000000000000",
 ]
 

@@ -10,9 +10,9 @@ pub const max_volume = max_litres * millilitres_per_litre
 // A tank's size or a day's use, as people give them.
 pub type Litres = Int where 0 <= it <= max_litres, "has to be from 0 to 1,000,000 litres"
 
-// An hour's rain, in micrometres. The world record is well under this limit of a metre, which keeps
-// out the 9999 that some weather stations write for a missing reading.
-pub const max_rain = 1_000_000
+// An hour's rain, in micrometres. The world record is under this limit of 500 mm, which keeps out
+// the 999 or 999.9 that some weather stations write for a missing reading.
+pub const max_rain = 500_000
 pub type Rain = i32 where 0 <= it <= max_rain
 
 // A tank's capacity, or the water that's in it, in millilitres.

@@ -44,6 +44,12 @@ test "the driest and wettest climates work" {
   expect make_up(Climate { ..temperate, annual_rain: 12_000 }, 1, 1).hourly().any(rain => rain > 0)
 }
 
+test "storms that overlap never add up to more than a file may hold" (seed: Int) {
+  var rng = random.new(seed), showers = List<Shower>()
+  for _ in 0..1000 { add_storm(edit showers, 0, 1, edit rng) }
+  expect showers == [Shower { hour: 0, rain: 500_000 }]
+}
+
 // The plain way to make the same weather, with a place for every hour's rain.
 fn plain_make_up(climate: Climate, years: Years, seed: Int) -> Record {
   first_day = Date { year: first_year, month: 1, day: 1 }

@@ -26,3 +26,8 @@ diff report in_parts
 sed '200000d; 400000s/,/,x/' good.csv > rain.csv
 compare 1
 grep -q 'line 200000: expected the hour after' in_parts
+
+# A missing reading's code is found deep in a file, for 2049-07-01T00:00.
+sed '425114s/,.*/,999.9/' good.csv > rain.csv
+compare 1
+grep -q 'line 425114: expected from 0 to 500 mm' in_parts
