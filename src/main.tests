@@ -220,6 +220,43 @@ test "a number that's missing or out of range ends with 2" with scenarios {
   })
 }
 
+test "a size that's written with a comma ends with 2" with scenarios {
+  tanks =
+    each("10,000", "100,000", "22,500", "1000,22,500", "5000-30000/2,500", "10,000-30,000/5,000")
+  stderr = "raintank: --tanks has what looks like a thousands mark: write each size with no comma "
+    + "inside it, as in 22500, and for two sizes put the larger first, as in 500,22 (see --help)\n"
+  with_tool(() => {
+    expect run_command("size shower.csv --roof 100 --use 4800 --tanks {tanks} --csv")
+      == CommandResult { exit_code: 2, stderr }
+  })
+}
+
+test "a comma that doesn't look like a thousands mark starts another size" with scenarios {
+  stdout = """
+    litres,dry_years,dry_spells,dry_hours,longest_spell_hours,longest_spell_start
+    0,1,2,5,3,2020-01-01T03:00
+    50,1,2,5,3,2020-01-01T03:00
+    250,1,2,4,3,2020-01-01T03:00
+    500,1,1,3,3,2020-01-01T03:00
+    1000,0,0,0,0,
+
+    """
+  input = file_of(["0", "0", "2.5", "0", "0", "0"])
+  with_tool(() => {
+    expect run_command("size - --roof 100 --use 4800 --tanks 0,250,500,50,1000 --csv", input: input)
+      == CommandResult { stdout }
+  })
+}
+
+test "any other mistake in the sizes is told how they're written" with scenarios {
+  stderr = "raintank: --tanks has to be litres up to 1000000, "
+    + "such as 1000,2500 or 5000-30000/500 (see --help)\n"
+  with_tool(() => {
+    expect run_command("size shower.csv --roof 100 --use 4800 --tanks {each("5k", "1,", "9-1/1")}")
+      == CommandResult { exit_code: 2, stderr }
+  })
+}
+
 test "a reader that goes away ends the tool with 141" with scenarios {
   with_tool(() => {
     process = start_command("levels shower.csv --roof 50 --use 240 --tank 15")
