@@ -231,6 +231,17 @@ test "a size that's written with a comma ends with 2" with scenarios {
   })
 }
 
+test "no other option takes a number with a comma" with scenarios {
+  command = each(
+    "size shower.csv --roof 1,000 --use 240",
+    "size shower.csv --roof 50 --use 1,000",
+    "levels shower.csv --roof 50 --use 240 --tank 10,000",
+    "weather --years 1,000",
+    "weather --annual-rain 1,200",
+  )
+  with_tool(() => { expect run_command(command).exit_code == 2 })
+}
+
 test "a comma that doesn't look like a thousands mark starts another size" with scenarios {
   stdout = """
     litres,dry_years,dry_spells,dry_hours,longest_spell_hours,longest_spell_start

@@ -1,3 +1,6 @@
+import random { Rng }
+import ./units { max_litres }
+
 test "sizes come out in order and once each, and a range stops at or before its end" {
   expect TankSizes.read("2500,1000-3200/1000,2000,0")?.list() == [0, 1000, 2000, 2500, 3000]
   expect TankSizes.read("1-1000000/999999")?.list() == [1, 1_000_000]
@@ -17,4 +20,54 @@ test "the usual sizes read back as they're written" {
 test "anything else is refused" {
   text = each("", "1,", "-5", "1000001", "1-9", "9-1/1", "1-9/0", "1-9/", "5/2", "1.5", "5k")
   expect TankSizes.read(text) is none
+}
+
+// From 100,100 up, such a size can look just like two that someone might want.
+test "a size that's copied from the report is never taken for others" {
+  (before, after) = each(("", ""), ("250,", ",750"), ("0-", "/1"), ("0-9/", ""), ("", "-1000000/1"))
+  for litres in 1000..=max_litres by 25 {
+    if litres > 100_000 and litres % 1000 >= 100 { continue }
+    found = TankSizes.read("{before}{litres.with_commas()}{after}")
+    expect found is none or found == TankSizes.read("{before}{litres}{after}")
+  }
+}
+
+// A number as it's typed, perhaps with zeros in front.
+data Typed { value: Int, digits: Int }
+
+fn any_typed(least: Int, edit rng: Rng) -> Typed {
+  value = max(least, [0, 1, 9, 10, 99, 100, 500, 999, 1000, rng.below(1200)][rng.below(10)])
+  Typed { value, digits: max("{value}".size, [0, 0, 0, 2, 3, 4][rng.below(6)]) }
+}
+
+fn Typed.text(self) -> Text { @value.zero_pad(@digits) }
+
+test "a list names its sizes unless one of its commas looks like a thousands mark" (seed: Int) {
+  var rng = random.new(seed)
+  for _ in 0..20 {
+    var parts = List<Text>(), sizes = Set<Int>(), has_mark = false, previous: Typed? = none
+    for _ in 0..rng.between(1, 4) {
+      first = any_typed(0, edit rng)
+      if previous is some(before) and first.digits == 3 {
+        if first.value < 100 or 1 <= before.value <= 99 { has_mark = true }
+      }
+
+      if rng.below(3) == 0 {
+        (last, step) = (any_typed(first.value, edit rng), any_typed(1, edit rng))
+        parts.push("{first.text()}-{last.text()}/{step.text()}")
+        for size in first.value..=last.value by step.value { sizes.add(size) }
+        previous = step
+      } else {
+        parts.push(first.text())
+        sizes.add(first.value)
+        previous = first
+      }
+    }
+
+    found = TankSizes.read(parts.join(","))
+    expect (found is none) == has_mark
+    if found is some(read) {
+      expect read.list().map(size => Int(size)) == sizes.keys().sorted()
+    }
+  }
 }
