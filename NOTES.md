@@ -1,9 +1,6 @@
 # Notes
 
 ## Open questions
-- **Should `--tanks 10,000` be refused?** The report writes sizes that way, but the option reads it
-  as two, of 10 and 0 litres. Refusing leading zeros would catch that, but not 22,500. Only another
-  separator would catch both.
 - **What is a dry hour?** SPEC.md doesn't say. Here it's an hour whose use the tank and that hour's
   rain can't meet in full. A tank that ends an hour at exactly zero has met it, so it isn't dry yet.
 - **Does each size need a scan of its own?** SPEC.md calls for a vector prefix scan that yields

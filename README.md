@@ -35,8 +35,12 @@ The smallest of these tanks that ran dry
 - `--roof` is in square metres, and all of its rain reaches the tank. If you expect to lose a tenth,
   give a tenth less area. `--use` is in litres a day, and is spread evenly over the hours.
 - `--tanks` takes litres, as in `1000,2500,5000-30000/500`. Without it, 300 sizes from 500 to
-  150,000 litres are tried. Tanks and daily use go up to a million litres. A comma always starts
-  another size, so write 22500 and not 22,500.
+  150,000 litres are tried. Tanks and daily use go up to a million litres.
+- Write each size with no comma inside it. `--tanks` is refused if a comma looks like a thousands
+  mark: the number after it has exactly three digits, and either they begin with 0, as in `100,000`,
+  or the number before it is from 1 to 99, as in `22,500`. That goes for a range's ends and step
+  too. So for tanks of 50 and 500 L, put the larger first: `500,50`. Any other comma starts another
+  size, so `150,500` is still two.
 - `--csv` prints every size's figures in place of the report.
 
 To follow one tank's level, hour by hour, on a drier climate's weather:
@@ -116,8 +120,8 @@ Checked as the program runs:
 - The sweep's showers have to arrive in order, or the program stops.
 
 Only tested:
-- **The way in:** reading the options, listing the sizes that `--tanks` names, and handing the
-  parser a file's bytes and parts in order (src/reading.stet).
+- **The way in:** reading the options, refusing a thousands mark in `--tanks`, listing the sizes
+  that it names, and handing the parser a file's bytes and parts in order (src/reading.stet).
 - **The joins between the proved parts.** Each is proved for what it's given. It's only tested that
   the scan and the sweep get your options and the parser's showers, first hour and length, and that
   the advice gets the sweep's figures and the record's whole years.

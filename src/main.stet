@@ -95,8 +95,17 @@ fn run(command: Command) {
   }
 }
 
+// cli has one message for all sizes that can't be read, which wouldn't explain 10,000.
+fn explained(take e: cli.Error) -> cli.Error {
+  (:invalid, some(at)) = (e.reason, e.position) else return e
+  if e.name != "--tanks" or not tank_sizes.has_thousands_mark(Env.args()[at]) { return e }
+  advice: LogLine = "write each size with no comma inside it, as in 22500"
+  order: LogLine = "for two sizes put the larger first, as in 500,22"
+  cli.invalid("raintank", "--tanks has what looks like a thousands mark: {advice}, and {order}")
+}
+
 fn main() -> u8 {
-  command = cli.read<Command>("raintank") catch e { return cli.report(e) }
+  command = cli.read<Command>("raintank") catch e { return cli.report(explained(e)) }
   run(command) catch failure {
     message: Text = match failure {
       rainfall.Error(e) => "bad rainfall file: {e.message()}"

@@ -259,6 +259,13 @@ test "a comma that doesn't look like a thousands mark starts another size" with 
   })
 }
 
+test "--tanks=SIZES is explained too, but only where it's an option" with scenarios {
+  with_tool(() => {
+    expect run_command("size - --roof 1 --use 1 --tanks=10,000").stderr.contains("no comma")
+    expect run_command("levels - --tanks=10,000").stderr.contains("unknown option")
+  })
+}
+
 test "any other mistake in the sizes is told how they're written" with scenarios {
   stderr = "raintank: --tanks has to be litres up to 1000000, "
     + "such as 1000,2500 or 5000-30000/500 (see --help)\n"

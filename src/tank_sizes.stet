@@ -41,10 +41,28 @@ pub TankSizes is FromText {
   misfit = "has to be litres up to 1000000, such as 1000,2500 or 5000-30000/500"
 
   fn read(text: Str) -> TankSizes? {
+    if has_thousands_mark(text) { return none }
     var ranges = List<Range>()
     for part in text.split(',') { ranges.push(try parse_range(part)) }
     TankSizes { ranges }
   }
+}
+
+const digits = ascii_set("0123456789")
+
+// Whether any comma looks as if it's inside a number, as in 100,000 or 22,500. This takes any text,
+// since such a comma can also break a range, as in 10,000-30,000/5000.
+pub fn has_thousands_mark(text: Str) -> Bool {
+  parts = text.split(',').list()
+  for at in 1..parts.size {
+    before = parts[at - 1][parts[at - 1].trim_end_chars(digits).size..]
+    after = parts[at][..parts[at].bytes.skip(0, digits)]
+    if after.size == 3 and (after[0] == '0' or before.parse_digits(10) is some(1..=99)) {
+      return true
+    }
+  }
+
+  false
 }
 
 fn parse_range(text: Str) -> Range? {

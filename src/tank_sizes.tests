@@ -8,7 +8,9 @@ test "sizes come out in order and once each, and a range stops at or before its 
 
 test "one range lists the same sizes as it does twice over" (first: u8, extra: u8, step: u8) {
   range = "{first}-{Int(first) + extra}/{1 + step % 9}"
-  expect TankSizes.read(range)?.list() == TankSizes.read("{range},{range}")?.list()
+
+  // Zeros in front keep the comma from looking like a thousands mark.
+  expect TankSizes.read(range)?.list() == TankSizes.read("{range},000{range}")?.list()
 }
 
 test "the usual sizes read back as they're written" {
@@ -20,6 +22,16 @@ test "the usual sizes read back as they're written" {
 test "anything else is refused" {
   text = each("", "1,", "-5", "1000001", "1-9", "9-1/1", "1-9/0", "1-9/", "5/2", "1.5", "5k")
   expect TankSizes.read(text) is none
+}
+
+test "a comma is a thousands mark only before three digits that start with 0 or follow 1 to 99" {
+  for text in ["1,500", "99,999", "022,500", "0,050", "1000,099", "100-100/1,100-100/1"] {
+    expect TankSizes.read(text) is none
+  }
+
+  for text in ["250,500,750", "0,500", "500,50", "50,1000", "150,500", "100,101", "50,0500"] {
+    expect TankSizes.read(text)?.list().size == text.count(",") + 1
+  }
 }
 
 // From 100,100 up, such a size can look just like two that someone might want.
