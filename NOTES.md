@@ -1,15 +1,7 @@
 # Notes
 
 ## Open questions
-- **What is a dry hour?** SPEC.md doesn't say. Here it's an hour whose use the tank and that hour's
-  rain can't meet in full. A tank that ends an hour at exactly zero has met it, so it isn't dry yet.
-- **Does each size need a scan of its own?** SPEC.md calls for a vector prefix scan that yields
-  levels. `levels` scans every hour of its tank. `size` scans only its largest tank, and works out
-  the smaller ones' dry hours from those levels, exactly.
-- **Should a file's last line need a line ending?** It doesn't now, since many editors leave it off.
-  So a file that's cut short inside its last amount, with 1 left of 12.5, is read as it stands.
-  That changes only the last hour. A file that's cut between lines passes either way, as a shorter
-  record: the report gives its last date, but `--csv` doesn't.
+None.
 
 ## Rules that must always hold
 1. Every level is exactly what a plain hour-by-hour simulation gives.
@@ -25,6 +17,8 @@
 8. Whatever `weather` prints can be read by `size` and `levels`.
 
 ## Other rules
+- A tank that ends an hour at exactly zero has met that hour's use in full, so it isn't dry yet.
+- A size needs no scan of its own, so long as its figures are the plain simulation's.
 - An hour's rain and use are netted before the level is clamped, so rain that would overflow a full
   tank still meets that hour's use.
 - Any hour whose use is met ends a spell, so one drought with showers in it counts as several.
@@ -38,6 +32,7 @@
   whole years.
 - A rainfall file may have blank lines, CR LF, a byte-order mark, and a space in place of the T.
 - An amount of rain may have a sign, an exponent or extra zeros, as in +2, 25e-3 or 0.1000.
+- The number before a comma in `--tanks` goes by its value, so 022,500 is refused like 22,500.
 - Made-up weather starts in 2001, and its rain is in tenths of a millimetre. `--annual-rain` is for a
   year with no drought, so the whole record averages a little less.
 - A command prints nothing until it has read the whole rainfall file, and names the first bad line.

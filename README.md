@@ -61,6 +61,10 @@ tank look better than it is. A file name of `-` reads standard input.
     2001-01-01T00:00,0
     2001-01-01T01:00,1.2
 
+The last line needs no ending. A file that's cut short, between lines or inside its last amount, is
+read as it stands. To check that you have the whole record, look at the last date in the report's
+first line, which `--csv` doesn't print.
+
 ## How it works
 
 Water is counted in whole millilitres. An hour adds a number to the level and clamps it, and two
