@@ -62,9 +62,7 @@ pub fn MonthPage.of(separator: u8, zero: [u8]) -> MonthPage? {
       invariant line[8..10] == digit_pair(day + 1)
 
       line.store_le16(11, two_digits(of_day))
-      prove line == spelling.line(24 * day + of_day) by {
-        unfold spelling.day_text(24 * day + of_day)
-      }
+      prove line == spelling.line(24 * day + of_day)
 
       text.extend(line)
     }

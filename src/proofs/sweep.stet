@@ -288,6 +288,7 @@ proof fn a_run_begins(
   }
 }
 
+// The prover can do without this, but it shows that both kinds of draw start from the same facts.
 proof fn a_run_goes_on(
   scene: Scene,
   draw: Draw,
@@ -456,7 +457,6 @@ proof fn a_year_ends(
   claim scene.has_years(after, year + 1, 0, now)
 
   years_after_an_edit(before, after, most_dry, 0)
-  years_are_in_order(scene.years, year + 1, year + 2)
 }
 
 proof fn years_leave_the_run(
@@ -607,8 +607,6 @@ proof fn nothing_is_left(sweep: Sweep, history: History, now: Int) {
       and tallied_years(sweep.tallies, tank) + Int(tank < sweep.most_dry)
         == dry_years(changes, size, sweep.years, changes.size)
   } by {
-    scene = sweep.scene(history)
-    unfold scene.has_years(sweep.tallies, sweep.year, sweep.most_dry, now)
     figures.over_met_hours(changes, size, now, changes.size)
     figures.enough_years(changes, size, sweep.years, sweep.year + 1)
   }
