@@ -5,12 +5,12 @@
 part proofs/draws
 
 import masks
-import ./holding { Holding, every_hour_uses_its_share }
+import ./holding { Holding, every_hour_uses_its_share, hour_use, total_use }
 import ./plain { is_dry, level_at }
 import ./scan
 import ./units {
-  Change, Hours, Rain, Shower, Volume, are_in_order, max_volume, neighbours_give_the_order, rain_in,
-  volume_of,
+  Change, Hours, Litres, Rain, Shower, Volume, are_in_order, max_volume, neighbours_give_the_order,
+  rain_in, volume_of,
 }
 
 pub data Draw {
@@ -21,12 +21,17 @@ pub data Draw {
   // Draws in a row like that are a run, and this is the hour after it.
   run_end: Hours,
 
+  daily_use: Litres,
+
   // The millilitres of rain in its first hour.
   drizzle: Volume,
 
   start_level: Volume,
   end_level: Volume,
 }
+
+// What the record's first hours would use, if they all had this draw's daily use.
+pub spec fn Draw.used(self, hours: Int) -> Int { total_use(@daily_use, hours) }
 
 // A record's hours so far, as the plain simulation takes them, and the tank that's scanned.
 pub spec data History { holding: Holding, capacity: Volume, changes: List<Change> }
@@ -55,16 +60,13 @@ pub spec fn History.always_falls(self, start: Int, end: Int) -> Bool {
 }
 
 // Each of these hours takes its use, less the drizzle in the first.
-pub spec fn History.only_uses(self, start: Int, end: Int, drizzle: Int) -> Bool {
+pub spec fn History.only_uses(self, start: Int, end: Int, daily_use: Litres, drizzle: Int) -> Bool {
   opaque
 
   claim if result { start < end and @always_falls(start, end) }
 
   start < end and @always_falls(start, end) and every hour in start..end {
-    @changes[hour]
-      == @holding.total_use(hour)
-        - @holding.total_use(hour + 1)
-        + if hour == start { drizzle } else { 0 }
+    @changes[hour] + hour_use(daily_use, hour) == if hour == start { drizzle } else { 0 }
   }
 }
 
@@ -73,7 +75,7 @@ pub spec fn History.has_draw(self, draw: Draw, from: Int) -> Bool {
   opaque
 
   @never_falls(from, draw.start)
-    and @only_uses(draw.start, draw.end, draw.drizzle)
+    and @only_uses(draw.start, draw.end, draw.daily_use, draw.drizzle)
     and draw.start_level == @level(draw.start)
     and draw.end_level == @level(draw.end)
 }
@@ -263,6 +265,7 @@ simd fn Draws.add_batch(edit self, showers: [Shower], history: ProofOnly<History
       start: effects.starts[k],
       end: hours[k + 1],
       run_end: hours[k + 1],
+      daily_use: @holding.daily_use,
       drizzle: effects.drizzles[k],
       start_level: levels[2 * k],
       end_level: levels[2 * k + 1],
@@ -307,7 +310,10 @@ spec fn effect_of(shower: Shower, next: Int, holding: Holding) -> Effect {
   change = holding.net(shower.hour, shower.rain)
   start = shower.hour + Int(change >= 0)
   drizzle = if change < 0 { shower.rain * holding.roof } else { 0 }
-  loss = min(holding.total_use(next) - holding.total_use(start) - drizzle, max_volume)
+  loss = min(
+    total_use(holding.daily_use, next) - total_use(holding.daily_use, start) - drizzle,
+    max_volume,
+  )
   Effect { gain: max(change, 0), loss, start, drizzle }
 }
 
@@ -355,9 +361,9 @@ inline fn Effects.of(
     }
 
     proof {
-      use_in_two_parts(holding, hours[k], base, odd)
-      use_in_two_parts(holding, hours[k] + 1, base, odd)
-      use_in_two_parts(holding, hours[k + 1], base, odd)
+      use_in_two_parts(holding.daily_use, hours[k], base, odd)
+      use_in_two_parts(holding.daily_use, hours[k] + 1, base, odd)
+      use_in_two_parts(holding.daily_use, hours[k + 1], base, odd)
       unfold effect_of(Shower { hour: hours[k], rain: rain[k] }, hours[k + 1], holding)
     }
 

@@ -5,16 +5,20 @@ pub type SquareMetres = Int where 0 <= it <= u32.max_value(), "has to be from 0 
 
 pub data Holding { roof: SquareMetres, daily_use: Litres }
 
-// The millilitres that are used in the record's first hours.
-pub spec fn Holding.total_use(self, hours: Int) -> Int { hours * (1000 * @daily_use) / 24 }
+// The millilitres that a record's first hours use, if each of its days uses this much.
+pub spec fn total_use(daily_use: Litres, hours: Int) -> Int { hours * (1000 * daily_use) / 24 }
+
+pub spec fn hour_use(daily_use: Litres, hour: Int) -> Int {
+  total_use(daily_use, hour + 1) - total_use(daily_use, hour)
+}
 
 // What an hour with this much rain adds to the tank. A gain stops at `max_volume`.
 pub spec fn Holding.net(self, hour: Int, rain: Rain) -> Change {
   require hour >= 0
 
-  proof every_hour_uses_its_share(self, hour)
+  proof every_hour_uses_its_share(@daily_use, hour)
 
-  Change(min(rain * @roof - (@total_use(hour + 1) - @total_use(hour)), max_volume))
+  Change(min(rain * @roof - hour_use(@daily_use, hour), max_volume))
 }
 
 // The changes in the first hours of a record that has these showers.
@@ -28,65 +32,65 @@ pub spec fn Holding.changes_from(self, showers: [Shower], hours: Int) -> [Change
   range_list(0, hours).map(hour => @net(hour, rain_in(showers, hour)))
 }
 
-pub proof fn use_only_grows(holding: Holding, earlier: Int, later: Int) {
-  claim if 0 <= earlier <= later { holding.total_use(earlier) <= holding.total_use(later) }
+pub proof fn use_only_grows(daily_use: Litres, earlier: Int, later: Int) {
+  claim if 0 <= earlier <= later { total_use(daily_use, earlier) <= total_use(daily_use, later) }
 }
 
-pub proof fn every_hour_uses_its_share(holding: Holding, hour: Int) {
+pub proof fn every_hour_uses_its_share(daily_use: Litres, hour: Int) {
   require hour >= 0
 
-  spec use = holding.total_use(hour + 1) - holding.total_use(hour)
-  claim 0 <= use and (24 * use - 1000 * holding.daily_use).abs() < 24
+  spec use = hour_use(daily_use, hour)
+  claim 0 <= use and (24 * use - 1000 * daily_use).abs() < 24
 }
 
 // Returns the millilitres that are used in this hour of the record. A day's use is spread as evenly
 // as whole millilitres allow.
-fn Holding.use_in(self, hour: Size) -> Int {
-  claim 0 <= result and (24 * result - 1000 * @daily_use).abs() < 24
-  claim result == @total_use(hour + 1) - @total_use(hour)
+fn use_in(daily_use: Litres, hour: Size) -> Int {
+  claim 0 <= result and (24 * result - 1000 * daily_use).abs() < 24
+  claim result == hour_use(daily_use, hour)
 
-  daily = Int(volume_of(@daily_use))
+  daily = Int(volume_of(daily_use))
   prove hour * daily == 24 * (hour / 24 * daily) + hour % 24 * daily
   (hour % 24 + 1) * daily / 24 - (hour % 24) * daily / 24
 }
 
 // Returns the millilitres that are used in all of the record's hours before this one.
-pub inline fn Holding.used_before(self, hour: Hours) -> Size {
-  claim result == @total_use(hour)
+pub inline fn used_before(daily_use: Litres, hour: Hours) -> Size {
+  claim result == total_use(daily_use, hour)
 
-  Size(u64(hour) * u64(volume_of(@daily_use)) / 24)
+  Size(u64(hour) * u64(volume_of(daily_use)) / 24)
 }
 
-pub proof fn a_day_uses_the_daily_amount(holding: Holding, day: u32) {
-  claim range_list(0, 24).sum(hour => holding.use_in(24 * day + hour)) == 1000 * holding.daily_use
+pub proof fn a_day_uses_the_daily_amount(daily_use: Litres, day: u32) {
+  claim range_list(0, 24).sum(hour => use_in(daily_use, 24 * day + hour)) == 1000 * daily_use
 
-  use_so_far(holding, day, 24)
+  use_so_far(daily_use, day, 24)
 }
 
-proof fn use_so_far(holding: Holding, day: u32, hours: Size) {
+proof fn use_so_far(daily_use: Litres, day: u32, hours: Size) {
   require hours <= 24
-  claim range_list(0, hours).sum(hour => holding.use_in(24 * day + hour))
-    == hours * 1000 * holding.daily_use / 24
+  claim range_list(0, hours).sum(hour => use_in(daily_use, 24 * day + hour))
+    == hours * 1000 * daily_use / 24
 
   if hours > 0 {
-    use_so_far(holding, day, hours - 1)
+    use_so_far(daily_use, day, hours - 1)
     prove (24 * day + hours - 1) % 24 == hours - 1
   }
 }
 
 // Returns an hour's runoff less its use. A gain stops at `max_volume`, which fills any tank.
 pub inline fn Holding.change_in(self, hour: Size, rain: Rain) -> Change {
-  claim result == min(rain * @roof - @use_in(hour), max_volume)
+  claim result == min(rain * @roof - use_in(@daily_use, hour), max_volume)
   claim result == @net(hour, rain)
 
-  Change(min(rain * @roof - @use_in(hour), max_volume))
+  Change(min(rain * @roof - use_in(@daily_use, hour), max_volume))
 }
 
 // Returns every hour's change, as the plain simulation takes them.
 pub fn Holding.changes(self, rain: [Rain]) -> List<Change> {
   claim result.size == rain.size
   claim every hour in 0..rain.size {
-    result[hour] == min(rain[hour] * @roof - @use_in(hour), max_volume)
+    result[hour] == min(rain[hour] * @roof - use_in(@daily_use, hour), max_volume)
   }
 
   List.filled_by(rain.size, hour => @change_in(hour, rain[hour]))

@@ -9,10 +9,11 @@ test "any 24 hours in a row use exactly the daily amount" (daily_use: Litres, st
   expect changes.last_items(24).sum(change => Int(change)) == -1000 * daily_use
 }
 
-test "the use so far grows by each hour's" (holding: Holding, hours: Hours) {
-  expect holding.used_before(0) == 0
+test "the use so far grows by each hour's" (daily_use: Litres, hours: Hours) {
+  expect used_before(daily_use, 0) == 0
   if hours > 0 {
-    expect holding.used_before(hours) - holding.used_before(hours - 1) == holding.use_in(hours - 1)
+    expect used_before(daily_use, hours) - used_before(daily_use, hours - 1)
+      == use_in(daily_use, hours - 1)
   }
 }
 

@@ -43,7 +43,7 @@ pub fn Survey.new(holding: Holding, years: Years, tanks: [Litres]) -> Survey {
   largest = volume_of(tanks.last() else 0)
   Survey {
     draws: if holding.daily_use > 0 { Draws.new(holding, largest) } else { none },
-    sweep: Sweep.new(holding, years, tanks),
+    sweep: Sweep.new(years, tanks, proof_only(no_hours(holding, tanks))),
     holding: proof_only(holding),
     years: proof_only(years),
     tanks: proof_only(tanks),

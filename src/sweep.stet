@@ -15,7 +15,7 @@ import ./calendar { Years, years_are_in_order }
 import ./divisor { Divisor }
 import ./draws { Draw, History, during_a_draw, end_before }
 import ./figures { Figures, dry_years, figures_after, is_always_dry, is_ever_dry }
-import ./holding { Holding, use_only_grows }
+import ./holding { total_use, use_only_grows, used_before }
 import ./plain { is_dry, level_at }
 import ./units {
   Change, Hours, Litres, Shortage, Spell, Volume, max_volume, millilitres_per_litre, volume_of,
@@ -38,7 +38,6 @@ data Tally {
 data Layer { floor: i32, peak: i32, dry: u32 }
 
 pub type Sweep {
-  holding: Holding,
   pub readonly years: Years,
 
   // The tanks' volumes, from the smallest up.
@@ -59,13 +58,11 @@ pub type Sweep {
   most_dry: Int = 0,
 }
 
-pub fn Sweep.new(holding: Holding, years: Years, tanks: [Litres]) -> Sweep {
+pub fn Sweep.new(years: Years, tanks: [Litres], history: ProofOnly<History>) -> Sweep {
   require tanks.is_sorted()
+  proved require history.capacity == volume_of(tanks.last() else 0) and history.changes.is_empty()
   claim result.years == years and result.sizes == tanks.map(tank => volume_of(tank))
-  claim result.has_followed(
-    History { holding, capacity: volume_of(tanks.last() else 0), changes: [] },
-    0,
-  )
+  claim result.has_followed(history, 0)
 
   // No level falls below -1 or rises above `max_volume`, so these two ends are never passed.
   bottom = Layer { floor: -1, peak: max_volume + 1, dry: u32(tanks.size) }
@@ -77,7 +74,6 @@ pub fn Sweep.new(holding: Holding, years: Years, tanks: [Litres]) -> Sweep {
   level = volume_of(tanks.last() else 0)
   layers: List<Layer> = [bottom, Layer { floor: 0, peak: level, dry: 0 }]
   sweep = Sweep {
-    holding,
     years,
     sizes: proof_only(tanks.map(tank => volume_of(tank))),
     tallies,
@@ -86,20 +82,19 @@ pub fn Sweep.new(holding: Holding, years: Years, tanks: [Litres]) -> Sweep {
     level,
   }
 
-  proof tanks_start_full(sweep)
+  proof tanks_start_full(sweep, history)
   sweep
 }
 
 // Takes the next whole runs of draws from hour `from` on, with the largest tank's levels.
 pub fn Sweep.add(edit self, draws: [Draw], history: ProofOnly<History>, from: ProofOnly<Hours>) {
-  require @holding.daily_use > 0
   proved require @has_followed(history, from) and history.has_runs(draws, from)
   claim @has_followed(history, end_before(draws, draws.size, from))
 
   spec scene = @scene(history)
   spec first_layers = @layers
-  holding = @holding
-  daily = Divisor.of(u32(volume_of(holding.daily_use)))
+  var daily_use = draws.first()?.daily_use else return
+  var daily = Divisor.of(u32(volume_of(daily_use)))
   @layers.grow_to(@top + 1 + draws.size, Layer { floor: 0, peak: 0, dry: 0 })
   prove scene.has_layers(@layers, @top, from) by {
     same_layers(first_layers, @layers, @top, scene.sizes)
@@ -116,6 +111,12 @@ pub fn Sweep.add(edit self, draws: [Draw], history: ProofOnly<History>, from: Pr
     invariant new_year == scene.years.start(@year + 1)
       and scene.has_years(tallies, @year, most_dry, now)
     invariant run.end == if at == 0 { 0 } else { draws[at - 1].run_end }
+    invariant daily.value == 1000 * daily_use
+
+    if draw.daily_use != daily_use {
+      daily_use = draw.daily_use
+      daily = Divisor.of(u32(volume_of(daily_use)))
+    }
 
     proof next_draw(scene, draws, from, at)
     proof years_over_a_gain(scene, tallies, @year, most_dry, now, draw.start)
@@ -128,8 +129,9 @@ pub fn Sweep.add(edit self, draws: [Draw], history: ProofOnly<History>, from: Pr
       proof a_run_goes_on(scene, draw, run, tallies, layers, top)
     }
 
-    // Until the tank is empty, its level in this draw is `supply` less all the use so far.
-    supply = Int(draw.start_level) + draw.drizzle + holding.used_before(draw.start)
+    // Until the tank is empty, its level in this draw is `supply` less all the use so far. Both
+    // count as if the whole record had this draw's daily use.
+    supply = Int(draw.start_level) + draw.drizzle + used_before(daily_use, draw.start)
     spec var hour = Int(draw.start)
     loop {
       // Each pass follows the draw to the end of a year, and `hour` is how far it has come.
@@ -141,7 +143,7 @@ pub fn Sweep.add(edit self, draws: [Draw], history: ProofOnly<History>, from: Pr
       end = Hours(min(draw.end, new_year))
       if end > draw.start {
         spec (stretch, before) = (Stretch { scene, draw, start: hour, end }, tallies)
-        low = max(supply - holding.used_before(end), -1)
+        low = max(supply - used_before(daily_use, end), -1)
         top = run.fall(edit tallies, layers, top, supply, low, daily, proof_only(stretch))
         proof years_over_a_stretch(stretch, before, tallies, @year, most_dry, run.dry)
         most_dry = max(most_dry, run.dry)
@@ -245,7 +247,7 @@ inline fn Run.fall(
   proved require scene.has_fallen(draw, stretch.start, self, tallies, layers, top)
   proved require supply == scene.supply(draw, scene.history.capacity)
     and low == scene.low(draw, stretch.end)
-  proved require daily_use.value == 1000 * scene.history.holding.daily_use
+  proved require daily_use.value == 1000 * draw.daily_use
   claim scene.has_fallen(draw, stretch.end, self, tallies, layers, result)
   claim scene.are_dry(@dry, stretch.end - 1) and same_tanks_and_years(old tallies, tallies)
 
@@ -257,7 +259,7 @@ inline fn Run.fall(
         and same_tanks_and_years(old tallies, tallies)
 
       hour = hour_past(supply - peak + tallies[@dry].next_volume, daily_use)
-      proof use_only_grows(scene.history.holding, stretch.end, hour)
+      proof use_only_grows(draw.daily_use, stretch.end, hour)
       @reach(edit tallies, @dry + 1, hour, stretch)
     }
 
@@ -272,7 +274,7 @@ inline fn Run.fall(
     proof below_a_layer(layers, at, scene.sizes, @dry)
     at -= 1
     hour = hour_past(supply - floor, daily_use)
-    proof use_only_grows(scene.history.holding, stretch.end, hour)
+    proof use_only_grows(draw.daily_use, stretch.end, hour)
     @reach(edit tallies, layers[at].dry, hour, stretch)
   }
 }
@@ -280,9 +282,9 @@ inline fn Run.fall(
 // Returns the hour in which the record's use so far first passes this many millilitres.
 inline fn hour_past(used: Int, daily_use: Divisor) -> Int {
   claim result >= 0
-  claim every holding: Holding {
-    if daily_use.value == 1000 * holding.daily_use {
-      holding.total_use(result) <= used < holding.total_use(result + 1)
+  claim every litres: Litres {
+    if daily_use.value == 1000 * litres {
+      total_use(litres, result) <= used < total_use(litres, result + 1)
     }
   }
 
@@ -304,7 +306,7 @@ inline fn Run.reach(
     and scene.has_run(self, tallies, draw.start)
     and @dry <= dry < tallies.size
   proved require every tank in @dry..dry {
-    scene.used(hour) <= scene.supply(draw, scene.sizes[tank]) < scene.used(hour + 1)
+    draw.used(hour) <= scene.supply(draw, scene.sizes[tank]) < draw.used(hour + 1)
   }
 
   claim self == Run { end: old @end, dry, since: hour } and scene.has_run(self, tallies, draw.start)

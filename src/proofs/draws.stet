@@ -1,8 +1,8 @@
 part of draws
 
-proof fn use_in_two_parts(holding: Holding, hours: Int, base: Int, odd: Int) {
-  require hours >= 0, base >= 0, 0 <= odd < 24, 24 * base + odd == 1000 * holding.daily_use
-  claim holding.total_use(hours) == hours * base + hours * odd / 24
+proof fn use_in_two_parts(daily_use: Litres, hours: Int, base: Int, odd: Int) {
+  require hours >= 0, base >= 0, 0 <= odd < 24, 24 * base + odd == 1000 * daily_use
+  claim total_use(daily_use, hours) == hours * base + hours * odd / 24
 }
 
 // The hours before the last shower.
@@ -120,23 +120,24 @@ pub proof fn during_a_draw(
   history: History,
   start: Int,
   end: Int,
+  daily_use: Litres,
   drizzle: Int,
   capacity: Volume,
   hour: Int,
 ) {
-  require history.only_uses(start, end, drizzle), start <= hour < end
+  require history.only_uses(start, end, daily_use, drizzle), start <= hour < end
   decreases hour
 
   spec left = level_at(history.changes, capacity, start)
     + drizzle
-    + history.holding.total_use(start)
-    - history.holding.total_use(hour + 1)
+    + total_use(daily_use, start)
+    - total_use(daily_use, hour + 1)
   claim left < level_at(history.changes, capacity, start)
   claim level_at(history.changes, capacity, hour + 1) == max(left, 0)
   claim is_dry(history.changes, capacity, hour) == (left < 0)
 
   if hour > start {
-    during_a_draw(history, start, end, drizzle, capacity, hour - 1)
+    during_a_draw(history, start, end, daily_use, drizzle, capacity, hour - 1)
   }
 }
 
@@ -147,7 +148,7 @@ proof fn one_shower(history: History, shower: Shower, next: Hours) {
   spec effect = effect_of(shower, next, history.holding)
   claim history.never_falls(shower.hour, effect.start)
   claim if effect.loss > 0 {
-    history.only_uses(effect.start, next, effect.drizzle)
+    history.only_uses(effect.start, next, history.holding.daily_use, effect.drizzle)
   } else {
     effect.start == next
   }
@@ -158,7 +159,15 @@ proof fn one_shower(history: History, shower: Shower, next: Hours) {
     == (history.level(effect.start) - effect.loss).clamp(0, history.capacity)
 
   if effect.start < next {
-    during_a_draw(history, effect.start, next, effect.drizzle, history.capacity, next - 1)
+    during_a_draw(
+      history,
+      effect.start,
+      next,
+      history.holding.daily_use,
+      effect.drizzle,
+      history.capacity,
+      next - 1,
+    )
   }
 }
 
@@ -221,7 +230,7 @@ proof fn lanes_with_no_loss(
 
 proof fn one_more_draw(history: History, draws: [Draw], from: Hours, to: Int, draw: Draw) {
   require history.has_all_draws(draws, from, to), history.never_falls(to, draw.start)
-  require history.only_uses(draw.start, draw.end, draw.drizzle)
+  require history.only_uses(draw.start, draw.end, draw.daily_use, draw.drizzle)
   require draw.start_level == history.level(draw.start), draw.end_level == history.level(draw.end)
   claim history.has_all_draws(draws + [draw], from, draw.end)
 }

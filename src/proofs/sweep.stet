@@ -18,21 +18,19 @@ spec fn Scene.figures(self, size: Volume, hour: Int) -> Figures {
   figures_after(@history.changes, size, hour)
 }
 
-spec fn Scene.used(self, hours: Int) -> Int { @history.holding.total_use(hours) }
-
 // A tank runs out during the draw if the record's use so far passes this.
 spec fn Scene.supply(self, draw: Draw, size: Volume) -> Int {
-  @level(size, draw.start) + draw.drizzle + @used(draw.start)
+  @level(size, draw.start) + draw.drizzle + draw.used(draw.start)
 }
 
 // The largest tank's level as this hour of the draw begins, or -1 if it has run dry.
 spec fn Scene.low(self, draw: Draw, hour: Int) -> Int {
   if hour == draw.start { return draw.start_level }
-  max(draw.start_level + draw.drizzle + @used(draw.start) - @used(hour), -1)
+  max(draw.start_level + draw.drizzle + draw.used(draw.start) - draw.used(hour), -1)
 }
 
 spec fn Scene.has_draw(self, draw: Draw) -> Bool {
-  @history.only_uses(draw.start, draw.end, draw.drizzle)
+  @history.only_uses(draw.start, draw.end, draw.daily_use, draw.drizzle)
     and draw.start_level == @history.level(draw.start)
     and draw.end_level == @history.level(draw.end)
     and draw.end <= draw.run_end
@@ -49,7 +47,6 @@ pub spec fn Sweep.has_followed(self, history: History, now: Int) -> Bool {
 
   scene = @scene(history)
   scene.is_valid()
-    and history.holding == @holding
     and 0 <= now <= history.changes.size
     and @level == history.level(now)
     and scene.has_sizes(@tallies)
@@ -314,15 +311,15 @@ proof fn stays_dry(history: History, size: Volume, start: Int, end: Int) {
 // A tank whose supply is passed in some hour has one spell, from then to the end of the run.
 proof fn a_tank_runs_out(scene: Scene, draw: Draw, size: Volume, hour: Int) {
   require scene.has_draw(draw), not scene.is_dry(size, draw.start - 1), 0 <= hour < draw.end
-  require scene.used(hour) <= scene.supply(draw, size) < scene.used(hour + 1)
+  require draw.used(hour) <= scene.supply(draw, size) < draw.used(hour + 1)
   claim is_always_dry(scene.history.changes, size, hour, draw.run_end)
   claim scene.figures(size, draw.run_end)
     == scene.figures(size, draw.start).with_spell(hour, draw.run_end)
 
-  use_only_grows(scene.history.holding, hour + 1, draw.start)
-  during_a_draw(scene.history, draw.start, draw.end, draw.drizzle, size, hour)
+  use_only_grows(draw.daily_use, hour + 1, draw.start)
+  during_a_draw(scene.history, draw.start, draw.end, draw.daily_use, draw.drizzle, size, hour)
   prove every earlier in draw.start..hour { not scene.is_dry(size, earlier) } by {
-    during_a_draw(scene.history, draw.start, draw.end, draw.drizzle, size, earlier)
+    during_a_draw(scene.history, draw.start, draw.end, draw.daily_use, draw.drizzle, size, earlier)
   }
 
   figures.over_met_hours(scene.history.changes, size, draw.start, hour)
@@ -347,7 +344,7 @@ proof fn more_tanks_run_out(
     after.size == scene.sizes.size + 1
   require was.dry <= run.dry, has_new_spells(was, run, before, after)
   require every tank in was.dry..run.dry {
-    scene.used(run.since) <= scene.supply(draw, scene.sizes[tank]) < scene.used(run.since + 1)
+    draw.used(run.since) <= scene.supply(draw, scene.sizes[tank]) < draw.used(run.since + 1)
   }
 
   claim scene.has_run(run, after, draw.start)
@@ -389,7 +386,7 @@ proof fn the_dry_tanks(
   claim scene.are_dry(run.dry, end - 1)
 
   prove every tank, size in scene.sizes { (tank < run.dry) == scene.is_dry(size, end - 1) } by {
-    during_a_draw(scene.history, draw.start, draw.end, draw.drizzle, size, end - 1)
+    during_a_draw(scene.history, draw.start, draw.end, draw.daily_use, draw.drizzle, size, end - 1)
   }
 }
 
@@ -501,6 +498,7 @@ proof fn layers_after_a_draw(
     scene.history,
     draw.start,
     draw.end,
+    draw.daily_use,
     draw.drizzle,
     scene.history.capacity,
     draw.end - 1,
@@ -508,7 +506,15 @@ proof fn layers_after_a_draw(
   prove every size in scene.sizes {
     scene.level(size, draw.end) == max(draw.end_level - empty_at(after, top, size), 0)
   } by {
-    during_a_draw(scene.history, draw.start, draw.end, draw.drizzle, size, draw.end - 1)
+    during_a_draw(
+      scene.history,
+      draw.start,
+      draw.end,
+      draw.daily_use,
+      draw.drizzle,
+      size,
+      draw.end - 1,
+    )
   }
 }
 
@@ -623,10 +629,10 @@ proof fn empty_tallies(tallies: [Tally], from: Int) {
   if from + 1 < tallies.size { empty_tallies(tallies, from + 1) }
 }
 
-proof fn tanks_start_full(sweep: Sweep) {
-  spec history = History { holding: sweep.holding, capacity: sweep.level, changes: [] }
+proof fn tanks_start_full(sweep: Sweep, history: History) {
   spec scene = sweep.scene(history)
 
+  require history.capacity == sweep.level, history.changes.is_empty()
   require scene.is_valid(), scene.has_sizes(sweep.tallies)
   require every tally in sweep.tallies { tally == Tally { next_volume: tally.next_volume } }
   require sweep.top == 1, sweep.year == 0, sweep.most_dry == 0, sweep.layers.size == 2
