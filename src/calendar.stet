@@ -1,6 +1,6 @@
 // Hours on the calendar, with no time zone or clock changes.
 import time { Date }
-import ./units { max_hours }
+import ./units { Hours, max_hours }
 
 const days_in_400_years = 146_097
 const days_before_1970 = 719_528
@@ -117,6 +117,24 @@ pub fn Hour.plus(self, hours: Size) -> Hour? {
 
   total = @of_day + hours
   Hour { date: try @date.plus_days(total / 24), of_day: total % 24 }
+}
+
+// The month that it is this many hours later.
+pub spec fn Hour.month_after(self, hours: Int) -> time.Month {
+  opaque
+
+  time.date_of_epoch_day(time.epoch_day(@date) + (@of_day + hours) / 24).month
+}
+
+// Returns the month of the hour with this index, in a record that starts now, and the index of the
+// hour after that month.
+pub fn Hour.month_at(self, index: Size) -> (time.Month, Hours) {
+  claim index < result.1 and every hour in index..result.1 { @month_after(hour) == result.0 }
+  claim @number() + result.1 == max_hours or @month_after(result.1) == result.0 % 12 + 1
+
+  Hour { date, of_day } = @plus(index) else panic("a record ends by the year 9999")
+  days_left = time.days_in_month(date.year, date.month) - date.day + 1
+  (date.month, Hours(index + 24 * days_left - of_day))
 }
 
 // The days from `date` to its anniversary that many years later. February 29 may become the 28th.

@@ -32,6 +32,20 @@ test "only the next hour follows one" (first: Hour) {
   }
 }
 
+test "a month ends where the next hour is in another" (start: Hour, index: u16) {
+  now = start.plus(index) else return
+  (month, end) = start.month_at(index)
+  expect month == now.date.month
+  expect start.plus(end - 1) == Hour { date: now.date.year_month().last_day(), of_day: 23 }
+}
+
+test "February may have a leap day, and the calendar's last month ends too" {
+  expect hour("2004-01-31T22:00").month_at(1) == (1, 2)
+  expect hour("2004-01-31T22:00").month_at(2) == (2, 2 + 29 * 24)
+  expect hour("2100-01-31T22:00").month_at(2) == (2, 2 + 28 * 24)
+  expect hour("0000-01-01T00:00").month_at(max_hours - 1) == (12, max_hours)
+}
+
 test "years run from the first hour's anniversaries, and the last may be unfinished" {
   period = Period { start: hour("2003-12-31T23:00"), hours: 8785 }
   expect period.years() == [Year { start: 0, end: 8784 }, Year { start: 8784, end: 17_544 }]

@@ -8,7 +8,7 @@ test "shortages are written as plain formatting would" (seed: Int) {
   record = any_record(rng.between(1, 500), edit rng)
   period = record.period
   tanks = List.filled_by([0, 1, 20, 3000][rng.below(4)], index => Litres(3 * index))
-  var survey = Survey.new(any_holding(edit rng), :from(period.start.date), tanks)
+  var survey = Survey.new(any_holding(edit rng), period.start, :from(period.start.date), tanks)
   survey.add(record.showers)
   shortages = survey.finish(Hours(period.hours))
 

@@ -5,6 +5,7 @@
 part proofs/draws
 
 import masks
+import ./calendar { Hour }
 import ./holding { Holding, every_hour_uses_its_share, hour_use, total_use }
 import ./plain { is_dry, level_at }
 import ./scan
@@ -34,19 +35,23 @@ pub data Draw {
 pub spec fn Draw.used(self, hours: Int) -> Int { total_use(@daily_use, hours) }
 
 // A record's hours so far, as the plain simulation takes them, and the tank that's scanned.
-pub spec data History { holding: Holding, capacity: Volume, changes: List<Change> }
+pub spec data History { holding: Holding, start: Hour, capacity: Volume, changes: List<Change> }
 
 pub spec fn History.of(
   holding: Holding,
+  start: Hour,
   capacity: Volume,
   showers: [Shower],
   hours: Hours,
 ) -> History {
-  History { holding, capacity, changes: holding.changes_from(showers, hours) }
+  History { holding, start, capacity, changes: holding.changes_from(start, showers, hours) }
 }
 
 pub spec fn History.leads_to(self, later: History) -> Bool {
-  @holding == later.holding and @capacity == later.capacity and @changes.is_prefix_of(later.changes)
+  @holding == later.holding
+    and @start == later.start
+    and @capacity == later.capacity
+    and @changes.is_prefix_of(later.changes)
 }
 
 pub spec fn History.level(self, hour: Int) -> Int { level_at(@changes, @capacity, hour) }
@@ -107,6 +112,7 @@ const batch_size = 64
 
 pub type Draws {
   holding: Holding,
+  start: Hour,
   capacity: Volume,
 
   // The last shower, whose draw isn't over, and the level before it. The record is taken to begin
@@ -124,12 +130,12 @@ pub type Draws {
 }
 
 // The tank starts full.
-pub fn Draws.new(holding: Holding, capacity: Volume) -> Draws {
+pub fn Draws.new(holding: Holding, start: Hour, capacity: Volume) -> Draws {
   require holding.daily_use > 0  // Otherwise no hour takes any water.
-  claim result.is_sound() and result.history() == History { holding, capacity, changes: [] }
+  claim result.is_sound() and result.history() == History { holding, start, capacity, changes: [] }
   claim result.showers.is_empty() and result.ready_to == 0
 
-  Draws { holding, capacity, level: capacity }
+  Draws { holding, start, capacity, level: capacity }
 }
 
 // A shower of no rain may share its hour with the next.
@@ -153,7 +159,7 @@ pub fn Draws.add(edit self, showers: [Shower]) {
   known = @found.size
   spec last = @last
   spec history =
-    History.of(@holding, @capacity, @showers + showers, (showers.last() else last).hour)
+    History.of(@holding, @start, @capacity, @showers + showers, (showers.last() else last).hour)
   proof more_showers(before, history, @showers, last, showers)
   proof draws_stay(before, history, @found, @ready_to)
   for batch in 0..showers.size.ceil_div(batch_size) {
@@ -181,7 +187,7 @@ pub fn Draws.whole_runs(self) -> [Draw] { @found[..@ready] }
 pub fn Draws.finish(take self, hours: Hours) -> List<Draw> {
   require may_precede(@last, hours)
   spec before = old @history()
-  spec history = History.of(before.holding, before.capacity, old @showers, hours)
+  spec history = History.of(before.holding, before.start, before.capacity, old @showers, hours)
   proved require @is_sound()
   claim before.leads_to(history) and history.has_runs(result, @ready_to)
   claim history.never_falls(end_before(result, result.size, @ready_to), hours)
@@ -307,7 +313,7 @@ spec fn Effects.get(self, k: Int) -> Effect {
 spec fn effect_of(shower: Shower, next: Int, holding: Holding) -> Effect {
   opaque
 
-  change = holding.net(shower.hour, shower.rain)
+  change = min(shower.rain * holding.roof - hour_use(holding.daily_use, shower.hour), max_volume)
   start = shower.hour + Int(change >= 0)
   drizzle = if change < 0 { shower.rain * holding.roof } else { 0 }
   loss = min(

@@ -12,7 +12,7 @@ test "draws are just the hours that take water, at the plain levels" (seed: Int,
   if holding.daily_use == 0 { return }
   capacity = size % [1000, 1_000_000, max_volume + 1][rng.below(3)]
 
-  var draws = Draws.new(holding, Volume(capacity)), found = List<Draw>()
+  var draws = Draws.new(holding, record.period.start, Volume(capacity)), found = List<Draw>()
   for showers in record.showers.chunks(rng.between(1, 150)) {
     draws.add(showers)
     found.extend(draws.whole_runs())
@@ -20,7 +20,7 @@ test "draws are just the hours that take water, at the plain levels" (seed: Int,
 
   found.extend(draws.finish(Hours(record.period.hours)))
 
-  changes = holding.changes(record.hourly())
+  changes = holding.changes(record.period.start, record.hourly())
   expect found.flat_map(draw => hours_between(draw.start, draw.end))
     == hours_between(0, changes.size).filter(hour => changes[hour] < 0)
 

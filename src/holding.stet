@@ -1,9 +1,40 @@
 // Turns rainfall into what each hour adds to a smallholding's tank, or takes from it.
-import ./units { Change, Hours, Litres, Rain, Shower, max_volume, rain_in, volume_of }
+import time { Month }
+import ./calendar { Hour }
+import ./seasons { MonthlyUse, no_seasons }
+import ./units { Change, Hours, Litres, Rain, Shower, max_hours, max_volume, rain_in, volume_of }
 
 pub type SquareMetres = Int where 0 <= it <= u32.max_value(), "has to be from 0 to 4,294,967,295"
 
-pub data Holding { roof: SquareMetres, daily_use: Litres }
+// `daily_use` is for the months that no season covers.
+pub data Holding { roof: SquareMetres, daily_use: Litres, seasons: MonthlyUse = no_seasons }
+
+pub fn Holding.has_seasons(self) -> Bool { @seasons.any(own => own is not none) }
+
+pub fn Holding.daily_use_in(self, month: Month) -> Litres { @seasons[month - 1] else @daily_use }
+
+// The daily use that applies to this hour of a record that has this start.
+pub spec fn Holding.daily_use_at(self, start: Hour, hour: Int) -> Litres {
+  @seasons[start.month_after(hour) - 1] else @daily_use
+}
+
+// A daily use that holds at least until the record's hour `end`.
+pub data SteadyUse { daily_use: Litres, end: Hours }
+
+pub spec fn Holding.is_steady(self, start: Hour, from: Int, steady: SteadyUse) -> Bool {
+  opaque
+
+  every hour in from..steady.end { @daily_use_at(start, hour) == steady.daily_use }
+}
+
+// Returns the use from this hour to the end of its month, or for good if there are no seasons.
+pub fn Holding.use_from(self, start: Hour, hour: Hours) -> SteadyUse {
+  claim @is_steady(start, hour, result) and (hour < result.end or result.end == max_hours)
+
+  if not @has_seasons() { return SteadyUse { daily_use: @daily_use, end: max_hours } }
+  (month, end) = start.month_at(hour)
+  SteadyUse { daily_use: @daily_use_in(month), end }
+}
 
 // The millilitres that a record's first hours use, if each of its days uses this much.
 pub spec fn total_use(daily_use: Litres, hours: Int) -> Int { hours * (1000 * daily_use) / 24 }
@@ -13,23 +44,23 @@ pub spec fn hour_use(daily_use: Litres, hour: Int) -> Int {
 }
 
 // What an hour with this much rain adds to the tank. A gain stops at `max_volume`.
-pub spec fn Holding.net(self, hour: Int, rain: Rain) -> Change {
+pub spec fn Holding.net(self, start: Hour, hour: Int, rain: Rain) -> Change {
   require hour >= 0
 
-  proof every_hour_uses_its_share(@daily_use, hour)
+  proof every_hour_uses_its_share(@daily_use_at(start, hour), hour)
 
-  Change(min(rain * @roof - hour_use(@daily_use, hour), max_volume))
+  Change(min(rain * @roof - hour_use(@daily_use_at(start, hour), hour), max_volume))
 }
 
-// The changes in the first hours of a record that has these showers.
-pub spec fn Holding.changes_from(self, showers: [Shower], hours: Int) -> [Change] {
+// The changes in the first hours of a record that has this start and these showers.
+pub spec fn Holding.changes_from(self, start: Hour, showers: [Shower], hours: Int) -> [Change] {
   opaque
 
   require hours >= 0
   claim result.size == hours
-  claim every hour in 0..hours { result[hour] == @net(hour, rain_in(showers, hour)) }
+  claim every hour in 0..hours { result[hour] == @net(start, hour, rain_in(showers, hour)) }
 
-  range_list(0, hours).map(hour => @net(hour, rain_in(showers, hour)))
+  range_list(0, hours).map(hour => @net(start, hour, rain_in(showers, hour)))
 }
 
 pub proof fn use_only_grows(daily_use: Litres, earlier: Int, later: Int) {
@@ -45,7 +76,7 @@ pub proof fn every_hour_uses_its_share(daily_use: Litres, hour: Int) {
 
 // Returns the millilitres that are used in this hour of the record. A day's use is spread as evenly
 // as whole millilitres allow.
-fn use_in(daily_use: Litres, hour: Size) -> Int {
+pub inline fn use_in(daily_use: Litres, hour: Size) -> Int {
   claim 0 <= result and (24 * result - 1000 * daily_use).abs() < 24
   claim result == hour_use(daily_use, hour)
 
@@ -78,20 +109,20 @@ proof fn use_so_far(daily_use: Litres, day: u32, hours: Size) {
   }
 }
 
-// Returns an hour's runoff less its use. A gain stops at `max_volume`, which fills any tank.
-pub inline fn Holding.change_in(self, hour: Size, rain: Rain) -> Change {
-  claim result == min(rain * @roof - use_in(@daily_use, hour), max_volume)
-  claim result == @net(hour, rain)
+// Returns every hour's change, as the plain simulation takes them. It looks up each hour's month by
+// itself, so that it's a check on the code that takes a month at a time.
+pub fn Holding.changes(self, start: Hour, rain: [Rain]) -> List<Change> {
+  claim result.size == rain.size
+  claim every hour in 0..rain.size { result[hour] == @net(start, hour, rain[hour]) }
 
-  Change(min(rain * @roof - use_in(@daily_use, hour), max_volume))
+  List.filled_by(rain.size, hour => @change_in(start, hour, rain[hour]))
 }
 
-// Returns every hour's change, as the plain simulation takes them.
-pub fn Holding.changes(self, rain: [Rain]) -> List<Change> {
-  claim result.size == rain.size
-  claim every hour in 0..rain.size {
-    result[hour] == min(rain[hour] * @roof - use_in(@daily_use, hour), max_volume)
-  }
+// Returns an hour's runoff less its use. A gain stops at `max_volume`, which fills any tank.
+fn Holding.change_in(self, start: Hour, hour: Size, rain: Rain) -> Change {
+  claim result == min(rain * @roof - use_in(@daily_use_at(start, hour), hour), max_volume)
+  claim result == @net(start, hour, rain)
 
-  List.filled_by(rain.size, hour => @change_in(hour, rain[hour]))
+  month = (start.plus(hour) else panic("a record ends by the year 9999")).date.month
+  Change(min(rain * @roof - use_in(@daily_use_in(month), hour), max_volume))
 }

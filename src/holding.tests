@@ -1,12 +1,24 @@
+import time { Date }
 import ./units { max_litres, max_rain }
 
+const start = Hour { date: Date { year: 2020, month: 5, day: 31 }, of_day: 22 }
+
 test "a millimetre of rain on a square metre is a litre" {
-  expect Holding { roof: 50, daily_use: 240 }.changes([0, 1000, 254]) == [-10_000, 40_000, 2700]
+  expect Holding { roof: 50, daily_use: 240 }.changes(start, [0, 1000, 254])
+    == [-10_000, 40_000, 2700]
 }
 
-test "any 24 hours in a row use exactly the daily amount" (daily_use: Litres, start: u8) {
-  changes = Holding { roof: 0, daily_use }.changes(List.filled(Int(start) + 24, Rain(0)))
+test "any 24 hours in a row use exactly the daily amount" (daily_use: Litres, first: u8) {
+  changes = Holding { roof: 0, daily_use }.changes(start, List.filled(Int(first) + 24, Rain(0)))
   expect changes.last_items(24).sum(change => Int(change)) == -1000 * daily_use
+}
+
+test "an hour uses what it would if its month's figure were the whole record's" (holding: Holding) {
+  rain = List.filled(50, Rain(0))
+  may = Holding { roof: 0, daily_use: holding.seasons[4] else holding.daily_use }
+  june = Holding { roof: 0, daily_use: holding.seasons[5] else holding.daily_use }
+  expect holding.changes(start, rain)
+    == may.changes(start, rain)[..2] + june.changes(start, rain)[2..]
 }
 
 test "the use so far grows by each hour's" (daily_use: Litres, hours: Hours) {
@@ -19,5 +31,5 @@ test "the use so far grows by each hour's" (daily_use: Litres, hours: Hours) {
 
 test "the heaviest rain on the largest roof fills the largest tank" {
   holding = Holding { roof: u32.max_value(), daily_use: max_litres }
-  expect holding.changes([max_rain]) == [max_volume]
+  expect holding.changes(start, [max_rain]) == [max_volume]
 }

@@ -1,9 +1,10 @@
 // Follows one tank's level through a record, a block of hours at a time.
-import ./holding { Holding }
+import ./calendar { Hour }
+import ./holding { Holding, hour_use, use_in }
 import ./plain
 import ./rainfall { Record, block_hours }
 import ./scan
-import ./units { Change, Volume, rain_in }
+import ./units { Change, Hours, Litres, Volume, max_volume, rain_in }
 
 // Passes on the level at the end of each hour, for a tank that starts full.
 pub fn each_block<E>(
@@ -12,7 +13,7 @@ pub fn each_block<E>(
   capacity: Volume,
   handle: fn([Volume]) fails E,
 ) {
-  spec all = holding.changes_from(record.showers, record.period.hours)
+  spec all = holding.changes_from(record.period.start, record.showers, record.period.hours)
 
   // Each block has the plain simulation's next levels, and no block is left out.
   claim before pass_on(block, _) {
@@ -25,34 +26,69 @@ pub fn each_block<E>(
     pass_on.calls.size == record.period.hours.ceil_div(block_hours)
   }
 
-  // A block is a whole number of days, so every one has the same use.
-  rainless = List.filled_by(block_hours, hour => holding.change_in(hour, 0))
-  var changes = copy rainless
+  start = record.period.start
+  var changes = [Change(0); block_hours]
   var levels = [Volume(0); block_hours], level = capacity
   for first in 0..record.period.hours by block_hours {
-    invariant first % block_hours == 0 and changes == rainless
+    invariant first % block_hours == 0
     invariant level == plain.final_level(all[..min(first, all.size)], capacity)
     invariant pass_on.calls.size * block_hours == first
 
     block = record.block(first)
-    prove every hour in 0..block_hours { changes[hour] == holding.net(first + hour, 0) } by {
-      days_are_alike(holding, first / 24, hour)
-    }
-
+    fill_rainless(holding, start, first, edit changes[..block.hours])
     for at, each in block.showers {
-      invariant every hour in 0..block_hours {
-        changes[hour] == holding.net(first + hour, rain_in(block.showers[..at], first + hour))
+      invariant every hour in 0..block.hours {
+        changes[hour]
+          == holding.net(start, first + hour, rain_in(block.showers[..at], first + hour))
       }
 
-      changes[each.hour - first] = holding.change_in(each.hour, each.rain)
+      edit change = changes[each.hour - first]
+      change = Change(min(change + each.rain * holding.roof, max_volume))
     }
 
     scan.find_levels(changes[..block.hours], level, capacity, edit levels[..block.hours])
     proof follows_the_plain_levels(all, first, capacity, levels[..block.hours])
-    changes.copy_from(rainless)
 
     level = levels[block.hours - 1]
     pass_on(levels[..block.hours], handle)
+  }
+}
+
+// Writes the changes that the record's hours from `first` on would have, if it didn't rain.
+fn fill_rainless(holding: Holding, start: Hour, first: Size, edit changes: [Change]) {
+  claim every at, change in changes { change == holding.net(start, first + at, 0) }
+
+  var done: Size = 0
+  while done < changes.size {
+    invariant done <= changes.size
+    invariant every at in 0..done { changes[at] == holding.net(start, first + at, 0) }
+
+    steady = holding.use_from(start, Hours(first + done))
+    end = min(steady.end - first, changes.size)
+    fill_steadily(steady.daily_use, first + done, edit changes[done..end])
+    done = end
+  }
+}
+
+// Every day is alike, so this works out the first, and then doubles what it has.
+fn fill_steadily(daily_use: Litres, first: Size, edit changes: [Change]) {
+  claim every at, change in changes { change == -hour_use(daily_use, first + at) }
+
+  var done = min(24, changes.size)
+  for at in 0..done { changes[at] = Change(-use_in(daily_use, first + at)) }
+  while done < changes.size {
+    invariant 0 <= done <= changes.size and (done % 24 == 0 or done == changes.size)
+    invariant every at in 0..done { changes[at] == -hour_use(daily_use, first + at) }
+
+    count = min(done, changes.size - done)
+    prove every at in done..done + count {
+      hour_use(daily_use, first + at) == hour_use(daily_use, first + at - done)
+    } by {
+      days_are_alike(daily_use, done / 24, first + at - done)
+    }
+
+    changes[done..][..count].copy_from(changes[..done][..count])
+    done += count
   }
 }
 
@@ -95,7 +131,7 @@ proof fn follows_the_plain_levels(
   }
 }
 
-proof fn days_are_alike(holding: Holding, days: Int, hour: Int) {
+proof fn days_are_alike(daily_use: Litres, days: Int, hour: Int) {
   require days >= 0, hour >= 0
-  claim holding.net(24 * days + hour, 0) == holding.net(hour, 0)
+  claim hour_use(daily_use, 24 * days + hour) == hour_use(daily_use, hour)
 }

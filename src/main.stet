@@ -7,6 +7,7 @@ import ./holding { Holding, SquareMetres }
 import ./rainfall { Record }
 import ./reading
 import ./report
+import ./seasons { SeasonLists }
 import ./shortage { Survey }
 import ./tank_sizes { TankSizes }
 import ./units { Hours, Litres, Shower, volume_of }
@@ -35,13 +36,17 @@ SizeOptions is cli.Cli {
 }
 
 data LevelsOptions {
-  roof: SquareMetres,  // the area that drains to the tank, in square metres
-  use: Litres,         // the water that's used each day
-  tank: Litres,        // the tank's size
+  roof: SquareMetres,   // the area that drains to the tank, in square metres
+  use: Litres,          // the water that's used each day
+  season: SeasonLists,  // litres a day in some months, in place of --use, as in jun-sep=250,dec=0
+  tank: Litres,         // the tank's size
 }
 
 LevelsOptions is cli.Cli {
-  roof as "--roof M2", use as "--use LITRES", tank as "--tank LITRES"
+  roof as "--roof M2",
+  use as "--use LITRES",
+  season as "--season MONTHS=LITRES",
+  tank as "--tank LITRES"
 }
 
 data WeatherOptions {
@@ -57,7 +62,7 @@ fn print_sizes(path: Path?, options: SizeOptions) {
   holding = Holding { roof: options.roof, daily_use: options.use }
   (survey, record) = reading.read<Survey?>(path, none, (edit begun, start, showers) => {
     if begun is none {
-      begun = Survey.new(holding, :from(start.date), options.tanks.list())
+      begun = Survey.new(holding, start, :from(start.date), options.tanks.list())
     }
 
     if edit begun is some(so_far) { so_far.add(showers) }
@@ -75,7 +80,12 @@ fn print_sizes(path: Path?, options: SizeOptions) {
 
 // This keeps the whole record, so that nothing is printed for a file that turns out to be bad.
 fn print_levels(path: Path?, options: LevelsOptions) {
-  holding = Holding { roof: options.roof, daily_use: options.use }
+  holding = Holding {
+    roof: options.roof,
+    daily_use: options.use,
+    seasons: seasons.by_month(options.season),
+  }
+
   (showers, totals) = reading.read(path, List<Shower>(), (edit all, _, more) => all.extend(more))
   record = Record { period: totals.period, showers }
   io.with_stdout(add => csv_output.write_levels(record, holding, volume_of(options.tank), add))

@@ -82,6 +82,47 @@ test "levels prints each hour's level, from a file or standard input" with scena
   })
 }
 
+// A file with these amounts, for the hours from `first` on.
+fn file_from(first: Str, amounts: [Str]) -> Text {
+  start = Hour.parse(first) else panic("that's an hour")
+  var file = "time,rain_mm\n"
+  for hour, amount in amounts { file.add("{start.plus(hour) else start},{amount}\n") }
+  file
+}
+
+test "levels gives each hour its own month's use" with scenarios {
+  stdout = """
+    time,litres
+    2020-05-31T22:00,45.834
+    2020-05-31T23:00,41.667
+    2020-06-01T00:00,31.250
+    2020-06-01T01:00,30.834
+    2020-06-01T02:00,20.417
+
+    """
+  input = file_from("2020-05-31T22:00", ["0", "0", "0", "0.1", "0"])
+  with_tool(() => {
+    expect run_command("levels - --roof 100 --use 100 --season jun-sep=250 --tank 50", input: input)
+      == CommandResult { stdout }
+  })
+}
+
+test "a month that's covered twice, or a season that can't be read, ends with 2" with scenarios {
+  command = "levels shower.csv --tank 5000"
+  twice = "--season: a month is covered twice"
+  unreadable = "--season has to be months and litres up to 1000000, such as jun-sep=250,dec=0"
+  (season, message) = each(
+    ("nov-feb=300 --season jan=300", twice),
+    ("jan=1,JAN=1", twice),
+    ("jun-sep=1,200", unreadable),
+    ("jan=1 --season june=2", unreadable),
+  )
+  with_tool(() => {
+    expect run_command("{command} --roof 100 --use 100 --season {season}")
+      == CommandResult { exit_code: 2, stderr: "raintank: {message} (see --help)\n" }
+  })
+}
+
 // Works out one tank's `levels` output and its line of `size --csv`, from README.md's rules alone.
 // The record has to be shorter than a year.
 fn model(record: Record, holding: Holding, tank: Int) -> (Text, Text) {
@@ -175,11 +216,7 @@ test "nothing is printed for a file whose last line is bad" with scenarios {
 }
 
 // A file with these amounts, for the first hours of 2020.
-fn file_of(amounts: [Str]) -> Text {
-  var file = "time,rain_mm\n"
-  for hour, amount in amounts { file.add("2020-01-01T{hour.zero_pad(2)}:00,{amount}\n") }
-  file
-}
+fn file_of(amounts: [Str]) -> Text { file_from("2020-01-01T00:00", amounts) }
 
 test "a missing reading's code, or any hour over 500 mm, ends with 1" with scenarios {
   command = each("size rain.csv", "levels - --tank 3000")

@@ -4,7 +4,7 @@ import time { Date }
 import ./calendar { Hour, Period }
 import ./holding { Holding }
 import ./rainfall { Record }
-import ./units { Hours, Rain, Shower, max_litres, max_rain }
+import ./units { Hours, Litres, Rain, Shower, max_litres, max_rain }
 
 // `hourly` has the rain in every hour.
 pub fn record_of(start: Hour, hourly: [Rain]) -> Record {
@@ -34,8 +34,23 @@ pub fn any_record(hours: Size, edit rng: Rng) -> Record {
 pub fn any_holding(edit rng: Rng) -> Holding {
   Holding {
     roof: [0, 1, 10, 50, 100, rng.below(1000), u32.max_value()][rng.below(7)],
-    daily_use: [0, 1, 24, 120, 240, 240, rng.below(2000), max_litres][rng.below(8)],
+    daily_use: any_use(edit rng),
   }
+}
+
+fn any_use(edit rng: Rng) -> Litres {
+  [0, 1, 24, 120, 240, 240, rng.below(2000), max_litres][rng.below(8)]
+}
+
+// Has no seasons, or a use of their own for some months or for all.
+pub fn any_seasonal_holding(edit rng: Rng) -> Holding {
+  var holding = any_holding(edit rng)
+  thirds = [0, 2, 3][rng.below(3)]
+  for edit own in holding.seasons {
+    if rng.below(3) < thirds { own = any_use(edit rng) }
+  }
+
+  holding
 }
 
 const amounts: List<Text> = [

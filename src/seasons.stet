@@ -13,7 +13,8 @@ pub fn Season.covers(self, month: Month) -> Bool {
 pub type SeasonList { seasons: List<Season> }
 
 // What they all give.
-pub type SeasonLists = List<SeasonList> where not covers_a_month_twice(it), "covers a month twice"
+pub type SeasonLists = List<SeasonList>
+  where not covers_a_month_twice(it), "a month is covered twice"
 
 fn covers_a_month_twice(lists: [SeasonList]) -> Bool {
   for month in 1..=12 {

@@ -1,7 +1,7 @@
 // Measures how often, and for how long, each size of tank runs dry.
 part proofs/shortage
 
-import ./calendar { Year, Years }
+import ./calendar { Hour, Year, Years }
 import ./draws { Draws, History, end_before }
 import ./figures { Figures, are_right, figures_after, is_ever_dry, is_right }
 import ./holding { Holding }
@@ -17,6 +17,7 @@ pub type Survey {
 
   // All that it has been given.
   pub readonly holding: ProofOnly<Holding>,
+  pub readonly start: ProofOnly<Hour>,
   pub readonly years: ProofOnly<Years>,
   pub readonly tanks: ProofOnly<List<Litres>>,
   pub readonly showers: ProofOnly<List<Shower>> = proof_only([]),
@@ -26,25 +27,27 @@ pub type Survey {
     draws.is_sound()
       and draws.showers == @showers
       and draws.history().holding == @holding
+      and draws.history().start == @start
       and @sweep.has_followed(draws.history(), draws.ready_to)
   } else {
-    @holding.daily_use == 0 and @sweep.has_followed(no_hours(@holding, @tanks), 0)
+    @holding.daily_use == 0 and @sweep.has_followed(no_hours(@holding, @start, @tanks), 0)
   }
 
-spec fn no_hours(holding: Holding, tanks: [Litres]) -> History {
-  History { holding, capacity: volume_of(tanks.last() else 0), changes: [] }
+spec fn no_hours(holding: Holding, start: Hour, tanks: [Litres]) -> History {
+  History { holding, start, capacity: volume_of(tanks.last() else 0), changes: [] }
 }
 
-pub fn Survey.new(holding: Holding, years: Years, tanks: [Litres]) -> Survey {
+pub fn Survey.new(holding: Holding, start: Hour, years: Years, tanks: [Litres]) -> Survey {
   require tanks.is_sorted()
-  claim result.holding == holding and result.years == years and result.tanks == tanks
-  claim result.showers.is_empty()
+  claim result.holding == holding and result.start == start and result.years == years
+  claim result.tanks == tanks and result.showers.is_empty()
 
   largest = volume_of(tanks.last() else 0)
   Survey {
-    draws: if holding.daily_use > 0 { Draws.new(holding, largest) } else { none },
-    sweep: Sweep.new(years, tanks, proof_only(no_hours(holding, tanks))),
+    draws: if holding.daily_use > 0 { Draws.new(holding, start, largest) } else { none },
+    sweep: Sweep.new(years, tanks, proof_only(no_hours(holding, start, tanks))),
     holding: proof_only(holding),
+    start: proof_only(start),
     years: proof_only(years),
     tanks: proof_only(tanks),
   }
@@ -53,7 +56,10 @@ pub fn Survey.new(holding: Holding, years: Years, tanks: [Litres]) -> Survey {
 // Takes the record's next showers, in order.
 pub fn Survey.add(edit self, showers: [Shower]) {
   claim @showers == old @showers + showers
-  claim @holding == old @holding and @years == old @years and @tanks == old @tanks
+  claim @holding == old @holding
+    and @start == old @start
+    and @years == old @years
+    and @tanks == old @tanks
 
   @showers = proof_only(@showers + showers)
   edit draws = @draws else return
@@ -65,7 +71,7 @@ pub fn Survey.add(edit self, showers: [Shower]) {
 
 // Ends the record, after this many hours.
 pub fn Survey.finish(take self, hours: Hours) -> Shortages {
-  spec changes = (old @holding).changes_from(old @showers, hours)
+  spec changes = (old @holding).changes_from(old @start, old @showers, hours)
 
   // Every tank has the plain simulation's figures, however the showers were cut into pieces.
   claim result.count() == @tanks.size
@@ -92,7 +98,7 @@ pub fn Survey.finish(take self, hours: Hours) -> Shortages {
   }
 
   Survey { draws, sweep, .. } = take self
-  spec unused = no_hours(old @holding, old @tanks)
+  spec unused = no_hours(old @holding, old @start, old @tanks)
   rest = take draws else {
     proof findings_stay(sweep, unused, History { ..unused, changes }, 0)
     return sweep.finish(proof_only(History { ..unused, changes }), proof_only(0))
@@ -116,7 +122,7 @@ pub fn measure(
   claim if plain_measure_record(record, holding, tanks) returns expected { result == expected }
 
   years = Years.from(record.period.start.date)
-  var survey = Survey.new(holding, years, tanks), at: Size = 0
+  var survey = Survey.new(holding, record.period.start, years, tanks), at: Size = 0
   for size in pieces {
     invariant at <= record.showers.size and survey.showers == record.showers[..at]
 
@@ -132,10 +138,10 @@ pub fn measure(
 }
 
 fn plain_measure_record(record: Record, holding: Holding, tanks: [Litres]) -> List<Shortage> {
-  spec all = holding.changes_from(record.showers, record.period.hours)
+  spec all = holding.changes_from(record.period.start, record.showers, record.period.hours)
   claim are_right(result, tanks, all, :from(record.period.start.date))
 
-  changes = holding.changes(record.hourly())
+  changes = holding.changes(record.period.start, record.hourly())
   plain_measure(changes, record.period.years(), tanks)
 }
 

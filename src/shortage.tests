@@ -1,6 +1,7 @@
 import random
 import ./advice { smallest_tank }
 import ./calendar { Hour, YearHours }
+import ./holding { SquareMetres }
 import ./samples { any_holding, any_record, record_of }
 import ./units { Rain, max_litres }
 import ./weather
@@ -21,7 +22,7 @@ fn measure_in(
   tanks: [Litres],
   at_once: Size = 256,
 ) -> List<Shortage> {
-  var survey = Survey.new(holding, :lasting(year_hours), tanks)
+  var survey = Survey.new(holding, record.period.start, :lasting(year_hours), tanks)
   for showers in record.showers.chunks(at_once) { survey.add(showers) }
   survey.finish(Hours(record.period.hours)).list()
 }
@@ -96,7 +97,7 @@ fn expect_plain_shortages(
     Year { start: year_hours * year, end: year_hours * (year + 1) }
   })
 
-  expected = plain_measure(holding.changes(record.hourly()), years, tanks)
+  expected = plain_measure(holding.changes(record.period.start, record.hourly()), years, tanks)
   for at_once in [3, 256] {
     expect measure_in(record, holding, year_hours, tanks, at_once) == expected
   }
@@ -116,10 +117,12 @@ type Gaps = List<(u8, Rain)> where it.size <= 40
 test "any showers, in any pieces, give the plain simulation's shortages" (
   start: Hour,
   gaps: Gaps,
-  holding: Holding,
+  roof: SquareMetres,
+  daily_use: Litres,
   tanks: List<Litres>,
   pieces: List<Size>,
 ) {
+  holding = Holding { roof, daily_use }
   hourly = gaps.flat_map(((hours, rain)) => List.filled(hours, Rain(0)) + [rain])
   if hourly.is_empty() or start.plus(hourly.size - 1) is none { return }  // That's not a record.
   record = record_of(start, hourly)
@@ -140,8 +143,11 @@ test "made-up weather gives the plain simulation's shortages" {
   record = weather.make_up(weather.Climate { annual_rain: 800, wettest_month: 1 }, 3, 1)
   holding = each(Holding { roof: 100, daily_use: 151 }, Holding { roof: 50, daily_use: 1000 })
   tanks: List<Litres> = [0, 10, 500, 510, 7500, 30_000]
-  expect measure(record, holding, tanks, each(List<Size>(), [0, 1, 700, 0, 64]))
-    == plain_measure(holding.changes(record.hourly()), record.period.years(), tanks)
+  expect measure(record, holding, tanks, each(List<Size>(), [0, 1, 700, 0, 64])) == plain_measure(
+    holding.changes(record.period.start, record.hourly()),
+    record.period.years(),
+    tanks,
+  )
 }
 
 test "the largest changes give the plain simulation's shortages" (seed: Int) {

@@ -6,7 +6,9 @@ proof fn use_in_two_parts(daily_use: Litres, hours: Int, base: Int, odd: Int) {
 }
 
 // The hours before the last shower.
-pub spec fn Draws.history(self) -> History { History.of(@holding, @capacity, @showers, @last.hour) }
+pub spec fn Draws.history(self) -> History {
+  History.of(@holding, @start, @capacity, @showers, @last.hour)
+}
 
 // What holds between calls.
 pub spec fn Draws.is_sound(self) -> Bool {
@@ -21,6 +23,7 @@ pub spec fn Draws.is_sound(self) -> Bool {
 // What holds between batches. The history may go on past the last shower.
 spec fn Draws.has_followed(self, history: History) -> Bool {
   @holding == history.holding
+    and @start == history.start
     and @capacity == history.capacity
     and @holding.daily_use > 0
     and @level == history.level(@last.hour)
@@ -55,7 +58,8 @@ spec fn History.has_only(self, shower: Shower, next: Hours) -> Bool {
     and may_precede(shower, next)
     and next <= @changes.size
     and every hour in shower.hour..next {
-      @changes[hour] == @holding.net(hour, if hour == shower.hour { shower.rain } else { 0 })
+      @changes[hour]
+        == @holding.net(@start, hour, if hour == shower.hour { shower.rain } else { 0 })
     }
 }
 
@@ -78,9 +82,10 @@ proof fn more_showers(
   last: Shower,
   later: [Shower],
 ) {
-  require before.holding == after.holding, after.holding.daily_use > 0
-  require before.changes == after.holding.changes_from(earlier, last.hour)
-  require after.changes == after.holding.changes_from(earlier + later, after.changes.size)
+  require before.holding == after.holding, before.start == after.start, after.holding.daily_use > 0
+  require before.changes == after.holding.changes_from(after.start, earlier, last.hour)
+  require after.changes
+    == after.holding.changes_from(after.start, earlier + later, after.changes.size)
   require ends_with(earlier, last),
     are_in_order(later),
     (later.last() else last).hour <= after.changes.size
