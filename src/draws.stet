@@ -1,12 +1,15 @@
 // Finds a tank's level after every shower with the scan, and picks out the draws.
 //
-// A draw is some hours that all take water from the tank, with no rain after the first. Between
-// draws are hours that add water or leave it as it is. Fifty years have only some thousands.
+// A draw is some hours that all take water from the tank, with one daily use and no rain after the
+// first. Between draws are hours that add water or leave it as it is. Fifty years have only some
+// thousands.
 part proofs/draws
 
 import masks
 import ./calendar { Hour }
-import ./holding { Holding, every_hour_uses_its_share, hour_use, total_use }
+import ./holding {
+  Holding, SquareMetres, SteadyUse, every_hour_uses_its_share, hour_use, total_use,
+}
 import ./plain { is_dry, level_at }
 import ./scan
 import ./units {
@@ -18,8 +21,9 @@ pub data Draw {
   start: Hours,
   end: Hours,  // the hour after it
 
-  // Rain that's too light to meet an hour's use starts a new draw, but doesn't end a dry spell.
-  // Draws in a row like that are a run, and this is the hour after it.
+  // A new month's use starts a new draw, and so does rain that's too light to meet an hour's use,
+  // but neither ends a dry spell. Draws in a row like that are a run, and this is the hour after
+  // it.
   run_end: Hours,
 
   daily_use: Litres,
@@ -120,6 +124,9 @@ pub type Draws {
   last: Shower = Shower { hour: 0, rain: 0 },
   level: Volume,
 
+  // The use from the last shower on, unless that's just where it ends.
+  use: SteadyUse,
+
   // The first `ready` draws are those whose runs are over. The others' run may go on.
   found: List<Draw> = [],
   ready: Size = 0,
@@ -131,11 +138,10 @@ pub type Draws {
 
 // The tank starts full.
 pub fn Draws.new(holding: Holding, start: Hour, capacity: Volume) -> Draws {
-  require holding.daily_use > 0  // Otherwise no hour takes any water.
   claim result.is_sound() and result.history() == History { holding, start, capacity, changes: [] }
   claim result.showers.is_empty() and result.ready_to == 0
 
-  Draws { holding, start, capacity, level: capacity }
+  Draws { holding, start, capacity, level: capacity, use: holding.use_from(start, 0) }
 }
 
 // A shower of no rain may share its hour with the next.
@@ -162,13 +168,7 @@ pub fn Draws.add(edit self, showers: [Shower]) {
     History.of(@holding, @start, @capacity, @showers + showers, (showers.last() else last).hour)
   proof more_showers(before, history, @showers, last, showers)
   proof draws_stay(before, history, @found, @ready_to)
-  for batch in 0..showers.size.ceil_div(batch_size) {
-    spec done = min(batch * batch_size, showers.size)
-
-    invariant @has_followed(history) and @last == shower_before(showers, done, last)
-
-    @add_batch(showers[batch * batch_size..].first_items(batch_size), proof_only(history))
-  }
+  @follow(showers, proof_only(history))
 
   // The last run may go on, but the earlier ones are over.
   @ready = last_run_start(@found, known)
@@ -194,7 +194,7 @@ pub fn Draws.finish(take self, hours: Hours) -> List<Draw> {
 
   @found.remove_range(0, @ready)
   proof draws_stay(before, history, @found, @ready_to)
-  @add_batch([Shower { hour: hours, rain: 0 }], proof_only(history))
+  @follow([Shower { hour: hours, rain: 0 }], proof_only(history))
   mark_run_ends(edit @found)
   take @found
 }
@@ -225,21 +225,45 @@ inline fn mark_run_ends(edit draws: [Draw]) {
   }
 }
 
+// Scans the hours up to the last of these showers. A batch has just one daily use, so where that
+// may change, a shower of no rain is put in.
+fn Draws.follow(edit self, showers: [Shower], history: ProofOnly<History>) {
+  proved require @has_followed(history) and history.has_showers(@last, showers)
+  claim @has_followed(history) and @last == (showers.last() else old @last)
+  claim (old @found).is_prefix_of(@found)
+
+  var done: Size = 0
+  while done < showers.size {
+    invariant done <= showers.size and (old @found).is_prefix_of(@found)
+    invariant @has_followed(history) and history.has_showers(@last, showers[done..])
+    invariant done < showers.size or @last == (showers.last() else old @last)
+
+    if @last.hour == @use.end { @use = @holding.use_from(@start, @last.hour) }
+    next = showers[done..].first_items(batch_size)
+    count = next.partition_point(shower => shower.hour <= @use.end)
+    if count > 0 {
+      @add_batch(next[..count], history)
+      done += count
+    } else {
+      proof a_shower_of_no_rain(history, @last, showers[done..], @use.end)
+      @add_batch([Shower { hour: @use.end, rain: 0 }], history)
+    }
+  }
+}
+
 // Scans the last shower and all of these but the last, each of which the next one ends.
 simd fn Draws.add_batch(edit self, showers: [Shower], history: ProofOnly<History>) {
   require 1 <= showers.size <= batch_size
-  proved require @has_followed(history)
-  proved require every k, next in showers {
-    history.has_only(shower_before(showers, k, @last), next.hour)
-  }
-
+  proved require @has_followed(history) and history.has_showers(@last, showers)
+  proved require every shower in showers { shower.hour <= @use.end }
   claim @has_followed(history) and @last == showers[showers.size - 1]
   claim (old @found).is_prefix_of(@found)
 
   var hours = [Hours(0); batch_size + 1], rain = [Rain(0); batch_size + 1]
   (hours[0], rain[0]) = (@last.hour, @last.rain)
   for k, shower in showers { (hours[k + 1], rain[k + 1]) = (shower.hour, shower.rain) }
-  effects = Effects.of(hours, rain, @holding)
+  daily_use = @use.daily_use
+  effects = Effects.of(hours, rain, @holding.roof, daily_use)
 
   var changes = [Change(0); 2 * batch_size], levels = [Volume(0); 2 * batch_size]
   for k in 0..batch_size {
@@ -252,7 +276,7 @@ simd fn Draws.add_batch(edit self, showers: [Shower], history: ProofOnly<History
 
   scan.find_levels(changes, @level, @capacity, edit levels)
 
-  proof scanned_levels(history, hours, rain, effects, levels, showers.size)
+  proof scanned_levels(history, hours, rain, daily_use, effects, levels, showers.size)
 
   in_use = u64.max_value() >> (batch_size - showers.size)
   losing = masks.bitmask_x64(k => effects.losses[k] > 0)
@@ -271,15 +295,15 @@ simd fn Draws.add_batch(edit self, showers: [Shower], history: ProofOnly<History
       start: effects.starts[k],
       end: hours[k + 1],
       run_end: hours[k + 1],
-      daily_use: @holding.daily_use,
+      daily_use,
       drizzle: effects.drizzles[k],
       start_level: levels[2 * k],
       end_level: levels[2 * k + 1],
     }
 
     proof {
-      lanes_with_no_loss(history, hours, rain, effects, next, k)
-      one_shower(history, Shower { hour: hours[k], rain: rain[k] }, hours[k + 1])
+      lanes_with_no_loss(history, hours, rain, daily_use, effects, next, k)
+      one_shower(history, Shower { hour: hours[k], rain: rain[k] }, hours[k + 1], daily_use)
       one_more_draw(history, @found, @ready_to, hours[next], draw)
     }
 
@@ -287,7 +311,7 @@ simd fn Draws.add_batch(edit self, showers: [Shower], history: ProofOnly<History
     spec next = k + 1
   }
 
-  proof lanes_with_no_loss(history, hours, rain, effects, next, showers.size)
+  proof lanes_with_no_loss(history, hours, rain, daily_use, effects, next, showers.size)
   (@last, @level) = (showers[showers.size - 1], levels[2 * showers.size - 1])
 }
 
@@ -310,16 +334,13 @@ spec fn Effects.get(self, k: Int) -> Effect {
 }
 
 // A shower's effect up to hour `next`, with the runoff and the use of the plain simulation.
-spec fn effect_of(shower: Shower, next: Int, holding: Holding) -> Effect {
+spec fn effect_of(shower: Shower, next: Int, roof: SquareMetres, daily_use: Litres) -> Effect {
   opaque
 
-  change = min(shower.rain * holding.roof - hour_use(holding.daily_use, shower.hour), max_volume)
+  change = min(shower.rain * roof - hour_use(daily_use, shower.hour), max_volume)
   start = shower.hour + Int(change >= 0)
-  drizzle = if change < 0 { shower.rain * holding.roof } else { 0 }
-  loss = min(
-    total_use(holding.daily_use, next) - total_use(holding.daily_use, start) - drizzle,
-    max_volume,
-  )
+  drizzle = if change < 0 { shower.rain * roof } else { 0 }
+  loss = min(total_use(daily_use, next) - total_use(daily_use, start) - drizzle, max_volume)
   Effect { gain: max(change, 0), loss, start, drizzle }
 }
 
@@ -330,18 +351,19 @@ const plenty = max_volume + max_volume / 2
 inline fn Effects.of(
   hours: [Hours; batch_size + 1],
   rain: [Rain; batch_size + 1],
-  holding: Holding,
+  roof: SquareMetres,
+  daily_use: Litres,
 ) -> Effects {
   claim every k in 0..batch_size {
     shower = Shower { hour: hours[k], rain: rain[k] }
-    if holding.daily_use > 0 and may_precede(shower, hours[k + 1]) {
-      result.get(k) == effect_of(shower, hours[k + 1], holding)
+    if may_precede(shower, hours[k + 1]) {
+      result.get(k) == effect_of(shower, hours[k + 1], roof, daily_use)
     }
   }
 
   // Every hour uses `base` millilitres, and `odd` hours of each day use one more. Counting those
   // apart, in a loop of their own, keeps the division to 32 bits, which vector code can do.
-  daily = u32(volume_of(holding.daily_use))
+  daily = u32(volume_of(daily_use))
   (base, odd) = (daily / 24, daily % 24)
   var odd_during = [i32(0); batch_size], odd_after = [i32(0); batch_size]
   for k in 0..batch_size {
@@ -353,7 +375,7 @@ inline fn Effects.of(
 
   var runoffs = [i32(0); batch_size], base_after = [i32(0); batch_size]
   for k in 0..batch_size {
-    runoffs[k] = i32(min(Int(rain[k]) * holding.roof, plenty))
+    runoffs[k] = i32(min(Int(rain[k]) * roof, plenty))
     base_after[k] = i32((Int(hours[k + 1] - hours[k] - 1) * base).clamp(-plenty, plenty))
   }
 
@@ -361,16 +383,16 @@ inline fn Effects.of(
   for k in 0..batch_size {
     invariant every done in 0..k {
       shower = Shower { hour: hours[done], rain: rain[done] }
-      if holding.daily_use > 0 and may_precede(shower, hours[done + 1]) {
-        effects.get(done) == effect_of(shower, hours[done + 1], holding)
+      if may_precede(shower, hours[done + 1]) {
+        effects.get(done) == effect_of(shower, hours[done + 1], roof, daily_use)
       }
     }
 
     proof {
-      use_in_two_parts(holding.daily_use, hours[k], base, odd)
-      use_in_two_parts(holding.daily_use, hours[k] + 1, base, odd)
-      use_in_two_parts(holding.daily_use, hours[k + 1], base, odd)
-      unfold effect_of(Shower { hour: hours[k], rain: rain[k] }, hours[k + 1], holding)
+      use_in_two_parts(daily_use, hours[k], base, odd)
+      use_in_two_parts(daily_use, hours[k] + 1, base, odd)
+      use_in_two_parts(daily_use, hours[k + 1], base, odd)
+      unfold effect_of(Shower { hour: hours[k], rain: rain[k] }, hours[k + 1], roof, daily_use)
     }
 
     change = runoffs[k] - i32(base) - odd_during[k]

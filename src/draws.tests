@@ -8,8 +8,7 @@ fn hours_between(start: Int, end: Int) -> List<Int> {
 
 test "draws are just the hours that take water, at the plain levels" (seed: Int, size: Volume) {
   var rng = random.new(seed)
-  (record, holding) = (any_record(rng.between(1, 500), edit rng), any_holding(edit rng))
-  if holding.daily_use == 0 { return }
+  (record, holding) = (any_record(rng.between(1, 1000), edit rng), any_holding(edit rng))
   capacity = size % [1000, 1_000_000, max_volume + 1][rng.below(3)]
 
   var draws = Draws.new(holding, record.period.start, Volume(capacity)), found = List<Draw>()

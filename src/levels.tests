@@ -1,11 +1,11 @@
 import random
 import ./plain
-import ./samples { any_record, any_seasonal_holding }
+import ./samples { any_holding, any_record }
 
 test "every hour's level is the plain simulation's" (seed: Int, capacity: Volume) {
   var rng = random.new(seed)
   hours = [1, block_hours - 1, block_hours, block_hours + 1, 2 * block_hours + 99][rng.below(5)]
-  (record, holding) = (any_record(hours, edit rng), any_seasonal_holding(edit rng))
+  (record, holding) = (any_record(hours, edit rng), any_holding(edit rng))
   for size in [capacity, Volume(rng.below(10_000_000))] {
     var found = List<Volume>()
     each_block(record, holding, size, levels => found.extend(levels))

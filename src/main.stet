@@ -27,18 +27,22 @@ Command is cli.Cli
 data SizeOptions {
   roof: SquareMetres,                    // the area that drains to the tank, in square metres
   use: Litres,                           // the water that's used each day
+  season: SeasonLists,                   // the daily use in some months, as in jun-sep=250,dec=0
   tanks: TankSizes = TankSizes.usual(),  // sizes in litres, or FIRST-LAST/STEP, with commas between
   csv: Bool,                             // print every size as CSV, in place of the report
 }
 
 SizeOptions is cli.Cli {
-  roof as "--roof M2", use as "--use LITRES", tanks as "--tanks SIZES"
+  roof as "--roof M2",
+  use as "--use LITRES",
+  season as "--season MONTHS=LITRES",
+  tanks as "--tanks SIZES"
 }
 
 data LevelsOptions {
   roof: SquareMetres,   // the area that drains to the tank, in square metres
   use: Litres,          // the water that's used each day
-  season: SeasonLists,  // litres a day in some months, in place of --use, as in jun-sep=250,dec=0
+  season: SeasonLists,  // the daily use in some months, as in jun-sep=250,dec=0
   tank: Litres,         // the tank's size
 }
 
@@ -58,8 +62,12 @@ data WeatherOptions {
 
 WeatherOptions is cli.Cli { annual_rain as "--annual-rain MM" }
 
+fn holding_of(roof: SquareMetres, daily_use: Litres, season: SeasonLists) -> Holding {
+  Holding { roof, daily_use, seasons: seasons.by_month(season) }
+}
+
 fn print_sizes(path: Path?, options: SizeOptions) {
-  holding = Holding { roof: options.roof, daily_use: options.use }
+  holding = holding_of(options.roof, options.use, options.season)
   (survey, record) = reading.read<Survey?>(path, none, (edit begun, start, showers) => {
     if begun is none {
       begun = Survey.new(holding, start, :from(start.date), options.tanks.list())
@@ -80,12 +88,7 @@ fn print_sizes(path: Path?, options: SizeOptions) {
 
 // This keeps the whole record, so that nothing is printed for a file that turns out to be bad.
 fn print_levels(path: Path?, options: LevelsOptions) {
-  holding = Holding {
-    roof: options.roof,
-    daily_use: options.use,
-    seasons: seasons.by_month(options.season),
-  }
-
+  holding = holding_of(options.roof, options.use, options.season)
   (showers, totals) = reading.read(path, List<Shower>(), (edit all, _, more) => all.extend(more))
   record = Record { period: totals.period, showers }
   io.with_stdout(add => csv_output.write_levels(record, holding, volume_of(options.tank), add))

@@ -107,8 +107,42 @@ test "levels gives each hour its own month's use" with scenarios {
   })
 }
 
+test "a spell runs on through a change of month" with scenarios {
+  stdout = """
+    litres,dry_years,dry_spells,dry_hours,longest_spell_hours,longest_spell_start
+    0,1,2,6,5,2020-12-31T21:00
+    250,1,1,3,3,2020-12-31T23:00
+    500,1,1,1,1,2021-01-01T01:00
+    1000,0,0,0,0,
+
+    """
+  input = file_from("2020-12-31T21:00", ["0", "0", "0", "0", "0", "4.5", "0"])
+  options = "--roof 100 --use 24 --season nov-dec=2400 --season Jan-FEB=4800"
+  with_tool(() => {
+    expect run_command("size - {options} --tanks 0,250,500,1000 --csv", input: input)
+      == CommandResult { stdout }
+  })
+}
+
+test "a month with no use ends a spell" with scenarios {
+  stdout = """
+    litres,dry_years,dry_spells,dry_hours,longest_spell_hours,longest_spell_start
+    0,1,2,7,4,2021-03-01T00:00
+    200,1,2,5,4,2021-03-01T00:00
+    300,1,1,4,4,2021-03-01T00:00
+    700,0,0,0,0,
+
+    """
+  input = file_from("2021-01-31T21:00", List.filled(3 + 28 * 24 + 4, "0"[..]))
+  options = "--roof 100 --use 0 --season mar-jan=2400"
+  with_tool(() => {
+    expect run_command("size - {options} --tanks 0,200,300,700 --csv", input: input)
+      == CommandResult { stdout }
+  })
+}
+
 test "a month that's covered twice, or a season that can't be read, ends with 2" with scenarios {
-  command = "levels shower.csv --tank 5000"
+  command = each("size shower.csv", "levels shower.csv --tank 5000")
   twice = "--season: a month is covered twice"
   unreadable = "--season has to be months and litres up to 1000000, such as jun-sep=250,dec=0"
   (season, message) = each(
@@ -129,7 +163,7 @@ fn model(record: Record, holding: Holding, tank: Int) -> (Text, Text) {
   var level = 1000 * tank, levels = "time,litres\n"
   var hours = 0, spells = 0, streak = 0, longest = 0, from = ""
   for hour, rain in record.hourly() {
-    daily = 1000 * holding.daily_use
+    daily = 1000 * (holding.seasons[record.period.hour(hour).date.month - 1] else holding.daily_use)
     left = level + rain * holding.roof - (daily * (hour + 1) / 24 - daily * hour / 24)
     level = left.clamp(0, 1000 * tank)
     levels.add("{record.period.hour(hour)},{level / 1000}.{(level % 1000).zero_pad(3)}\n")
@@ -143,6 +177,15 @@ fn model(record: Record, holding: Holding, tank: Int) -> (Text, Text) {
   (levels, "{tank},{Int(hours > 0)},{spells},{hours},{longest},{from}")
 }
 
+fn options_for(holding: Holding) -> Text {
+  var options = "--roof {holding.roof} --use {holding.daily_use}"
+  for at, name in "jan feb mar apr may jun jul aug sep oct nov dec".words().list() {
+    if holding.seasons[at] is some(litres) { options.add(" --season {name}={litres}") }
+  }
+
+  options
+}
+
 // No proof covers the way from the command line to the proved code, or from there to the output.
 test "what's printed for any weather matches a model" (seed: Int) with scenarios {
   var rng = random.new(seed), file = List<u8>()
@@ -150,7 +193,7 @@ test "what's printed for any weather matches a model" (seed: Int) with scenarios
   record.write(piece => file.extend(piece))
   (small, big) = (rng.below(50), rng.between(50, 2000))
   (levels, small_line) = model(record, holding, small)
-  (input, options) = (file.utf8_lossy(), "--roof {holding.roof} --use {holding.daily_use}")
+  (input, options) = (file.utf8_lossy(), options_for(holding))
   with_tool(() => {
     expect run_command("levels - {options} --tank {small}", input: input)
       == CommandResult { stdout: levels }
@@ -173,7 +216,7 @@ test "the report has a row for every tank that ran dry" (seed: Int) with scenari
   var rng = random.new(seed), file = List<u8>()
   (record, holding) = (any_record(rng.between(1, 200), edit rng), any_holding(edit rng))
   record.write(piece => file.extend(piece))
-  command = "size - --roof {holding.roof} --use {holding.daily_use} --tanks 0-{rng.below(1200)}/1"
+  command = "size - {options_for(holding)} --tanks 0-{rng.below(1200)}/1"
   with_tool(() => {
     csv = run_command("{command} --csv", input: file.utf8_lossy()).stdout
     printed = run_command(command, input: file.utf8_lossy()).stdout

@@ -26,31 +26,30 @@ pub fn any_record(hours: Size, edit rng: Rng) -> Record {
     hourly.push(Rain(if is_raining { unit * rng.below(9) } else { 0 }))
   }
 
-  date = Date { year: 2003, month: rng.between(1, 12), day: rng.between(1, 28) }
+  // Half of them start on a month's last day, so that even a short one reaches the next.
+  day = Date { year: 2003, month: rng.between(1, 12), day: rng.between(1, 28) }
+  date = if rng.below(2) == 0 { day } else { day.year_month().last_day() }
   record_of(Hour { date, of_day: rng.below(24) }, hourly)
 }
 
 // Round numbers are favoured, since they make rain meet the use exactly, and levels repeat.
 pub fn any_holding(edit rng: Rng) -> Holding {
-  Holding {
+  var holding = Holding {
     roof: [0, 1, 10, 50, 100, rng.below(1000), u32.max_value()][rng.below(7)],
     daily_use: any_use(edit rng),
   }
-}
 
-fn any_use(edit rng: Rng) -> Litres {
-  [0, 1, 24, 120, 240, 240, rng.below(2000), max_litres][rng.below(8)]
-}
-
-// Has no seasons, or a use of their own for some months or for all.
-pub fn any_seasonal_holding(edit rng: Rng) -> Holding {
-  var holding = any_holding(edit rng)
-  thirds = [0, 2, 3][rng.below(3)]
+  // It has no seasons, or a use of their own for some months or for all.
+  thirds = [0, 0, 2, 3][rng.below(4)]
   for edit own in holding.seasons {
     if rng.below(3) < thirds { own = any_use(edit rng) }
   }
 
   holding
+}
+
+fn any_use(edit rng: Rng) -> Litres {
+  [0, 1, 24, 120, 240, 240, rng.below(2000), max_litres][rng.below(8)]
 }
 
 const amounts: List<Text> = [

@@ -12,7 +12,7 @@ import ./units { Change, Hours, Litres, Shortage, Shower, Spell, Volume, volume_
 
 // Measures tanks that start full, as a record's showers arrive.
 pub type Survey {
-  draws: Draws?,  // none if no water is used
+  draws: Draws,
   sweep: Sweep,
 
   // All that it has been given.
@@ -23,29 +23,19 @@ pub type Survey {
   pub readonly showers: ProofOnly<List<Shower>> = proof_only([]),
 }
   claim @sweep.years == @years and @sweep.sizes == @tanks.map(tank => volume_of(tank))
-  claim if @draws is some(draws) {
-    draws.is_sound()
-      and draws.showers == @showers
-      and draws.history().holding == @holding
-      and draws.history().start == @start
-      and @sweep.has_followed(draws.history(), draws.ready_to)
-  } else {
-    @holding.daily_use == 0 and @sweep.has_followed(no_hours(@holding, @start, @tanks), 0)
-  }
-
-spec fn no_hours(holding: Holding, start: Hour, tanks: [Litres]) -> History {
-  History { holding, start, capacity: volume_of(tanks.last() else 0), changes: [] }
-}
+  claim @draws.is_sound() and @draws.showers == @showers
+  claim @draws.history().holding == @holding and @draws.history().start == @start
+  claim @sweep.has_followed(@draws.history(), @draws.ready_to)
 
 pub fn Survey.new(holding: Holding, start: Hour, years: Years, tanks: [Litres]) -> Survey {
   require tanks.is_sorted()
   claim result.holding == holding and result.start == start and result.years == years
   claim result.tanks == tanks and result.showers.is_empty()
 
-  largest = volume_of(tanks.last() else 0)
+  draws = Draws.new(holding, start, volume_of(tanks.last() else 0))
   Survey {
-    draws: if holding.daily_use > 0 { Draws.new(holding, start, largest) } else { none },
-    sweep: Sweep.new(years, tanks, proof_only(no_hours(holding, start, tanks))),
+    sweep: Sweep.new(years, tanks, proof_only(draws.history())),
+    draws,
     holding: proof_only(holding),
     start: proof_only(start),
     years: proof_only(years),
@@ -62,7 +52,7 @@ pub fn Survey.add(edit self, showers: [Shower]) {
     and @tanks == old @tanks
 
   @showers = proof_only(@showers + showers)
-  edit draws = @draws else return
+  edit draws = @draws
   spec (before, from) = (draws.history(), draws.ready_to)
   draws.add(showers)
   proof findings_stay(@sweep, before, draws.history(), from)
@@ -98,15 +88,9 @@ pub fn Survey.finish(take self, hours: Hours) -> Shortages {
   }
 
   Survey { draws, sweep, .. } = take self
-  spec unused = no_hours(old @holding, old @start, old @tanks)
-  rest = take draws else {
-    proof findings_stay(sweep, unused, History { ..unused, changes }, 0)
-    return sweep.finish(proof_only(History { ..unused, changes }), proof_only(0))
-  }
-
   var swept = sweep
-  spec (history, from) = (History { ..rest.history(), changes }, rest.ready_to)
-  last = rest.finish(hours)
+  spec (history, from) = (History { ..draws.history(), changes }, draws.ready_to)
+  last = draws.finish(hours)
   swept.add(last, proof_only(history), proof_only(from))
   swept.finish(proof_only(history), proof_only(end_before(last, last.size, from)))
 }

@@ -1,8 +1,8 @@
 import random
 import ./advice { smallest_tank }
 import ./calendar { Hour, YearHours }
-import ./holding { SquareMetres }
 import ./samples { any_holding, any_record, record_of }
+import ./seasons { MonthlyUse, no_seasons }
 import ./units { Rain, max_litres }
 import ./weather
 
@@ -117,12 +117,10 @@ type Gaps = List<(u8, Rain)> where it.size <= 40
 test "any showers, in any pieces, give the plain simulation's shortages" (
   start: Hour,
   gaps: Gaps,
-  roof: SquareMetres,
-  daily_use: Litres,
+  holding: Holding,
   tanks: List<Litres>,
   pieces: List<Size>,
 ) {
-  holding = Holding { roof, daily_use }
   hourly = gaps.flat_map(((hours, rain)) => List.filled(hours, Rain(0)) + [rain])
   if hourly.is_empty() or start.plus(hourly.size - 1) is none { return }  // That's not a record.
   record = record_of(start, hourly)
@@ -139,9 +137,32 @@ test "every short record gives the plain simulation's shortages" {
   }
 }
 
+test "every short record gives the plain simulation's shortages, wherever its month ends" {
+  var holding = Holding { roof: 1, daily_use: each(0, 24, 48), seasons: no_seasons }
+  holding.seasons[1] = each(0, 24, 49)
+  start = first_hour.plus(31 * 24 - each(1..=4)) else panic("that's in January")
+  for number in 0..4.pow(4) {
+    record = record_of(start, List.filled_by(4, hour => Rain(1000 * (number / 4.pow(hour) % 4))))
+    expect_plain_shortages(record, holding, 3, [0, 1, 2, 3, 5])
+  }
+}
+
+test "a season may run to the calendar's last hour" {
+  start = Hour.parse("9999-11-30T23:00") else panic("that's an hour")
+  var holding = Holding { roof: 1, daily_use: 0 }
+  holding.seasons[11] = 24
+  record = record_of(start, List.filled(31 * 24, Rain(0)) + [each(0, 1, 1000)])
+  expect_plain_shortages(record, holding, 8760, [0, 743, 744])
+}
+
 test "made-up weather gives the plain simulation's shortages" {
   record = weather.make_up(weather.Climate { annual_rain: 800, wettest_month: 1 }, 3, 1)
-  holding = each(Holding { roof: 100, daily_use: 151 }, Holding { roof: 50, daily_use: 1000 })
+  seasons: MonthlyUse = [0, 0, none, 1, 1000, 250, 250, 251, 0, none, none, 7]
+  holding = each(
+    Holding { roof: 100, daily_use: 151 },
+    Holding { roof: 50, daily_use: 1000 },
+    Holding { roof: 100, daily_use: 151, seasons },
+  )
   tanks: List<Litres> = [0, 10, 500, 510, 7500, 30_000]
   expect measure(record, holding, tanks, each(List<Size>(), [0, 1, 700, 0, 64])) == plain_measure(
     holding.changes(record.period.start, record.hourly()),

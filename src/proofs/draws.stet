@@ -10,9 +10,13 @@ pub spec fn Draws.history(self) -> History {
   History.of(@holding, @start, @capacity, @showers, @last.hour)
 }
 
+spec fn Draws.knows_the_use(self) -> Bool {
+  @last.hour <= @use.end and @holding.is_steady(@start, @last.hour, @use)
+}
+
 // What holds between calls.
 pub spec fn Draws.is_sound(self) -> Bool {
-  @holding.daily_use > 0
+  @knows_the_use()
     and ends_with(@showers, @last)
     and @level == @history().level(@last.hour)
     and @ready <= @found.size
@@ -25,7 +29,7 @@ spec fn Draws.has_followed(self, history: History) -> Bool {
   @holding == history.holding
     and @start == history.start
     and @capacity == history.capacity
-    and @holding.daily_use > 0
+    and @knows_the_use()
     and @level == history.level(@last.hour)
     and history.has_all_draws(@found, @ready_to, @last.hour)
 }
@@ -54,13 +58,25 @@ spec fn History.has_only(self, shower: Shower, next: Hours) -> Bool {
 
   claim if result { may_precede(shower, next) and next <= @changes.size }
 
-  @holding.daily_use > 0
-    and may_precede(shower, next)
-    and next <= @changes.size
-    and every hour in shower.hour..next {
-      @changes[hour]
-        == @holding.net(@start, hour, if hour == shower.hour { shower.rain } else { 0 })
-    }
+  may_precede(shower, next) and next <= @changes.size and every hour in shower.hour..next {
+    @changes[hour] == @holding.net(@start, hour, if hour == shower.hour { shower.rain } else { 0 })
+  }
+}
+
+// There's no other rain from the last shower to the end of these.
+spec fn History.has_showers(self, last: Shower, showers: [Shower]) -> Bool {
+  every at, next in showers { @has_only(shower_before(showers, at, last), next.hour) }
+}
+
+proof fn a_shower_of_no_rain(history: History, last: Shower, showers: [Shower], hour: Hours) {
+  require history.has_showers(last, showers), showers.size > 0, last.hour < hour <= showers[0].hour
+  claim history.has_only(last, hour) and history.has_showers(Shower { hour, rain: 0 }, showers)
+}
+
+// This shower is the only rain until hour `next`, and all of those hours have this daily use.
+spec fn History.has_lane(self, shower: Shower, next: Hours, daily_use: Litres) -> Bool {
+  @has_only(shower, next)
+    and @holding.is_steady(@start, shower.hour, SteadyUse { daily_use, end: next })
 }
 
 proof fn rain_in_two(earlier: [Shower], later: [Shower], hour: Int) {
@@ -82,7 +98,7 @@ proof fn more_showers(
   last: Shower,
   later: [Shower],
 ) {
-  require before.holding == after.holding, before.start == after.start, after.holding.daily_use > 0
+  require before.holding == after.holding, before.start == after.start
   require before.changes == after.holding.changes_from(after.start, earlier, last.hour)
   require after.changes
     == after.holding.changes_from(after.start, earlier + later, after.changes.size)
@@ -92,7 +108,7 @@ proof fn more_showers(
   require later.is_empty() or may_precede(last, later[0].hour)
   claim before.changes.is_prefix_of(after.changes)
   claim ends_with(earlier + later, later.last() else last)
-  claim every at, next in later { after.has_only(shower_before(later, at, last), next.hour) }
+  claim after.has_showers(last, later)
   claim every end: Hours {
     if later.is_empty() and end == after.changes.size and may_precede(last, end) {
       after.has_only(last, end)
@@ -146,29 +162,39 @@ pub proof fn during_a_draw(
   }
 }
 
-// A shower's gain and loss do to the tank just what its hours would do one by one.
-proof fn one_shower(history: History, shower: Shower, next: Hours) {
-  require history.has_only(shower, next)
+proof fn nothing_changes(history: History, start: Int, end: Int) {
+  require history.never_falls(start, end), every hour in start..end { history.changes[hour] == 0 }
+  decreases end
+  claim history.level(end) == history.level(start)
 
-  spec effect = effect_of(shower, next, history.holding)
-  claim history.never_falls(shower.hour, effect.start)
+  if start < end { nothing_changes(history, start, end - 1) }
+}
+
+// A shower's gain and loss do to the tank just what its hours would do one by one.
+proof fn one_shower(history: History, shower: Shower, next: Hours, daily_use: Litres) {
+  require history.has_lane(shower, next, daily_use)
+
+  spec effect = effect_of(shower, next, history.holding.roof, daily_use)
+  spec start = min(effect.start, next)
+  claim history.never_falls(shower.hour, start)
   claim if effect.loss > 0 {
-    history.only_uses(effect.start, next, history.holding.daily_use, effect.drizzle)
+    history.only_uses(effect.start, next, daily_use, effect.drizzle)
   } else {
-    effect.start == next
+    history.never_falls(shower.hour, next)
   }
 
-  claim history.level(effect.start)
+  claim history.level(start)
     == (history.level(shower.hour) + effect.gain).clamp(0, history.capacity)
-  claim history.level(next)
-    == (history.level(effect.start) - effect.loss).clamp(0, history.capacity)
+  claim history.level(next) == (history.level(start) - effect.loss).clamp(0, history.capacity)
 
-  if effect.start < next {
+  if daily_use == 0 {
+    nothing_changes(history, start, next)
+  } else if effect.start < next {
     during_a_draw(
       history,
       effect.start,
       next,
-      history.holding.daily_use,
+      daily_use,
       effect.drizzle,
       history.capacity,
       next - 1,
@@ -180,12 +206,14 @@ spec fn History.has_lanes(
   self,
   hours: [Hours; batch_size + 1],
   rain: [Rain; batch_size + 1],
+  daily_use: Litres,
   effects: Effects,
   count: Int,
 ) -> Bool {
   0 <= count <= batch_size and hours[0] <= @changes.size and every k in 0..count {
     shower = Shower { hour: hours[k], rain: rain[k] }
-    @has_only(shower, hours[k + 1]) and effects.get(k) == effect_of(shower, hours[k + 1], @holding)
+    @has_lane(shower, hours[k + 1], daily_use)
+      and effects.get(k) == effect_of(shower, hours[k + 1], @holding.roof, daily_use)
   }
 }
 
@@ -193,11 +221,12 @@ proof fn scanned_levels(
   history: History,
   hours: [Hours; batch_size + 1],
   rain: [Rain; batch_size + 1],
+  daily_use: Litres,
   effects: Effects,
   levels: [Volume; 2 * batch_size],
   count: Int,
 ) {
-  require history.has_lanes(hours, rain, effects, count)
+  require history.has_lanes(hours, rain, daily_use, effects, count)
   require every k in 0..count {
     before = if k == 0 { history.level(hours[0]) } else { Int(levels[2 * k - 1]) }
     levels[2 * k] == (before + effects.gains[k]).clamp(0, history.capacity)
@@ -205,13 +234,18 @@ proof fn scanned_levels(
   }
 
   claim every k in 0..count {
-    levels[2 * k] == history.level(effects.starts[k])
+    levels[2 * k] == history.level(min(effects.starts[k], hours[k + 1]))
       and levels[2 * k + 1] == history.level(hours[k + 1])
   }
 
   if count > 0 {
-    scanned_levels(history, hours, rain, effects, levels, count - 1)
-    one_shower(history, Shower { hour: hours[count - 1], rain: rain[count - 1] }, hours[count])
+    scanned_levels(history, hours, rain, daily_use, effects, levels, count - 1)
+    one_shower(
+      history,
+      Shower { hour: hours[count - 1], rain: rain[count - 1] },
+      hours[count],
+      daily_use,
+    )
   }
 }
 
@@ -219,17 +253,18 @@ proof fn lanes_with_no_loss(
   history: History,
   hours: [Hours; batch_size + 1],
   rain: [Rain; batch_size + 1],
+  daily_use: Litres,
   effects: Effects,
   from: Int,
   to: Int,
 ) {
-  require 0 <= from <= to, history.has_lanes(hours, rain, effects, to)
+  require 0 <= from <= to, history.has_lanes(hours, rain, daily_use, effects, to)
   require every k in from..to { effects.losses[k] == 0 }
   decreases to
   claim history.never_falls(hours[from], hours[to])
 
   if from < to {
-    lanes_with_no_loss(history, hours, rain, effects, from, to - 1)
+    lanes_with_no_loss(history, hours, rain, daily_use, effects, from, to - 1)
   }
 }
 
