@@ -1,6 +1,6 @@
 // Turns rainfall into what each hour adds to a smallholding's tank, or takes from it.
 import time { Month }
-import ./calendar { Hour }
+import ./calendar { Hour, Period }
 import ./seasons { MonthlyUse, no_seasons }
 import ./units { Change, Hours, Litres, Rain, Shower, max_hours, max_volume, rain_in, volume_of }
 
@@ -90,6 +90,22 @@ pub inline fn used_before(daily_use: Litres, hour: Hours) -> Size {
   claim result == total_use(daily_use, hour)
 
   Size(u64(hour) * u64(volume_of(daily_use)) / 24)
+}
+
+// What a whole record uses, in millilitres, and its average hour's daily use, rounded down.
+pub data RecordUse { total: Int, average_day: Litres }
+
+pub fn Holding.use_over(self, period: Period) -> RecordUse {
+  var total = 0, daily_sum = 0, from: Hours = 0
+  while from < period.hours {
+    steady = @use_from(period.start, from)
+    end = Hours(min(steady.end, period.hours))
+    total += used_before(steady.daily_use, end) - used_before(steady.daily_use, from)
+    daily_sum += steady.daily_use * (end - from)
+    from = end
+  }
+
+  RecordUse { total, average_day: Litres(daily_sum / period.hours) }
 }
 
 pub proof fn a_day_uses_the_daily_amount(daily_use: Litres, day: u32) {

@@ -4,6 +4,7 @@ import ./advice
 import ./calendar { Period }
 import ./holding { Holding }
 import ./rainfall { Totals }
+import ./seasons { month_name }
 import ./units { Shortage, Spell, millilitres_per_litre, volume_of }
 
 // A shorter record may well have no drought in it.
@@ -43,7 +44,21 @@ fn overview(record: Totals, holding: Holding, whole_years: Size) -> Text {
   runoff = (daily_runoff(record, holding) / millilitres_per_litre).with_commas()
   "Rain  {amount}, from {record.period.start.date} to {record.period.hour(hours - 1).date}\n"
     + "Roof  {holding.roof.with_commas()} m², which catches {runoff} L on an average day\n"
-    + "Use   {holding.daily_use.with_commas()} L a day, from a tank that starts full\n"
+    + use_lines(record.period, holding)
+}
+
+fn use_lines(period: Period, holding: Holding) -> Text {
+  if not holding.has_seasons() {
+    return "Use   {holding.daily_use.with_commas()} L a day, from a tank that starts full\n"
+  }
+
+  figures = List.filled_by(12, index => holding.daily_use_in(index + 1).with_commas())
+  width = figures.map(figure => figure.size).max() else 0
+  cells = List.filled_by(12, index => "{month_name(index + 1)} {figures[index].pad_start(width)}")
+  average = holding.use_over(period).average_day.with_commas()
+  "Use   {average} L on an average day, from a tank that starts full\n"
+    + "      {cells[..6].join("  ")}  L a day\n"
+    + "      {cells[6..].join("  ")}  L a day\n"
 }
 
 // Lists the tanks up to the first that never ran dry, since every bigger one would repeat its row.
@@ -181,9 +196,17 @@ fn suggestion(pick: advice.Pick) -> Suggestion {
   Suggestion { goal, size: "{chosen.tank.with_commas()} L", longest: chosen.longest }
 }
 
+fn uses_more_than_it_catches(record: Totals, holding: Holding) -> Bool {
+  if not holding.has_seasons() {
+    return daily_runoff(record, holding) < volume_of(holding.daily_use)
+  }
+
+  i128(record.rain) * holding.roof < holding.use_over(record.period).total
+}
+
 fn cautions(record: Totals, holding: Holding, whole_years: Size) -> Text {
   var lines = ""
-  if daily_runoff(record, holding) < volume_of(holding.daily_use) {
+  if uses_more_than_it_catches(record, holding) {
     lines.add("Careful: you use more than the roof catches, so any tank runs dry in the end.\n")
     lines.add("A big one only lasts because it starts full. Add roof, or use less.\n")
   }

@@ -1,6 +1,7 @@
 import random
 import unicode
 import ./calendar { Hour }
+import ./seasons { MonthlyUse }
 import ./units { Rain, Spell, max_litres, max_rain }
 
 fn steady_rain(hours: Size, rain: Rain) -> Totals {
@@ -57,6 +58,33 @@ test "there's a caution just when the use is more than the roof catches" {
   expect cautions(record, Holding { roof: 10, daily_use: 240 }, 20) == ""
   expect cautions(record, Holding { roof: 10, daily_use: 241 }, 20).contains("you use more")
   expect cautions(record, Holding { roof: 10, daily_use: 240 }, 19).contains("under 20 years")
+}
+
+test "with seasons, the caution compares the whole record's use and catch" {
+  // January uses 31 times 240 L, and the one day of February uses 24 L.
+  var holding = Holding { roof: 1, daily_use: each(0, max_litres) }
+  (holding.seasons[0], holding.seasons[1]) = (240, 24)
+  period = steady_rain(32 * 24, 0).period
+  expect cautions(Totals { period, rain: 7_464_000 }, holding, 20) == ""
+  expect cautions(Totals { period, rain: 7_463_999 }, holding, 20).contains("you use more")
+}
+
+test "with seasons, the overview has each month's use, and the average day's" {
+  seasons: MonthlyUse = [none, none, none, none, none, 1250, 250, 250, 250, none, none, 0]
+  expect overview(steady_rain(8760, 0), Holding { roof: 1, daily_use: 100, seasons }, 1) == """
+    Rain  0 mm a year, from 2001-01-01 to 2001-12-31
+    Roof  1 m², which catches 0 L on an average day
+    Use   223 L on an average day, from a tank that starts full
+          Jan   100  Feb   100  Mar   100  Apr   100  May   100  Jun 1,250  L a day
+          Jul   250  Aug   250  Sep   250  Oct   100  Nov   100  Dec     0  L a day
+
+    """
+}
+
+test "a record within one month has that month's use on its average day" {
+  var holding = Holding { roof: 1, daily_use: 7 }
+  holding.seasons[0] = 100
+  expect overview(steady_rain(each(1..30), 0), holding, 0).contains("Use   100 L on an average")
 }
 
 test "the largest numbers fit the overview" {
