@@ -1,4 +1,5 @@
 // Writes results as CSV, for spreadsheets and other programs.
+import ./budget { Row }
 import ./calendar { Period }
 import ./holding { Holding }
 import ./levels
@@ -41,6 +42,19 @@ pub fn write_shortages<E>(period: Period, shortages: Shortages, add: fn([u8]) fa
   }
 
   add(lines)
+}
+
+// Passes a CSV file to `add`, with a line for each of a budget's rows.
+pub fn write_budget<E>(period: Period, rows: [Row], add: fn([u8]) fails E) {
+  add("from,caught,needed,short,spilled,level,dry_hours\n")
+  for row in rows {
+    var line = period.hour(row.start).text()
+    for amount in [row.caught, row.needed, row.short, row.spilled, Int(row.level)] {
+      line.add(",{amount / 1000}.{(amount % 1000).zero_pad(3)}")
+    }
+
+    add("{line},{row.dry_hours}\n")
+  }
 }
 
 // Lines are passed on once there are this many bytes of them.

@@ -2,6 +2,7 @@
 import cli
 import io
 import system
+import ./budget
 import ./csv_output
 import ./holding { Holding, SquareMetres }
 import ./rainfall { Record }
@@ -19,6 +20,8 @@ type Command =
   | size(rainfall: cli.FileOrDash, SizeOptions)
   // print one tank's level after every hour, as CSV
   | levels(rainfall: cli.FileOrDash, LevelsOptions)
+  // print one tank's water month by month, and how much you'd have to buy, as CSV
+  | budget(rainfall: cli.FileOrDash, BudgetOptions)
   // print made-up hourly rainfall, with seasons and droughts
   | weather(WeatherOptions)
 
@@ -47,6 +50,21 @@ data LevelsOptions {
 }
 
 LevelsOptions is cli.Cli {
+  roof as "--roof M2",
+  use as "--use LITRES",
+  season as "--season MONTHS=LITRES",
+  tank as "--tank LITRES"
+}
+
+data BudgetOptions {
+  roof: budget.Roof,    // the area that drains to the tank, in square metres
+  use: Litres,          // the water that's used each day
+  season: SeasonLists,  // the daily use in some months, as in jun-sep=250,dec=0
+  tank: Litres,         // the tank's size
+  yearly: Bool,         // print a row for each of the record's years, in place of each month
+}
+
+BudgetOptions is cli.Cli {
   roof as "--roof M2",
   use as "--use LITRES",
   season as "--season MONTHS=LITRES",
@@ -87,11 +105,23 @@ fn print_sizes(path: Path?, options: SizeOptions) {
 }
 
 // This keeps the whole record, so that nothing is printed for a file that turns out to be bad.
+fn read_record(path: Path?) -> Record {
+  (showers, totals) = reading.read(path, List<Shower>(), (edit all, _, more) => all.extend(more))
+  Record { period: totals.period, showers }
+}
+
 fn print_levels(path: Path?, options: LevelsOptions) {
   holding = holding_of(options.roof, options.use, options.season)
-  (showers, totals) = reading.read(path, List<Shower>(), (edit all, _, more) => all.extend(more))
-  record = Record { period: totals.period, showers }
+  record = read_record(path)
   io.with_stdout(add => csv_output.write_levels(record, holding, volume_of(options.tank), add))
+}
+
+fn print_budget(path: Path?, options: BudgetOptions) {
+  holding = holding_of(options.roof, options.use, options.season)
+  record = read_record(path)
+  interval: budget.Interval = if options.yearly { :year } else { :month }
+  rows = budget.rows(record, holding, volume_of(options.tank), interval)
+  io.with_stdout(add => csv_output.write_budget(record.period, rows, add))
 }
 
 fn print_weather(options: WeatherOptions) {
@@ -104,6 +134,7 @@ fn run(command: Command) {
   match command {
     :size(file, options) => print_sizes(file.path(), options)
     :levels(file, options) => print_levels(file.path(), options)
+    :budget(file, options) => print_budget(file.path(), options)
     :weather(options) => print_weather(options)
   }
 }

@@ -141,8 +141,39 @@ test "a month with no use ends a spell" with scenarios {
   })
 }
 
+const budget_header = "from,caught,needed,short,spilled,level,dry_hours\n"
+
+test "budget prints a row for each month, or for each year" with scenarios {
+  months = budget_header
+    + "2020-12-31T21:00,500.000,300.000,0.000,400.000,300.000,0\n"
+    + "2021-01-01T00:00,1050.000,800.000,250.000,300.000,500.000,2\n"
+  years = budget_header + "2020-12-31T21:00,1550.000,1100.000,250.000,700.000,500.000,2\n"
+  input = file_from("2020-12-31T21:00", ["5", "0", "0", "0", "0.5", "0", "10"])
+  command = "budget - --roof 100 --use 2400 --season jan=4800 --tank 500"
+  with_tool(() => {
+    expect run_command(command, input: input) == CommandResult { stdout: months }
+    expect run_command("{command} --yearly", input: input) == CommandResult { stdout: years }
+  })
+}
+
+test "budget counts all the rain on the largest roof, and refuses a larger one" with scenarios {
+  stdout = budget_header
+    + "2020-02-29T22:00,1000000000.000,83333.333,0.000,999916666.667,50000.000,0\n"
+    + "2020-03-01T00:00,0.000,83333.333,33333.333,0.000,0.000,1\n"
+  stderr = "raintank: --roof: has to be from 0 to 1,000,000 for a budget (see --help)\n"
+  input = file_from("2020-02-29T22:00", ["500", "500", "0", "0"])
+  options = "--use 1000000 --tank 50000"
+  with_tool(() => {
+    expect run_command("budget - --roof 1000000 {options}", input: input)
+      == CommandResult { stdout }
+    expect run_command("budget - --roof 1000001 {options}", input: input)
+      == CommandResult { exit_code: 2, stderr }
+    expect run_command("levels - --roof 1000001 {options}", input: input).exit_code == 0
+  })
+}
+
 test "a month that's covered twice, or a season that can't be read, ends with 2" with scenarios {
-  command = each("size shower.csv", "levels shower.csv --tank 5000")
+  command = each("size shower.csv", "levels shower.csv --tank 5", "budget shower.csv --tank 5")
   twice = "--season: a month is covered twice"
   unreadable = "--season has to be months and litres up to 1000000, such as jun-sep=250,dec=0"
   (season, message) = each(
@@ -202,6 +233,42 @@ test "what's printed for any weather matches a model" (seed: Int) with scenarios
   })
 }
 
+// Works out `budget`'s output from README.md's rules alone.
+fn budget_model(record: Record, holding: Holding, tank: Int) -> Text {
+  var output: Text = budget_header, level = 1000 * tank, from = record.period.start
+  var caught = 0, needed = 0, short = 0, spilled = 0, dry_hours = 0
+  for hour, rain in record.hourly() {
+    daily = 1000 * (holding.seasons[from.date.month - 1] else holding.daily_use)
+    (runoff, wanted) = (rain * holding.roof, daily * (hour + 1) / 24 - daily * hour / 24)
+    met = min(wanted, level + runoff)
+    kept = min(level + runoff - met, 1000 * tank)
+    (caught, needed, short) = (caught + runoff, needed + wanted, short + wanted - met)
+    (spilled, level) = (spilled + level + runoff - met - kept, kept)
+    dry_hours += Int(met < wanted)
+    next = record.period.start.plus(hour + 1) else panic("the record is before the year 9999")
+    if hour + 1 < record.period.hours and next.date.month == from.date.month { continue }
+    amounts = [caught, needed, short, spilled, level].map(amount => {
+      "{amount / 1000}.{(amount % 1000).zero_pad(3)}"
+    })
+
+    output.add("{from},{amounts.join(",")},{dry_hours}\n")
+    (from, caught, needed, short, spilled, dry_hours) = (next, 0, 0, 0, 0, 0)
+  }
+
+  output
+}
+
+test "the budget for any weather matches a model" (seed: Int) with scenarios {
+  var rng = random.new(seed), file = List<u8>()
+  (record, drawn) = (any_record(rng.between(1, 200), edit rng), any_holding(edit rng))
+  (holding, tank) = (Holding { ..drawn, roof: min(drawn.roof, 1_000_000) }, rng.below(300))
+  record.write(piece => file.extend(piece))
+  with_tool(() => {
+    expect run_command("budget - {options_for(holding)} --tank {tank}", input: file.utf8_lossy())
+      == CommandResult { stdout: budget_model(record, holding, tank) }
+  })
+}
+
 // Turns a line of `size --csv` into the words of its row in the report, without commas or a bar.
 fn row_words(csv_line: Str) -> Text {
   [tank, years, spells, hours, longest_text, from] =
@@ -248,7 +315,7 @@ test "rainfall that can't be read ends with 1" with scenarios {
 }
 
 test "nothing is printed for a file whose last line is bad" with scenarios {
-  command = each("size - --csv", "size -", "levels - --tank 15")
+  command = each("size - --csv", "size -", "levels - --tank 15", "budget - --tank 15")
   with_tool(() => {
     input = run_command("weather --years 1").stdout + "2002-01-01T01:00,0\n"
     stderr = "raintank: bad rainfall file: line 8762: "
@@ -262,7 +329,7 @@ test "nothing is printed for a file whose last line is bad" with scenarios {
 fn file_of(amounts: [Str]) -> Text { file_from("2020-01-01T00:00", amounts) }
 
 test "a missing reading's code, or any hour over 500 mm, ends with 1" with scenarios {
-  command = each("size rain.csv", "levels - --tank 3000")
+  command = each("size rain.csv", "levels - --tank 3000", "budget - --tank 3000")
   input = file_of(["0", "500", each("999.9", "999", "500.001", "6e2"), "0"])
   stderr = "raintank: bad rainfall file: line 4: "
     + "expected from 0 to 500 mm of rain, with at most three decimal places\n"
@@ -296,7 +363,7 @@ test "a number that's missing or out of range ends with 2" with scenarios {
     "--roof 50 --use 240 --tank 1000001",
   )
   with_tool(() => {
-    expect run_command("levels shower.csv {options}").exit_code == 2
+    expect run_command("{each("levels", "budget")} shower.csv {options}").exit_code == 2
   })
 }
 
@@ -316,6 +383,7 @@ test "no other option takes a number with a comma" with scenarios {
     "size shower.csv --roof 1,000 --use 240",
     "size shower.csv --roof 50 --use 1,000",
     "levels shower.csv --roof 50 --use 240 --tank 10,000",
+    "budget shower.csv --roof 50 --use 240 --tank 10,000",
     "weather --years 1,000",
     "weather --annual-rain 1,200",
   )
