@@ -123,7 +123,29 @@ pub fn Hour.plus(self, hours: Size) -> Hour? {
 pub spec fn Hour.month_after(self, hours: Int) -> time.Month {
   opaque
 
-  time.date_of_epoch_day(time.epoch_day(@date) + (@of_day + hours) / 24).month
+  time.date_of_epoch_day(time.epoch_day(@date) + (@of_day + hours).floor_div(24)).month
+}
+
+// That's the month in the later hour's time, as a file writes it.
+pub proof fn month_after_is_the_hours_month(start: Hour, hours: Int, later: Hour) {
+  require later.number() == start.number() + hours
+  claim start.month_after(hours) == later.date.month
+
+  time.epoch_day_round_trip(later.date)
+  prove time.epoch_day(start.date) + (start.of_day + hours).floor_div(24)
+    == time.epoch_day(later.date)
+}
+
+proof fn a_month_of_hours(start: Hour, year: time.Year, month: time.Month, hours: Int) {
+  spec into = start.number() + hours - month_start(year, month)
+
+  require 0 <= into < 24 * time.month_length(year, month)
+
+  claim start.month_after(hours) == month
+
+  later = Hour { date: Date { year, month, day: into / 24 + 1 }, of_day: into % 24 }
+  hours_count_from_the_month(later)
+  month_after_is_the_hours_month(start, hours, later)
 }
 
 // Returns the month of the hour with this index, in a record that starts now, and the index of the
@@ -134,7 +156,28 @@ pub fn Hour.month_at(self, index: Size) -> (time.Month, Hours) {
 
   Hour { date, of_day } = @plus(index) else panic("a record ends by the year 9999")
   days_left = time.days_in_month(date.year, date.month) - date.day + 1
-  (date.month, Hours(index + 24 * days_left - of_day))
+  end = Hours(index + 24 * days_left - of_day)
+  proof hours_count_from_the_month(Hour { date, of_day })
+  prove every hour in index..end { @month_after(hour) == date.month } by {
+    a_month_of_hours(self, date.year, date.month, hour)
+  }
+
+  proof the_next_month(self, date.year, date.month, end)
+  (date.month, end)
+}
+
+proof fn the_next_month(start: Hour, year: time.Year, month: time.Month, hours: Int) {
+  require start.number() + hours == month_start(year, month) + 24 * time.month_length(year, month)
+  claim start.number() + hours == max_hours or start.month_after(hours) == month % 12 + 1
+
+  months_follow_on(year, month)
+  if month < 12 {
+    a_month_of_hours(start, year, month + 1, hours)
+  } else if year < 9999 {
+    a_month_of_hours(start, year + 1, 1, hours)
+  } else {
+    unfold month_start(9999, 12)
+  }
 }
 
 // The days from `date` to its anniversary that many years later. February 29 may become the 28th.

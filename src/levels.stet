@@ -26,31 +26,44 @@ pub fn each_block<E>(
     pass_on.calls.size == record.period.hours.ceil_div(block_hours)
   }
 
-  start = record.period.start
-  var changes = [Change(0); block_hours]
-  var levels = [Volume(0); block_hours], level = capacity
+  var changes = [Change(0); block_hours], levels = [Volume(0); block_hours], level = capacity
   for first in 0..record.period.hours by block_hours {
     invariant first % block_hours == 0
     invariant level == plain.final_level(all[..min(first, all.size)], capacity)
     invariant pass_on.calls.size * block_hours == first
 
-    block = record.block(first)
-    fill_rainless(holding, start, first, edit changes[..block.hours])
-    for at, each in block.showers {
-      invariant every hour in 0..block.hours {
-        changes[hour]
-          == holding.net(start, first + hour, rain_in(block.showers[..at], first + hour))
-      }
+    hours = min(block_hours, record.period.hours - first)
+    fill_block(record, holding, first, edit changes[..hours])
+    scan.find_levels(changes[..hours], level, capacity, edit levels[..hours])
+    proof follows_the_plain_levels(all, first, capacity, level, changes[..hours], levels[..hours])
 
-      edit change = changes[each.hour - first]
-      change = Change(min(change + each.rain * holding.roof, max_volume))
+    level = levels[hours - 1]
+    pass_on(levels[..hours], handle)
+  }
+}
+
+// Writes the changes of the block that starts with this hour.
+fn fill_block(record: Record, holding: Holding, first: Size, edit changes: [Change]) {
+  spec all = holding.changes_from(record.period.start, record.showers, record.period.hours)
+
+  require changes.size == min(block_hours, record.period.hours - first)
+  claim changes == all[first..first + changes.size]
+
+  (start, block) = (record.period.start, record.block(first))
+  fill_rainless(holding, start, first, edit changes)
+  for at, each in block.showers {
+    invariant every hour in 0..changes.size {
+      changes[hour] == holding.net(start, first + hour, rain_in(block.showers[..at], first + hour))
     }
 
-    scan.find_levels(changes[..block.hours], level, capacity, edit levels[..block.hours])
-    proof follows_the_plain_levels(all, first, capacity, levels[..block.hours])
+    prove rain_in(block.showers[..at], each.hour) == 0
+    prove every hour: Int {
+      rain_in(block.showers[..at + 1], hour)
+        == if hour == each.hour { each.rain } else { rain_in(block.showers[..at], hour) }
+    }
 
-    level = levels[block.hours - 1]
-    pass_on(levels[..block.hours], handle)
+    edit change = changes[each.hour - first]
+    change = Change(min(change + each.rain * holding.roof, max_volume))
   }
 }
 
@@ -108,26 +121,26 @@ spec fn are_plain_levels(
 }
 
 proof fn follows_the_plain_levels(
-  changes: [Change],
+  all: [Change],
   first: Int,
   capacity: Volume,
+  start: Volume,
+  changes: [Change],
   levels: [Volume],
 ) {
-  require 0 <= first <= changes.size - levels.size
-  require every at, level in levels {
-    before = if at == 0 {
-      plain.final_level(changes[..first], capacity)
-    } else {
-      Int(levels[at - 1])
-    }
-
-    level == (before + changes[first + at]).clamp(0, capacity)
+  require 0 <= first <= all.size - levels.size, changes.size == levels.size
+  require start == plain.final_level(all[..first], capacity)
+  require changes == all[first..first + changes.size]
+  require every hour in 0..changes.size {
+    levels[hour]
+      == (changes[hour] + if hour == 0 { start } else { levels[hour - 1] }).clamp(0, capacity)
   }
 
-  claim are_plain_levels(changes, first, capacity, levels)
+  claim are_plain_levels(all, first, capacity, levels)
 
   if levels.size > 0 {
-    follows_the_plain_levels(changes, first, capacity, levels[..levels.size - 1])
+    last = levels.size - 1
+    follows_the_plain_levels(all, first, capacity, start, changes[..last], levels[..last])
   }
 }
 

@@ -45,7 +45,7 @@ pub const block_hours = 84 * 24
 // Returns the block that starts with this hour.
 pub fn Record.block(self, first: Size) -> Block {
   require first < @period.hours
-  claim result.hours == min(block_hours, @period.hours - first)
+  claim result.hours == min(block_hours, @period.hours - first) and are_in_order(result.showers)
   claim every hour in first..first + result.hours {
     rain_in(result.showers, hour) == rain_in(@showers, hour)
   }

@@ -90,7 +90,9 @@ pub fn Survey.finish(take self, hours: Hours) -> Shortages {
   Survey { draws, sweep, .. } = take self
   var swept = sweep
   spec (history, from) = (History { ..draws.history(), changes }, draws.ready_to)
+  spec before = draws.history()
   last = draws.finish(hours)
+  proof findings_stay(swept, before, history, from)
   swept.add(last, proof_only(history), proof_only(from))
   swept.finish(proof_only(history), proof_only(end_before(last, last.size, from)))
 }
