@@ -1,8 +1,11 @@
 // Accounts for all of one tank's water, month by month or year by year.
-import ./calendar { Hour, Years }
-import ./holding { Holding, use_in }
+part budget_rules, proofs/budget
+
+import ./calendar { Hour, Years, years_are_in_order }
+import ./holding { Holding, hour_use, use_in }
+import ./plain { is_dry, level_at }
 import ./rainfall { Record }
-import ./units { Hours, Volume }
+import ./units { Change, Hours, Volume, max_hours, neighbours_give_the_order, rain_in }
 
 // A budget counts all of the rain, and on this roof a year of the heaviest fits in an Int.
 const max_roof = 1_000_000
@@ -24,13 +27,48 @@ pub data Row {
 
 // Returns a row for each month or year that the record touches, for a tank that starts full.
 pub fn rows(record: Record, holding: Holding, capacity: Volume, interval: Interval) -> List<Row> {
+  spec tank = Tank { record, holding, capacity }
+
   require holding.roof <= max_roof
 
+  // The rows take in every hour once and in order, and each is for one month or year.
+  claim end_of(result) == record.period.hours
+  claim every at, row in result {
+    row.start == end_of(result[..at]) and tank.is_one_interval(row, interval, at)
+  }
+
+  claim every at, row in result {
+    row.balances(if at == 0 { capacity } else { result[at - 1].level })
+  }
+
+  claim every row in result { tank.has_row(row) and row.is_short_just_when_dry() }
+
+  // `size` is proved to give this count too.
+  claim result.sum(row => row.dry_hours) == plain.dry_hours(tank.changes(), capacity)
+
   period = record.period
+  proof years_are_in_order(Years.from(period.start.date), 0, 0)
   var found = List<Row>(), start: Hours = 0, level = capacity
   while start < period.hours {
+    invariant start == end_of(found) and start <= period.hours
+    invariant level == (found.last()?.level else capacity) and level == tank.level(start)
+    invariant interval is :month
+      or start == min(Years.from(period.start.date).start(found.size), period.hours)
+    invariant every at, row in found {
+      row.start == end_of(found[..at]) and tank.is_one_interval(row, interval, at)
+    }
+
+    invariant every at, row in found {
+      row.balances(if at == 0 { capacity } else { found[at - 1].level })
+    }
+
+    invariant every row in found { tank.has_row(row) and row.is_short_just_when_dry() }
+    invariant found.sum(row => row.dry_hours) == plain.dry_hours(tank.changes()[..start], capacity)
+
+    proof years_are_in_order(Years.from(period.start.date), found.size, found.size + 1)
     end = Hours(min(row_end(period.start, interval, found.size, start), period.hours))
     row = row_of(record, holding, capacity, start, end, level)
+    proof dry_hours_add_up(tank, start, end)
     found.push(row)
     (start, level) = (end, row.level)
   }
@@ -55,11 +93,24 @@ fn row_of(
   end: Hours,
   level: Volume,
 ) -> Row {
+  spec tank = Tank { record, holding, capacity }
+
+  proved require start <= end <= record.period.hours and level == tank.level(start)
+  claim result.start == start and result.end == end and tank.has_row(result)
+  claim result.balances(level) and result.is_short_just_when_dry()
+
   showers = record.showers[..]
+  proof neighbours_give_the_order(showers)
   var next = showers.partition_point(shower => shower.hour < start)
   var steady = holding.use_from(record.period.start, start)
   var row = Row { start, end: start, level }
   for hour in start..end {
+    invariant row.start == start and row.end == hour and tank.has_row(row)
+    invariant row.balances(level) and row.is_short_just_when_dry()
+    invariant hour <= steady.end and holding.is_steady(record.period.start, hour, steady)
+    invariant 0 <= next <= showers.size
+      and every at, shower in showers { (at < next) == (shower.hour < hour) }
+
     if hour == steady.end { steady = holding.use_from(record.period.start, hour) }
     var caught = 0
     if next < showers.size and showers[next].hour == hour {
@@ -67,7 +118,11 @@ fn row_of(
       next += 1
     }
 
-    row.add_hour(caught, use_in(steady.daily_use, hour), capacity)
+    needed = use_in(steady.daily_use, hour)
+    prove caught == tank.caught(hour) and needed == tank.needed(hour) and caught >= 0
+    spec before = row
+    row.add_hour(caught, needed, capacity)
+    proof one_more_hour(tank, before, row)
   }
 
   row
