@@ -96,33 +96,52 @@ pub inline fn used_before(daily_use: Litres, hour: Hours) -> Size {
 pub data RecordUse { total: Int, average_day: Litres }
 
 pub fn Holding.use_over(self, period: Period) -> RecordUse {
+  claim result.total == @use_until(period.start, period.hours)
+
   var total = 0, daily_sum = 0, from: Hours = 0
   while from < period.hours {
+    invariant from <= period.hours and total == @use_until(period.start, from)
+
     steady = @use_from(period.start, from)
     end = Hours(min(steady.end, period.hours))
     total += used_before(steady.daily_use, end) - used_before(steady.daily_use, from)
     daily_sum += steady.daily_use * (end - from)
+    proof steady_use_adds_up(self, period.start, steady, from, end)
     from = end
   }
 
   RecordUse { total, average_day: Litres(daily_sum / period.hours) }
 }
 
-pub proof fn a_day_uses_the_daily_amount(daily_use: Litres, day: u32) {
-  claim range_list(0, 24).sum(hour => use_in(daily_use, 24 * day + hour)) == 1000 * daily_use
+// A calendar day is within one month, and may begin at any hour of a record.
+pub proof fn a_day_uses_the_daily_amount(daily_use: Litres, first: Int) {
+  require first >= 0
+  claim range_list(first, first + 24).sum(hour => hour_use(daily_use, hour)) == 1000 * daily_use
 
-  use_so_far(daily_use, day, 24)
+  use_so_far(daily_use, first, first + 24)
 }
 
-proof fn use_so_far(daily_use: Litres, day: u32, hours: Size) {
-  require hours <= 24
-  claim range_list(0, hours).sum(hour => use_in(daily_use, 24 * day + hour))
-    == hours * 1000 * daily_use / 24
+proof fn use_so_far(daily_use: Litres, first: Int, end: Int) {
+  require 0 <= first <= end
+  decreases end
+  claim range_list(first, end).sum(hour => hour_use(daily_use, hour))
+    == total_use(daily_use, end) - total_use(daily_use, first)
 
-  if hours > 0 {
-    use_so_far(daily_use, day, hours - 1)
-    prove (24 * day + hours - 1) % 24 == hours - 1
-  }
+  if first < end { use_so_far(daily_use, first, end - 1) }
+}
+
+// The millilitres that the first hours of a record use, each by its own month's figure.
+pub spec fn Holding.use_until(self, start: Hour, hours: Int) -> Int {
+  range_list(0, hours).sum(hour => hour_use(@daily_use_at(start, hour), hour))
+}
+
+proof fn steady_use_adds_up(holding: Holding, start: Hour, steady: SteadyUse, from: Int, to: Int) {
+  require 0 <= from <= to <= steady.end, holding.is_steady(start, from, steady)
+  decreases to
+  claim holding.use_until(start, to) - holding.use_until(start, from)
+    == total_use(steady.daily_use, to) - total_use(steady.daily_use, from)
+
+  if from < to { steady_use_adds_up(holding, start, steady, from, to - 1) }
 }
 
 // Returns every hour's change, as the plain simulation takes them. It looks up each hour's month by
