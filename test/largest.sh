@@ -11,3 +11,9 @@ grep -q 'from 2001-01-01 to 9999-12-31' report
 "$PROGRAM" size dry.csv --roof 4294967295 --use 1000000 --tanks 0-1000000/1 --csv > sizes.csv
 test "$(wc -l < sizes.csv)" -eq 1000002
 test "$(tail -n 1 sizes.csv)" = 1000000,1,1,8736,8736,2001-01-02T00:00
+
+# The longest budget, on the largest roof, with a season that runs to the calendar's end.
+"$PROGRAM" weather --years 7999 |
+  "$PROGRAM" budget - --roof 1000000 --use 1 --season nov-feb=1000000 --tank 1000000 > budget.csv
+test "$(wc -l < budget.csv)" -eq $((12 * 7999 + 1))
+tail -n 1 budget.csv | grep -q '^9999-12-01T00:00,[0-9.]*,31000000.000,'
