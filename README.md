@@ -2,7 +2,7 @@
 
 How big a rainwater tank is big enough? Give `raintank` your roof area, your daily water use and
 some decades of hourly rainfall, and it tells you how often each size would have run dry, and for
-how long.
+how long. It can also vary your use by month, and say how much water you'd have to buy in, and when.
 
     stet build -o tmp/raintank
     tmp/raintank weather > tmp/rain.csv
@@ -48,6 +48,75 @@ To follow one tank's level, hour by hour, on a drier climate's weather:
     tmp/raintank weather --annual-rain 500 --wettest-month 7 --years 10 --seed 2 > tmp/dry.csv
     tmp/raintank levels tmp/dry.csv --roof 100 --use 150 --tank 20000 > tmp/levels.csv
 
+## Seasons
+
+You may well water most when it rains least. `--season` gives some months a daily use of their own,
+in `size`, `levels` and `budget`, and `--use` covers the rest. This is nearly as much water as
+above, but 20,000 L now runs dry in 39 years instead of 12:
+
+    tmp/raintank size tmp/rain.csv --roof 100 --use 100 --season jun-sep=250 \
+      --tanks 20000-70000/10000
+
+```text
+Rain  748 mm a year, from 2001-01-01 to 2050-12-31
+Roof  100 m², which catches 204 L on an average day
+Use   150 L on an average day, from a tank that starts full
+      Jan 100  Feb 100  Mar 100  Apr 100  May 100  Jun 250  L a day
+      Jul 250  Aug 250  Sep 250  Oct 100  Nov 100  Dec 100  L a day
+
+    Tank  Dry years  Spells    Longest        From  Dry hours
+20,000 L         39     199  38 d 19 h  2041-06-21     31,769  ################
+30,000 L          8      50  35 d 17 h  2041-06-24      9,274  #####
+40,000 L          3      20  34 d  2 h  2050-08-02      3,731  ##
+50,000 L          2      12  34 d  2 h  2050-08-02      2,168  ##
+60,000 L          1       3  30 d 14 h  2050-08-05        797  #
+70,000 L          0       0          -           -          0
+
+The smallest of these tanks that ran dry
+  in at most 1 year in 2   30,000 L  (at worst for 35 d 17 h on end)
+  in at most 1 year in 5   30,000 L  (at worst for 35 d 17 h on end)
+  in at most 1 year in 10  40,000 L  (at worst for 34 d  2 h on end)
+  in at most 1 year in 20  50,000 L  (at worst for 34 d  2 h on end)
+  never                    70,000 L
+```
+
+- Each part of `--season jun-sep=250,dec=0` is whole litres a day, from 0 to 1,000,000 with no comma
+  inside, for one month or a range. Giving `--season` twice is like joining the two with a comma.
+- Months are jan to dec, in upper or lower case. A range includes both ends, and may cross the new
+  year, as in `nov-feb`. A month that's covered twice is refused, even with the same figure.
+- An hour with no use is never dry, so it ends a spell. Otherwise a spell runs on through a change
+  of month.
+
+## The water to buy in
+
+`budget` follows one tank from full, and prints a row of CSV for each calendar month:
+
+    tmp/raintank budget tmp/rain.csv --roof 100 --use 100 --season jun-sep=250 --tank 20000 | head
+
+```text
+from,caught,needed,short,spilled,level,dry_hours
+2001-01-01T00:00,15720.000,3100.000,0.000,13061.667,19558.333,0
+2001-02-01T00:00,13240.000,2800.000,0.000,10223.333,19775.000,0
+2001-03-01T00:00,23970.000,3100.000,0.000,20649.167,19995.833,0
+2001-04-01T00:00,10940.000,3000.000,0.000,8721.667,19214.166,0
+2001-05-01T00:00,3560.000,3100.000,0.000,1049.166,18625.000,0
+2001-06-01T00:00,1600.000,7500.000,0.000,0.000,12725.000,0
+2001-07-01T00:00,1320.000,7750.000,0.000,0.000,6295.000,0
+2001-08-01T00:00,1660.000,7750.000,127.500,0.000,332.500,13
+2001-09-01T00:00,1990.000,7500.000,5179.583,0.000,2.083,499
+```
+
+- `from` is the row's first hour. A part of a month gets a row for the hours that it has.
+- `caught` is all the rain on the roof, even what the tank had no room for, and `needed` is the use,
+  met or not.
+- `short` is the use that wasn't met, which is **the water to buy in**. A dry hour is short by only
+  what the tank and that hour's rain couldn't cover. `dry_hours` counts those hours.
+- `spilled` is what overflowed after each hour's use was met, and `level` is the level after the
+  row's last hour. All five amounts are exact litres.
+- `--yearly` prints a row for each of the record's years instead. These begin on the anniversaries
+  of its first hour, as dry years do.
+- For `budget`, the roof can be at most 1,000,000 m².
+
 ## Rainfall files
 
 `weather` makes up 50 years of storms, with a wet and a dry season, and a drought of 3 to 18 months
@@ -72,25 +141,28 @@ such steps compose into one (src/step.stet). src/scan.stet runs a prefix scan ov
 vector's 16 lanes, which yields 16 levels at a time.
 
 - `levels` scans every hour.
-- `size` scans only the largest tank, with the hours between two showers as one step
-  (src/draws.stet). Which smaller tanks are dry follows from how far that one's level has fallen
-  since its peak, so one sweep measures them all (src/sweep.stet).
+- `size` scans only the largest tank, with the hours between two showers as one step, which seasons
+  cut at each month's end (src/draws.stet). Which smaller tanks are dry follows from how far that
+  one's level has fallen since its peak, so one sweep measures them all (src/sweep.stet).
+- `budget` needs what each clamp cuts off, so it takes the hours one at a time (src/budget.stet).
 - A file is read by comparing it, in vector code, with the text of a month that has no rain
   (src/month_page.stet). The parts of a large one are read on all cores (src/reading.stet).
 
 On a four-core Xeon, with 50 years of weather, `size` takes about 2 ms for 300 sizes and 5 ms for
-15,000. `levels` and `weather` take about 5 ms, plus the time to store their output. Each needs
-about 3 MB. bench/load.sh runs 428 such commands in about a second:
+15,000, and seasons add about a tenth. `levels` and `weather` take about 5 ms, plus the time to
+store their output, and `budget` a little longer. Each needs about 3 MB. bench/load.sh runs 428 such
+commands in about a second:
 
     PROGRAM=tmp/raintank bench/load.sh tmp/load
 
 ## What's proved, and what's tested
 
 The right answers are defined by a plain hour-by-hour simulation (src/plain.stet), by what each
-figure means (src/figures.stet) and by the rules for a file (src/file_rules.stet). The longer proofs
-are in src/proofs/, and `stet doc FILE --code` prints a file without its proof lines.
+figure means (src/figures.stet and src/budget_rules.stet) and by the rules for a file
+(src/file_rules.stet). The longer proofs are in src/proofs/, and `stet doc FILE --code` prints a
+file without its proof lines.
 
-Proved, for every input:
+Proved, for every input, and with any daily use for each month:
 - **Levels.** Given a record's showers, the vector scan gives the plain simulation's level for every
   hour, once and in order, from block to block. It stays between empty and full.
 - **Steps.** Two steps composed into one give the same level as the two in turn, and nothing in them
@@ -101,9 +173,15 @@ Proved, for every input:
   anniversaries, and a tank with no dry year has no dry hour.
 - **Bigger tanks.** In those figures, a bigger tank never has more dry hours, dry years or spells
   than a smaller one, and its longest spell is no longer.
-- **Water.** For both commands, each hour's change is its rain times the roof less its use, or
-  enough to fill any tank if that's less. A day's 24 hours use exactly the daily amount, and each is
-  within a millilitre of an even share.
+- **Water.** In all three commands, each hour's change is its rain times the roof less its use, or
+  enough to fill any tank if that's less. An hour uses what it would if its month's figure were the
+  whole record's. Any 24 hours in a row with one figure use exactly that amount, and each is within
+  a millilitre of an even share.
+- **Budgets.** Given a record's showers, the rows take in every hour once and in order, with a row
+  for each calendar month or each of the record's years. Every row balances to the millilitre. Its
+  amounts and dry hours add up the plain simulation's hours, and its level is the plain one, so it
+  agrees with `size` and `levels`. A row is short just when it has a dry hour, and never by more
+  than was needed.
 - **Advice.** Each goal that the record is long enough to judge gets the smallest of the tanks tried
   that meets it, whenever one does. "At most 1 year in N" is met just when N times the dry years is
   no more than the record's whole years. The number of rows that's chosen for the table takes in
@@ -124,17 +202,19 @@ Checked as the program runs:
 - The sweep's showers have to arrive in order, or the program stops.
 
 Only tested:
-- **The way in:** reading the options, refusing a thousands mark in `--tanks`, listing the sizes
-  that it names, and handing the parser a file's bytes and parts in order (src/reading.stet).
+- **The way in:** reading the options, working out each month's figure from `--season` and refusing
+  a bad one, refusing a thousands mark in `--tanks`, listing the sizes that it names, and handing
+  the parser a file's bytes and parts in order (src/reading.stet).
 - **The joins between the proved parts.** Each is proved for what it's given. It's only tested that
-  the scan and the sweep get your options and the parser's showers, first hour and length, and that
-  the advice gets the sweep's figures and the record's whole years.
+  the scan, the sweep and the budget get your options and the parser's showers, first hour and
+  length, and that the advice gets the sweep's figures and the record's whole years.
 - **The way out:** that every level, row and suggestion is printed, the text of the report, the CSV
   files and the error messages, and the report's overview and warnings.
 - Which amounts of rain are readable, and their values, if they aren't in such plain digits. That
   includes refusing 6e2. The file's rules share that function with the parser.
-- The made-up weather, and that `size` and `levels` can read it.
+- The made-up weather, and that the other commands can read it.
 
-The tests compare what `levels` and `size --csv` print with a separate model on generated weather,
-and every level and figure of 50 years, for five tanks, with a simulation in awk. Files are read
-good and damaged, in order and in parts.
+The tests compare what `levels`, `size --csv` and `budget` print with separate models on generated
+weather and seasons. They compare every level, figure and month of 50 years with a simulation in
+awk, for seven tanks, two of them with seasons. Files are read good and damaged, in order and in
+parts.

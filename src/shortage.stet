@@ -54,7 +54,7 @@ pub fn Survey.add(edit self, showers: [Shower]) {
   @showers = proof_only(@showers + showers)
   edit draws = @draws
   spec (before, from) = (draws.history(), draws.ready_to)
-  draws.add(showers)
+  draws.add(showers)  // allow(slow-guard): checking their order is one pass over the new showers.
   proof findings_stay(@sweep, before, draws.history(), from)
   @sweep.add(draws.whole_runs(), proof_only(draws.history()), proof_only(from))
 }
