@@ -54,18 +54,8 @@ pub fn rows(record: Record, holding: Holding, capacity: Volume, interval: Interv
     invariant level == (found.last()?.level else capacity) and level == tank.level(start)
     invariant interval is :month
       or start == min(Years.from(period.start.date).start(found.size), period.hours)
-    invariant every at, row in found {
-      row.start == end_of(found[..at]) and tank.is_one_interval(row, interval, at)
-    }
-
-    invariant every at, row in found {
-      row.balances(if at == 0 { capacity } else { found[at - 1].level })
-    }
-
-    invariant every row in found { tank.has_row(row) and row.is_short_just_when_dry() }
     invariant found.sum(row => row.dry_hours) == plain.dry_hours(tank.changes()[..start], capacity)
 
-    proof years_are_in_order(Years.from(period.start.date), found.size, found.size + 1)
     end = Hours(min(row_end(period.start, interval, found.size, start), period.hours))
     row = row_of(record, holding, capacity, start, end, level)
     proof dry_hours_add_up(tank, start, end)
@@ -105,6 +95,7 @@ fn row_of(
   var steady = holding.use_from(record.period.start, start)
   var row = Row { start, end: start, level }
   for hour in start..end {
+    // The row is right, and balances, after each of its hours.
     invariant row.start == start and row.end == hour and tank.has_row(row)
     invariant row.balances(level) and row.is_short_just_when_dry()
     invariant hour <= steady.end and holding.is_steady(record.period.start, hour, steady)

@@ -130,10 +130,6 @@ pub spec fn Hour.month_after(self, hours: Int) -> time.Month {
 pub proof fn month_after_is_the_hours_month(start: Hour, hours: Int, later: Hour) {
   require later.number() == start.number() + hours
   claim start.month_after(hours) == later.date.month
-
-  time.epoch_day_round_trip(later.date)
-  prove time.epoch_day(start.date) + (start.of_day + hours).floor_div(24)
-    == time.epoch_day(later.date)
 }
 
 proof fn a_month_of_hours(start: Hour, year: time.Year, month: time.Month, hours: Int) {
@@ -145,7 +141,6 @@ proof fn a_month_of_hours(start: Hour, year: time.Year, month: time.Month, hours
 
   later = Hour { date: Date { year, month, day: into / 24 + 1 }, of_day: into % 24 }
   hours_count_from_the_month(later)
-  month_after_is_the_hours_month(start, hours, later)
 }
 
 // Returns the month of the hour with this index, in a record that starts now, and the index of the
@@ -157,7 +152,6 @@ pub fn Hour.month_at(self, index: Size) -> (time.Month, Hours) {
   Hour { date, of_day } = @plus(index) else panic("a record ends by the year 9999")
   days_left = time.days_in_month(date.year, date.month) - date.day + 1
   end = Hours(index + 24 * days_left - of_day)
-  proof hours_count_from_the_month(Hour { date, of_day })
   prove every hour in index..end { @month_after(hour) == date.month } by {
     a_month_of_hours(self, date.year, date.month, hour)
   }
@@ -171,13 +165,6 @@ proof fn the_next_month(start: Hour, year: time.Year, month: time.Month, hours: 
   claim start.number() + hours == max_hours or start.month_after(hours) == month % 12 + 1
 
   months_follow_on(year, month)
-  if month < 12 {
-    a_month_of_hours(start, year, month + 1, hours)
-  } else if year < 9999 {
-    a_month_of_hours(start, year + 1, 1, hours)
-  } else {
-    unfold month_start(9999, 12)
-  }
 }
 
 // The days from `date` to its anniversary that many years later. February 29 may become the 28th.

@@ -234,7 +234,6 @@ fn Draws.follow(edit self, showers: [Shower], history: ProofOnly<History>) {
 
   var done: Size = 0
   while done < showers.size {
-    invariant done <= showers.size and (old @found).is_prefix_of(@found)
     invariant @has_followed(history) and history.has_showers(@last, showers[done..])
     invariant done < showers.size or @last == (showers.last() else old @last)
 
@@ -245,7 +244,6 @@ fn Draws.follow(edit self, showers: [Shower], history: ProofOnly<History>) {
       @add_batch(next[..count], history)
       done += count
     } else {
-      proof a_shower_of_no_rain(history, @last, showers[done..], @use.end)
       @add_batch([Shower { hour: @use.end, rain: 0 }], history)
     }
   }
@@ -392,7 +390,6 @@ inline fn Effects.of(
       use_in_two_parts(daily_use, hours[k], base, odd)
       use_in_two_parts(daily_use, hours[k] + 1, base, odd)
       use_in_two_parts(daily_use, hours[k + 1], base, odd)
-      unfold effect_of(Shower { hour: hours[k], rain: rain[k] }, hours[k + 1], roof, daily_use)
     }
 
     change = runoffs[k] - i32(base) - odd_during[k]

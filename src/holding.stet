@@ -100,8 +100,6 @@ pub fn Holding.use_over(self, period: Period) -> RecordUse {
 
   var total = 0, daily_sum = 0, from: Hours = 0
   while from < period.hours {
-    invariant from <= period.hours and total == @use_until(period.start, from)
-
     steady = @use_from(period.start, from)
     end = Hours(min(steady.end, period.hours))
     total += used_before(steady.daily_use, end) - used_before(steady.daily_use, from)

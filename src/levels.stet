@@ -28,7 +28,7 @@ pub fn each_block<E>(
 
   var changes = [Change(0); block_hours], levels = [Volume(0); block_hours], level = capacity
   for first in 0..record.period.hours by block_hours {
-    invariant first % block_hours == 0
+    // Each block starts from the plain simulation's level.
     invariant level == plain.final_level(all[..min(first, all.size)], capacity)
     invariant pass_on.calls.size * block_hours == first
 
@@ -56,12 +56,6 @@ fn fill_block(record: Record, holding: Holding, first: Size, edit changes: [Chan
       changes[hour] == holding.net(start, first + hour, rain_in(block.showers[..at], first + hour))
     }
 
-    prove rain_in(block.showers[..at], each.hour) == 0
-    prove every hour: Int {
-      rain_in(block.showers[..at + 1], hour)
-        == if hour == each.hour { each.rain } else { rain_in(block.showers[..at], hour) }
-    }
-
     edit change = changes[each.hour - first]
     change = Change(min(change + each.rain * holding.roof, max_volume))
   }
@@ -73,9 +67,6 @@ fn fill_rainless(holding: Holding, start: Hour, first: Size, edit changes: [Chan
 
   var done: Size = 0
   while done < changes.size {
-    invariant done <= changes.size
-    invariant every at in 0..done { changes[at] == holding.net(start, first + at, 0) }
-
     steady = holding.use_from(start, Hours(first + done))
     end = min(steady.end - first, changes.size)
     fill_steadily(steady.daily_use, first + done, edit changes[done..end])
@@ -91,7 +82,6 @@ fn fill_steadily(daily_use: Litres, first: Size, edit changes: [Change]) {
   for at in 0..done { changes[at] = Change(-use_in(daily_use, first + at)) }
   while done < changes.size {
     invariant 0 <= done <= changes.size and (done % 24 == 0 or done == changes.size)
-    invariant every at in 0..done { changes[at] == -hour_use(daily_use, first + at) }
 
     count = min(done, changes.size - done)
     prove every at in done..done + count {

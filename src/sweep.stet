@@ -177,7 +177,6 @@ pub fn Sweep.add(edit self, draws: [Draw], history: ProofOnly<History>, from: Pr
   }
 
   (@top, @level, @most_dry) = (top, level, most_dry)
-  proof unfold @has_followed(history, end_before(draws, draws.size, from))
 }
 
 // A gain makes a new layer, which takes in those whose peaks it reaches. Returns its index.

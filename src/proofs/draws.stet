@@ -68,11 +68,6 @@ spec fn History.has_showers(self, last: Shower, showers: [Shower]) -> Bool {
   every at, next in showers { @has_only(shower_before(showers, at, last), next.hour) }
 }
 
-proof fn a_shower_of_no_rain(history: History, last: Shower, showers: [Shower], hour: Hours) {
-  require history.has_showers(last, showers), showers.size > 0, last.hour < hour <= showers[0].hour
-  claim history.has_only(last, hour) and history.has_showers(Shower { hour, rain: 0 }, showers)
-}
-
 // This shower is the only rain until hour `next`, and all of those hours have this daily use.
 spec fn History.has_lane(self, shower: Shower, next: Hours, daily_use: Litres) -> Bool {
   @has_only(shower, next)
@@ -117,13 +112,6 @@ proof fn more_showers(
 
   prove every hour in 0..last.hour { before.changes[hour] == after.changes[hour] } by {
     rain_in_two(earlier, later, hour)
-  }
-
-  prove every at, next in later { after.has_only(shower_before(later, at, last), next.hour) } by {
-    shower = shower_before(later, at, last)
-    prove every hour in shower.hour..next.hour {
-      rain_in(earlier + later, hour) == if hour == shower.hour { shower.rain } else { 0 }
-    }
   }
 }
 

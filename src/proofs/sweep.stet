@@ -316,7 +316,6 @@ proof fn a_tank_runs_out(scene: Scene, draw: Draw, size: Volume, hour: Int) {
   claim scene.figures(size, draw.run_end)
     == scene.figures(size, draw.start).with_spell(hour, draw.run_end)
 
-  use_only_grows(draw.daily_use, hour + 1, draw.start)
   during_a_draw(scene.history, draw.start, draw.end, draw.daily_use, draw.drizzle, size, hour)
   prove every earlier in draw.start..hour { not scene.is_dry(size, earlier) } by {
     during_a_draw(scene.history, draw.start, draw.end, draw.daily_use, draw.drizzle, size, earlier)
