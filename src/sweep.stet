@@ -225,7 +225,10 @@ inline fn add_layer(
 }
 
 // The run that's under way: the hour after it, and how many tanks have been dry since which hour.
-type Run { end: Int, dry: Int, since: Int }
+type Run { end: RunHour, dry: Int, since: RunHour }
+
+// The difference of two can't overflow, which keeps a guard out of the hottest loop.
+type RunHour = Int where it >= 0
 
 // Follows the level down to `low`, from the layer at `top`. Returns the layer that it ends in.
 inline fn Run.fall(
@@ -295,7 +298,7 @@ inline fn Run.reach(
   edit self,
   edit tallies: [Tally],
   dry: Int,
-  hour: Int,
+  hour: RunHour,
   stretch: ProofOnly<Stretch>,
 ) {
   spec scene = stretch.scene
