@@ -4,13 +4,14 @@
 None.
 
 ## Rules that must always hold
-1. With any seasons, every level and figure is exactly what a plain hour-by-hour simulation gives,
-   so `size`, `levels` and `budget` agree about the same tank.
+1. With any seasons and runoff, every level and figure is exactly what a plain hour-by-hour
+   simulation gives, so `size`, `levels` and `budget` agree about the same tank.
 2. With the same weather and use, and both starting full, a bigger tank never spends more hours dry
    than a smaller one.
 3. Two steps composed into one do just what they would do in turn.
-4. No water is invented or lost to rounding: a day's hours use exactly its month's daily amount, and
-   a tank never holds less than nothing or more than its size.
+4. No water is invented or lost to rounding: a day's hours use exactly its month's daily amount, the
+   catch so far is never over its exact share of the rain or a whole millilitre under it, and a tank
+   never holds less than nothing or more than its size.
 5. The report counts every dry hour once, and a size that it suggests is the smallest of those tried
    that meets the goal.
 6. A rainfall file with a missing, repeated or unreadable hour is refused, and never guessed at.
@@ -18,12 +19,19 @@ None.
 8. Whatever `weather` prints can be read by `size`, `levels` and `budget`.
 9. Every row of a budget balances to the millilitre: the level before it, plus `caught` and `short`,
    equals `needed` plus `spilled` plus its own `level`.
+10. A roof and a runoff that come to whole square metres give just the levels, figures and budget of
+    that area at 100%.
 
 ## Other rules
 - A tank that ends an hour at exactly zero has met that hour's use in full, so it isn't dry yet.
 - A size needs no scan of its own, so long as its figures are the plain simulation's.
 - An hour's rain and use are netted before the level is clamped, so rain that would overflow a full
   tank still meets that hour's use.
+- With `--runoff`, an hour catches whole millilitres, and the fraction that's left over is carried
+  to the next rain, even in another month or after a spill. So the catch from the record's first
+  hour to any other is the exact share of that rain, rounded down once.
+- The report's average day and its warning take the exact share of the record's rain, and round only
+  afterwards.
 - Any hour whose use is met ends a spell, so one drought with showers in it counts as several.
 - An hour with no use is never dry, so it ends a spell. Otherwise a spell runs on through a change
   of month.
