@@ -43,6 +43,8 @@ test "every row balances, and agrees with the tank's levels and figures" (seed: 
   }
 
   expect found.sum(row => row.dry_hours) == shortage.measure(record, holding, [tank])[0].dry_hours
+  expect found.sum(row => row.caught)
+    == record.showers.sum(shower => Int(shower.rain)) * holding.roof * holding.runoff / 100
   expect found.sum(row => row.needed) == holding.use_over(record.period).total
 }
 

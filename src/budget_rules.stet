@@ -21,7 +21,7 @@ spec fn Tank.changes(self) -> [Change] {
 // The plain simulation's level as this hour begins.
 spec fn Tank.level(self, hour: Int) -> Int { level_at(@changes(), @capacity, hour) }
 
-spec fn Tank.caught(self, hour: Int) -> Int { rain_in(@record.showers, hour) * @holding.roof }
+spec fn Tank.caught(self, hour: Int) -> Int { @holding.caught_in(@record.showers, hour) }
 
 spec fn Tank.needed(self, hour: Int) -> Int {
   hour_use(@holding.daily_use_at(@record.period.start, hour), hour)

@@ -7,14 +7,12 @@ part proofs/draws
 
 import masks
 import ./calendar { Hour }
-import ./holding {
-  Holding, SquareMetres, SteadyUse, every_hour_uses_its_share, hour_use, total_use,
-}
+import ./holding { Holding, SteadyUse, every_hour_uses_its_share, hour_use, total_use }
 import ./plain { is_dry, level_at }
 import ./scan
 import ./units {
   Change, Hours, Litres, Rain, Shower, Volume, are_in_order, max_volume, neighbours_give_the_order,
-  rain_in, volume_of,
+  rain_before, rain_in, volume_of,
 }
 
 pub data Draw {
@@ -39,7 +37,13 @@ pub data Draw {
 pub spec fn Draw.used(self, hours: Int) -> Int { total_use(@daily_use, hours) }
 
 // A record's hours so far, as the plain simulation takes them, and the tank that's scanned.
-pub spec data History { holding: Holding, start: Hour, capacity: Volume, changes: List<Change> }
+pub spec data History {
+  holding: Holding,
+  start: Hour,
+  capacity: Volume,
+  showers: List<Shower>,
+  changes: List<Change>,
+}
 
 pub spec fn History.of(
   holding: Holding,
@@ -48,7 +52,13 @@ pub spec fn History.of(
   showers: [Shower],
   hours: Hours,
 ) -> History {
-  History { holding, start, capacity, changes: holding.changes_from(start, showers, hours) }
+  History {
+    holding,
+    start,
+    capacity,
+    showers,
+    changes: holding.changes_from(start, showers, hours),
+  }
 }
 
 pub spec fn History.leads_to(self, later: History) -> Bool {
@@ -124,6 +134,9 @@ pub type Draws {
   last: Shower = Shower { hour: 0, rain: 0 },
   level: Volume,
 
+  // All the rain before the last shower.
+  fallen: Size = 0,
+
   // The use from the last shower on, unless that's just where it ends.
   use: SteadyUse,
 
@@ -138,7 +151,8 @@ pub type Draws {
 
 // The tank starts full.
 pub fn Draws.new(holding: Holding, start: Hour, capacity: Volume) -> Draws {
-  claim result.is_sound() and result.history() == History { holding, start, capacity, changes: [] }
+  claim result.is_sound()
+    and result.history() == History { holding, start, capacity, showers: [], changes: [] }
   claim result.showers.is_empty() and result.ready_to == 0
 
   Draws { holding, start, capacity, level: capacity, use: holding.use_from(start, 0) }
@@ -261,7 +275,8 @@ simd fn Draws.add_batch(edit self, showers: [Shower], history: ProofOnly<History
   (hours[0], rain[0]) = (@last.hour, @last.rain)
   for k, shower in showers { (hours[k + 1], rain[k + 1]) = (shower.hour, shower.rain) }
   daily_use = @use.daily_use
-  effects = Effects.of(hours, rain, @holding.roof, daily_use)
+  caught = catches(@holding, rain, showers.size, edit @fallen)
+  effects = Effects.of(hours, caught, daily_use)
 
   var changes = [Change(0); 2 * batch_size], levels = [Volume(0); 2 * batch_size]
   for k in 0..batch_size {
@@ -331,31 +346,54 @@ spec fn Effects.get(self, k: Int) -> Effect {
   Effect { gain: @gains[k], loss: @losses[k], start: @starts[k], drizzle: @drizzles[k] }
 }
 
-// A shower's effect up to hour `next`, with the runoff and the use of the plain simulation.
-spec fn effect_of(shower: Shower, next: Int, roof: SquareMetres, daily_use: Litres) -> Effect {
+// Only a shower that catches nothing may share its hour with the next.
+spec fn is_lane(hour: Hours, next: Hours, caught: Int) -> Bool {
+  hour < next or (hour == next and caught == 0)
+}
+
+// A shower's effect from its hour up to hour `next`, with the use of the plain simulation.
+spec fn effect_of(hour: Hours, next: Int, caught: Int, daily_use: Litres) -> Effect {
   opaque
 
-  change = min(shower.rain * roof - hour_use(daily_use, shower.hour), max_volume)
-  start = shower.hour + Int(change >= 0)
-  drizzle = if change < 0 { shower.rain * roof } else { 0 }
+  change = min(caught - hour_use(daily_use, hour), max_volume)
+  start = hour + Int(change >= 0)
+  drizzle = if change < 0 { caught } else { 0 }
   loss = min(total_use(daily_use, next) - total_use(daily_use, start) - drizzle, max_volume)
   Effect { gain: max(change, 0), loss, start, drizzle }
 }
 
 // Less an hour's use, this is still over `max_volume`. Plus some, it still fits in a lane.
 const plenty = max_volume + max_volume / 2
+type Caught = i32 where 0 <= it <= plenty
+
+// Returns what the first `count` lanes catch, up to `plenty`, and adds their rain to `fallen`.
+inline fn catches(
+  holding: Holding,
+  rain: [Rain; batch_size + 1],
+  count: Size,
+  edit fallen: Size,
+) -> [Caught; batch_size] {
+  require count <= batch_size
+
+  var caught = [Caught(0); batch_size], in_batch = 0
+  for k in 0..count {
+    caught[k] = Caught(min(holding.catch_after(fallen + in_batch, rain[k]), plenty))
+    in_batch += rain[k]
+  }
+
+  fallen += in_batch
+  caught
+}
 
 // The lanes that a short batch leaves over have hours that go back to 0, and meaningless effects.
 inline fn Effects.of(
   hours: [Hours; batch_size + 1],
-  rain: [Rain; batch_size + 1],
-  roof: SquareMetres,
+  caught: [Caught; batch_size],
   daily_use: Litres,
 ) -> Effects {
   claim every k in 0..batch_size {
-    shower = Shower { hour: hours[k], rain: rain[k] }
-    if may_precede(shower, hours[k + 1]) {
-      result.get(k) == effect_of(shower, hours[k + 1], roof, daily_use)
+    if is_lane(hours[k], hours[k + 1], caught[k]) {
+      result.get(k) == effect_of(hours[k], hours[k + 1], caught[k], daily_use)
     }
   }
 
@@ -371,18 +409,16 @@ inline fn Effects.of(
     odd_after[k] = i32(next * odd / 24) - so_far
   }
 
-  var runoffs = [i32(0); batch_size], base_after = [i32(0); batch_size]
+  var base_after = [i32(0); batch_size]
   for k in 0..batch_size {
-    runoffs[k] = i32(min(Int(rain[k]) * roof, plenty))
     base_after[k] = i32((Int(hours[k + 1] - hours[k] - 1) * base).clamp(-plenty, plenty))
   }
 
   var effects = Effects {}
   for k in 0..batch_size {
     invariant every done in 0..k {
-      shower = Shower { hour: hours[done], rain: rain[done] }
-      if may_precede(shower, hours[done + 1]) {
-        effects.get(done) == effect_of(shower, hours[done + 1], roof, daily_use)
+      if is_lane(hours[done], hours[done + 1], caught[done]) {
+        effects.get(done) == effect_of(hours[done], hours[done + 1], caught[done], daily_use)
       }
     }
 
@@ -392,11 +428,11 @@ inline fn Effects.of(
       use_in_two_parts(daily_use, hours[k + 1], base, odd)
     }
 
-    change = runoffs[k] - i32(base) - odd_during[k]
+    change = caught[k] - i32(base) - odd_during[k]
     effects.gains[k] = change.clamp(0, max_volume)
     effects.losses[k] = (base_after[k] + odd_after[k] - min(change, 0)).clamp(0, max_volume)
     effects.starts[k] = hours[k] + i32(change >= 0)
-    effects.drizzles[k] = if change < 0 { runoffs[k] } else { 0 }
+    effects.drizzles[k] = if change < 0 { caught[k] } else { 0 }
   }
 
   effects

@@ -2,12 +2,41 @@
 import time { Month }
 import ./calendar { Hour, Period }
 import ./seasons { MonthlyUse, no_seasons }
-import ./units { Change, Hours, Litres, Rain, Shower, max_hours, max_volume, rain_in, volume_of }
+import ./units {
+  Change, Hours, Litres, Rain, Shower, max_hours, max_volume, rain_before, rain_in, volume_of,
+}
 
 pub type SquareMetres = Int where 0 <= it <= u32.max_value(), "has to be from 0 to 4,294,967,295"
 
-// `daily_use` is for the months that no season covers.
-pub data Holding { roof: SquareMetres, daily_use: Litres, seasons: MonthlyUse = no_seasons }
+// The percentage of a roof's rain that reaches the tank.
+pub type Runoff = Int where 1 <= it <= 100, "has to be a whole number from 1 to 100"
+
+pub data Holding {
+  roof: SquareMetres,
+  runoff: Runoff = 100,
+  daily_use: Litres,  // for the months that no season covers
+  seasons: MonthlyUse = no_seasons,
+}
+
+// The millilitres that reach the tank from a record's first micrometres of rain.
+pub spec fn Holding.total_catch(self, rain: Int) -> Int { rain * (@roof * @runoff) / 100 }
+
+pub spec fn Holding.hour_catch(self, fallen: Int, rain: Rain) -> Int {
+  @total_catch(fallen + rain) - @total_catch(fallen)
+}
+
+// Returns the millilitres that reach the tank from an hour's rain. `fallen` is all of the record's
+// earlier rain, whose share may have left a fraction of a millilitre to carry.
+pub inline fn Holding.catch_after(self, fallen: Size, rain: Rain) -> Int {
+  claim result == @hour_catch(fallen, rain)
+
+  if @runoff == 100 { return rain * @roof }  // This is only for speed.
+
+  // These are in hundredths of a millilitre.
+  per_micrometre = @roof * @runoff
+  carried = fallen % 100 * per_micrometre % 100
+  (carried + rain * per_micrometre) / 100
+}
 
 pub fn Holding.has_seasons(self) -> Bool { @seasons.any(own => own is not none) }
 
@@ -43,13 +72,18 @@ pub spec fn hour_use(daily_use: Litres, hour: Int) -> Int {
   total_use(daily_use, hour + 1) - total_use(daily_use, hour)
 }
 
-// What an hour with this much rain adds to the tank. A gain stops at `max_volume`.
-pub spec fn Holding.net(self, start: Hour, hour: Int, rain: Rain) -> Change {
-  require hour >= 0
+// What an hour that catches this much adds to the tank. A gain stops at `max_volume`.
+pub spec fn Holding.net(self, start: Hour, hour: Int, caught: Int) -> Change {
+  require hour >= 0, caught >= 0
 
   proof every_hour_uses_its_share(@daily_use_at(start, hour), hour)
 
-  Change(min(rain * @roof - hour_use(@daily_use_at(start, hour), hour), max_volume))
+  Change(min(caught - hour_use(@daily_use_at(start, hour), hour), max_volume))
+}
+
+// What this hour catches, in a record that has these showers.
+pub spec fn Holding.caught_in(self, showers: [Shower], hour: Int) -> Int {
+  @hour_catch(rain_before(showers, hour), rain_in(showers, hour))
 }
 
 // The changes in the first hours of a record that has this start and these showers.
@@ -58,9 +92,9 @@ pub spec fn Holding.changes_from(self, start: Hour, showers: [Shower], hours: In
 
   require hours >= 0
   claim result.size == hours
-  claim every hour in 0..hours { result[hour] == @net(start, hour, rain_in(showers, hour)) }
+  claim every hour in 0..hours { result[hour] == @net(start, hour, @caught_in(showers, hour)) }
 
-  range_list(0, hours).map(hour => @net(start, hour, rain_in(showers, hour)))
+  range_list(0, hours).map(hour => @net(start, hour, @caught_in(showers, hour)))
 }
 
 pub proof fn use_only_grows(daily_use: Litres, earlier: Int, later: Int) {
@@ -143,19 +177,29 @@ proof fn steady_use_adds_up(holding: Holding, start: Hour, steady: SteadyUse, fr
 }
 
 // Returns every hour's change, as the plain simulation takes them. It looks up each hour's month by
-// itself, so that it's a check on the code that takes a month at a time.
+// itself, and takes the share of all the rain so far, so that it's a check on the faster code.
 pub fn Holding.changes(self, start: Hour, rain: [Rain]) -> List<Change> {
   claim result.size == rain.size
-  claim every hour in 0..rain.size { result[hour] == @net(start, hour, rain[hour]) }
+  claim every hour in 0..rain.size {
+    result[hour] == @net(start, hour, @hour_catch(rain[..hour].sum(), rain[hour]))
+  }
 
-  List.filled_by(rain.size, hour => @change_in(start, hour, rain[hour]))
+  var found = List<Change>(), fallen = i128(0), caught = i128(0)
+  for hour, amount in rain {
+    fallen += amount
+    share = fallen * (@roof * @runoff) / 100
+    found.push(@change_in(start, hour, Size(share - caught)))
+    caught = share
+  }
+
+  found
 }
 
-// Returns an hour's runoff less its use. A gain stops at `max_volume`, which fills any tank.
-fn Holding.change_in(self, start: Hour, hour: Size, rain: Rain) -> Change {
-  claim result == min(rain * @roof - use_in(@daily_use_at(start, hour), hour), max_volume)
-  claim result == @net(start, hour, rain)
+// Returns an hour's catch less its use. A gain stops at `max_volume`, which fills any tank.
+fn Holding.change_in(self, start: Hour, hour: Size, caught: Size) -> Change {
+  claim result == min(caught - use_in(@daily_use_at(start, hour), hour), max_volume)
+  claim result == @net(start, hour, caught)
 
   month = (start.plus(hour) else panic("a record ends by the year 9999")).date.month
-  Change(min(rain * @roof - use_in(@daily_use_in(month), hour), max_volume))
+  Change(min(caught - use_in(@daily_use_in(month), hour), max_volume))
 }

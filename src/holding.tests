@@ -8,6 +8,18 @@ test "a millimetre of rain on a square metre is a litre" {
     == [-10_000, 40_000, 2700]
 }
 
+test "a fraction of a millilitre is carried to the next rain" {
+  expect Holding { roof: 1, runoff: 75, daily_use: 0 }.changes(start, [1, 0, 1, 1, 0, 1, 1])
+    == [0, 0, 1, 1, 0, 1, 0]
+}
+
+test "the catch is exact after the most rain that a record can have" {
+  holding = Holding { roof: u32.max_value(), runoff: each(1, 99, 100), daily_use: 0 }
+  (fallen, rate) = ((max_hours - 1) * max_rain - each(0..20), i128(holding.roof * holding.runoff))
+  expect holding.catch_after(fallen, max_rain - 1)
+    == (fallen + max_rain - 1) * rate / 100 - fallen * rate / 100
+}
+
 test "any 24 hours in a row use exactly the daily amount" (daily_use: Litres, first: u8) {
   changes = Holding { roof: 0, daily_use }.changes(start, List.filled(Int(first) + 24, Rain(0)))
   expect changes.last_items(24).sum(change => Int(change)) == -1000 * daily_use

@@ -36,6 +36,7 @@ pub fn any_record(hours: Size, edit rng: Rng) -> Record {
 pub fn any_holding(edit rng: Rng) -> Holding {
   var holding = Holding {
     roof: [0, 1, 10, 50, 100, rng.below(1000), u32.max_value()][rng.below(7)],
+    runoff: [100, 100, 1, 50, 99, rng.between(1, 100)][rng.below(6)],
     daily_use: any_use(edit rng),
   }
 

@@ -162,6 +162,7 @@ test "made-up weather gives the plain simulation's shortages" {
     Holding { roof: 100, daily_use: 151 },
     Holding { roof: 50, daily_use: 1000 },
     Holding { roof: 100, daily_use: 151, seasons },
+    Holding { roof: 101, runoff: 83, daily_use: 151, seasons },
   )
   tanks: List<Litres> = [0, 10, 500, 510, 7500, 30_000]
   expect measure(record, holding, tanks, each(List<Size>(), [0, 1, 700, 0, 64])) == plain_measure(

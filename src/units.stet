@@ -1,5 +1,5 @@
 // Water is counted in whole millilitres. A micrometre of rain on a square metre is exactly one, so
-// nothing is ever rounded.
+// only a share of the rain can leave a fraction, which is carried to the next shower.
 
 pub const millilitres_per_litre = 1000
 
@@ -56,6 +56,13 @@ pub spec fn rain_in(showers: [Shower], hour: Int) -> Rain {
 
   last = showers.last() else return 0
   if last.hour == hour { last.rain } else { rain_in(showers[..showers.size - 1], hour) }
+}
+
+// All the rain before this hour of a record that has these showers.
+pub spec fn rain_before(showers: [Shower], hour: Int) -> Int {
+  claim result >= 0
+
+  if hour <= 0 { 0 } else { rain_before(showers, hour - 1) + rain_in(showers, hour - 1) }
 }
 
 // An unbroken run of dry hours, numbered from the record's first. `end` is the hour after it.

@@ -52,6 +52,10 @@ spec fn History.has_all_draws(self, draws: [Draw], from: Hours, to: Int) -> Bool
   @has_draws(draws, from) and @never_falls(end_before(draws, draws.size, from), to)
 }
 
+spec fn History.caught(self, shower: Shower) -> Int {
+  @holding.hour_catch(rain_before(@showers, shower.hour), shower.rain)
+}
+
 // This shower is the only rain until hour `next`.
 spec fn History.has_only(self, shower: Shower, next: Hours) -> Bool {
   opaque
@@ -59,7 +63,8 @@ spec fn History.has_only(self, shower: Shower, next: Hours) -> Bool {
   claim if result { may_precede(shower, next) and next <= @changes.size }
 
   may_precede(shower, next) and next <= @changes.size and every hour in shower.hour..next {
-    @changes[hour] == @holding.net(@start, hour, if hour == shower.hour { shower.rain } else { 0 })
+    @changes[hour]
+      == @holding.net(@start, hour, if hour == shower.hour { @caught(shower) } else { 0 })
   }
 }
 
@@ -162,7 +167,7 @@ proof fn nothing_changes(history: History, start: Int, end: Int) {
 proof fn one_shower(history: History, shower: Shower, next: Hours, daily_use: Litres) {
   require history.has_lane(shower, next, daily_use)
 
-  spec effect = effect_of(shower, next, history.holding.roof, daily_use)
+  spec effect = effect_of(shower.hour, next, history.caught(shower), daily_use)
   spec start = min(effect.start, next)
   claim history.never_falls(shower.hour, start)
   claim if effect.loss > 0 {
@@ -201,7 +206,7 @@ spec fn History.has_lanes(
   0 <= count <= batch_size and hours[0] <= @changes.size and every k in 0..count {
     shower = Shower { hour: hours[k], rain: rain[k] }
     @has_lane(shower, hours[k + 1], daily_use)
-      and effects.get(k) == effect_of(shower, hours[k + 1], @holding.roof, daily_use)
+      and effects.get(k) == effect_of(hours[k], hours[k + 1], @caught(shower), daily_use)
   }
 }
 
