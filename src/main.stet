@@ -4,7 +4,7 @@ import io
 import system
 import ./budget
 import ./csv_output
-import ./holding { Holding, SquareMetres }
+import ./holding { Holding, Runoff, SquareMetres }
 import ./rainfall { Record }
 import ./reading
 import ./report
@@ -29,6 +29,7 @@ Command is cli.Cli
 
 data SizeOptions {
   roof: SquareMetres,                    // the area that drains to the tank, in square metres
+  runoff: Runoff = 100,                  // the share of its rain that reaches the tank, 1 to 100
   use: Litres,                           // the water that's used each day
   season: SeasonLists,                   // the daily use in some months, as in jun-sep=250,dec=0
   tanks: TankSizes = TankSizes.usual(),  // sizes in litres, or FIRST-LAST/STEP, with commas between
@@ -37,35 +38,40 @@ data SizeOptions {
 
 SizeOptions is cli.Cli {
   roof as "--roof M2",
+  runoff as "--runoff PERCENT",
   use as "--use LITRES",
   season as "--season MONTHS=LITRES",
   tanks as "--tanks SIZES"
 }
 
 data LevelsOptions {
-  roof: SquareMetres,   // the area that drains to the tank, in square metres
-  use: Litres,          // the water that's used each day
-  season: SeasonLists,  // the daily use in some months, as in jun-sep=250,dec=0
-  tank: Litres,         // the tank's size
+  roof: SquareMetres,    // the area that drains to the tank, in square metres
+  runoff: Runoff = 100,  // the share of its rain that reaches the tank, 1 to 100
+  use: Litres,           // the water that's used each day
+  season: SeasonLists,   // the daily use in some months, as in jun-sep=250,dec=0
+  tank: Litres,          // the tank's size
 }
 
 LevelsOptions is cli.Cli {
   roof as "--roof M2",
+  runoff as "--runoff PERCENT",
   use as "--use LITRES",
   season as "--season MONTHS=LITRES",
   tank as "--tank LITRES"
 }
 
 data BudgetOptions {
-  roof: budget.Roof,    // the area that drains to the tank, in square metres
-  use: Litres,          // the water that's used each day
-  season: SeasonLists,  // the daily use in some months, as in jun-sep=250,dec=0
-  tank: Litres,         // the tank's size
-  yearly: Bool,         // print a row for each of the record's years, in place of each month
+  roof: budget.Roof,     // the area that drains to the tank, in square metres
+  runoff: Runoff = 100,  // the share of its rain that reaches the tank, 1 to 100
+  use: Litres,           // the water that's used each day
+  season: SeasonLists,   // the daily use in some months, as in jun-sep=250,dec=0
+  tank: Litres,          // the tank's size
+  yearly: Bool,          // print a row for each of the record's years, in place of each month
 }
 
 BudgetOptions is cli.Cli {
   roof as "--roof M2",
+  runoff as "--runoff PERCENT",
   use as "--use LITRES",
   season as "--season MONTHS=LITRES",
   tank as "--tank LITRES"
@@ -80,12 +86,17 @@ data WeatherOptions {
 
 WeatherOptions is cli.Cli { annual_rain as "--annual-rain MM" }
 
-fn holding_of(roof: SquareMetres, daily_use: Litres, season: SeasonLists) -> Holding {
-  Holding { roof, daily_use, seasons: seasons.by_month(season) }
+fn holding_of(
+  roof: SquareMetres,
+  runoff: Runoff,
+  daily_use: Litres,
+  season: SeasonLists,
+) -> Holding {
+  Holding { roof, runoff, daily_use, seasons: seasons.by_month(season) }
 }
 
 fn print_sizes(path: Path?, options: SizeOptions) {
-  holding = holding_of(options.roof, options.use, options.season)
+  holding = holding_of(options.roof, options.runoff, options.use, options.season)
   (survey, record) = reading.read<Survey?>(path, none, (edit begun, start, showers) => {
     if begun is none {
       begun = Survey.new(holding, start, :from(start.date), options.tanks.list())
@@ -111,13 +122,13 @@ fn read_record(path: Path?) -> Record {
 }
 
 fn print_levels(path: Path?, options: LevelsOptions) {
-  holding = holding_of(options.roof, options.use, options.season)
+  holding = holding_of(options.roof, options.runoff, options.use, options.season)
   record = read_record(path)
   io.with_stdout(add => csv_output.write_levels(record, holding, volume_of(options.tank), add))
 }
 
 fn print_budget(path: Path?, options: BudgetOptions) {
-  holding = holding_of(options.roof, options.use, options.season)
+  holding = holding_of(options.roof, options.runoff, options.use, options.season)
   record = read_record(path)
   interval: budget.Interval = if options.yearly { :year } else { :month }
   rows = budget.rows(record, holding, volume_of(options.tank), interval)

@@ -27,9 +27,14 @@ pub fn text(record: Totals, holding: Holding, shortages: [Shortage]) -> Text {
   sections.filter(section => not section.is_empty()).join("\n")
 }
 
+// Returns all that the roof catches, exactly, in hundredths of a millilitre.
+fn catch_in_hundredths(record: Totals, holding: Holding) -> i128 {
+  i128(record.rain) * holding.roof * holding.runoff
+}
+
 // Returns the millilitres that the roof catches in an average day, rounded down.
-fn daily_runoff(record: Totals, holding: Holding) -> Int {
-  Int(24 * i128(record.rain) * holding.roof / record.period.hours)
+fn daily_catch(record: Totals, holding: Holding) -> Int {
+  Int(24 * catch_in_hundredths(record, holding) / (100 * record.period.hours))
 }
 
 fn overview(record: Totals, holding: Holding, whole_years: Size) -> Text {
@@ -41,9 +46,10 @@ fn overview(record: Totals, holding: Holding, whole_years: Size) -> Text {
     "{Int(i128(record.rain) * hours_per_year / hours / 1000).with_commas()} mm a year"
   }
 
-  runoff = (daily_runoff(record, holding) / millilitres_per_litre).with_commas()
+  share: Text = if holding.runoff < 100 { " at {holding.runoff}% runoff" } else { "" }
+  caught = (daily_catch(record, holding) / millilitres_per_litre).with_commas()
   "Rain  {amount}, from {record.period.start.date} to {record.period.hour(hours - 1).date}\n"
-    + "Roof  {holding.roof.with_commas()} m², which catches {runoff} L on an average day\n"
+    + "Roof  {holding.roof.with_commas()} m²{share}, which catches {caught} L on an average day\n"
     + use_lines(record.period, holding)
 }
 
@@ -198,10 +204,10 @@ fn suggestion(pick: advice.Pick) -> Suggestion {
 
 fn uses_more_than_it_catches(record: Totals, holding: Holding) -> Bool {
   if not holding.has_seasons() {
-    return daily_runoff(record, holding) < volume_of(holding.daily_use)
+    return daily_catch(record, holding) < volume_of(holding.daily_use)
   }
 
-  i128(record.rain) * holding.roof < holding.use_over(record.period).total
+  catch_in_hundredths(record, holding) / 100 < holding.use_over(record.period).total
 }
 
 fn cautions(record: Totals, holding: Holding, whole_years: Size) -> Text {

@@ -69,6 +69,24 @@ test "with seasons, the caution compares the whole record's use and catch" {
   expect cautions(Totals { period, rain: 7_463_999 }, holding, 20).contains("you use more")
 }
 
+test "the caution goes by the share that reaches the tank, with or without seasons" {
+  // At 75%, 3 m² need 106.666… mm of rain to catch the day's 240 L.
+  var holding = Holding { roof: 3, runoff: 75, daily_use: 240 }
+  if each(false, true) { holding.seasons[0] = 240 }
+  period = steady_rain(24, 0).period
+  expect cautions(Totals { period, rain: 106_667 }, holding, 20) == ""
+  expect cautions(Totals { period, rain: 106_666 }, holding, 20).contains("you use more")
+}
+
+test "the share of the most rain on the largest roof fits the report" {
+  var holding = Holding { roof: u32.max_value(), runoff: 99, daily_use: max_litres }
+  holding.seasons[0] = max_litres
+  printed = text(steady_rain(7999 * 8760, max_rain), holding, [dry_in(1, 0)])
+  expect printed.lines()[1]
+    == "Roof  4,294,967,295 m² at 99% runoff, which catches 51,024,211,464,600 L on an average day"
+  expect not printed.contains("Careful")
+}
+
 test "with seasons, the overview has each month's use, and the average day's" {
   seasons: MonthlyUse = [none, none, none, none, none, 1250, 250, 250, 250, none, none, 0]
   expect overview(steady_rain(8760, 0), Holding { roof: 1, daily_use: 100, seasons }, 1) == """
