@@ -385,6 +385,24 @@ test "the budget for any weather matches a model" (seed: Int) with scenarios {
   })
 }
 
+test "a share that's whole square metres prints what that roof does" (seed: Int) with scenarios {
+  var rng = random.new(seed), file = List<u8>()
+  (record, drawn) = (any_record(rng.between(1, 200), edit rng), any_holding(edit rng))
+  record.write(piece => file.extend(piece))
+  runoff = rng.between(1, 99)
+  roof = rng.below(20) * 100 / runoff.gcd(100)
+  (lossy, smaller) = (
+    options_for(Holding { ..drawn, roof, runoff }),
+    options_for(Holding { ..drawn, roof: roof * runoff / 100, runoff: 100 }),
+  )
+  with_tool(() => {
+    for command in ["size - --csv --tanks 0-300/7", "levels - --tank 300", "budget - --tank 300"] {
+      stdout = run_command("{command} {smaller}", input: file.utf8_lossy()).stdout
+      expect run_command("{command} {lossy}", input: file.utf8_lossy()) == CommandResult { stdout }
+    }
+  })
+}
+
 // Turns a line of `size --csv` into the words of its row in the report, without commas or a bar.
 fn row_words(csv_line: Str) -> Text {
   [tank, years, spells, hours, longest_text, from] =
