@@ -375,13 +375,24 @@ inline fn catches(
 ) -> [Caught; batch_size] {
   require count <= batch_size
 
-  var caught = [Caught(0); batch_size], in_batch = 0
-  for k in 0..count {
-    caught[k] = Caught(min(holding.catch_after(fallen + in_batch, rain[k]), plenty))
-    in_batch += rain[k]
+  var caught = [Caught(0); batch_size]
+  if holding.runoff == 100 {
+    // With no fractions to carry from lane to lane, this can be vector code.
+    var in_batch = i32(0)
+    for k in 0..batch_size {
+      caught[k] = Caught(min(Int(rain[k]) * holding.roof, plenty))
+      in_batch += if k < count { rain[k] } else { 0 }
+    }
+
+    fallen += in_batch
+    return caught
   }
 
-  fallen += in_batch
+  for k in 0..count {
+    caught[k] = Caught(min(holding.catch_after(fallen, rain[k]), plenty))
+    fallen += rain[k]
+  }
+
   caught
 }
 
