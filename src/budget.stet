@@ -2,7 +2,7 @@
 part budget_rules, proofs/budget
 
 import ./calendar { Hour, Years, years_are_in_order }
-import ./holding { Holding, hour_use, use_in }
+import ./holding { Carry, Holding, hour_use, use_in }
 import ./plain { is_dry, level_at }
 import ./rainfall { Record }
 import ./units { Change, Hours, Volume, max_hours, neighbours_give_the_order }
@@ -48,7 +48,7 @@ pub fn rows(record: Record, holding: Holding, capacity: Volume, interval: Interv
 
   period = record.period
   proof years_are_in_order(Years.from(period.start.date), 0, 0)
-  var found = List<Row>(), start: Hours = 0, level = capacity, fallen: Size = 0
+  var found = List<Row>(), start: Hours = 0, level = capacity, carry: Carry = 0
   while start < period.hours {
     invariant start == end_of(found) and start <= period.hours
     invariant level == (found.last()?.level else capacity) and level == tank.level(start)
@@ -57,7 +57,7 @@ pub fn rows(record: Record, holding: Holding, capacity: Volume, interval: Interv
     invariant found.sum(row => row.dry_hours) == plain.dry_hours(tank.changes()[..start], capacity)
 
     end = Hours(min(row_end(period.start, interval, found.size, start), period.hours))
-    row = row_of(record, holding, capacity, start, end, level, edit fallen)
+    row = row_of(record, holding, capacity, start, end, level, edit carry)
     proof dry_hours_add_up(tank, start, end)
     found.push(row)
     (start, level) = (end, row.level)
@@ -74,7 +74,7 @@ fn row_end(first_hour: Hour, interval: Interval, index: Size, start: Hours) -> S
   }
 }
 
-// The tank holds `level` as hour `start` begins. The row's rain is added to `fallen`.
+// The tank holds `level` as hour `start` begins.
 fn row_of(
   record: Record,
   holding: Holding,
@@ -82,7 +82,7 @@ fn row_of(
   start: Hours,
   end: Hours,
   level: Volume,
-  edit fallen: Size,
+  edit carry: Carry,
 ) -> Row {
   spec tank = Tank { record, holding, capacity }
 
@@ -106,8 +106,7 @@ fn row_of(
     if hour == steady.end { steady = holding.use_from(record.period.start, hour) }
     var caught = 0
     if next < showers.size and showers[next].hour == hour {
-      caught = holding.catch_after(fallen, showers[next].rain)
-      fallen += showers[next].rain
+      caught = holding.collect(showers[next].rain, edit carry)
       next += 1
     }
 

@@ -7,7 +7,7 @@ part proofs/draws
 
 import masks
 import ./calendar { Hour }
-import ./holding { Holding, SteadyUse, every_hour_uses_its_share, hour_use, total_use }
+import ./holding { Carry, Holding, SteadyUse, every_hour_uses_its_share, hour_use, total_use }
 import ./plain { is_dry, level_at }
 import ./scan
 import ./units {
@@ -129,13 +129,11 @@ pub type Draws {
   start: Hour,
   capacity: Volume,
 
-  // The last shower, whose draw isn't over, and the level before it. The record is taken to begin
-  // with a shower of no rain, which any real one in that hour cuts down to nothing.
+  // The last shower, whose draw isn't over, and the level and carry before it. The record is taken
+  // to begin with a shower of no rain, which any real one in that hour cuts down to nothing.
   last: Shower = Shower { hour: 0, rain: 0 },
   level: Volume,
-
-  // All the rain before the last shower.
-  fallen: Size = 0,
+  carry: Carry = 0,
 
   // The use from the last shower on, unless that's just where it ends.
   use: SteadyUse,
@@ -275,7 +273,7 @@ simd fn Draws.add_batch(edit self, showers: [Shower], history: ProofOnly<History
   (hours[0], rain[0]) = (@last.hour, @last.rain)
   for k, shower in showers { (hours[k + 1], rain[k + 1]) = (shower.hour, shower.rain) }
   daily_use = @use.daily_use
-  caught = catches(@holding, rain, showers.size, edit @fallen)
+  caught = catches(@holding, rain, showers.size, edit @carry)
   effects = Effects.of(hours, caught, daily_use)
 
   var changes = [Change(0); 2 * batch_size], levels = [Volume(0); 2 * batch_size]
@@ -366,31 +364,23 @@ spec fn effect_of(hour: Hours, next: Int, caught: Int, daily_use: Litres) -> Eff
 const plenty = max_volume + max_volume / 2
 type Caught = i32 where 0 <= it <= plenty
 
-// Returns what the first `count` lanes catch, up to `plenty`, and adds their rain to `fallen`.
+// Returns what the first `count` lanes catch, up to `plenty`.
 inline fn catches(
   holding: Holding,
   rain: [Rain; batch_size + 1],
   count: Size,
-  edit fallen: Size,
+  edit carry: Carry,
 ) -> [Caught; batch_size] {
   require count <= batch_size
 
   var caught = [Caught(0); batch_size]
   if holding.runoff == 100 {
     // With no fractions to carry from lane to lane, this can be vector code.
-    var in_batch = i32(0)
-    for k in 0..batch_size {
-      caught[k] = Caught(min(Int(rain[k]) * holding.roof, plenty))
-      in_batch += if k < count { rain[k] } else { 0 }
+    for k in 0..batch_size { caught[k] = Caught(min(Int(rain[k]) * holding.roof, plenty)) }
+  } else {
+    for k in 0..count {
+      caught[k] = Caught(min(holding.collect(rain[k], edit carry), plenty))
     }
-
-    fallen += in_batch
-    return caught
-  }
-
-  for k in 0..count {
-    caught[k] = Caught(min(holding.catch_after(fallen, rain[k]), plenty))
-    fallen += rain[k]
   }
 
   caught

@@ -25,17 +25,17 @@ pub spec fn Holding.hour_catch(self, fallen: Int, rain: Rain) -> Int {
   @total_catch(fallen + rain) - @total_catch(fallen)
 }
 
-// Returns the millilitres that reach the tank from an hour's rain. `fallen` is all of the record's
-// earlier rain, whose share may have left a fraction of a millilitre to carry.
-pub inline fn Holding.catch_after(self, fallen: Size, rain: Rain) -> Int {
-  claim result == @hour_catch(fallen, rain)
+// The hundredths of a millilitre that a record's catch so far has left over for its next rain.
+pub type Carry = Int where 0 <= it < 100
+
+// Returns the whole millilitres that reach the tank from the record's next rain.
+pub inline fn Holding.collect(self, rain: Rain, edit carry: Carry) -> Size {
+  claim 100 * result + carry == old carry + rain * @roof * @runoff
 
   if @runoff == 100 { return rain * @roof }  // This is only for speed.
-
-  // These are in hundredths of a millilitre.
-  per_micrometre = @roof * @runoff
-  carried = fallen % 100 * per_micrometre % 100
-  (carried + rain * per_micrometre) / 100
+  hundredths = carry + rain * @roof * @runoff
+  carry = hundredths % 100
+  hundredths / 100
 }
 
 pub fn Holding.has_seasons(self) -> Bool { @seasons.any(own => own is not none) }

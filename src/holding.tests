@@ -16,7 +16,8 @@ test "a fraction of a millilitre is carried to the next rain" {
 test "the catch is exact after the most rain that a record can have" {
   holding = Holding { roof: u32.max_value(), runoff: each(1, 99, 100), daily_use: 0 }
   (fallen, rate) = ((max_hours - 1) * max_rain - each(0..20), i128(holding.roof * holding.runoff))
-  expect holding.catch_after(fallen, max_rain - 1)
+  var carry: Carry = Carry(fallen * rate % 100)
+  expect holding.collect(max_rain - 1, edit carry)
     == (fallen + max_rain - 1) * rate / 100 - fallen * rate / 100
 }
 

@@ -1,6 +1,6 @@
 // Follows one tank's level through a record, a block of hours at a time.
 import ./calendar { Hour }
-import ./holding { Holding, hour_use, use_in }
+import ./holding { Carry, Holding, hour_use, use_in }
 import ./plain
 import ./rainfall { Record, block_hours }
 import ./scan
@@ -27,14 +27,14 @@ pub fn each_block<E>(
   }
 
   var changes = [Change(0); block_hours], levels = [Volume(0); block_hours], level = capacity
-  var fallen: Size = 0
+  var carry: Carry = 0
   for first in 0..record.period.hours by block_hours {
     // Each block starts from the plain simulation's level.
     invariant level == plain.final_level(all[..min(first, all.size)], capacity)
     invariant pass_on.calls.size * block_hours == first
 
     hours = min(block_hours, record.period.hours - first)
-    fill_block(record, holding, first, edit fallen, edit changes[..hours])
+    fill_block(record, holding, first, edit carry, edit changes[..hours])
     scan.find_levels(changes[..hours], level, capacity, edit levels[..hours])
     proof follows_the_plain_levels(all, first, capacity, level, changes[..hours], levels[..hours])
 
@@ -43,12 +43,12 @@ pub fn each_block<E>(
   }
 }
 
-// Writes the changes of the block that starts with this hour, and adds its rain to `fallen`.
+// Writes the changes of the block that starts with this hour.
 fn fill_block(
   record: Record,
   holding: Holding,
   first: Size,
-  edit fallen: Size,
+  edit carry: Carry,
   edit changes: [Change],
 ) {
   spec all = holding.changes_from(record.period.start, record.showers, record.period.hours)
@@ -64,8 +64,7 @@ fn fill_block(
     }
 
     edit change = changes[each.hour - first]
-    change = Change(min(change + holding.catch_after(fallen, each.rain), max_volume))
-    fallen += each.rain
+    change = Change(min(change + holding.collect(each.rain, edit carry), max_volume))
   }
 }
 
