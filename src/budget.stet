@@ -2,7 +2,7 @@
 part budget_rules, proofs/budget
 
 import ./calendar { Hour, Years, years_are_in_order }
-import ./holding { Carry, Holding, hour_use, use_in }
+import ./holding { Carry, Holding, an_hour_passes_on_its_carry, hour_use, use_in }
 import ./plain { is_dry, level_at }
 import ./rainfall { Record }
 import ./units { Change, Hours, Volume, max_hours, neighbours_give_the_order }
@@ -52,6 +52,7 @@ pub fn rows(record: Record, holding: Holding, capacity: Volume, interval: Interv
   while start < period.hours {
     invariant start == end_of(found) and start <= period.hours
     invariant level == (found.last()?.level else capacity) and level == tank.level(start)
+    invariant carry == holding.carry_at(record.showers, start)
     invariant interval is :month
       or start == min(Years.from(period.start.date).start(found.size), period.hours)
     invariant found.sum(row => row.dry_hours) == plain.dry_hours(tank.changes()[..start], capacity)
@@ -87,6 +88,8 @@ fn row_of(
   spec tank = Tank { record, holding, capacity }
 
   proved require start <= end <= record.period.hours and level == tank.level(start)
+  proved require carry == holding.carry_at(record.showers, start)
+  claim carry == holding.carry_at(record.showers, end)
   claim result.start == start and result.end == end and tank.has_row(result)
   claim result.balances(level) and result.is_short_just_when_dry()
 
@@ -100,6 +103,7 @@ fn row_of(
     invariant row.start == start and row.end == hour and tank.has_row(row)
     invariant row.balances(level) and row.is_short_just_when_dry()
     invariant hour <= steady.end and holding.is_steady(record.period.start, hour, steady)
+    invariant carry == holding.carry_at(record.showers, hour)
     invariant 0 <= next <= showers.size
       and every at, shower in showers { (at < next) == (shower.hour < hour) }
 
@@ -111,6 +115,7 @@ fn row_of(
     }
 
     needed = use_in(steady.daily_use, hour)
+    proof an_hour_passes_on_its_carry(holding, record.showers, hour)
     prove caught == tank.caught(hour) and needed == tank.needed(hour) and caught >= 0
     spec before = row
     row.add_hour(caught, needed, capacity)

@@ -7,7 +7,10 @@ part proofs/draws
 
 import masks
 import ./calendar { Hour }
-import ./holding { Carry, Holding, SteadyUse, every_hour_uses_its_share, hour_use, total_use }
+import ./holding {
+  Carry, Holding, SteadyUse, an_hour_passes_on_its_carry, every_hour_uses_its_share, hour_use,
+  nothing_is_caught_without_rain, total_use,
+}
 import ./plain { is_dry, level_at }
 import ./scan
 import ./units {
@@ -206,6 +209,7 @@ pub fn Draws.finish(take self, hours: Hours) -> List<Draw> {
 
   @found.remove_range(0, @ready)
   proof draws_stay(before, history, @found, @ready_to)
+  proof a_lone_shower(history, @last, hours)
   @follow([Shower { hour: hours, rain: 0 }], proof_only(history))
   mark_run_ends(edit @found)
   take @found
@@ -256,6 +260,7 @@ fn Draws.follow(edit self, showers: [Shower], history: ProofOnly<History>) {
       @add_batch(next[..count], history)
       done += count
     } else {
+      proof cut_by_no_rain(history, @last, @use.end, next[0].hour)
       @add_batch([Shower { hour: @use.end, rain: 0 }], history)
     }
   }
@@ -273,7 +278,7 @@ simd fn Draws.add_batch(edit self, showers: [Shower], history: ProofOnly<History
   (hours[0], rain[0]) = (@last.hour, @last.rain)
   for k, shower in showers { (hours[k + 1], rain[k + 1]) = (shower.hour, shower.rain) }
   daily_use = @use.daily_use
-  caught = catches(@holding, rain, showers.size, edit @carry)
+  caught = catches(@holding, rain, showers.size, edit @carry, proof_only(hours), history)
   effects = Effects.of(hours, caught, daily_use)
 
   var changes = [Change(0); 2 * batch_size], levels = [Volume(0); 2 * batch_size]
@@ -370,8 +375,19 @@ inline fn catches(
   rain: [Rain; batch_size + 1],
   count: Size,
   edit carry: Carry,
+  hours: ProofOnly<[Hours; batch_size + 1]>,
+  history: ProofOnly<History>,
 ) -> [Caught; batch_size] {
   require count <= batch_size
+  proved require holding == history.holding and carry == history.carry(hours[0])
+  proved require every k in 0..count {
+    history.has_only(Shower { hour: hours[k], rain: rain[k] }, hours[k + 1])
+  }
+
+  claim carry == history.carry(hours[count])
+  claim every k in 0..count {
+    result[k] == min(history.caught(Shower { hour: hours[k], rain: rain[k] }), plenty)
+  }
 
   var caught = [Caught(0); batch_size]
   if holding.runoff == 100 {
@@ -379,6 +395,8 @@ inline fn catches(
     for k in 0..batch_size { caught[k] = Caught(min(Int(rain[k]) * holding.roof, plenty)) }
   } else {
     for k in 0..count {
+      invariant carry == history.carry(hours[k])
+
       caught[k] = Caught(min(holding.collect(rain[k], edit carry), plenty))
     }
   }

@@ -18,19 +18,71 @@ pub data Holding {
   seasons: MonthlyUse = no_seasons,
 }
 
-// The millilitres that reach the tank from a record's first micrometres of rain.
-pub spec fn Holding.total_catch(self, rain: Int) -> Int { rain * (@roof * @runoff) / 100 }
+// The exact share of this many micrometres of rain, in hundredths of a millilitre.
+pub spec fn Holding.share_of(self, rain: Int) -> Int {
+  opaque
 
-pub spec fn Holding.hour_catch(self, fallen: Int, rain: Rain) -> Int {
-  @total_catch(fallen + rain) - @total_catch(fallen)
+  claim if rain >= 0 { result >= 0 }
+  claim if rain == 0 { result == 0 }
+
+  rain * @roof * @runoff
+}
+
+// The millilitres that reach the tank from a record's first micrometres of rain.
+pub spec fn Holding.total_catch(self, rain: Int) -> Int { @share_of(rain) / 100 }
+
+// What this hour catches, in a record that has these showers.
+pub spec fn Holding.caught_in(self, showers: [Shower], hour: Int) -> Int {
+  opaque
+
+  claim result >= 0
+
+  @total_catch(rain_before(showers, hour + 1)) - @total_catch(rain_before(showers, hour))
 }
 
 // The hundredths of a millilitre that a record's catch so far has left over for its next rain.
 pub type Carry = Int where 0 <= it < 100
 
+// The carry as this hour begins.
+pub spec fn Holding.carry_at(self, showers: [Shower], hour: Int) -> Carry {
+  opaque
+
+  claim if hour == 0 or @runoff == 100 { result == 0 }
+
+  @share_of(rain_before(showers, hour)) % 100
+}
+
+pub proof fn an_hour_passes_on_its_carry(holding: Holding, showers: [Shower], hour: Int) {
+  require hour >= 0
+
+  spec due = holding.carry_at(showers, hour) + holding.share_of(rain_in(showers, hour))
+  claim holding.caught_in(showers, hour) == due / 100
+  claim holding.carry_at(showers, hour + 1) == due % 100
+
+  prove holding.share_of(rain_before(showers, hour + 1))
+    == holding.share_of(rain_before(showers, hour)) + holding.share_of(rain_in(showers, hour))
+}
+
+pub proof fn nothing_is_caught_without_rain(
+  holding: Holding,
+  showers: [Shower],
+  from: Int,
+  to: Int,
+) {
+  require 0 <= from <= to, every hour in from..to { rain_in(showers, hour) == 0 }
+  decreases to
+  claim every hour in from..to { holding.caught_in(showers, hour) == 0 }
+  claim holding.carry_at(showers, to) == holding.carry_at(showers, from)
+
+  if from < to {
+    nothing_is_caught_without_rain(holding, showers, from, to - 1)
+    an_hour_passes_on_its_carry(holding, showers, to - 1)
+  }
+}
+
 // Returns the whole millilitres that reach the tank from the record's next rain.
 pub inline fn Holding.collect(self, rain: Rain, edit carry: Carry) -> Size {
-  claim 100 * result + carry == old carry + rain * @roof * @runoff
+  claim 100 * result + carry == old carry + @share_of(rain)
 
   if @runoff == 100 { return rain * @roof }  // This is only for speed.
   hundredths = carry + rain * @roof * @runoff
@@ -81,11 +133,6 @@ pub spec fn Holding.net(self, start: Hour, hour: Int, caught: Int) -> Change {
   Change(min(caught - hour_use(@daily_use_at(start, hour), hour), max_volume))
 }
 
-// What this hour catches, in a record that has these showers.
-pub spec fn Holding.caught_in(self, showers: [Shower], hour: Int) -> Int {
-  @hour_catch(rain_before(showers, hour), rain_in(showers, hour))
-}
-
 // The changes in the first hours of a record that has this start and these showers.
 pub spec fn Holding.changes_from(self, start: Hour, showers: [Shower], hours: Int) -> [Change] {
   opaque
@@ -95,6 +142,39 @@ pub spec fn Holding.changes_from(self, start: Hour, showers: [Shower], hours: In
   claim every hour in 0..hours { result[hour] == @net(start, hour, @caught_in(showers, hour)) }
 
   range_list(0, hours).map(hour => @net(start, hour, @caught_in(showers, hour)))
+}
+
+// However many hours go by, they catch no more than their exact share, and under a millilitre less.
+pub proof fn no_rain_is_lost_to_rounding(holding: Holding, showers: [Shower], hours: Int) {
+  require hours >= 0
+  decreases hours
+
+  spec rain = range_list(0, hours).sum(hour => rain_in(showers, hour))
+  spec caught = range_list(0, hours).sum(hour => holding.caught_in(showers, hour))
+  claim 0 <= rain * holding.roof * holding.runoff - 100 * caught < 100
+  claim rain == rain_before(showers, hours) and caught == holding.total_catch(rain)
+
+  if hours > 0 { no_rain_is_lost_to_rounding(holding, showers, hours - 1) }
+}
+
+// This covers every roof at 100%, which is its own area.
+pub proof fn whole_square_metres_catch_all_their_rain(
+  holding: Holding,
+  area: SquareMetres,
+  start: Hour,
+  showers: [Shower],
+  hours: Int,
+) {
+  require hours >= 0, holding.roof * holding.runoff == 100 * area
+
+  spec lossless = Holding { ..holding, roof: area, runoff: 100 }
+  claim every hour in 0..hours {
+    holding.caught_in(showers, hour) == rain_in(showers, hour) * area
+  }
+
+  claim holding.changes_from(start, showers, hours) == lossless.changes_from(start, showers, hours)
+
+  prove every rain: Int { holding.share_of(rain) == lossless.share_of(rain) }
 }
 
 pub proof fn use_only_grows(daily_use: Litres, earlier: Int, later: Int) {
@@ -176,18 +256,31 @@ proof fn steady_use_adds_up(holding: Holding, start: Hour, steady: SteadyUse, fr
   if from < to { steady_use_adds_up(holding, start, steady, from, to - 1) }
 }
 
+// What this hour catches, in a record that has this rain in each hour.
+pub spec fn Holding.caught_from(self, rain: [Rain], hour: Int) -> Int {
+  opaque
+
+  require 0 <= hour < rain.size
+  claim result >= 0
+
+  @total_catch(rain[..hour].sum() + rain[hour]) - @total_catch(rain[..hour].sum())
+}
+
 // Returns every hour's change, as the plain simulation takes them. It looks up each hour's month by
 // itself, and takes the share of all the rain so far, so that it's a check on the faster code.
 pub fn Holding.changes(self, start: Hour, rain: [Rain]) -> List<Change> {
   claim result.size == rain.size
-  claim every hour in 0..rain.size {
-    result[hour] == @net(start, hour, @hour_catch(rain[..hour].sum(), rain[hour]))
-  }
+  claim every hour in 0..rain.size { result[hour] == @net(start, hour, @caught_from(rain, hour)) }
 
   var found = List<Change>(), fallen = i128(0), caught = i128(0)
   for hour, amount in rain {
+    invariant fallen == rain[..hour].sum() and caught == @total_catch(fallen)
+    invariant found.size == hour
+    invariant every done in 0..hour { found[done] == @net(start, done, @caught_from(rain, done)) }
+
     fallen += amount
-    share = fallen * (@roof * @runoff) / 100
+    share = fallen * @roof * @runoff / 100
+    prove share - caught == @caught_from(rain, hour)
     found.push(@change_in(start, hour, Size(share - caught)))
     caught = share
   }

@@ -1,6 +1,8 @@
 // Follows one tank's level through a record, a block of hours at a time.
 import ./calendar { Hour }
-import ./holding { Carry, Holding, hour_use, use_in }
+import ./holding {
+  Carry, Holding, an_hour_passes_on_its_carry, hour_use, nothing_is_caught_without_rain, use_in,
+}
 import ./plain
 import ./rainfall { Record, block_hours }
 import ./scan
@@ -31,6 +33,7 @@ pub fn each_block<E>(
   for first in 0..record.period.hours by block_hours {
     // Each block starts from the plain simulation's level.
     invariant level == plain.final_level(all[..min(first, all.size)], capacity)
+    invariant carry == holding.carry_at(record.showers, min(first, all.size))
     invariant pass_on.calls.size * block_hours == first
 
     hours = min(block_hours, record.period.hours - first)
@@ -54,18 +57,31 @@ fn fill_block(
   spec all = holding.changes_from(record.period.start, record.showers, record.period.hours)
 
   require changes.size == min(block_hours, record.period.hours - first)
+  proved require carry == holding.carry_at(record.showers, first)
   claim changes == all[first..first + changes.size]
+  claim carry == holding.carry_at(record.showers, first + changes.size)
 
   (start, block) = (record.period.start, record.block(first))
   fill_rainless(holding, start, first, edit changes)
+  spec var done = first
   for at, each in block.showers {
+    // The hours before `done` have their rain, and the others have none yet.
+    invariant first <= done <= first + changes.size
+      and carry == holding.carry_at(record.showers, done)
+    invariant every index, shower in block.showers { (index < at) == (shower.hour < done) }
     invariant every hour in 0..changes.size {
-      changes[hour] == holding.net(start, first + hour, rain_in(block.showers[..at], first + hour))
+      changes[hour]
+        == if first + hour < done { all[first + hour] } else { holding.net(start, first + hour, 0) }
     }
 
+    proof nothing_is_caught_without_rain(holding, record.showers, done, each.hour)
+    proof an_hour_passes_on_its_carry(holding, record.showers, each.hour)
     edit change = changes[each.hour - first]
     change = Change(min(change + holding.collect(each.rain, edit carry), max_volume))
+    spec done = each.hour + 1
   }
+
+  proof nothing_is_caught_without_rain(holding, record.showers, done, first + changes.size)
 }
 
 // Writes the changes that the record's hours from `first` on would have, if it didn't rain.

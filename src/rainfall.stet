@@ -46,6 +46,7 @@ pub const block_hours = 84 * 24
 pub fn Record.block(self, first: Size) -> Block {
   require first < @period.hours
   claim result.hours == min(block_hours, @period.hours - first) and are_in_order(result.showers)
+  claim every shower in result.showers { first <= shower.hour < first + result.hours }
   claim every hour in first..first + result.hours {
     rain_in(result.showers, hour) == rain_in(@showers, hour)
   }

@@ -8,7 +8,9 @@ import ./holding { Holding }
 import ./plain
 import ./rainfall { Record }
 import ./sweep { Shortages, Sweep, findings_stay }
-import ./units { Change, Hours, Litres, Shortage, Shower, Spell, Volume, volume_of }
+import ./units {
+  Change, Hours, Litres, Shortage, Shower, Spell, Volume, hourly_rain_adds_up, volume_of,
+}
 
 // Measures tanks that start full, as a record's showers arrive.
 pub type Survey {
@@ -127,7 +129,10 @@ fn plain_measure_record(record: Record, holding: Holding, tanks: [Litres]) -> Li
   spec all = holding.changes_from(record.period.start, record.showers, record.period.hours)
   claim are_right(result, tanks, all, :from(record.period.start.date))
 
-  changes = holding.changes(record.period.start, record.hourly())
+  hourly = record.hourly()
+  proof hourly_rain_adds_up(record.showers, hourly)
+  changes = holding.changes(record.period.start, hourly)
+  prove changes == all
   plain_measure(changes, record.period.years(), tanks)
 }
 

@@ -65,6 +65,13 @@ pub spec fn rain_before(showers: [Shower], hour: Int) -> Int {
   if hour <= 0 { 0 } else { rain_before(showers, hour - 1) + rain_in(showers, hour - 1) }
 }
 
+pub proof fn hourly_rain_adds_up(showers: [Shower], hourly: [Rain]) {
+  require every hour in 0..hourly.size { hourly[hour] == rain_in(showers, hour) }
+  claim every hour in 0..=hourly.size { hourly[..hour].sum() == rain_before(showers, hour) }
+
+  if hourly.size > 0 { hourly_rain_adds_up(showers, hourly[..hourly.size - 1]) }
+}
+
 // An unbroken run of dry hours, numbered from the record's first. `end` is the hour after it.
 pub data Spell { start: Size, end: Size } where start < end
 

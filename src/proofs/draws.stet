@@ -19,6 +19,7 @@ pub spec fn Draws.is_sound(self) -> Bool {
   @knows_the_use()
     and ends_with(@showers, @last)
     and @level == @history().level(@last.hour)
+    and @carry == @history().carry(@last.hour)
     and @ready <= @found.size
     and begins_a_run(@found[@ready..], @ready_to)
     and @history().has_all_draws(@found[@ready..], @ready_to, @last.hour)
@@ -31,6 +32,7 @@ spec fn Draws.has_followed(self, history: History) -> Bool {
     and @capacity == history.capacity
     and @knows_the_use()
     and @level == history.level(@last.hour)
+    and @carry == history.carry(@last.hour)
     and history.has_all_draws(@found, @ready_to, @last.hour)
 }
 
@@ -52,20 +54,29 @@ spec fn History.has_all_draws(self, draws: [Draw], from: Hours, to: Int) -> Bool
   @has_draws(draws, from) and @never_falls(end_before(draws, draws.size, from), to)
 }
 
-spec fn History.caught(self, shower: Shower) -> Int {
-  @holding.hour_catch(rain_before(@showers, shower.hour), shower.rain)
+spec fn History.carry(self, hour: Int) -> Carry { @holding.carry_at(@showers, hour) }
+
+// A shower's share and the carry before it, in hundredths of a millilitre.
+spec fn History.due(self, shower: Shower) -> Int {
+  @carry(shower.hour) + @holding.share_of(shower.rain)
 }
+
+spec fn History.caught(self, shower: Shower) -> Int { @due(shower) / 100 }
 
 // This shower is the only rain until hour `next`.
 spec fn History.has_only(self, shower: Shower, next: Hours) -> Bool {
   opaque
 
   claim if result { may_precede(shower, next) and next <= @changes.size }
+  claim if result { @carry(next) == @due(shower) % 100 }
 
-  may_precede(shower, next) and next <= @changes.size and every hour in shower.hour..next {
-    @changes[hour]
-      == @holding.net(@start, hour, if hour == shower.hour { @caught(shower) } else { 0 })
-  }
+  may_precede(shower, next)
+    and next <= @changes.size
+    and (every hour in shower.hour + 1..=next { @carry(hour) == @due(shower) % 100 })
+    and every hour in shower.hour..next {
+      @changes[hour]
+        == @holding.net(@start, hour, if hour == shower.hour { @caught(shower) } else { 0 })
+    }
 }
 
 // There's no other rain from the last shower to the end of these.
@@ -90,6 +101,40 @@ proof fn rain_in_two(earlier: [Shower], later: [Shower], hour: Int) {
   if later.size > 0 { rain_in_two(earlier, later[..later.size - 1], hour) }
 }
 
+proof fn earlier_rain_stays(earlier: [Shower], later: [Shower], end: Int) {
+  require end >= 0, every shower in later { end <= shower.hour }
+  decreases end
+  claim every hour in 0..=end {
+    rain_before(earlier + later, hour) == rain_before(earlier, hour)
+  }
+
+  if end > 0 {
+    earlier_rain_stays(earlier, later, end - 1)
+    rain_in_two(earlier, later, end - 1)
+  }
+}
+
+proof fn a_lone_shower(history: History, shower: Shower, next: Hours) {
+  require history.changes
+    == history.holding.changes_from(history.start, history.showers, history.changes.size)
+  require may_precede(shower, next), next <= history.changes.size
+  require every hour in shower.hour..next {
+    rain_in(history.showers, hour) == if hour == shower.hour { shower.rain } else { 0 }
+  }
+
+  claim history.has_only(shower, next)
+
+  if shower.hour < next {
+    an_hour_passes_on_its_carry(history.holding, history.showers, shower.hour)
+    nothing_is_caught_without_rain(history.holding, history.showers, shower.hour + 1, next)
+  }
+}
+
+proof fn cut_by_no_rain(history: History, shower: Shower, cut: Hours, next: Hours) {
+  require history.has_only(shower, next), shower.hour < cut <= next
+  claim history.has_only(shower, cut) and history.has_only(Shower { hour: cut, rain: 0 }, next)
+}
+
 // Later showers leave the hours before the last one as they were.
 proof fn more_showers(
   before: History,
@@ -99,6 +144,7 @@ proof fn more_showers(
   later: [Shower],
 ) {
   require before.holding == after.holding, before.start == after.start
+  require before.showers == earlier, after.showers == earlier + later
   require before.changes == after.holding.changes_from(after.start, earlier, last.hour)
   require after.changes
     == after.holding.changes_from(after.start, earlier + later, after.changes.size)
@@ -107,6 +153,7 @@ proof fn more_showers(
     (later.last() else last).hour <= after.changes.size
   require later.is_empty() or may_precede(last, later[0].hour)
   claim before.changes.is_prefix_of(after.changes)
+  claim before.carry(last.hour) == after.carry(last.hour)
   claim ends_with(earlier + later, later.last() else last)
   claim after.has_showers(last, later)
   claim every end: Hours {
@@ -115,8 +162,28 @@ proof fn more_showers(
     }
   }
 
+  earlier_rain_stays(earlier, later, last.hour)
   prove every hour in 0..last.hour { before.changes[hour] == after.changes[hour] } by {
-    rain_in_two(earlier, later, hour)
+    prove after.holding.caught_in(earlier, hour) == after.holding.caught_in(earlier + later, hour)
+  }
+
+  prove every at, next in later { after.has_only(shower_before(later, at, last), next.hour) } by {
+    shower = shower_before(later, at, last)
+    prove every hour in shower.hour..next.hour {
+      rain_in(earlier + later, hour) == if hour == shower.hour { shower.rain } else { 0 }
+    } by {
+      rain_in_two(earlier, later, hour)
+    }
+
+    a_lone_shower(after, shower, next.hour)
+  }
+
+  prove every end: Hours {
+    if later.is_empty() and end == after.changes.size and may_precede(last, end) {
+      after.has_only(last, end)
+    }
+  } by {
+    a_lone_shower(after, last, end)
   }
 }
 
