@@ -1,7 +1,7 @@
 // Accounts for all of one tank's water, month by month or year by year.
 part budget_rules, proofs/budget
 
-import ./calendar { Hour, Years, years_are_in_order }
+import ./calendar { Hour, Years }
 import ./holding { Carry, Holding, an_hour_passes_on_its_carry, hour_use, use_in }
 import ./plain { is_dry, level_at }
 import ./rainfall { Record }
@@ -47,12 +47,10 @@ pub fn rows(record: Record, holding: Holding, capacity: Volume, interval: Interv
   claim result.sum(row => row.dry_hours) == plain.dry_hours(tank.changes(), capacity)
 
   period = record.period
-  proof years_are_in_order(Years.from(period.start.date), 0, 0)
   var found = List<Row>(), start: Hours = 0, level = capacity, carry: Carry = 0
   while start < period.hours {
     invariant start == end_of(found) and start <= period.hours
     invariant level == (found.last()?.level else capacity) and level == tank.level(start)
-    invariant carry == holding.carry_at(record.showers, start)
     invariant interval is :month
       or start == min(Years.from(period.start.date).start(found.size), period.hours)
     invariant found.sum(row => row.dry_hours) == plain.dry_hours(tank.changes()[..start], capacity)
@@ -100,8 +98,11 @@ fn row_of(
   var row = Row { start, end: start, level }
   for hour in start..end {
     // The row is right, and balances, after each of its hours.
-    invariant row.start == start and row.end == hour and tank.has_row(row)
-    invariant row.balances(level) and row.is_short_just_when_dry()
+    invariant row.start == start
+      and row.end == hour
+      and tank.has_row(row)
+      and row.balances(level)
+      and row.is_short_just_when_dry()
     invariant hour <= steady.end and holding.is_steady(record.period.start, hour, steady)
     invariant carry == holding.carry_at(record.showers, hour)
     invariant 0 <= next <= showers.size

@@ -58,9 +58,6 @@ pub proof fn an_hour_passes_on_its_carry(holding: Holding, showers: [Shower], ho
   spec due = holding.carry_at(showers, hour) + holding.share_of(rain_in(showers, hour))
   claim holding.caught_in(showers, hour) == due / 100
   claim holding.carry_at(showers, hour + 1) == due % 100
-
-  prove holding.share_of(rain_before(showers, hour + 1))
-    == holding.share_of(rain_before(showers, hour)) + holding.share_of(rain_in(showers, hour))
 }
 
 pub proof fn nothing_is_caught_without_rain(
@@ -76,7 +73,6 @@ pub proof fn nothing_is_caught_without_rain(
 
   if from < to {
     nothing_is_caught_without_rain(holding, showers, from, to - 1)
-    an_hour_passes_on_its_carry(holding, showers, to - 1)
   }
 }
 
@@ -173,8 +169,6 @@ pub proof fn whole_square_metres_catch_all_their_rain(
   }
 
   claim holding.changes_from(start, showers, hours) == lossless.changes_from(start, showers, hours)
-
-  prove every rain: Int { holding.share_of(rain) == lossless.share_of(rain) }
 }
 
 pub proof fn use_only_grows(daily_use: Litres, earlier: Int, later: Int) {
@@ -275,8 +269,6 @@ pub fn Holding.changes(self, start: Hour, rain: [Rain]) -> List<Change> {
   var found = List<Change>(), fallen = i128(0), caught = i128(0)
   for hour, amount in rain {
     invariant fallen == rain[..hour].sum() and caught == @total_catch(fallen)
-    invariant found.size == hour
-    invariant every done in 0..hour { found[done] == @net(start, done, @caught_from(rain, done)) }
 
     fallen += amount
     share = fallen * @roof * @runoff / 100

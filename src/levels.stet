@@ -33,7 +33,6 @@ pub fn each_block<E>(
   for first in 0..record.period.hours by block_hours {
     // Each block starts from the plain simulation's level.
     invariant level == plain.final_level(all[..min(first, all.size)], capacity)
-    invariant carry == holding.carry_at(record.showers, min(first, all.size))
     invariant pass_on.calls.size * block_hours == first
 
     hours = min(block_hours, record.period.hours - first)
@@ -64,11 +63,10 @@ fn fill_block(
   (start, block) = (record.period.start, record.block(first))
   fill_rainless(holding, start, first, edit changes)
   spec var done = first
-  for at, each in block.showers {
+  for each in block.showers {
     // The hours before `done` have their rain, and the others have none yet.
     invariant first <= done <= first + changes.size
       and carry == holding.carry_at(record.showers, done)
-    invariant every index, shower in block.showers { (index < at) == (shower.hour < done) }
     invariant every hour in 0..changes.size {
       changes[hour]
         == if first + hour < done { all[first + hour] } else { holding.net(start, first + hour, 0) }

@@ -126,6 +126,7 @@ pub fn Sweep.add(edit self, draws: [Draw], history: ProofOnly<History>, from: Pr
       run = Run { end: draw.run_end, dry: 0, since: draw.start }
       proof a_run_begins(scene, draw, now, tallies, was, was_top, layers, top)
     } else {
+      // A run that goes on starts from the same facts as a new one.
       proof a_run_goes_on(scene, draw, run, tallies, layers, top)
     }
 

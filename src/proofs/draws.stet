@@ -108,10 +108,7 @@ proof fn earlier_rain_stays(earlier: [Shower], later: [Shower], end: Int) {
     rain_before(earlier + later, hour) == rain_before(earlier, hour)
   }
 
-  if end > 0 {
-    earlier_rain_stays(earlier, later, end - 1)
-    rain_in_two(earlier, later, end - 1)
-  }
+  if end > 0 { earlier_rain_stays(earlier, later, end - 1) }
 }
 
 proof fn a_lone_shower(history: History, shower: Shower, next: Hours) {
@@ -163,9 +160,6 @@ proof fn more_showers(
   }
 
   earlier_rain_stays(earlier, later, last.hour)
-  prove every hour in 0..last.hour { before.changes[hour] == after.changes[hour] } by {
-    prove after.holding.caught_in(earlier, hour) == after.holding.caught_in(earlier + later, hour)
-  }
 
   prove every at, next in later { after.has_only(shower_before(later, at, last), next.hour) } by {
     shower = shower_before(later, at, last)
@@ -176,14 +170,6 @@ proof fn more_showers(
     }
 
     a_lone_shower(after, shower, next.hour)
-  }
-
-  prove every end: Hours {
-    if later.is_empty() and end == after.changes.size and may_precede(last, end) {
-      after.has_only(last, end)
-    }
-  } by {
-    a_lone_shower(after, last, end)
   }
 }
 
