@@ -32,8 +32,8 @@ The smallest of these tanks that ran dry
 
 - An hour is **dry** if the tank and that hour's rain can't meet its use. A **spell** is a run of
   dry hours, and a **dry year** has at least one dry hour.
-- `--roof` is in square metres, and all of its rain reaches the tank. If you expect to lose a tenth,
-  give a tenth less area. `--use` is in litres a day, and is spread evenly over the hours.
+- `--roof` is in square metres, and `--runoff`, below, says how much of its rain reaches the tank.
+  `--use` is in litres a day, and is spread evenly over the hours.
 - `--tanks` takes litres, as in `1000,2500,5000-30000/500`. Without it, 300 sizes from 500 to
   150,000 litres are tried. Tanks and daily use go up to a million litres.
 - Write each size with no comma inside it. `--tanks` is refused if a comma looks like a thousands
@@ -47,6 +47,27 @@ To follow one tank's level, hour by hour, on a drier climate's weather:
 
     tmp/raintank weather --annual-rain 500 --wettest-month 7 --years 10 --seed 2 > tmp/dry.csv
     tmp/raintank levels tmp/dry.csv --roof 100 --use 150 --tank 20000 > tmp/levels.csv
+
+## Runoff
+
+No roof delivers all its rain. `--runoff` takes the percentage that reaches the tank, as suppliers
+quote it, in `size`, `levels` and `budget`. It's a whole number from 1 to 100 with no % sign, and
+100 if it's left out. At 80, the 30,000 L above runs dry in 8 years instead of 3:
+
+    tmp/raintank size tmp/rain.csv --roof 100 --runoff 80 --use 150 --tanks 30000 | head -n 6
+
+```text
+Rain  748 mm a year, from 2001-01-01 to 2050-12-31
+Roof  100 m² at 80% runoff, which catches 163 L on an average day
+Use   150 L a day, from a tank that starts full
+
+    Tank  Dry years  Spells    Longest        From  Dry hours
+30,000 L          8      92  77 d  7 h  2041-05-14     12,826  ################
+```
+
+- What the roof **catches** is that share, in the report, its warning and a budget. The rest isn't
+  counted as spilled. The report's first line gives the rain that fell.
+- An hour catches whole millilitres. Any fraction is carried to the next rain, so none is lost.
 
 ## Seasons
 
@@ -107,8 +128,8 @@ from,caught,needed,short,spilled,level,dry_hours
 ```
 
 - `from` is the row's first hour. A part of a month gets a row for the hours that it has.
-- `caught` is all the rain on the roof, even what the tank had no room for, and `needed` is the use,
-  met or not.
+- `caught` is all the rain that reached the tank, even what it had no room for, and `needed` is the
+  use, met or not.
 - `short` is the use that wasn't met, which is **the water to buy in**. A dry hour is short by only
   what the tank and that hour's rain couldn't cover. `dry_hours` counts those hours.
 - `spilled` is what overflowed after each hour's use was met, and `level` is the level after the
@@ -162,7 +183,7 @@ figure means (src/figures.stet and src/budget_rules.stet) and by the rules for a
 (src/file_rules.stet). The longer proofs are in src/proofs/, and `stet doc FILE --code` prints a
 file without its proof lines.
 
-Proved, for every input, and with any daily use for each month:
+Proved, for every input, and with any runoff and any daily use for each month:
 - **Levels.** Given a record's showers, the vector scan gives the plain simulation's level for every
   hour, once and in order, from block to block. It stays between empty and full.
 - **Steps.** Two steps composed into one give the same level as the two in turn, and nothing in them
@@ -173,10 +194,14 @@ Proved, for every input, and with any daily use for each month:
   anniversaries, and a tank with no dry year has no dry hour.
 - **Bigger tanks.** In those figures, a bigger tank never has more dry hours, dry years or spells
   than a smaller one, and its longest spell is no longer.
-- **Water.** In all three commands, each hour's change is its rain times the roof less its use, or
-  enough to fill any tank if that's less. An hour uses what it would if its month's figure were the
-  whole record's. Any 24 hours in a row with one figure use exactly that amount, and each is within
-  a millilitre of an even share.
+- **Water.** In all three commands, each hour's change is its catch less its use, or enough to fill
+  any tank if that's less. An hour uses what it would if its month's figure were the whole record's.
+  Any 24 hours in a row with one figure use exactly that amount, and each is within a millilitre of
+  an even share.
+- **Runoff.** From the record's start to any hour, the catch is never more than the exact share of
+  the roof's rain, and is under a millilitre less. An hour with no rain catches nothing. If the roof
+  and the share come to whole square metres, as they always do at 100%, each hour catches just its
+  rain times that area, and changes the tank as that roof would at 100%.
 - **Budgets.** Given a record's showers, the rows take in every hour once and in order, with a row
   for each calendar month or each of the record's years. Every row balances to the millilitre. Its
   amounts and dry hours add up the plain simulation's hours, and its level is the plain one, so it
@@ -215,6 +240,6 @@ Only tested:
 - The made-up weather, and that the other commands can read it.
 
 The tests compare what `levels`, `size --csv` and `budget` print with separate models on generated
-weather and seasons. They compare every level, figure and month of 50 years with a simulation in
-awk, for seven tanks, two of them with seasons. Files are read good and damaged, in order and in
-parts.
+weather, runoff and seasons. They compare every level, figure and month of 50 years with a
+simulation in awk, for nine tanks, three with seasons and two with a runoff below 100. Files are
+read good and damaged, in order and in parts.
