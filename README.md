@@ -183,61 +183,61 @@ figure means (src/figures.stet and src/budget_rules.stet) and by the rules for a
 (src/file_rules.stet). The longer proofs are in src/proofs/, and `stet doc FILE --code` prints a
 file without its proof lines.
 
-Proved, for every input, and with any runoff and any daily use for each month:
-- **Levels.** Given a record's showers, the vector scan gives the plain simulation's level for every
-  hour, once and in order, from block to block. It stays between empty and full.
+Each rule is proved for one part of the program, whatever that part is given: any rainfall, roof,
+runoff, tanks and daily use for each month. Getting your input to it, and printing its answer, are
+only tested.
+
+Proved:
+- **Levels.** `levels` finds the plain simulation's level for every hour, once and in order. The
+  level stays between empty and full.
 - **Steps.** Two steps composed into one give the same level as the two in turn, and nothing in them
   overflows.
-- **Figures.** Given a record's showers, in any pieces, the sweep that `size` uses gives every tank
-  the plain simulation's dry hours, spells, longest spell and dry years. The tank is dry all through
-  its longest spell, and no spell is longer, or as long and earlier. Years begin on the record's
-  anniversaries, and a tank with no dry year has no dry hour.
+- **Figures.** `size` gives every tank the plain simulation's dry hours, spells, longest spell and
+  dry years. The tank is dry all through its longest spell, and no spell is longer, or as long and
+  earlier. Years begin on the record's anniversaries, and a tank with no dry year has no dry hour.
 - **Bigger tanks.** In those figures, a bigger tank never has more dry hours, dry years or spells
   than a smaller one, and its longest spell is no longer.
-- **Water.** In all three commands, each hour's change is its catch less its use, or enough to fill
-  any tank if that's less. An hour uses what it would if its month's figure were the whole record's.
-  Any 24 hours in a row with one figure use exactly that amount, and each is within a millilitre of
-  an even share.
-- **Runoff.** From the record's start to any hour, the catch is never more than the exact share of
-  the roof's rain, and is under a millilitre less. An hour with no rain catches nothing. If the roof
-  and the share come to whole square metres, as they always do at 100%, each hour catches just its
-  rain times that area, and changes the tank as that roof would at 100%.
-- **Budgets.** Given a record's showers, the rows take in every hour once and in order, with a row
-  for each calendar month or each of the record's years. Every row balances to the millilitre. Its
-  amounts and dry hours add up the plain simulation's hours, and its level is the plain one, so it
-  agrees with `size` and `levels`. A row is short just when it has a dry hour, and never by more
-  than was needed.
+- **Water.** In `size`, `levels` and `budget`, each hour adds its catch and takes its use, and then
+  the level is kept between empty and full. An hour's use goes by its own month's daily amount, and
+  is within a millilitre of a 24th of it. Any 24 hours in a row with the same daily amount use
+  exactly that much.
+- **Runoff.** From the record's start to any hour, the catch is the exact share of the roof's rain,
+  rounded down to a millilitre. An hour with no rain catches nothing. If the roof and the share come
+  to whole square metres, the tank gets just what that area gives at 100%, hour by hour. So 100 m²
+  at 80% is the same as 80 m².
+- **Budgets.** There's a row for each calendar month, or each of the record's years, in order, and
+  every hour is in just one. Its amounts, dry hours and level are the plain simulation's, so it
+  agrees with `size` and `levels`. Every row balances to the millilitre. A row is short just when it
+  has a dry hour, and never by more than was needed.
 - **Advice.** Each goal that the record is long enough to judge gets the smallest of the tanks tried
   that meets it, whenever one does. "At most 1 year in N" is met just when N times the dry years is
-  no more than the record's whole years. The number of rows that's chosen for the table takes in
-  every tank that ran dry.
-- **Files.** Given a file's bytes, in any pieces or parts, the parser accepts it just when its lines
-  that aren't blank are the header and then one or more readable hours, each straight after the
-  last. Each hour's rain is then what its line says. Otherwise it gives the first bad line's number,
-  or says that there are no hours. That holds whether a line is parsed in full, matched with the
-  rainless month, or read in a part.
-- **Too much rain.** No line of a file that the parser accepts is read as more than 500 mm. An
-  amount in plain digits, with up to four before the point and three after it, is readable just when
-  it's 500 mm or less, and then has the value that it spells.
+  no more than the record's whole years. The rows chosen for the report's table include every tank
+  that ran dry.
+- **Files.** Blank lines aside, a file is accepted just when it has the header and then one or more
+  readable hours, each straight after the last. Each hour's rain is then what its line says. Any
+  other file is refused, with its first bad line's number or because it has no hours. That holds for
+  a large file that's read in parts too.
+- **Too much rain.** No hour is ever read as more than 500 mm. An amount in plain digits, with up to
+  four before the point and three after it, is read exactly if it's 500 mm or less, and is refused
+  if it's more.
 
 Checked as the program runs:
-- Except for steps, the proofs say that an answer is right, and not that there is one. An index out
-  of range or a number that overflows would stop the program. That it never does is only tested, on
-  generated and extreme inputs.
-- The sweep's showers have to arrive in order, or the program stops.
+- An index out of range, a number that overflows, or hours that reach `size`'s sweep out of order
+  would stop the program. Except for steps, it's only tested that this never happens, on generated
+  and extreme inputs.
 
 Only tested:
-- **The way in:** reading the options, working out each month's figure from `--season` and refusing
-  a bad one, refusing a thousands mark in `--tanks`, listing the sizes that it names, and handing
-  the parser a file's bytes and parts in order (src/reading.stet).
-- **The joins between the proved parts.** Each is proved for what it's given. It's only tested that
-  the scan, the sweep and the budget get your options and the parser's showers, first hour and
-  length, and that the advice gets the sweep's figures and the record's whole years.
-- **The way out:** that every level, row and suggestion is printed, the text of the report, the CSV
-  files and the error messages, and the report's overview and warnings.
-- Which amounts of rain are readable, and their values, if they aren't in such plain digits. That
-  includes refusing 6e2. The file's rules share that function with the parser.
-- The made-up weather, and that the other commands can read it.
+- **The way in:** reading the options and refusing bad ones, working out each month's daily amount
+  from `--season`, listing the sizes that `--tanks` names, and fetching all of a file's bytes in
+  order (src/reading.stet).
+- **The joins between the proved parts:** that the levels, figures and budgets are worked out from
+  your options and your file's hours, and the advice from those figures and the record's whole
+  years.
+- **The way out:** that every level, row and suggestion is printed, with the right numbers and
+  dates, and the wording of the report and the error messages.
+- **The report's overview and warnings,** including the catch and the use on an average day.
+- **Amounts of rain that aren't in plain digits** as above, such as reading 25e-3 and refusing 6e2.
+- **The made-up weather,** and that the other commands can read it.
 
 The tests compare what `levels`, `size --csv` and `budget` print with separate models on generated
 weather, runoff and seasons. They compare every level, figure and month of 50 years with a
