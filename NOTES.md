@@ -21,6 +21,7 @@ None.
    equals `needed` plus `spilled` plus its own `level`.
 10. A roof and a runoff that come to whole square metres give just the levels, figures and budget of
     that area at 100%.
+11. No value that's given on the command line is dropped in favour of another.
 
 ## Other rules
 - A tank that ends an hour at exactly zero has met that hour's use in full, so it isn't dry yet.

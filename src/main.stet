@@ -160,7 +160,10 @@ fn explained(take e: cli.Error) -> cli.Error {
 }
 
 fn main() -> u8 {
-  command = cli.read<Command>("raintank") catch e { return cli.report(explained(e)) }
+  command = cli.read<Command>("raintank", reject_repeats: true) catch e {
+    return cli.report(explained(e))
+  }
+
   run(command) catch failure {
     message: Text = match failure {
       rainfall.Error(e) => "bad rainfall file: {e.message()}"
