@@ -428,6 +428,23 @@ test "the report has a row for every tank that ran dry" (seed: Int) with scenari
   })
 }
 
+test "a suggestion gives all its dry hours, since one drought can be many spells" with scenarios {
+  suggestions = """
+    The smallest of these tanks that ran dry
+      in at most 1 year in 2   20,000 L  (563 d  6 h in all, longest 82 d 22 h)
+      in at most 1 year in 5   30,000 L  (246 d 22 h in all, longest 28 d 12 h)
+      in at most 1 year in 10  30,000 L  (246 d 22 h in all, longest 28 d 12 h)
+      in at most 1 year in 20  40,000 L  (126 d 17 h in all, longest 26 d  7 h)
+      never                    60,000 L
+
+    """
+  with_tool(() => {
+    input = run_command("weather").stdout
+    printed = run_command("size - --roof 100 --use 150 --tanks 10000-80000/10000", input: input)
+    expect printed.stdout.cut_text("either.\n\n").1 == suggestions
+  })
+}
+
 test "weather prints a file that the other commands read" with scenarios {
   with_tool(() => {
     made_up = run_command("weather --years 1 --annual-rain 0").stdout
