@@ -28,6 +28,46 @@ test "each goal gets the smallest tank that meets it" {
     """
 }
 
+// Reads a length of time such as "1,200 d  6 h", and skips any words that follow it.
+fn hours_in(text: Str) -> Int? {
+  match text.replace(",", "").words().list() {
+    [days, "d", hours, "h", ..] => 24 * (try days.to_int()) + (try hours.to_int())
+    [hours, "h", ..] => hours.to_int()
+    else => none
+  }
+}
+
+test "no suggestion hides any of its tank's dry hours" (seed: Int) {
+  var rng = random.new(seed), shortages = List<Shortage>()
+  whole_years = rng.between(1, 60)
+  var hours = 10.pow(rng.below(6)), years = min(hours, whole_years)
+  for tank in 0..rng.between(1, 8) {
+    longest: Spell? = if years > 0 { Spell { start: 0, end: rng.between(1, hours) } } else { none }
+    shortages.push(Shortage {
+      tank,
+      dry_hours: hours,
+      dry_spells: years,
+      dry_years: years,
+      longest,
+    })
+
+    years = rng.between(0, years)
+    hours = if years > 0 { rng.between(years, hours) } else { 0 }
+  }
+
+  lines = suggestions(shortages, whole_years).lines()[1..]
+  for at, pick in advice.picks(shortages, whole_years) {
+    brackets = lines[at].cut('(').1
+    if pick.chosen is some(chosen) and chosen.dry_hours > 0 {
+      (in_all, longest) = (brackets else "").cut_text("in all, longest")
+      expect hours_in(in_all) == chosen.dry_hours
+      expect hours_in(longest else "") == chosen.longest?.hours()
+    } else {
+      expect brackets is none
+    }
+  }
+}
+
 test "a goal needs that many whole years" {
   holding = Holding { roof: 1, daily_use: 0 }
   expect text(steady_rain(2 * 8760, 0), holding, [dry_in(1, 0)]).contains("1 year in 2")
