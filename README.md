@@ -23,15 +23,18 @@ Use   150 L a day, from a tank that starts full
 No bigger tank ran dry either.
 
 The smallest of these tanks that ran dry
-  in at most 1 year in 2   20,000 L  (at worst for 82 d 22 h on end)
-  in at most 1 year in 5   30,000 L  (at worst for 28 d 12 h on end)
-  in at most 1 year in 10  30,000 L  (at worst for 28 d 12 h on end)
-  in at most 1 year in 20  40,000 L  (at worst for 26 d  7 h on end)
+  in at most 1 year in 2   20,000 L  (563 d  6 h in all, longest 82 d 22 h)
+  in at most 1 year in 5   30,000 L  (246 d 22 h in all, longest 28 d 12 h)
+  in at most 1 year in 10  30,000 L  (246 d 22 h in all, longest 28 d 12 h)
+  in at most 1 year in 20  40,000 L  (126 d 17 h in all, longest 26 d  7 h)
   never                    60,000 L
 ```
 
 - An hour is **dry** if the tank and that hour's rain can't meet its use. A **spell** is a run of
   dry hours, and a **dry year** has at least one dry hour.
+- A suggestion's brackets give that tank's dry hours over the whole record, and its longest spell.
+  **One drought can be many spells,** since a shower that meets one hour's use ends a spell.
+  `budget --yearly` shows the worst year: 30,000 L above is dry for 142 days of 2049 alone.
 - `--roof` is in square metres, and `--runoff`, below, says how much of its rain reaches the tank.
   `--use` is in litres a day, and is spread evenly over the hours.
 - `--tanks` takes litres, as in `1000,2500,5000-30000/500`. Without it, 300 sizes from 500 to
@@ -96,10 +99,10 @@ Use   150 L on an average day, from a tank that starts full
 70,000 L          0       0          -           -          0
 
 The smallest of these tanks that ran dry
-  in at most 1 year in 2   30,000 L  (at worst for 35 d 17 h on end)
-  in at most 1 year in 5   30,000 L  (at worst for 35 d 17 h on end)
-  in at most 1 year in 10  40,000 L  (at worst for 34 d  2 h on end)
-  in at most 1 year in 20  50,000 L  (at worst for 34 d  2 h on end)
+  in at most 1 year in 2   30,000 L  (386 d 10 h in all, longest 35 d 17 h)
+  in at most 1 year in 5   30,000 L  (386 d 10 h in all, longest 35 d 17 h)
+  in at most 1 year in 10  40,000 L  (155 d 11 h in all, longest 34 d  2 h)
+  in at most 1 year in 20  50,000 L  (90 d  8 h in all, longest 34 d  2 h)
   never                    70,000 L
 ```
 

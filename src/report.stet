@@ -5,7 +5,7 @@ import ./calendar { Period }
 import ./holding { Holding }
 import ./rainfall { Totals }
 import ./seasons { month_name }
-import ./units { Shortage, Spell, millilitres_per_litre, volume_of }
+import ./units { Shortage, millilitres_per_litre, volume_of }
 
 // A shorter record may well have no drought in it.
 const years_to_trust = 20
@@ -179,18 +179,13 @@ fn suggestions(shortages: [Shortage], whole_years: Size) -> Text {
   size_width = rows.map(row => row.size.size).max() else 0
   var lines = "The smallest of these tanks that ran dry\n"
   for row in rows {
-    lines.add("  {row.goal.pad_end(goal_width)}  {row.size.pad_start(size_width)}")
-    if row.longest is some(spell) {
-      lines.add("  (at worst for {duration(spell.hours())} on end)")
-    }
-
-    lines.add("\n")
+    lines.add("  {row.goal.pad_end(goal_width)}  {row.size.pad_start(size_width)}{row.dry_time}\n")
   }
 
   lines
 }
 
-data Suggestion { goal: Text, size: Text, longest: Spell? }
+data Suggestion { goal: Text, size: Text, dry_time: Text = "" }
 
 fn suggestion(pick: advice.Pick) -> Suggestion {
   goal: Text = match pick.goal {
@@ -198,8 +193,14 @@ fn suggestion(pick: advice.Pick) -> Suggestion {
     :never_dry => "never"
   }
 
-  chosen = pick.chosen else return Suggestion { goal, size: "none", longest: none }
-  Suggestion { goal, size: "{chosen.tank.with_commas()} L", longest: chosen.longest }
+  chosen = pick.chosen else return Suggestion { goal, size: "none" }
+  Suggestion { goal, size: "{chosen.tank.with_commas()} L", dry_time: dry_time(chosen) }
+}
+
+// One drought can be many spells, so the longest alone would make it look short.
+fn dry_time(shortage: Shortage) -> Text {
+  longest = shortage.longest else return ""
+  "  ({duration(shortage.dry_hours)} in all, longest {duration(longest.hours())})"
 }
 
 fn uses_more_than_it_catches(record: Totals, holding: Holding) -> Bool {

@@ -19,10 +19,10 @@ test "each goal gets the smallest tank that meets it" {
   shortages = [dry_in(100, 26), dry_in(200, 25), dry_in(300, 6), dry_in(400, 5), dry_in(500, 2)]
   expect suggestions(shortages, 50) == """
     The smallest of these tanks that ran dry
-      in at most 1 year in 2   200 L  (at worst for 1 d  6 h on end)
-      in at most 1 year in 5   300 L  (at worst for 1 d  6 h on end)
-      in at most 1 year in 10  400 L  (at worst for 1 d  6 h on end)
-      in at most 1 year in 20  500 L  (at worst for 1 d  6 h on end)
+      in at most 1 year in 2   200 L  (31 d  6 h in all, longest 1 d  6 h)
+      in at most 1 year in 5   300 L  (7 d 12 h in all, longest 1 d  6 h)
+      in at most 1 year in 10  400 L  (6 d  6 h in all, longest 1 d  6 h)
+      in at most 1 year in 20  500 L  (2 d 12 h in all, longest 1 d  6 h)
       never                     none
 
     """
@@ -57,7 +57,7 @@ test "no suggestion hides any of its tank's dry hours" (seed: Int) {
 
   lines = suggestions(shortages, whole_years).lines()[1..]
   for at, pick in advice.picks(shortages, whole_years) {
-    brackets = lines[at].cut('(').1
+    brackets = lines[at].trim_suffix(")").cut('(').1
     if pick.chosen is some(chosen) and chosen.dry_hours > 0 {
       (in_all, longest) = (brackets else "").cut_text("in all, longest")
       expect hours_in(in_all) == chosen.dry_hours
