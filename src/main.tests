@@ -445,6 +445,22 @@ test "a suggestion gives all its dry hours, since one drought can be many spells
   })
 }
 
+test "an unfinished year is left out of the averages, but not the dates or table" with scenarios {
+  with_tool(() => {
+    input = run_command("weather").stdout.cut_text("2003-05-01T00:00").0
+    steady = run_command("size - --roof 100 --use 230 --tanks 0", input: input).stdout
+    expect steady.lines()[..2] == [
+      "Rain  820 mm a year, from 2001-01-01 to 2003-04-30",
+      "Roof  100 m², which catches 224 L on an average day",
+    ]
+
+    expect steady.contains("Careful: you use more than the roof catches")
+    expect steady.contains("\n 0 L          3     310  26 d  8 h  2002-07-24     18,914  #")
+    seasonal = run_command("size - --roof 100 --use 100 --season jun-sep=250", input: input).stdout
+    expect seasonal.lines()[2] == "Use   150 L on an average day, from a tank that starts full"
+  })
+}
+
 test "weather prints a file that the other commands read" with scenarios {
   with_tool(() => {
     made_up = run_command("weather --years 1 --annual-rain 0").stdout
