@@ -1,6 +1,9 @@
 import random
+import time
 import unicode
 import ./calendar { Hour }
+import ./rainfall { Parser }
+import ./samples { any_holding, record_of }
 import ./seasons { MonthlyUse }
 import ./units { Rain, Spell, max_litres, max_rain }
 
@@ -143,6 +146,36 @@ test "a record within one month has that month's use on its average day" {
   var holding = Holding { roof: 1, daily_use: 7 }
   holding.seasons[0] = 100
   expect overview(steady_rain(each(1..30), 0), holding, 0).contains("Use   100 L on an average")
+}
+
+// Returns the report on no tanks for a file with this rain, without its dates.
+fn averages_of(start: Hour, hourly: [Rain], holding: Holding, piece_size: Size) -> Text {
+  var file = List<u8>(), parser = Parser.new()
+  record_of(start, hourly).write(piece => file.extend(piece))
+  for piece in file.chunks(piece_size) {
+    parser.add(piece, (_, _) => {})
+  }
+
+  printed = text(parser.finish((_, _) => {}), holding, [])
+  printed.replace("{start.date} to {start.plus(hourly.size - 1)?.date else start.date}", "")
+}
+
+test "a record has just the averages and warnings of its whole years" (start: Hour, seed: Int) {
+  var rng = random.new(seed)
+  anniversary = start.date.plus_months(12 * rng.between(1, 2)) else return
+  whole = 24 * time.days_between(start.date, anniversary)
+  hours = whole + [1, 8759, rng.between(1, 8759)][rng.below(3)]
+  if start.plus(hours - 1) is none { return }  // The calendar ends before the record would.
+
+  // There are few showers, so that each one shows, and a year may have none.
+  var hourly = List.filled(hours, Rain(0))
+  for hour in [0, rng.below(whole), whole - 1, whole, rng.below(hours), hours - 1] {
+    hourly[hour] = Rain(rng.below(2) * rng.below(max_rain))
+  }
+
+  (holding, piece_size) = (any_holding(edit rng), 100 << rng.below(14))
+  expect averages_of(start, hourly, holding, piece_size)
+    == averages_of(start, hourly[..whole], holding, piece_size)
 }
 
 test "the largest numbers fit the overview" {
