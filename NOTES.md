@@ -22,6 +22,8 @@ None.
 10. A roof and a runoff that come to whole square metres give just the levels, figures and budget of
     that area at 100%.
 11. No value that's given on the command line is dropped in favour of another.
+12. A record of a year or more has just the averages, and the warning about use, that its whole
+    years alone would have.
 
 ## Other rules
 - A tank that ends an hour at exactly zero has met that hour's use in full, so it isn't dry yet.
@@ -31,8 +33,8 @@ None.
 - With `--runoff`, an hour catches whole millilitres, and the fraction that's left over is carried
   to the next rain, even in another month or after a spill. So the catch from the record's first
   hour to any other is the exact share of that rain, rounded down once.
-- The report's average day and its warning take the exact share of the record's rain, and round only
-  afterwards.
+- The report's average day and its warning take the exact share of the rain in the hours that are
+  averaged, and round only afterwards.
 - Any hour whose use is met ends a spell, so one drought with showers in it counts as several.
 - An hour with no use is never dry, so it ends a spell. Otherwise a spell runs on through a change
   of month.
@@ -48,9 +50,9 @@ None.
   isn't shown.
 - Of two equally long spells, the earlier is reported as the longest.
 - The report warns if the use is more than the roof catches on average, or the record has under 20
-  whole years. With `--season`, it compares the whole record's use and catch, to the millilitre.
-- With `--season`, the use on the report's average day counts each month's figure by the hours that
-  the record has of it. Like the catch, it's rounded down to whole litres.
+  whole years. With `--season`, it compares the averaged hours' use and catch, to the millilitre.
+- With `--season`, the use on the report's average day counts each month's figure by how many of the
+  averaged hours are in it. Like the catch, it's rounded down to whole litres.
 - A rainfall file may have blank lines, CR LF, a byte-order mark, and a space in place of the T.
 - An amount of rain may have a sign, an exponent or extra zeros, as in +2, 25e-3 or 0.1000.
 - The number before a comma in `--tanks` goes by its value, so 022,500 is refused like 22,500.

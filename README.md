@@ -35,6 +35,12 @@ The smallest of these tanks that ran dry
 - A suggestion's brackets give that tank's dry hours over the whole record, and its longest spell.
   **One drought can be many spells,** since a shower that meets one hour's use ends a spell.
   `budget --yearly` shows the worst year: 30,000 L above is dry for 142 days of 2049 alone.
+- If the record has a whole year, **its last, unfinished year is left out of the averages:** "mm a
+  year", the catch and the use on an average day, and the warning that you use more than the roof
+  catches. Years begin on the anniversaries of its first hour. The report's dates, table and
+  suggestions cover every hour.
+- A record of under a year gives its rain "in all", and its average day and that warning go by all
+  of its hours.
 - `--roof` is in square metres, and `--runoff`, below, says how much of its rain reaches the tank.
   `--use` is in litres a day, and is spread evenly over the hours.
 - `--tanks` takes litres, as in `1000,2500,5000-30000/500`. Without it, 300 sizes from 500 to
@@ -222,6 +228,9 @@ Proved:
   readable hours, each straight after the last. Each hour's rain is then what its line says. Any
   other file is refused, with its first bad line's number or because it has no hours. That holds for
   a large file that's read in parts too.
+- **The rain behind the averages.** A file's hours and rain are totalled over just its whole years,
+  or over all of it if it's under a year. Working out the averages and the warning from those totals
+  is only tested.
 - **Too much rain.** No hour is ever read as more than 500 mm. An amount in plain digits, with up to
   four before the point and three after it, is read exactly if it's 500 mm or less, and is refused
   if it's more.

@@ -117,8 +117,8 @@ fn print_sizes(path: Path?, options: SizeOptions) {
 
 // This keeps the whole record, so that nothing is printed for a file that turns out to be bad.
 fn read_record(path: Path?) -> Record {
-  (showers, totals) = reading.read(path, List<Shower>(), (edit all, _, more) => all.extend(more))
-  Record { period: totals.period, showers }
+  (showers, summary) = reading.read(path, List<Shower>(), (edit all, _, more) => all.extend(more))
+  Record { period: summary.period, showers }
 }
 
 fn print_levels(path: Path?, options: LevelsOptions) {

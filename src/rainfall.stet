@@ -6,6 +6,7 @@
 import time
 import ./calendar { Hour, Period, spelled_hour }
 import ./file_rules { Contents, spelled_line, spelled_rain, without_cr }
+import ./gauge { Gauge, Totals }
 import ./month_page { MonthPage, Progress }
 import ./timed_lines { Cell, TimedLines }
 import ./units { Hours, Rain, Shower, are_in_order, neighbours_give_the_order, rain_in }
@@ -22,8 +23,8 @@ pub data Record { period: Period, showers: List<Shower> }
     showers[at].hour < if at + 1 < showers.size { showers[at + 1].hour } else { period.hours }
   }
 
-// All that a report says about a record. Its rain is in micrometres.
-pub data Totals { period: Period, rain: Size }
+// All that a report says about a record: its hours, and the totals that its averages go by.
+pub data Summary { period: Period, averaged: Totals }
 
 // Returns the rain in every hour.
 pub fn Record.hourly(self) -> List<Rain> {
@@ -105,7 +106,7 @@ pub type Parser {
   progress: Progress? = none,
 
   // The showers that have been passed on, and those that haven't.
-  passed: Passed = Passed {},
+  passed: Gauge = Gauge.new(),
   showers: List<Shower> = [],
 
   // The start of a line that the last piece of the file cut short.
@@ -115,8 +116,12 @@ pub type Parser {
   page: Frozen<MonthPage>? = none,
 }
   claim not @unfinished.has('\n')
+  claim @contents().is_in_order()
   claim @progress is not none or @showers.is_empty()
   claim if @has_header { @line_number > 0 } else { @start is none }
+  claim every start: Hour {
+    if @start is none or @start == start { @passed.counts_from(start) }
+  }
   claim if @progress is some(so_far) {
     @start is some(start)
       and so_far.hours == so_far.latest.number() - start.number() + 1
@@ -136,16 +141,13 @@ pub spec fn Parser.contents(self) -> Contents {
   }
 }
 
-type Passed { rain: Size = 0, showers: ProofOnly<List<Shower>> = proof_only([]) }
-  claim @rain == @showers.sum(shower => Int(shower.rain))
-
 // Every call of a `handle` is made here.
-fn Passed.add(edit self, start: Hour, showers: [Shower], handle: fn(Hour, [Shower])) {
-  claim @showers == old @showers + showers
+fn pass(edit passed: Gauge, start: Hour, showers: [Shower], handle: fn(Hour, [Shower])) {
+  proved require passed.counts_from(start), are_in_order(showers)
+  claim passed.counts_from(start) and passed.showers == old passed.showers + showers
 
   handle(start, showers)
-  @rain += showers.sum(shower => Int(shower.rain))
-  @showers = proof_only(@showers + showers)
+  passed.add(start, showers)
 }
 
 pub fn Parser.new() -> Parser {
@@ -171,7 +173,7 @@ fn Parser.pass_on(edit self, handle: fn(Hour, [Shower])) {
   claim @contents() == old @contents() and @showers.is_empty()
 
   start = @start else return
-  @passed.add(start, @showers, handle)
+  pass(edit @passed, start, @showers, handle)
   @showers.clear()
 }
 
@@ -223,6 +225,7 @@ fn Parser.add_usual_lines(edit self, lines: [u8]) -> Size {
   hours_before = progress.hours
   bytes = page.read_lines(lines, edit progress, edit @showers, proof_only(before))
   @line_number += progress.hours - hours_before
+  proof file_rules.showers_stay_in_order(before, lines[..bytes])
   bytes
 }
 
@@ -304,20 +307,21 @@ pub fn parse_rain(text: [u8]) -> Rain? {
   Rain.of(millimetres.units)
 }
 
-pub fn Parser.finish(take self, handle: fn(Hour, [Shower])) -> Totals {
+pub fn Parser.finish(take self, handle: fn(Hour, [Shower])) -> Summary {
   spec expected = (old @contents()).at_end()
   claim succeeds == expected.is_accepted()
   claim if fails error { error.is_for(expected) }
   claim if succeeds {
     result.period.start == expected.start
       and result.period.hours == expected.hours
-      and result.rain == expected.showers.sum(shower => Int(shower.rain))
+      and result.averaged.are_for(result.period, expected.showers)
   }
 
   @add_line(@unfinished.take())
   @pass_on(handle)
   (some(start), some(progress)) = (@start, @progress) else fail Error.no_hours
-  Totals { period: Period { start, hours: progress.hours }, rain: @passed.rain }
+  period = Period { start, hours: progress.hours }
+  Summary { period, averaged: @passed.totals(period) }
 }
 
 // Some of a file's bytes, which are parsed without waiting for the ones before them.
@@ -400,9 +404,10 @@ pub fn Parser.join(edit self, part: Part, handle: fn(Hour, [Shower])) -> Size {
     unfold Contents.midway(start).after(tail)
     file_rules.nothing_is_unfinished(before, part.head)
     file_rules.a_part_fits(@contents(), start, tail)
+    file_rules.showers_stay_in_order(@contents(), tail)
   }
 
-  @passed.add(start, rest.showers, handle)
+  pass(edit @passed, start, rest.showers, handle)
   @line_number += rest.line_number - 1
   (@progress, @unfinished) = (later, rest.unfinished)
   part.size

@@ -91,9 +91,9 @@ fn parse_in_pieces(file: [u8], piece_size: Size) -> Record {
 }
 
 fn finish_record(take parser: Parser, take showers: List<Shower>) -> Record {
-  totals = parser.finish((_, more) => showers.extend(more))
-  expect totals.rain == showers.sum(shower => Int(shower.rain))
-  Record { period: totals.period, showers }
+  Summary { period, averaged } = parser.finish((_, more) => showers.extend(more))
+  expect averaged == Totals { period, rain: showers.sum(shower => Int(shower.rain)) }
+  Record { period, showers }
 }
 
 type Outcome = accepted(Record) | refused(Error)

@@ -3,7 +3,7 @@
 import cores
 import io
 import ./calendar { Hour }
-import ./rainfall { Parser, Part, Totals }
+import ./rainfall { Parser, Part, Summary }
 import ./units { Shower }
 
 // How a file is cut up, in bytes. Tests use small sizes.
@@ -27,7 +27,7 @@ pub fn read<S: Owned>(
   take state: S,
   handle: concurrent fn(edit S, Hour, [Shower]),
   cuts: Cuts = Cuts {},
-) -> (S, Totals) {
+) -> (S, Summary) {
   var reading = Reading { parser: Parser.new(), state }
   if path is some(named) {
     file = io.open(named)
@@ -42,8 +42,9 @@ pub fn read<S: Owned>(
   }
 
   var last_state = take reading.state
-  totals = (take reading.parser).finish((start, showers) => handle(edit last_state, start, showers))
-  (last_state, totals)
+  summary =
+    (take reading.parser).finish((start, showers) => handle(edit last_state, start, showers))
+  (last_state, summary)
 }
 
 fn Reading.add<S>(edit self, piece: [u8], handle: fn(edit S, Hour, [Shower])) {

@@ -1,16 +1,17 @@
 import random { Rng }
 import system { FakeDisk, FakeStdin }
 import ./calendar { Period }
+import ./gauge { Totals }
 import ./rainfall
 import ./samples { any_file, any_record, damage }
 import ./units { Hours, Rain }
 
 with Fs, Disk, FileInfo, FileControl = FakeDisk.new()
 
-type Outcome = accepted(List<Shower>, Totals) | refused(Text)
+type Outcome = accepted(List<Shower>, Summary) | refused(Text)
 
 fn outcome(cuts: Cuts) -> Outcome {
-  (showers, totals) = read(
+  (showers, summary) = read(
     "rain.csv",
     List<Shower>(),
     (edit all, _, more) => all.extend(more),
@@ -22,7 +23,7 @@ fn outcome(cuts: Cuts) -> Outcome {
     }
   }
 
-  :accepted(showers, totals)
+  :accepted(showers, summary)
 }
 
 // Returns the outcome, which has to be the same in parts as in order.
@@ -81,8 +82,9 @@ test "any hour is read up to 500 mm and refused above it, however it's spelled" 
   found = outcome_in_parts(file, rng.below(min(file.size, 120)), rng.between(10, 300))
   if micrometres <= 500_000 {
     showers: List<Shower> = [Shower { hour: Hours(wet_hour), rain: Rain(micrometres) }]
+    period = Period { start, hours }
     expect found
-      == :accepted(showers, Totals { period: Period { start, hours }, rain: micrometres })
+      == :accepted(showers, Summary { period, averaged: Totals { period, rain: micrometres } })
   } else {
     reason = "expected from 0 to 500 mm of rain, with at most three decimal places"
     expect found == :refused("line {wet_hour + 2}: {reason}")
@@ -111,7 +113,7 @@ test "a part that's longer than the buffer loses no bytes" {
   record.write(piece => file.extend(piece))
   totals = Totals { period: record.period, rain: record.showers.sum(shower => Int(shower.rain)) }
   expect outcome_in_parts(file, 256, 2 * buffer_bytes + each(0, 1))
-    == :accepted(record.showers, totals)
+    == :accepted(record.showers, Summary { period: record.period, averaged: totals })
 }
 
 test "a file that has become shorter is refused" {

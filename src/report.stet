@@ -2,8 +2,9 @@
 // screen after a long table.
 import ./advice
 import ./calendar { Period }
+import ./gauge { Totals }
 import ./holding { Holding }
-import ./rainfall { Totals }
+import ./rainfall { Summary }
 import ./seasons { month_name }
 import ./units { Shortage, millilitres_per_litre, volume_of }
 
@@ -15,42 +16,43 @@ const gap = 2
 const bar_width = 16
 
 // The shortages have to be in order of size.
-pub fn text(record: Totals, holding: Holding, shortages: [Shortage]) -> Text {
+pub fn text(record: Summary, holding: Holding, shortages: [Shortage]) -> Text {
   whole_years = record.period.whole_years()
   sections = [
     overview(record, holding, whole_years),
     shortage_table(record.period, shortages),
     suggestions(shortages, whole_years),
-    cautions(record, holding, whole_years),
+    cautions(record.averaged, holding, whole_years),
   ]
 
   sections.filter(section => not section.is_empty()).join("\n")
 }
 
 // Returns all that the roof catches, exactly, in hundredths of a millilitre.
-fn catch_in_hundredths(record: Totals, holding: Holding) -> i128 {
-  i128(record.rain) * holding.roof * holding.runoff
+fn catch_in_hundredths(averaged: Totals, holding: Holding) -> i128 {
+  i128(averaged.rain) * holding.roof * holding.runoff
 }
 
 // Returns the millilitres that the roof catches in an average day, rounded down.
-fn daily_catch(record: Totals, holding: Holding) -> Int {
-  Int(24 * catch_in_hundredths(record, holding) / (100 * record.period.hours))
+fn daily_catch(averaged: Totals, holding: Holding) -> Int {
+  Int(24 * catch_in_hundredths(averaged, holding) / (100 * averaged.period.hours))
 }
 
-fn overview(record: Totals, holding: Holding, whole_years: Size) -> Text {
-  hours = record.period.hours
+fn overview(record: Summary, holding: Holding, whole_years: Size) -> Text {
+  Summary { period, averaged } = record
   amount: Text = if whole_years == 0 {
-    "{(record.rain / 1000).with_commas()} mm in all"
+    "{(averaged.rain / 1000).with_commas()} mm in all"
   } else {
     hours_per_year = 8766
-    "{Int(i128(record.rain) * hours_per_year / hours / 1000).with_commas()} mm a year"
+    yearly_rain = Int(i128(averaged.rain) * hours_per_year / averaged.period.hours)
+    "{(yearly_rain / 1000).with_commas()} mm a year"
   }
 
   share: Text = if holding.runoff < 100 { " at {holding.runoff}% runoff" } else { "" }
-  caught = (daily_catch(record, holding) / millilitres_per_litre).with_commas()
-  "Rain  {amount}, from {record.period.start.date} to {record.period.hour(hours - 1).date}\n"
+  caught = (daily_catch(averaged, holding) / millilitres_per_litre).with_commas()
+  "Rain  {amount}, from {period.start.date} to {period.hour(period.hours - 1).date}\n"
     + "Roof  {holding.roof.with_commas()} m²{share}, which catches {caught} L on an average day\n"
-    + use_lines(record.period, holding)
+    + use_lines(averaged.period, holding)
 }
 
 fn use_lines(period: Period, holding: Holding) -> Text {
@@ -203,17 +205,17 @@ fn dry_time(shortage: Shortage) -> Text {
   "  ({duration(shortage.dry_hours)} in all, longest {duration(longest.hours())})"
 }
 
-fn uses_more_than_it_catches(record: Totals, holding: Holding) -> Bool {
+fn uses_more_than_it_catches(averaged: Totals, holding: Holding) -> Bool {
   if not holding.has_seasons() {
-    return daily_catch(record, holding) < volume_of(holding.daily_use)
+    return daily_catch(averaged, holding) < volume_of(holding.daily_use)
   }
 
-  catch_in_hundredths(record, holding) / 100 < holding.use_over(record.period).total
+  catch_in_hundredths(averaged, holding) / 100 < holding.use_over(averaged.period).total
 }
 
-fn cautions(record: Totals, holding: Holding, whole_years: Size) -> Text {
+fn cautions(averaged: Totals, holding: Holding, whole_years: Size) -> Text {
   var lines = ""
-  if uses_more_than_it_catches(record, holding) {
+  if uses_more_than_it_catches(averaged, holding) {
     lines.add("Careful: you use more than the roof catches, so any tank runs dry in the end.\n")
     lines.add("A big one only lasts because it starts full. Add roof, or use less.\n")
   }

@@ -7,9 +7,10 @@ import ./samples { any_holding, record_of }
 import ./seasons { MonthlyUse }
 import ./units { Rain, Spell, max_litres, max_rain }
 
-fn steady_rain(hours: Size, rain: Rain) -> Totals {
+fn steady_rain(hours: Size, rain: Rain) -> Summary {
   start = Hour.parse("2001-01-01T00:00") else panic("that's an hour")
-  Totals { period: Period { start, hours }, rain: hours * rain }
+  period = Period { start, hours }
+  Summary { period, averaged: Totals { period, rain: hours * rain } }
 }
 
 // A tank that's dry for 30 hours in each of that many years.
@@ -97,7 +98,7 @@ test "the table stops at the first tank that never ran dry" {
 }
 
 test "there's a caution just when the use is more than the roof catches" {
-  record = steady_rain(48, 1000)
+  record = steady_rain(48, 1000).averaged
   expect cautions(record, Holding { roof: 10, daily_use: 240 }, 20) == ""
   expect cautions(record, Holding { roof: 10, daily_use: 241 }, 20).contains("you use more")
   expect cautions(record, Holding { roof: 10, daily_use: 240 }, 19).contains("under 20 years")

@@ -77,6 +77,18 @@ pub proof fn in_two_pieces(before: Contents, first: [u8], second: [u8]) {
   if second.size > 0 { in_two_pieces(before, first, second[..second.size - 1]) }
 }
 
+// Its showers are in order, and within its hours.
+pub spec fn Contents.is_in_order(self) -> Bool {
+  are_in_order(@showers) and every shower in @showers { shower.hour < @hours }
+}
+
+pub proof fn showers_stay_in_order(before: Contents, bytes: [u8]) {
+  require before.is_in_order()
+  claim before.after(bytes).is_in_order()
+
+  if bytes.size > 0 { showers_stay_in_order(before, bytes[..bytes.size - 1]) }
+}
+
 pub proof fn within_a_line(before: Contents, bytes: [u8]) {
   require not before.is_refused, not bytes.has('\n')
   claim before.after(bytes) == Contents { ..before, unfinished: before.unfinished + bytes }
