@@ -615,6 +615,55 @@ test "a comma that doesn't look like a thousands mark starts another size" with 
   })
 }
 
+test "a range's end is tried even if no step lands on it" with scenarios {
+  stdout = """
+    Rain  2 mm in all, from 2020-01-01 to 2020-01-01
+    Roof  100 m², which catches 1,000 L on an average day
+    Use   4,800 L a day, from a tank that starts full
+
+     Tank  Dry years  Spells  Longest        From  Dry hours
+    100 L          1       2      3 h  2020-01-01          5  ################
+    500 L          1       1      3 h  2020-01-01          3  ##########
+    900 L          1       1      1 h  2020-01-01          1  ####
+    950 L          0       0        -           -          0
+
+    The smallest of these tanks that ran dry
+      never  950 L
+
+    Careful: you use more than the roof catches, so any tank runs dry in the end.
+    A big one only lasts because it starts full. Add roof, or use less.
+    Careful: under 20 years of rainfall can easily miss a bad drought.
+
+    """
+  input = file_of(["0", "0", "2.5", "0", "0", "0"])
+  with_tool(() => {
+    expect run_command("size - --roof 100 --use 4800 --tanks 100-950/400", input: input)
+      == CommandResult { stdout }
+  })
+}
+
+test "each of several ranges has its end tried, once and in order" with scenarios {
+  stdout = """
+    litres,dry_years,dry_spells,dry_hours,longest_spell_hours,longest_spell_start
+    0,1,2,5,3,2020-01-01T00:00
+    100,1,2,4,3,2020-01-01T00:00
+    200,1,1,3,3,2020-01-01T00:00
+    250,1,1,2,2,2020-01-01T01:00
+    600,1,1,1,1,2020-01-01T02:00
+    700,0,0,0,0,
+    750,0,0,0,0,
+    800,0,0,0,0,
+
+    """
+  input = file_from("2019-12-31T21:00", ["0", "0", "2.5", "0", "0", "0"])
+  options = "--roof 100 --use 0 --season dec=2400 --season jan=4800"
+  tanks = "0-250/100,250,700-750/500,600-800/100"
+  with_tool(() => {
+    expect run_command("size - {options} --tanks {tanks} --csv", input: input)
+      == CommandResult { stdout }
+  })
+}
+
 test "--tanks=SIZES is explained too, but only where it's an option" with scenarios {
   with_tool(() => {
     expect run_command("size - --roof 1 --use 1 --tanks=10,000").stderr.contains("no comma")
