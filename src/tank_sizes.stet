@@ -7,6 +7,11 @@ pub type TankSizes { ranges: List<Range> }
 // A single size is a range whose two ends are the same.
 data Range { first: Litres, last: Litres, step: Litres } where first <= last and step > 0
 
+// A range asks for both of its ends, and for every step from the first that lies between them.
+spec fn Range.asks_for(self, size: Int) -> Bool {
+  size == @last or (@first <= size <= @last and (size - @first) % @step == 0)
+}
+
 // Returns 300 sizes, which span the tanks that a smallholder can buy.
 pub fn TankSizes.usual() -> TankSizes {
   TankSizes { ranges: [Range { first: 500, last: 150_000, step: 500 }] }
@@ -15,6 +20,12 @@ pub fn TankSizes.usual() -> TankSizes {
 // Returns each size once, from the smallest up.
 pub fn TankSizes.list(self) -> List<Litres> {
   claim every at in 1..result.size { result[at - 1] < result[at] }
+  claim every size: Litres {
+    result.has(size) == @ranges.any(range => range.asks_for(size))
+  }
+
+  // No size that was typed goes untried.
+  claim every range in @ranges { result.has(range.first) and result.has(range.last) }
 
   if @ranges is [only] {
     count = (only.last - only.first) / only.step + 1
