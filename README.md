@@ -43,8 +43,9 @@ The smallest of these tanks that ran dry
   of its hours.
 - `--roof` is in square metres, and `--runoff`, below, says how much of its rain reaches the tank.
   `--use` is in litres a day, and is spread evenly over the hours.
-- `--tanks` takes litres, as in `1000,2500,5000-30000/500`. Without it, 300 sizes from 500 to
-  150,000 litres are tried. Tanks and daily use go up to a million litres.
+- `--tanks` takes litres, as in `1000,2500,5000-30000/500`. A range's end is always tried, even if
+  no step lands on it. Each size is tried once, smallest first. Without `--tanks`, 300 sizes from
+  500 to 150,000 litres are tried. Tanks and daily use go up to a million litres.
 - Write each size with no comma inside it. `--tanks` is refused if a comma looks like a thousands
   mark: the number after it has exactly three digits, and either they begin with 0, as in `100,000`,
   or the number before it is from 1 to 99, as in `22,500`. That goes for a range's ends and step
@@ -220,6 +221,8 @@ Proved:
   every hour is in just one. Its amounts, dry hours and level are the plain simulation's, so it
   agrees with `size` and `levels`. Every row balances to the millilitre. A row is short just when it
   has a dry hour, and never by more than was needed.
+- **Sizes.** The list of sizes to try has every single size, both ends of every range and the steps
+  between them, and no others. Each comes once, smallest first.
 - **Advice.** Each goal that the record is long enough to judge gets the smallest of the tanks tried
   that meets it, whenever one does. "At most 1 year in N" is met just when N times the dry years is
   no more than the record's whole years. The rows chosen for the report's table include every tank
@@ -242,7 +245,7 @@ Checked as the program runs:
 
 Only tested:
 - **The way in:** reading the options and refusing bad ones, working out each month's daily amount
-  from `--season`, listing the sizes that `--tanks` names, and fetching all of a file's bytes in
+  from `--season`, reading the sizes and ranges in `--tanks`, and fetching all of a file's bytes in
   order (src/reading.stet).
 - **The joins between the proved parts:** that the levels, figures and budgets are worked out from
   your options and your file's hours, and the advice from those figures and the record's whole

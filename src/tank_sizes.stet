@@ -27,17 +27,31 @@ pub fn TankSizes.list(self) -> List<Litres> {
   // No size that was typed goes untried.
   claim every range in @ranges { result.has(range.first) and result.has(range.last) }
 
-  if @ranges is [only] {
-    count = (only.last - only.first) / only.step + 1
-    return List.filled_by(count, index => Litres(only.first + index * only.step))
-  }
-
+  if @ranges is [only] { return only.list() }
   var sizes = Set<Litres>()
-  for range in @ranges {
-    for size in range.first..=range.last by range.step { sizes.add(size) }
+  for at, range in @ranges {
+    invariant every size: Litres {
+      sizes.has(size) == @ranges[..at].any(done => done.asks_for(size))
+    }
+
+    sizes.extend(range.list())
   }
 
   sizes.keys().sorted()
+}
+
+fn Range.list(self) -> List<Litres> {
+  claim every at in 1..result.size { result[at - 1] < result[at] }
+  claim every size: Litres { result.has(size) == @asks_for(size) }
+
+  steps = (@last - @first).ceil_div(@step)
+  sizes = List.filled_by(steps + 1, index => Litres(min(@first + index * @step, @last)))
+  prove sizes[steps] == @last
+  prove every size in @first..@last {
+    if @asks_for(size) { sizes[(size - @first) / @step] == size }
+  }
+
+  sizes
 }
 
 pub TankSizes is Shown {

@@ -1,8 +1,8 @@
 import random { Rng }
 import ./units { max_litres }
 
-test "sizes come out in order and once each, and a range stops at or before its end" {
-  expect TankSizes.read("2500,1000-3200/1000,2000,0")?.list() == [0, 1000, 2000, 2500, 3000]
+test "sizes come out in order and once each, and a range stops at its end" {
+  expect TankSizes.read("2500,1000-3200/1000,2000,0")?.list() == [0, 1000, 2000, 2500, 3000, 3200]
   expect TankSizes.read("1-1000000/999999")?.list() == [1, 1_000_000]
 }
 
@@ -68,6 +68,7 @@ test "a list names its sizes unless one of its commas looks like a thousands mar
         (last, step) = (any_typed(first.value, edit rng), any_typed(1, edit rng))
         parts.push("{first.text()}-{last.text()}/{step.text()}")
         for size in first.value..=last.value by step.value { sizes.add(size) }
+        sizes.add(last.value)
         previous = step
       } else {
         parts.push(first.text())
