@@ -492,6 +492,18 @@ test "nothing is printed for a file whose last line is bad" with scenarios {
   })
 }
 
+test "a file may end between CR and LF, but a CR alone ends no other line" with scenarios {
+  command = "levels - --roof 100 --use 4800 --tank 1000"
+  stdout = "time,litres\n2020-01-01T00:00,800.000\n2020-01-01T01:00,720.000\n"
+  input = "time,rain_mm\r\n2020-01-01T00:00,0\r\n2020-01-01T01:00,1.2\r"
+  with_tool(() => {
+    expect run_command(command, input: input) == CommandResult { stdout }
+    refusal = run_command(command, input: input.replace(",0\r\n", ",0\r"))
+    expect (refusal.exit_code, refusal.stdout) == (1, "")
+    expect refusal.stderr.contains("line 2")
+  })
+}
+
 // A file with these amounts, for the first hours of 2020.
 fn file_of(amounts: [Str]) -> Text { file_from("2020-01-01T00:00", amounts) }
 
