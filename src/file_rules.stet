@@ -146,6 +146,13 @@ pub proof fn no_hour_has_over_500_mm(file: [u8]) {
   nothing_is_guessed(file)
 }
 
+// No file is refused for want of a last LF, or read differently, whatever it ends in.
+pub proof fn the_last_lf_makes_no_difference(file: [u8]) {
+  spec cut = Contents {}.after(file).at_end()
+  spec ended = Contents {}.after(file + "\n").at_end()
+  claim cut == if cut.is_refused { ended } else { Contents { ..ended, lines: cut.lines } }
+}
+
 pub proof fn a_good_file_is_accepted(file: [u8], start: Hour) {
   require lines_in(file).size > 1, has_every_hour(lines_in(file), start)
   claim Contents {}.after(file).at_end().is_accepted()
