@@ -163,9 +163,10 @@ tank look better than it is. A file name of `-` reads standard input.
     2001-01-01T00:00,0
     2001-01-01T01:00,1.2
 
-The last line needs no ending. A file that's cut short, between lines or inside its last amount, is
-read as it stands. To check that you have the whole record, look at the last date in the report's
-first line, which `--csv` doesn't print.
+The last line needs no ending, and a file that ends in a CR is read as if an LF followed. A CR alone
+ends no other line. A file that's cut short, between lines or inside its last amount, is read as it
+stands. To check that you have the whole record, look at the last date in the report's first line,
+which `--csv` doesn't print.
 
 ## How it works
 
@@ -230,7 +231,7 @@ Proved:
 - **Files.** Blank lines aside, a file is accepted just when it has the header and then one or more
   readable hours, each straight after the last. Each hour's rain is then what its line says. Any
   other file is refused, with its first bad line's number or because it has no hours. That holds for
-  a large file that's read in parts too.
+  a large file that's read in parts too. A file is read the same with or without its last LF.
 - **The rain behind the averages.** A file's hours and rain are totalled over just its whole years,
   or over all of it if it's under a year. Working out the averages and the warning from those totals
   is only tested.

@@ -31,9 +31,10 @@ pub spec fn Contents.after(self, bytes: [u8]) -> Contents {
   Contents { ..before, unfinished: [] }.after_line(without_cr(before.unfinished))
 }
 
-// The last line needs no ending.
+// The last line needs no LF.
 pub spec fn Contents.at_end(self) -> Contents {
-  if @is_refused { self } else { Contents { ..self, unfinished: [] }.after_line(@unfinished) }
+  if @is_refused { return self }
+  Contents { ..self, unfinished: [] }.after_line(without_cr(@unfinished))
 }
 
 pub spec fn Contents.is_accepted(self) -> Bool { not @is_refused and @hours > 0 }
@@ -104,7 +105,7 @@ spec fn Lines.and_then(self, text: [u8]) -> Lines {
 }
 
 spec fn lines_in(file: [u8]) -> [List<u8>] {
-  Lines.of(file).and_then(Lines.of(file).unfinished).not_blank
+  Lines.of(file).and_then(without_cr(Lines.of(file).unfinished)).not_blank
 }
 
 // After the header, these lines are for the hours from `start` on, once each and in order.
@@ -159,5 +160,10 @@ pub proof fn a_good_file_is_accepted(file: [u8], start: Hour) {
 
   bytes_agree(file)
   good_bytes_pass(file, start)
-  a_good_line_passes(Contents {}.after(file), Lines.of(file), Lines.of(file).unfinished, start)
+  a_good_line_passes(
+    Contents {}.after(file),
+    Lines.of(file),
+    without_cr(Lines.of(file).unfinished),
+    start,
+  )
 }

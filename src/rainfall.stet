@@ -317,7 +317,7 @@ pub fn Parser.finish(take self, handle: fn(Hour, [Shower])) -> Summary {
       and result.averaged.are_for(result.period, expected.showers)
   }
 
-  @add_line(@unfinished.take())
+  @add_ended_line(@unfinished.take())
   @pass_on(handle)
   (some(start), some(progress)) = (@start, @progress) else fail Error.no_hours
   period = Period { start, hours: progress.hours }

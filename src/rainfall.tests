@@ -76,11 +76,7 @@ test "a record can end with the calendar's last hour" {
 // The plain way to read a file, in which every line is parsed in full.
 fn parse_by_lines(file: [u8]) -> Record {
   var parser = Parser.new()
-  lines = file.split('\n').list()
-  for index, line in lines {
-    parser.add_line(if index + 1 < lines.size { line.strip_suffix("\r") else line } else { line })
-  }
-
+  for line in file.split('\n') { parser.add_line(line.strip_suffix("\r") else line) }
   finish_record(parser, [])
 }
 
@@ -196,8 +192,15 @@ test "too much rain is refused in the middle of a file too" {
   expect parse(file) fails :bad_line(11, :bad_rain)
 }
 
-test "a CR with no LF doesn't end a line, and only the first line may have a byte-order mark" {
-  expect parse("{two_hours}2004-01-01T01:00,0\r") fails :bad_line(4, :bad_rain)
+test "a file that ends in a CR is read as if an LF followed" {
+  last = each("", "2004-01-01T01:00,0", "2004-01-01T01:00,1.2")
+  expect parse("{two_hours}{last}\r") == parse("{two_hours}{last}\r\n")
+  expect complaint("{header}\r") == "it has no hours of rainfall"
+}
+
+test "a CR alone ends no other line, and only the first line may have a byte-order mark" {
+  after = each("\r", "2004-01-01T02:00,0", "2004-01-01T02:00,0\r")
+  expect parse("{two_hours}2004-01-01T01:00,0\r{after}") fails :bad_line(4, :bad_rain)
   expect parse("\n{byte_order_mark}{two_hours}") fails :bad_line(2, :no_header)
 }
 

@@ -22,6 +22,12 @@ awk '{ sub("T", " "); sub(",0$", ",0.0"); printf "%s\r\n", $0 }' good.csv > rain
 compare 0
 diff report in_parts
 
+# The same, cut between its last CR and LF.
+head -c $(($(wc -c < rain.csv) - 1)) rain.csv > cut.csv
+mv cut.csv rain.csv
+compare 0
+diff report in_parts
+
 # Of two mistakes, the first is reported, whichever thread finishes first.
 sed '200000d; 400000s/,/,x/' good.csv > rain.csv
 compare 1
