@@ -94,14 +94,10 @@ pub fn Gauge.totals(self, record: Period) -> Totals {
   whole_years = record.whole_years()
   hours = if whole_years > 0 { years.end(whole_years - 1) } else { record.hours }
   proof {
-    years_are_in_order(years, 0, whole_years)
     if @years_begun <= whole_years {
       years_are_in_order(years, @years_begun, whole_years)
-    } else {
-      years_are_in_order(years, whole_years + 1, @years_begun)
-      if @years_begun > whole_years + 1 {
-        years_are_in_order(years, whole_years + 1, @years_begun - 1)
-      }
+    } else if @years_begun > whole_years + 1 {
+      years_are_in_order(years, whole_years + 1, @years_begun - 1)
     }
   }
 

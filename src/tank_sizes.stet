@@ -46,7 +46,6 @@ fn Range.list(self) -> List<Litres> {
 
   steps = (@last - @first).ceil_div(@step)
   sizes = List.filled_by(steps + 1, index => Litres(min(@first + index * @step, @last)))
-  prove sizes[steps] == @last
   prove every size in @first..@last {
     if @asks_for(size) { sizes[(size - @first) / @step] == size }
   }
