@@ -52,8 +52,8 @@ The smallest of these tanks that ran dry
   too. So for tanks of 50 and 500 L, put the larger first: `500,50`. Any other comma starts another
   size, so `150,500` is still two.
 - `--csv` prints every size's figures in place of the report.
-- In every command, an option that's given twice is refused, even with the same value. Only
-  `--season` may be repeated.
+- In every command, an option that takes a value is refused if it's given twice, even with the same
+  value. Only `--season` may be repeated. A second `--csv` or `--yearly` changes nothing.
 
 To follow one tank's level, hour by hour, on a drier climate's weather:
 
