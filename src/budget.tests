@@ -1,10 +1,8 @@
 import random
 import ./plain
-import ./samples { any_holding, any_record, record_of }
+import ./samples { any_holding, any_record, hour, record_of }
 import ./shortage
 import ./units { Rain, max_litres, max_rain, max_volume, volume_of }
-
-fn hour(text: Str) -> Hour { Hour.parse(text) else panic("the test's hour is valid") }
 
 fn row_starts(first: Str, hours: Size, interval: Interval) -> List<Text> {
   record = record_of(hour(first), List.filled(hours, Rain(0)))

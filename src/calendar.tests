@@ -1,6 +1,5 @@
+import ./samples { hour }
 import ./units { max_hours }
-
-fn hour(text: Str) -> Hour { Hour.parse(text) else panic("the test's hour is valid") }
 
 test "an hour reads back as it's written" (written: Hour) {
   expect Hour.parse(written.text()) == written

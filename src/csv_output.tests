@@ -1,5 +1,5 @@
 import random
-import ./samples { any_holding, any_record }
+import ./samples { any_holding, any_record, sizes_header }
 import ./shortage { Survey }
 import ./units { Hours, Litres }
 
@@ -12,7 +12,7 @@ test "shortages are written as plain formatting would" (seed: Int) {
   survey.add(record.showers)
   shortages = survey.finish(Hours(period.hours))
 
-  var plain = "litres,dry_years,dry_spells,dry_hours,longest_spell_hours,longest_spell_start\n"
+  var plain: Text = sizes_header
   for each in shortages.list() {
     longest = each.longest.map(spell => "{spell.hours()},{period.hour(spell.start)}") else "0,"
     plain.add("{each.tank},{each.dry_years},{each.dry_spells},{each.dry_hours},{longest}\n")

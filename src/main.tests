@@ -1,8 +1,7 @@
 // These tests run the real main on a simulated machine.
 import random
 import server/scenarios { CommandResult, run_command, start_command }
-import ./calendar { Hour }
-import ./samples { any_holding, any_record }
+import ./samples { any_holding, any_record, hour, sizes_header, written }
 
 const shower = """
   time,rain_mm
@@ -40,8 +39,7 @@ test "size prints a report" with scenarios {
 }
 
 test "size --csv prints a line of CSV for each tank" with scenarios {
-  stdout = """
-    litres,dry_years,dry_spells,dry_hours,longest_spell_hours,longest_spell_start
+  stdout = sizes_header + """
     5,1,1,2,2,2020-02-29T22:00
     15,1,1,1,1,2020-02-29T23:00
     20,0,0,0,0,
@@ -56,9 +54,7 @@ test "size --csv prints a line of CSV for each tank" with scenarios {
 test "size counts years from the file's first hour" with scenarios {
   // The tank lasts 365 days, so its dry hours begin just before the anniversary, or just on it.
   (first, dry_years) = each(("2003-07-01T05:00", 2), ("2004-07-01T05:00", 1))
-  start = Hour.parse(first) else panic("that's an hour")
-  var input = "time,rain_mm\n"
-  for hour in 0..367 * 24 { input.add("{start.plus(hour) else start},0\n") }
+  (start, input) = (hour(first), file_from(first, List.filled(367 * 24, "0"[..])))
   with_tool(() => {
     stdout = run_command("size - --roof 1 --use 1 --tanks 365 --csv", input: input).stdout
     expect stdout.lines()[1] == "365,{dry_years},1,48,48,{start.plus(365 * 24) else start}"
@@ -84,7 +80,7 @@ test "levels prints each hour's level, from a file or standard input" with scena
 
 // A file with these amounts, for the hours from `first` on.
 fn file_from(first: Str, amounts: [Str]) -> Text {
-  start = Hour.parse(first) else panic("that's an hour")
+  start = hour(first)
   var file = "time,rain_mm\n"
   for hour, amount in amounts { file.add("{start.plus(hour) else start},{amount}\n") }
   file
@@ -108,8 +104,7 @@ test "levels gives each hour its own month's use" with scenarios {
 }
 
 test "a spell runs on through a change of month" with scenarios {
-  stdout = """
-    litres,dry_years,dry_spells,dry_hours,longest_spell_hours,longest_spell_start
+  stdout = sizes_header + """
     0,1,2,6,5,2020-12-31T21:00
     250,1,1,3,3,2020-12-31T23:00
     500,1,1,1,1,2021-01-01T01:00
@@ -125,8 +120,7 @@ test "a spell runs on through a change of month" with scenarios {
 }
 
 test "a month with no use ends a spell" with scenarios {
-  stdout = """
-    litres,dry_years,dry_spells,dry_hours,longest_spell_hours,longest_spell_start
+  stdout = sizes_header + """
     0,1,2,7,4,2021-03-01T00:00
     200,1,2,5,4,2021-03-01T00:00
     300,1,1,4,4,2021-03-01T00:00
@@ -206,8 +200,7 @@ test "levels takes a share that isn't whole square metres" with scenarios {
 }
 
 test "size counts only the rain that reaches the tank" with scenarios {
-  stdout = """
-    litres,dry_years,dry_spells,dry_hours,longest_spell_hours,longest_spell_start
+  stdout = sizes_header + """
     0,1,2,5,3,2020-01-01T03:00
     400,1,1,3,3,2020-01-01T03:00
     950,1,1,1,1,2020-01-01T05:00
@@ -335,12 +328,11 @@ fn options_for(holding: Holding) -> Text {
 
 // No proof covers the way from the command line to the proved code, or from there to the output.
 test "what's printed for any weather matches a model" (seed: Int) with scenarios {
-  var rng = random.new(seed), file = List<u8>()
+  var rng = random.new(seed)
   (record, holding) = (any_record(rng.between(1, 200), edit rng), any_holding(edit rng))
-  record.write(piece => file.extend(piece))
   (small, big) = (rng.below(50), rng.between(50, 2000))
   (levels, small_line) = model(record, holding, small)
-  (input, options) = (file.utf8_lossy(), options_for(holding))
+  (input, options) = (written(record), options_for(holding))
   with_tool(() => {
     expect run_command("levels - {options} --tank {small}", input: input)
       == CommandResult { stdout: levels }
@@ -375,20 +367,20 @@ fn budget_model(record: Record, holding: Holding, tank: Int) -> Text {
 }
 
 test "the budget for any weather matches a model" (seed: Int) with scenarios {
-  var rng = random.new(seed), file = List<u8>()
+  var rng = random.new(seed)
   (record, drawn) = (any_record(rng.between(1, 200), edit rng), any_holding(edit rng))
   (holding, tank) = (Holding { ..drawn, roof: min(drawn.roof, 1_000_000) }, rng.below(300))
-  record.write(piece => file.extend(piece))
+  input = written(record)
   with_tool(() => {
-    expect run_command("budget - {options_for(holding)} --tank {tank}", input: file.utf8_lossy())
+    expect run_command("budget - {options_for(holding)} --tank {tank}", input: input)
       == CommandResult { stdout: budget_model(record, holding, tank) }
   })
 }
 
 test "a share that's whole square metres prints what that roof does" (seed: Int) with scenarios {
-  var rng = random.new(seed), file = List<u8>()
+  var rng = random.new(seed)
   (record, drawn) = (any_record(rng.between(1, 200), edit rng), any_holding(edit rng))
-  record.write(piece => file.extend(piece))
+  input = written(record)
   runoff = rng.between(1, 99)
   roof = rng.below(20) * 100 / runoff.gcd(100)
   (lossy, smaller) = (
@@ -397,8 +389,8 @@ test "a share that's whole square metres prints what that roof does" (seed: Int)
   )
   with_tool(() => {
     for command in ["size - --csv --tanks 0-300/7", "levels - --tank 300", "budget - --tank 300"] {
-      stdout = run_command("{command} {smaller}", input: file.utf8_lossy()).stdout
-      expect run_command("{command} {lossy}", input: file.utf8_lossy()) == CommandResult { stdout }
+      stdout = run_command("{command} {smaller}", input: input).stdout
+      expect run_command("{command} {lossy}", input: input) == CommandResult { stdout }
     }
   })
 }
@@ -414,13 +406,13 @@ fn row_words(csv_line: Str) -> Text {
 
 // A claim says how many rows the table needs, but none says that they're printed.
 test "the report has a row for every tank that ran dry" (seed: Int) with scenarios {
-  var rng = random.new(seed), file = List<u8>()
+  var rng = random.new(seed)
   (record, holding) = (any_record(rng.between(1, 200), edit rng), any_holding(edit rng))
-  record.write(piece => file.extend(piece))
+  input = written(record)
   command = "size - {options_for(holding)} --tanks 0-{rng.below(1200)}/1"
   with_tool(() => {
-    csv = run_command("{command} --csv", input: file.utf8_lossy()).stdout
-    printed = run_command(command, input: file.utf8_lossy()).stdout
+    csv = run_command("{command} --csv", input: input).stdout
+    printed = run_command(command, input: input).stdout
     ran_dry = csv.lines()[1..].filter(line => not line.ends_with(","))
     barred = printed.lines().filter(line => line.ends_with("#"))
     expect barred.map(row => row.trim_chars("#").replace(",", "").words().list().join(" "))
@@ -611,8 +603,7 @@ test "no other option takes a number with a comma" with scenarios {
 }
 
 test "a comma that doesn't look like a thousands mark starts another size" with scenarios {
-  stdout = """
-    litres,dry_years,dry_spells,dry_hours,longest_spell_hours,longest_spell_start
+  stdout = sizes_header + """
     0,1,2,5,3,2020-01-01T03:00
     50,1,2,5,3,2020-01-01T03:00
     250,1,2,4,3,2020-01-01T03:00
@@ -655,8 +646,7 @@ test "a range's end is tried even if no step lands on it" with scenarios {
 }
 
 test "each of several ranges has its end tried, once and in order" with scenarios {
-  stdout = """
-    litres,dry_years,dry_spells,dry_hours,longest_spell_hours,longest_spell_start
+  stdout = sizes_header + """
     0,1,2,5,3,2020-01-01T00:00
     100,1,2,4,3,2020-01-01T00:00
     200,1,1,3,3,2020-01-01T00:00

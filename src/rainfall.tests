@@ -1,6 +1,6 @@
 import random
 import ./calendar { Year }
-import ./samples { any_file, damage, record_of }
+import ./samples { any_file, damage, record_of, written }
 
 fn parse(file: [u8]) -> Record { parse_in_pieces(file, file.size + 1) }
 
@@ -20,9 +20,7 @@ test "a file's hours are read exactly" {
 test "a record reads back as it's written" (start: Hour, first: Rain, rest: List<Rain>) {
   if start.plus(rest.size) is none { return }  // The calendar ends before the record would.
   record = record_of(start, [first] + rest)
-  var file = List<u8>()
-  record.write(piece => file.extend(piece))
-  expect parse(file) == record
+  expect parse(written(record)) == record
 }
 
 test "a missing, repeated or earlier hour is refused" {
@@ -213,7 +211,5 @@ test "a record of several blocks is written as plain formatting would" (start: H
     plain.add("{hour},{Millimetres.units(rain).text().without_trailing_zeros()}\n")
   }
 
-  var file = List<u8>()
-  record_of(start, hourly).write(piece => file.extend(piece))
-  expect file == plain.bytes
+  expect written(record_of(start, hourly)) == plain
 }

@@ -3,7 +3,7 @@ import system { FakeDisk, FakeStdin }
 import ./calendar { Period }
 import ./gauge { Totals }
 import ./rainfall
-import ./samples { any_file, any_record, damage }
+import ./samples { any_file, any_record, damage, hour, written }
 import ./units { Hours, Rain }
 
 with Fs, Disk, FileInfo, FileControl = FakeDisk.new()
@@ -70,7 +70,7 @@ test "any hour is read up to 500 mm and refused above it, however it's spelled" 
   // The largest would look small if it were cut down to 32 bits.
   around = [500_000, 500_000, 999_900, rng.between(2000, 1_200_000), (1 << 32) + 2000][rng.below(5)]
   micrometres = around + [1, 100, 1000][rng.below(3)] * rng.between(-1, 1)
-  start = Hour.parse("2001-01-31T09:00") else panic("that's an hour")
+  start = hour("2001-01-31T09:00")
   (hours, ending) = (rng.between(1, 60), ["\n", "\r\n"][rng.below(2)])
   wet_hour = [0, rng.below(hours), rng.below(hours), hours - 1][rng.below(4)]
   for hour in 0..hours {
@@ -102,17 +102,16 @@ test "hours that skip, repeat or go back are refused wherever the parts are cut"
 
 test "the cores may finish their parts in any order" {
   var rng = random.new(1)
-  start = Hour.parse("2001-01-31T09:00") else panic("that's an hour")
+  start = hour("2001-01-31T09:00")
   file = any_file(start, 40, edit rng)
   simulate(only: [], () => { expect outcome_in_parts(file, 80, 150) is :accepted(_, _) })
 }
 
 test "a part that's longer than the buffer loses no bytes" {
-  var rng = random.new(1), file = List<u8>()
+  var rng = random.new(1)
   record = any_record(6000, edit rng)
-  record.write(piece => file.extend(piece))
   totals = Totals { period: record.period, rain: record.showers.sum(shower => Int(shower.rain)) }
-  expect outcome_in_parts(file, 256, 2 * buffer_bytes + each(0, 1))
+  expect outcome_in_parts(written(record), 256, 2 * buffer_bytes + each(0, 1))
     == :accepted(record.showers, Summary { period: record.period, averaged: totals })
 }
 

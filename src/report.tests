@@ -3,12 +3,12 @@ import time
 import unicode
 import ./calendar { Hour }
 import ./rainfall { Parser }
-import ./samples { any_holding, record_of }
+import ./samples { any_holding, hour, record_of, written }
 import ./seasons { MonthlyUse }
 import ./units { Rain, Spell, max_litres, max_rain }
 
 fn steady_rain(hours: Size, rain: Rain) -> Summary {
-  start = Hour.parse("2001-01-01T00:00") else panic("that's an hour")
+  start = hour("2001-01-01T00:00")
   period = Period { start, hours }
   Summary { period, averaged: Totals { period, rain: hours * rain } }
 }
@@ -151,9 +151,9 @@ test "a record within one month has that month's use on its average day" {
 
 // Returns the report on no tanks for a file with this rain, without its dates.
 fn averages_of(start: Hour, hourly: [Rain], holding: Holding, piece_size: Size) -> Text {
-  var file = List<u8>(), parser = Parser.new()
-  record_of(start, hourly).write(piece => file.extend(piece))
-  for piece in file.chunks(piece_size) {
+  file = written(record_of(start, hourly))
+  var parser = Parser.new()
+  for piece in file.bytes.chunks(piece_size) {
     parser.add(piece, (_, _) => {})
   }
 

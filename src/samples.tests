@@ -1,10 +1,22 @@
-// Records for the other tests.
+// Hours, records and files for the other tests.
 import random { Rng }
 import time { Date }
 import ./calendar { Hour, Period }
 import ./holding { Holding }
 import ./rainfall { Record }
 import ./units { Hours, Litres, Rain, Shower, max_litres, max_rain }
+
+pub const sizes_header =
+  "litres,dry_years,dry_spells,dry_hours,longest_spell_hours,longest_spell_start\n"
+
+pub fn hour(text: Str) -> Hour { Hour.parse(text) else panic("the test's hour is valid") }
+
+// Returns the file that `weather` would print for this record.
+pub fn written(record: Record) -> Text {
+  var file = List<u8>()
+  record.write(piece => file.extend(piece))
+  file.into_text() else panic("a record's file is ASCII")
+}
 
 // `hourly` has the rain in every hour.
 pub fn record_of(start: Hour, hourly: [Rain]) -> Record {

@@ -1,7 +1,7 @@
 import random
 import ./advice { smallest_tank }
 import ./calendar { Hour, YearHours }
-import ./samples { any_holding, any_record, record_of }
+import ./samples { any_holding, any_record, hour, record_of }
 import ./seasons { MonthlyUse, no_seasons }
 import ./units { Rain, max_litres }
 import ./weather
@@ -9,7 +9,7 @@ import ./weather
 // A change of a few litres, which leans toward losses so that small tanks run dry.
 type SmallChange = Int where -3 <= it <= 2
 
-const first_hour = Hour.parse("2001-01-01T00:00") else panic("that's an hour")
+const first_hour = hour("2001-01-01T00:00")
 
 // Years of only four hours, so that a short record has several.
 const short_year = 4
@@ -148,7 +148,7 @@ test "every short record gives the plain simulation's shortages, wherever its mo
 }
 
 test "a season may run to the calendar's last hour" {
-  start = Hour.parse("9999-11-30T23:00") else panic("that's an hour")
+  start = hour("9999-11-30T23:00")
   var holding = Holding { roof: 1, daily_use: 0 }
   holding.seasons[11] = 24
   record = record_of(start, List.filled(31 * 24, Rain(0)) + [each(0, 1, 1000)])

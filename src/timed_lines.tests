@@ -1,3 +1,4 @@
+import ./samples { hour }
 import ./units { max_volume }
 
 type Thousandths = Decimal(3)
@@ -20,8 +21,6 @@ fn expect_plain_lines(start: Hour, numbers: [Volume], at_once: Size) {
   expect full.utf8_lossy() == plain_full
   expect trimmed.utf8_lossy() == plain_trimmed
 }
-
-fn hour(text: Str) -> Hour { Hour.parse(text) else panic("the test's hour is valid") }
 
 test "lines are as plain formatting writes them" (start: Hour, numbers: List<Volume>, at_once: u8) {
   expect_plain_lines(start, numbers, 1 + at_once)
