@@ -1,7 +1,6 @@
 // These tests run the real main on a simulated machine.
-import random
 import server/scenarios { CommandResult, run_command, start_command }
-import ./samples { any_holding, any_record, hour, sizes_header, written }
+import ./samples { budget_header, file_from, file_of, hour, sizes_header }
 
 const shower = """
   time,rain_mm
@@ -11,7 +10,7 @@ const shower = """
   2020-03-01T01:00,3
   """
 
-fn with_tool(scene: fn()) {
+pub fn with_tool(scene: fn()) {
   scenarios.run(main, autostart: false, files: [("shower.csv", shower)], scene)
 }
 
@@ -78,14 +77,6 @@ test "levels prints each hour's level, from a file or standard input" with scena
   })
 }
 
-// A file with these amounts, for the hours from `first` on.
-fn file_from(first: Str, amounts: [Str]) -> Text {
-  start = hour(first)
-  var file = "time,rain_mm\n"
-  for hour, amount in amounts { file.add("{start.plus(hour) else start},{amount}\n") }
-  file
-}
-
 test "levels gives each hour its own month's use" with scenarios {
   stdout = """
     time,litres
@@ -134,8 +125,6 @@ test "a month with no use ends a spell" with scenarios {
       == CommandResult { stdout }
   })
 }
-
-const budget_header = "from,caught,needed,short,spilled,level,dry_hours\n"
 
 test "budget prints a row for each month, or for each year" with scenarios {
   months = budget_header
@@ -284,142 +273,6 @@ test "the limits on the roof and the rain are the same at any runoff" with scena
   })
 }
 
-// Works out what each hour catches, from README.md's rules alone.
-fn catch_model(record: Record, holding: Holding) -> List<Int> {
-  var catches = List<Int>(), hundredths = 0
-  for rain in record.hourly() {
-    hundredths += rain * holding.roof * holding.runoff
-    catches.push(hundredths / 100)
-    hundredths %= 100
-  }
-
-  catches
-}
-
-// Works out one tank's `levels` output and its line of `size --csv`, from README.md's rules alone.
-// The record has to be shorter than a year.
-fn model(record: Record, holding: Holding, tank: Int) -> (Text, Text) {
-  var level = 1000 * tank, levels = "time,litres\n"
-  var hours = 0, spells = 0, streak = 0, longest = 0, from = ""
-  for hour, inflow in catch_model(record, holding) {
-    daily = 1000 * (holding.seasons[record.period.hour(hour).date.month - 1] else holding.daily_use)
-    left = level + inflow - (daily * (hour + 1) / 24 - daily * hour / 24)
-    level = left.clamp(0, 1000 * tank)
-    levels.add("{record.period.hour(hour)},{level / 1000}.{(level % 1000).zero_pad(3)}\n")
-    streak = if left < 0 { streak + 1 } else { 0 }
-    (hours, spells) = (hours + Int(streak > 0), spells + Int(streak == 1))
-    if streak > longest {
-      (longest, from) = (streak, "{record.period.hour(hour + 1 - streak)}")
-    }
-  }
-
-  (levels, "{tank},{Int(hours > 0)},{spells},{hours},{longest},{from}")
-}
-
-fn options_for(holding: Holding) -> Text {
-  var options = "--roof {holding.roof} --use {holding.daily_use}"
-  if holding.runoff < 100 { options.add(" --runoff {holding.runoff}") }
-  for at, name in "jan feb mar apr may jun jul aug sep oct nov dec".words().list() {
-    if holding.seasons[at] is some(litres) { options.add(" --season {name}={litres}") }
-  }
-
-  options
-}
-
-// No proof covers the way from the command line to the proved code, or from there to the output.
-test "what's printed for any weather matches a model" (seed: Int) with scenarios {
-  var rng = random.new(seed)
-  (record, holding) = (any_record(rng.between(1, 200), edit rng), any_holding(edit rng))
-  (small, big) = (rng.below(50), rng.between(50, 2000))
-  (levels, small_line) = model(record, holding, small)
-  (input, options) = (written(record), options_for(holding))
-  with_tool(() => {
-    expect run_command("levels - {options} --tank {small}", input: input)
-      == CommandResult { stdout: levels }
-    sizes = run_command("size - {options} --tanks {big},{small} --csv", input: input).stdout
-    expect sizes.cut('\n').1 == "{small_line}\n{model(record, holding, big).1}\n"
-  })
-}
-
-// Works out `budget`'s output from README.md's rules alone.
-fn budget_model(record: Record, holding: Holding, tank: Int) -> Text {
-  var output: Text = budget_header, level = 1000 * tank, from = record.period.start
-  var caught = 0, needed = 0, short = 0, spilled = 0, dry_hours = 0
-  for hour, inflow in catch_model(record, holding) {
-    daily = 1000 * (holding.seasons[from.date.month - 1] else holding.daily_use)
-    wanted = daily * (hour + 1) / 24 - daily * hour / 24
-    met = min(wanted, level + inflow)
-    kept = min(level + inflow - met, 1000 * tank)
-    (caught, needed, short) = (caught + inflow, needed + wanted, short + wanted - met)
-    (spilled, level) = (spilled + level + inflow - met - kept, kept)
-    dry_hours += Int(met < wanted)
-    next = record.period.start.plus(hour + 1) else panic("the record is before the year 9999")
-    if hour + 1 < record.period.hours and next.date.month == from.date.month { continue }
-    amounts = [caught, needed, short, spilled, level].map(amount => {
-      "{amount / 1000}.{(amount % 1000).zero_pad(3)}"
-    })
-
-    output.add("{from},{amounts.join(",")},{dry_hours}\n")
-    (from, caught, needed, short, spilled, dry_hours) = (next, 0, 0, 0, 0, 0)
-  }
-
-  output
-}
-
-test "the budget for any weather matches a model" (seed: Int) with scenarios {
-  var rng = random.new(seed)
-  (record, drawn) = (any_record(rng.between(1, 200), edit rng), any_holding(edit rng))
-  (holding, tank) = (Holding { ..drawn, roof: min(drawn.roof, 1_000_000) }, rng.below(300))
-  input = written(record)
-  with_tool(() => {
-    expect run_command("budget - {options_for(holding)} --tank {tank}", input: input)
-      == CommandResult { stdout: budget_model(record, holding, tank) }
-  })
-}
-
-test "a share that's whole square metres prints what that roof does" (seed: Int) with scenarios {
-  var rng = random.new(seed)
-  (record, drawn) = (any_record(rng.between(1, 200), edit rng), any_holding(edit rng))
-  input = written(record)
-  runoff = rng.between(1, 99)
-  roof = rng.below(20) * 100 / runoff.gcd(100)
-  (lossy, smaller) = (
-    options_for(Holding { ..drawn, roof, runoff }),
-    options_for(Holding { ..drawn, roof: roof * runoff / 100, runoff: 100 }),
-  )
-  with_tool(() => {
-    for command in ["size - --csv --tanks 0-300/7", "levels - --tank 300", "budget - --tank 300"] {
-      stdout = run_command("{command} {smaller}", input: input).stdout
-      expect run_command("{command} {lossy}", input: input) == CommandResult { stdout }
-    }
-  })
-}
-
-// Turns a line of `size --csv` into the words of its row in the report, without commas or a bar.
-fn row_words(csv_line: Str) -> Text {
-  [tank, years, spells, hours, longest_text, from] =
-    csv_line.split(',').list() else panic("there are six columns")
-  longest = longest_text.to_int() else panic("that's a number")
-  days: Text = if longest >= 24 { "{longest / 24} d " } else { "" }
-  "{tank} L {years} {spells} {days}{longest % 24} h {from.cut('T').0} {hours}"
-}
-
-// A claim says how many rows the table needs, but none says that they're printed.
-test "the report has a row for every tank that ran dry" (seed: Int) with scenarios {
-  var rng = random.new(seed)
-  (record, holding) = (any_record(rng.between(1, 200), edit rng), any_holding(edit rng))
-  input = written(record)
-  command = "size - {options_for(holding)} --tanks 0-{rng.below(1200)}/1"
-  with_tool(() => {
-    csv = run_command("{command} --csv", input: input).stdout
-    printed = run_command(command, input: input).stdout
-    ran_dry = csv.lines()[1..].filter(line => not line.ends_with(","))
-    barred = printed.lines().filter(line => line.ends_with("#"))
-    expect barred.map(row => row.trim_chars("#").replace(",", "").words().list().join(" "))
-      == ran_dry.map(line => row_words(line))
-  })
-}
-
 test "a suggestion gives all its dry hours, since one drought can be many spells" with scenarios {
   suggestions = """
     The smallest of these tanks that ran dry
@@ -495,9 +348,6 @@ test "a file may end between CR and LF, but a CR alone ends no other line" with 
     expect refusal.stderr.contains("line 2")
   })
 }
-
-// A file with these amounts, for the first hours of 2020.
-fn file_of(amounts: [Str]) -> Text { file_from("2020-01-01T00:00", amounts) }
 
 test "a missing reading's code, or any hour over 500 mm, ends with 1" with scenarios {
   command = each("size rain.csv", "levels - --tank 3000", "budget - --tank 3000")

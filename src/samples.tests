@@ -6,10 +6,23 @@ import ./holding { Holding }
 import ./rainfall { Record }
 import ./units { Hours, Litres, Rain, Shower, max_litres, max_rain }
 
+pub const budget_header = "from,caught,needed,short,spilled,level,dry_hours\n"
+
 pub const sizes_header =
   "litres,dry_years,dry_spells,dry_hours,longest_spell_hours,longest_spell_start\n"
 
 pub fn hour(text: Str) -> Hour { Hour.parse(text) else panic("the test's hour is valid") }
+
+// A file with these amounts, for the hours from `first` on.
+pub fn file_from(first: Str, amounts: [Str]) -> Text {
+  start = hour(first)
+  var file = "time,rain_mm\n"
+  for hour, amount in amounts { file.add("{start.plus(hour) else start},{amount}\n") }
+  file
+}
+
+// A file with these amounts, for the first hours of 2020.
+pub fn file_of(amounts: [Str]) -> Text { file_from("2020-01-01T00:00", amounts) }
 
 // Returns the file that `weather` would print for this record.
 pub fn written(record: Record) -> Text {
@@ -65,7 +78,7 @@ fn any_use(edit rng: Rng) -> Litres {
   [0, 1, 24, 120, 240, 240, rng.below(2000), max_litres][rng.below(8)]
 }
 
-const amounts: List<Text> = [
+const spellings: List<Text> = [
   "0.1", "9.9", "3", "12.5", "0.25", "0.254", "499.999", "500", "0500.000", "0", "0.0", "007",
   "1.", ".5", "+2", "1e2", "-0", "0.1000", "00001", "0.00000000000000000000000000000",
 ]
@@ -80,7 +93,9 @@ pub fn any_file(start: Hour, hours: Size, edit rng: Rng) -> List<u8> {
     hour = start.plus(index) else break
     is_odd = rng.below(40) == 0
     file.extend(hour.text().replace("T", if is_odd { separators[rng.below(2)] } else { separator }))
-    file.extend(",{if rng.below(8) == 0 { amounts[rng.below(amounts.size)][..] } else { zero }}")
+    file.extend(
+      ",{if rng.below(8) == 0 { spellings[rng.below(spellings.size)][..] } else { zero }}"
+    )
     file.extend(if is_odd { endings[rng.below(4)] } else { ending })
   }
 
