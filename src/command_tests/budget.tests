@@ -1,7 +1,7 @@
 // What `budget` prints.
 import server/scenarios { CommandResult, run_command }
-import ../main { with_tool }
-import ../samples { budget_header, file_from }
+import ../main { with_rain, with_tool }
+import ../samples { budget_header, file_from, file_of }
 
 test "budget prints a row for each month, or for each year" with scenarios {
   months = budget_header
@@ -29,5 +29,31 @@ test "budget counts all the rain on the largest roof, and refuses a larger one" 
     expect run_command("budget - --roof 1000001 {options}", input: input)
       == CommandResult { exit_code: 2, stderr }
     expect run_command("levels - --roof 1000001 {options}", input: input).exit_code == 0
+  })
+}
+
+test "budget refuses too large a roof for a named file too" with scenarios {
+  stderr = "raintank: --roof: has to be from 0 to 1,000,000 for a budget (see --help)\n"
+  with_rain(file_of(["0", "1.2"]), () => {
+    expect run_command("budget rain.csv --roof 1000001 --use 150 --tank 5000")
+      == CommandResult { exit_code: 2, stderr }
+  })
+}
+
+test "budget's help lists the holding's options, and then its own" with scenarios {
+  stdout = """
+    usage: raintank budget [options] RAINFALL
+    print one tank's water month by month, and how much you'd have to buy, as CSV
+      --roof M2               the area that drains to the tank, in square metres (required)
+      --runoff PERCENT        the share of its rain that reaches the tank, 1 to 100 (100 by default)
+      --use LITRES            the water that's used each day (required)
+      --season MONTHS=LITRES  the daily use in some months, as in jun-sep=250,dec=0 (can be repeated)
+      --tank LITRES           the tank's size (required)
+      --yearly                print a row for each of the record's years, in place of each month
+      -h, --help
+
+    """
+  with_tool(() => {
+    expect run_command("budget --help") == CommandResult { stdout }
   })
 }

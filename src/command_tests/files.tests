@@ -72,3 +72,40 @@ test "500 mm counts as rain, and so does 99.9" with scenarios {
       == CommandResult { stdout }
   })
 }
+
+test "one file may mix the ways to spell a line and an amount" with scenarios {
+  stdout = """
+    time,litres
+    2020-02-28T22:00,800.000
+    2020-02-28T23:00,602.500
+    2020-02-29T00:00,602.500
+    2020-02-29T01:00,452.500
+    2020-02-29T02:00,372.500
+
+    """
+  input = "\u{feff}time,rain_mm\r\n2020-02-28 22:00,0\r\n2020-02-28 23:00,25e-3\r\n\r\n"
+    + "2020-02-29 00:00,+2\r\n2020-02-29 01:00,.5\r\n2020-02-29T02:00,1.2E+000"
+  with_tool(() => {
+    expect run_command("levels - --roof 100 --use 4800 --tank 1000", input: input)
+      == CommandResult { stdout }
+  })
+}
+
+test "an exponent of four digits ends with 1" with scenarios {
+  input = file_of(["0", "1.2E+0000", "0"])
+  stderr = "raintank: bad rainfall file: line 3: "
+    + "expected from 0 to 500 mm of rain, with at most three decimal places\n"
+  with_tool(() => {
+    expect run_command("levels - --roof 100 --use 4800 --tank 1000", input: input)
+      == CommandResult { exit_code: 1, stderr }
+  })
+}
+
+test "a blank line doesn't stand for a missing hour" with scenarios {
+  stderr = "raintank: bad rainfall file: line 5: "
+    + "expected the hour after 2020-01-01T01:00, but found 2020-01-01T03:00\n"
+  with_rain(file_of(["0", "1.2"]) + "\n2020-01-01T03:00,0\n", () => {
+    expect run_command("budget rain.csv --roof 100 --use 150 --tank 5000")
+      == CommandResult { exit_code: 1, stderr }
+  })
+}
