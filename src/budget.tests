@@ -1,4 +1,5 @@
 import random
+import ./averages
 import ./plain
 import ./samples { any_holding, any_record, hour, record_of }
 import ./shortage
@@ -43,7 +44,7 @@ test "every row balances, and agrees with the tank's levels and figures" (seed: 
   expect found.sum(row => row.dry_hours) == shortage.measure(record, holding, [tank])[0].dry_hours
   expect found.sum(row => row.caught)
     == record.showers.sum(shower => Int(shower.rain)) * holding.roof * holding.runoff / 100
-  expect found.sum(row => row.needed) == holding.use_over(record.period).total
+  expect found.sum(row => row.needed) == averages.use_over(holding, record.period).total
 }
 
 test "a leap year of the heaviest rain on the largest roof is counted in full" {

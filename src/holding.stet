@@ -1,6 +1,6 @@
 // Turns rainfall into what each hour adds to a smallholding's tank, or takes from it.
 import time { Month }
-import ./calendar { Hour, Period }
+import ./calendar { Hour }
 import ./seasons { MonthlyUse, no_seasons }
 import ./units {
   Change, Hours, Litres, Rain, Shower, max_hours, max_volume, rain_before, rain_in, volume_of,
@@ -200,25 +200,6 @@ pub inline fn used_before(daily_use: Litres, hour: Hours) -> Size {
   Size(u64(hour) * u64(volume_of(daily_use)) / 24)
 }
 
-// What a whole record uses, in millilitres, and its average hour's daily use, rounded down.
-pub data RecordUse { total: Int, average_day: Litres }
-
-pub fn Holding.use_over(self, period: Period) -> RecordUse {
-  claim result.total == @use_until(period.start, period.hours)
-
-  var total = 0, daily_sum = 0, from: Hours = 0
-  while from < period.hours {
-    steady = @use_from(period.start, from)
-    end = Hours(min(steady.end, period.hours))
-    total += used_before(steady.daily_use, end) - used_before(steady.daily_use, from)
-    daily_sum += steady.daily_use * (end - from)
-    proof steady_use_adds_up(self, period.start, steady, from, end)
-    from = end
-  }
-
-  RecordUse { total, average_day: Litres(daily_sum / period.hours) }
-}
-
 // A calendar day is within one month, and may begin at any hour of a record.
 pub proof fn a_day_uses_the_daily_amount(daily_use: Litres, first: Int) {
   require first >= 0
@@ -234,20 +215,6 @@ proof fn use_so_far(daily_use: Litres, first: Int, end: Int) {
     == total_use(daily_use, end) - total_use(daily_use, first)
 
   if first < end { use_so_far(daily_use, first, end - 1) }
-}
-
-// The millilitres that the first hours of a record use, each by its own month's figure.
-pub spec fn Holding.use_until(self, start: Hour, hours: Int) -> Int {
-  range_list(0, hours).sum(hour => hour_use(@daily_use_at(start, hour), hour))
-}
-
-proof fn steady_use_adds_up(holding: Holding, start: Hour, steady: SteadyUse, from: Int, to: Int) {
-  require 0 <= from <= to <= steady.end, holding.is_steady(start, from, steady)
-  decreases to
-  claim holding.use_until(start, to) - holding.use_until(start, from)
-    == total_use(steady.daily_use, to) - total_use(steady.daily_use, from)
-
-  if from < to { steady_use_adds_up(holding, start, steady, from, to - 1) }
 }
 
 // What this hour catches, in a record that has this rain in each hour.

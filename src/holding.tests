@@ -42,16 +42,6 @@ test "the use so far grows by each hour's" (daily_use: Litres, hours: Hours) {
   }
 }
 
-test "a record's use is that of its hours" (holding: Holding, extra_hours: u16) {
-  period = Period { start, hours: 1 + extra_hours % 2000 }
-  changes = holding.changes(start, List.filled(period.hours, Rain(0)))
-  figures = List.filled_by(period.hours, hour => holding.daily_use_in(period.hour(hour).date.month))
-  expect holding.use_over(period) == RecordUse {
-    total: -changes.sum(change => Int(change)),
-    average_day: figures.sum(litres => Int(litres)) / period.hours,
-  }
-}
-
 test "the heaviest rain on the largest roof fills the largest tank" {
   holding = Holding { roof: u32.max_value(), daily_use: max_litres }
   expect holding.changes(start, [max_rain]) == [max_volume]

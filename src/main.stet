@@ -97,7 +97,7 @@ fn holding_of(
 
 fn print_sizes(path: Path?, options: SizeOptions) {
   holding = holding_of(options.roof, options.runoff, options.use, options.season)
-  (survey, record) = reading.read<Survey?>(path, none, (edit begun, start, showers) => {
+  (survey, summary) = reading.read<Survey?>(path, none, (edit begun, start, showers) => {
     if begun is none {
       begun = Survey.new(holding, start, :from(start.date), options.tanks.list())
     }
@@ -105,12 +105,12 @@ fn print_sizes(path: Path?, options: SizeOptions) {
     if edit begun is some(so_far) { so_far.add(showers) }
   })
 
-  period = record.period
+  period = summary.period
   shortages = (survey else panic("a record has a first hour")).finish(Hours(period.hours))
   if options.csv {
     io.with_stdout(add => csv_output.write_shortages(period, shortages, add))
   } else {
-    text = report.text(record, holding, shortages.list())
+    text = report.text(summary, holding, shortages.list())
     io.with_stdout(add => add(text))
   }
 }

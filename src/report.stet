@@ -1,12 +1,13 @@
 // The report that helps a person pick a size. Its advice comes last, so that it's still on the
 // screen after a long table.
 import ./advice
+import ./averages
 import ./calendar { Period }
 import ./gauge { Totals }
 import ./holding { Holding }
 import ./rainfall { Summary }
 import ./seasons { month_name }
-import ./units { Shortage, millilitres_per_litre, volume_of }
+import ./units { Shortage, millilitres_per_litre }
 
 // A shorter record may well have no drought in it.
 const years_to_trust = 20
@@ -16,40 +17,28 @@ const gap = 2
 const bar_width = 16
 
 // The shortages have to be in order of size.
-pub fn text(record: Summary, holding: Holding, shortages: [Shortage]) -> Text {
-  whole_years = record.period.whole_years()
+pub fn text(summary: Summary, holding: Holding, shortages: [Shortage]) -> Text {
+  whole_years = summary.period.whole_years()
   sections = [
-    overview(record, holding, whole_years),
-    shortage_table(record.period, shortages),
+    overview(summary, holding, whole_years),
+    shortage_table(summary.period, shortages),
     suggestions(shortages, whole_years),
-    cautions(record.averaged, holding, whole_years),
+    cautions(summary.averaged, holding, whole_years),
   ]
 
   sections.filter(section => not section.is_empty()).join("\n")
 }
 
-// Returns all that the roof catches, exactly, in hundredths of a millilitre.
-fn catch_in_hundredths(averaged: Totals, holding: Holding) -> i128 {
-  i128(averaged.rain) * holding.roof * holding.runoff
-}
-
-// Returns the millilitres that the roof catches in an average day, rounded down.
-fn daily_catch(averaged: Totals, holding: Holding) -> Int {
-  Int(24 * catch_in_hundredths(averaged, holding) / (100 * averaged.period.hours))
-}
-
-fn overview(record: Summary, holding: Holding, whole_years: Size) -> Text {
-  Summary { period, averaged } = record
+fn overview(summary: Summary, holding: Holding, whole_years: Size) -> Text {
+  Summary { period, averaged } = summary
   amount: Text = if whole_years == 0 {
     "{(averaged.rain / 1000).with_commas()} mm in all"
   } else {
-    hours_per_year = 8766
-    yearly_rain = Int(i128(averaged.rain) * hours_per_year / averaged.period.hours)
-    "{(yearly_rain / 1000).with_commas()} mm a year"
+    "{(averages.yearly_rain(averaged) / 1000).with_commas()} mm a year"
   }
 
   share: Text = if holding.runoff < 100 { " at {holding.runoff}% runoff" } else { "" }
-  caught = (daily_catch(averaged, holding) / millilitres_per_litre).with_commas()
+  caught = (averages.daily_catch(averaged, holding) / millilitres_per_litre).with_commas()
   "Rain  {amount}, from {period.start.date} to {period.hour(period.hours - 1).date}\n"
     + "Roof  {holding.roof.with_commas()} m²{share}, which catches {caught} L on an average day\n"
     + use_lines(averaged.period, holding)
@@ -63,7 +52,7 @@ fn use_lines(period: Period, holding: Holding) -> Text {
   figures = List.filled_by(12, index => holding.daily_use_in(index + 1).with_commas())
   width = figures.map(figure => figure.size).max() else 0
   cells = List.filled_by(12, index => "{month_name(index + 1)} {figures[index].pad_start(width)}")
-  average = holding.use_over(period).average_day.with_commas()
+  average = averages.use_over(holding, period).average_day.with_commas()
   "Use   {average} L on an average day, from a tank that starts full\n"
     + "      {cells[..6].join("  ")}  L a day\n"
     + "      {cells[6..].join("  ")}  L a day\n"
@@ -205,17 +194,9 @@ fn dry_time(shortage: Shortage) -> Text {
   "  ({duration(shortage.dry_hours)} in all, longest {duration(longest.hours())})"
 }
 
-fn uses_more_than_it_catches(averaged: Totals, holding: Holding) -> Bool {
-  if not holding.has_seasons() {
-    return daily_catch(averaged, holding) < volume_of(holding.daily_use)
-  }
-
-  catch_in_hundredths(averaged, holding) / 100 < holding.use_over(averaged.period).total
-}
-
 fn cautions(averaged: Totals, holding: Holding, whole_years: Size) -> Text {
   var lines = ""
-  if uses_more_than_it_catches(averaged, holding) {
+  if averages.uses_more_than_it_catches(averaged, holding) {
     lines.add("Careful: you use more than the roof catches, so any tank runs dry in the end.\n")
     lines.add("A big one only lasts because it starts full. Add roof, or use less.\n")
   }

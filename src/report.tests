@@ -98,13 +98,13 @@ test "the table stops at the first tank that never ran dry" {
 }
 
 test "there's a caution just when the use is more than the roof catches" {
-  record = steady_rain(48, 1000).averaged
-  expect cautions(record, Holding { roof: 10, daily_use: 240 }, 20) == ""
-  expect cautions(record, Holding { roof: 10, daily_use: 241 }, 20).contains("you use more")
-  expect cautions(record, Holding { roof: 10, daily_use: 240 }, 19).contains("under 20 years")
+  averaged = steady_rain(48, 1000).averaged
+  expect cautions(averaged, Holding { roof: 10, daily_use: 240 }, 20) == ""
+  expect cautions(averaged, Holding { roof: 10, daily_use: 241 }, 20).contains("you use more")
+  expect cautions(averaged, Holding { roof: 10, daily_use: 240 }, 19).contains("under 20 years")
 }
 
-test "with seasons, the caution compares the whole record's use and catch" {
+test "with seasons, the caution compares all that the averaged hours use and catch" {
   // January uses 31 times 240 L, and the one day of February uses 24 L.
   var holding = Holding { roof: 1, daily_use: each(0, max_litres) }
   (holding.seasons[0], holding.seasons[1]) = (240, 24)
