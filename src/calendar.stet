@@ -8,6 +8,10 @@ const days_before_1970 = 719_528
 // The start of an hour, written as 2001-01-31T09:00.
 pub data Hour { date: Date, of_day: HourOfDay }
 
+// The lengths of 2001-01-31 and of 2001-01-31T09:00.
+pub const date_bytes = 10
+pub const time_bytes = 16
+
 pub type HourOfDay = Int where 0 <= it < 24
 
 // How many hours this comes after the calendar's first.

@@ -9,7 +9,7 @@ import masks
 import time { Date }
 import ./calendar {
   Hour, hours_count_from_the_month, month_start, month_word, months_follow_on, spelled_hour,
-  two_digits,
+  time_bytes, two_digits,
 }
 import ./divisor { Divisor }
 import ./file_rules { Contents, spelled_rain, without_cr }
@@ -18,16 +18,13 @@ import ./units { Hours, Rain, Shower, max_hours, max_rain }
 const vector_bytes = 64
 const hours_in_longest_month = 31 * 24
 
-// A time is 16 bytes, which are two words: "2001-01-" and "31T09:00".
-const time_bytes = 16
-
 // A line that's parsed here is no longer than "2001-01-31T09:00,0500.000\r\n".
 const longest_line = 27
 
 type LineSize = Int where time_bytes < it <= longest_line
 
-// The lines of a rainless month, as one file spells them. Each has zero bytes in place of its first
-// word, so that the same page serves for every month.
+// The lines of a rainless month, as one file spells them. A time is two words, such as "2001-01-"
+// and "31T09:00". Each line has zero bytes for the first, so that one page serves for every month.
 pub type MonthPage {
   text: List<u8>,
   line_size: LineSize,

@@ -1,9 +1,8 @@
 import random
 import time
-import unicode
 import ./calendar { Hour }
 import ./rainfall { Parser }
-import ./samples { any_holding, hour, record_of, written }
+import ./samples { any_holding, dry_in, hour, record_of, written }
 import ./seasons { MonthlyUse }
 import ./units { Rain, Spell, max_litres, max_rain }
 
@@ -11,12 +10,6 @@ fn steady_rain(hours: Size, rain: Rain) -> Summary {
   start = hour("2001-01-01T00:00")
   period = Period { start, hours }
   Summary { period, averaged: Totals { period, rain: hours * rain } }
-}
-
-// A tank that's dry for 30 hours in each of that many years.
-fn dry_in(tank: Int, years: Size) -> Shortage {
-  longest: Spell? = if years > 0 { Spell { start: 48, end: 78 } } else { none }
-  Shortage { tank, dry_hours: 30 * years, dry_spells: years, dry_years: years, longest }
 }
 
 test "each goal gets the smallest tank that meets it" {
@@ -83,18 +76,6 @@ test "an unfinished year earns no allowance" {
   (four_years, shortages) = (4 * 8760 + 24, [dry_in(1, 2), dry_in(2, 1)])
   expect text(steady_rain(four_years, 0), holding, shortages).contains("1 year in 2   1 L")
   expect text(steady_rain(four_years - 1, 0), holding, shortages).contains("1 year in 2   2 L")
-}
-
-test "the table stops at the first tank that never ran dry" {
-  shortages = [dry_in(500, 40), dry_in(1000, 1), dry_in(1500, 0), dry_in(2000, 0)]
-  expect shortage_table(steady_rain(100, 0).period, shortages) == """
-       Tank  Dry years  Spells   Longest        From  Dry hours
-      500 L         40      40  1 d  6 h  2001-01-03      1,200  ################
-    1,000 L          1       1  1 d  6 h  2001-01-03         30  #
-    1,500 L          0       0         -           -          0
-    No bigger tank ran dry either.
-
-    """
 }
 
 test "there's a caution just when the use is more than the roof catches" {
@@ -187,50 +168,4 @@ test "the largest numbers fit the overview" {
     Use   1,000,000 L a day, from a tank that starts full
 
     """
-}
-
-// The plain way to make the table, from a list of cells.
-fn plain_table(period: Period, shortages: [Shortage]) -> Text {
-  listed = min(shortages.count(each => each.dry_hours > 0) + 1, shortages.size)
-  most_hours = shortages.first()?.dry_hours else 0
-  var rows: List<List<Text>> = [["Tank", "Dry years", "Spells", "Longest", "From", "Dry hours"]]
-  for each in shortages[..listed] {
-    rows.push([
-      "{each.tank.with_commas()} L",
-      each.dry_years.with_commas(),
-      each.dry_spells.with_commas(),
-      each.longest.map(spell => duration(spell.hours())) else "-",
-      each.longest.map(spell => period.hour(spell.start).date.text()) else "-",
-      each.dry_hours.with_commas(),
-      bar(each.dry_hours, most_hours),
-    ])
-  }
-
-  var table = unicode.format_table(rows, [:right, :right, :right, :right, :right, :right])
-  if listed < shortages.size { table.add("No bigger tank ran dry either.\n") }
-  table
-}
-
-fn bar(hours: Size, most_hours: Size) -> Text {
-  if hours == 0 { "" } else { "#".repeat((bar_width * hours).ceil_div(most_hours)) }
-}
-
-test "the table is as a list of cells would make it" (seed: Int) {
-  var rng = random.new(seed), shortages = List<Shortage>(), tank = 0
-  period = steady_rain(20_000_000, 0).period
-  var hours = 10.pow(rng.below(8))
-  for _ in 0..rng.below(7) {
-    tank += rng.below(10.pow(rng.below(6)))
-    hours = rng.between(0, hours)
-    start = rng.below(10_000_000)
-    shortages.push(Shortage {
-      tank,
-      dry_hours: hours,
-      dry_spells: rng.between(0, hours),
-      dry_years: rng.between(0, hours),
-      longest: if hours > 0 { Spell { start, end: start + rng.between(1, hours) } } else { none },
-    })
-  }
-
-  expect shortage_table(period, shortages) == plain_table(period, shortages)
 }

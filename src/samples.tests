@@ -4,7 +4,7 @@ import time { Date }
 import ./calendar { Hour, Period }
 import ./holding { Holding }
 import ./rainfall { Record }
-import ./units { Hours, Litres, Rain, Shower, max_litres, max_rain }
+import ./units { Hours, Litres, Rain, Shortage, Shower, Spell, max_litres, max_rain }
 
 pub const budget_header = "from,caught,needed,short,spilled,level,dry_hours\n"
 
@@ -112,4 +112,10 @@ pub fn damage(edit file: List<u8>, byte: u8, edit rng: Rng) {
     3 => file.remove_range(at, min(at + rng.below(22), file.size))
     else => file.truncate(at)
   }
+}
+
+// A tank that's dry for 30 hours in each of that many years.
+pub fn dry_in(tank: Int, years: Size) -> Shortage {
+  longest: Spell? = if years > 0 { Spell { start: 48, end: 78 } } else { none }
+  Shortage { tank, dry_hours: 30 * years, dry_spells: years, dry_years: years, longest }
 }
