@@ -2,7 +2,8 @@ import random
 import ./averages
 import ./plain
 import ./samples { any_holding, any_record, hour, record_of }
-import ./shortage
+import ./slow/hourly { changes_of, rain_of }
+import ./slow/surveyed { measure }
 import ./units { Rain, max_litres, max_rain, max_volume, volume_of }
 
 fn row_starts(first: Str, hours: Size, interval: Interval) -> List<Text> {
@@ -33,7 +34,7 @@ test "every row balances, and agrees with the tank's levels and figures" (seed: 
   holding = Holding { ..drawn, roof: min(drawn.roof, max_roof) }
   tank = [0, rng.below(50), rng.below(5000), max_litres][rng.below(4)]
   found = rows(record, holding, volume_of(tank), Interval.all[rng.below(2)])
-  levels = plain.levels(holding.changes(record.period.start, record.hourly()), volume_of(tank))
+  levels = plain.levels(changes_of(holding, record.period.start, rain_of(record)), volume_of(tank))
   var before = volume_of(tank)
   for row in found {
     expect before + row.caught + row.short == row.needed + row.spilled + row.level
@@ -41,7 +42,7 @@ test "every row balances, and agrees with the tank's levels and figures" (seed: 
     before = row.level
   }
 
-  expect found.sum(row => row.dry_hours) == shortage.measure(record, holding, [tank])[0].dry_hours
+  expect found.sum(row => row.dry_hours) == measure(record, holding, [tank])[0].dry_hours
   expect found.sum(row => row.caught)
     == record.showers.sum(shower => Int(shower.rain)) * holding.roof * holding.runoff / 100
   expect found.sum(row => row.needed) == averages.use_over(holding, record.period).total

@@ -1,6 +1,7 @@
 import random
 import ./plain
 import ./samples { any_holding, any_record }
+import ./slow/hourly { changes_of, rain_of }
 
 fn hours_between(start: Int, end: Int) -> List<Int> {
   List.filled_by(end - start, at => start + at)
@@ -19,7 +20,7 @@ test "draws are just the hours that take water, at the plain levels" (seed: Int,
 
   found.extend(draws.finish(Hours(record.period.hours)))
 
-  changes = holding.changes(record.period.start, record.hourly())
+  changes = changes_of(holding, record.period.start, rain_of(record))
   expect found.flat_map(draw => hours_between(draw.start, draw.end))
     == hours_between(0, changes.size).filter(hour => changes[hour] < 0)
 

@@ -216,42 +216,3 @@ proof fn use_so_far(daily_use: Litres, first: Int, end: Int) {
 
   if first < end { use_so_far(daily_use, first, end - 1) }
 }
-
-// What this hour catches, in a record that has this rain in each hour.
-pub spec fn Holding.caught_from(self, rain: [Rain], hour: Int) -> Int {
-  opaque
-
-  require 0 <= hour < rain.size
-  claim result >= 0
-
-  @total_catch(rain[..hour].sum() + rain[hour]) - @total_catch(rain[..hour].sum())
-}
-
-// Returns every hour's change, as the plain simulation takes them. It looks up each hour's month by
-// itself, and takes the share of all the rain so far, so that it's a check on the faster code.
-pub fn Holding.changes(self, start: Hour, rain: [Rain]) -> List<Change> {
-  claim result.size == rain.size
-  claim every hour in 0..rain.size { result[hour] == @net(start, hour, @caught_from(rain, hour)) }
-
-  var found = List<Change>(), fallen = i128(0), caught = i128(0)
-  for hour, amount in rain {
-    invariant fallen == rain[..hour].sum() and caught == @total_catch(fallen)
-
-    fallen += amount
-    share = fallen * @roof * @runoff / 100
-    prove share - caught == @caught_from(rain, hour)
-    found.push(@change_in(start, hour, Size(share - caught)))
-    caught = share
-  }
-
-  found
-}
-
-// Returns an hour's catch less its use. A gain stops at `max_volume`, which fills any tank.
-fn Holding.change_in(self, start: Hour, hour: Size, caught: Size) -> Change {
-  claim result == min(caught - use_in(@daily_use_at(start, hour), hour), max_volume)
-  claim result == @net(start, hour, caught)
-
-  month = (start.plus(hour) else panic("a record ends by the year 9999")).date.month
-  Change(min(caught - use_in(@daily_use_in(month), hour), max_volume))
-}

@@ -1,6 +1,7 @@
 import random
 import ./plain
 import ./samples { any_holding, any_record }
+import ./slow/hourly { changes_of, rain_of }
 
 test "every hour's level is the plain simulation's" (seed: Int, capacity: Volume) {
   var rng = random.new(seed)
@@ -9,6 +10,6 @@ test "every hour's level is the plain simulation's" (seed: Int, capacity: Volume
   for size in [capacity, Volume(rng.below(10_000_000))] {
     var found = List<Volume>()
     each_block(record, holding, size, levels => found.extend(levels))
-    expect found == plain.levels(holding.changes(record.period.start, record.hourly()), size)
+    expect found == plain.levels(changes_of(holding, record.period.start, rain_of(record)), size)
   }
 }

@@ -26,17 +26,6 @@ pub data Record { period: Period, showers: List<Shower> }
 // All that a report says about a record: its hours, and the totals that its averages go by.
 pub data Summary { period: Period, averaged: Totals }
 
-// Returns the rain in every hour.
-pub fn Record.hourly(self) -> List<Rain> {
-  claim result.size == @period.hours
-  claim every hour in 0..result.size { result[hour] == rain_in(@showers, hour) }
-
-  var rain = List.filled(@period.hours, Rain(0))
-  for shower in @showers { rain[shower.hour] = shower.rain }
-
-  rain
-}
-
 // Some of a record's hours, which are few enough to spread out in a small buffer.
 pub data Block { hours: Size, showers: [Shower] }
 

@@ -1,6 +1,7 @@
 import random
 import ./calendar { Year }
 import ./samples { any_file, damage, record_of, written }
+import ./slow/hourly { rain_of }
 
 fn parse(file: [u8]) -> Record { parse_in_pieces(file, file.size + 1) }
 
@@ -14,7 +15,7 @@ const two_hours = "time,rain_mm\n2003-12-31T23:00,0.254\n2004-01-01T00:00,500\n"
 test "a file's hours are read exactly" {
   record = parse(two_hours)
   expect record.period.start.text() == "2003-12-31T23:00"
-  expect record.hourly() == [254, 500_000]
+  expect rain_of(record) == [254, 500_000]
 }
 
 test "a record reads back as it's written" (start: Hour, first: Rain, rest: List<Rain>) {
@@ -45,7 +46,7 @@ test "every spelling of an amount has its value" {
     ("-0", 0),
     ("0.1000", 100),
   )
-  expect parse("{two_hours}2004-01-01T01:00,{amount}\n").hourly()[2] == rain
+  expect rain_of(parse("{two_hours}2004-01-01T01:00,{amount}\n"))[2] == rain
 }
 
 test "a line with no time is refused, and blank lines count in its number" {

@@ -1,16 +1,10 @@
-// Measures how often, and for how long, each size of tank runs dry.
-part proofs/shortage
-
-import ./calendar { Hour, Year, Years }
+// Measures how often, and for how long, each size of tank runs dry. This is how `size` works.
+import ./calendar { Hour, Years }
 import ./draws { Draws, History, end_before }
-import ./figures { Figures, are_right, figures_after, is_ever_dry, is_right }
+import ./figures { figures_after, is_right }
 import ./holding { Holding }
-import ./plain
-import ./rainfall { Record }
 import ./sweep { Shortages, Sweep, findings_stay }
-import ./units {
-  Change, Hours, Litres, Shortage, Shower, Spell, Volume, hourly_rain_adds_up, volume_of,
-}
+import ./units { Hours, Litres, Shower, volume_of }
 
 // Measures tanks that start full, as a record's showers arrive.
 pub type Survey {
@@ -97,86 +91,4 @@ pub fn Survey.finish(take self, hours: Hours) -> Shortages {
   proof findings_stay(swept, before, history, from)
   swept.add(last, proof_only(history), proof_only(from))
   swept.finish(proof_only(history), proof_only(end_before(last, last.size, from)))
-}
-
-// Returns the shortage of each of these tanks. It feeds a Survey piece by piece, as main does.
-pub fn measure(
-  record: Record,
-  holding: Holding,
-  tanks: [Litres],
-  pieces: [Size] = [],
-) -> List<Shortage> {
-  require tanks.is_sorted()
-  claim if plain_measure_record(record, holding, tanks) returns expected { result == expected }
-
-  years = Years.from(record.period.start.date)
-  var survey = Survey.new(holding, record.period.start, years, tanks), at: Size = 0
-  for size in pieces {
-    invariant at <= record.showers.size and survey.showers == record.showers[..at]
-
-    piece = record.showers[at..].first_items(size)
-    survey.add(piece)
-    at += piece.size
-  }
-
-  survey.add(record.showers[at..])
-  shortages = survey.finish(Hours(record.period.hours)).list()
-
-  shortages
-}
-
-fn plain_measure_record(record: Record, holding: Holding, tanks: [Litres]) -> List<Shortage> {
-  spec all = holding.changes_from(record.period.start, record.showers, record.period.hours)
-  claim are_right(result, tanks, all, :from(record.period.start.date))
-
-  hourly = record.hourly()
-  proof hourly_rain_adds_up(record.showers, hourly)
-  changes = holding.changes(record.period.start, hourly)
-  prove changes == all
-  plain_measure(changes, record.period.years(), tanks)
-}
-
-// The plain way to measure tanks, which simulates every hour of each.
-pub fn plain_measure(changes: [Change], years: [Year], tanks: [Litres]) -> List<Shortage> {
-  claim every cuts: Years {
-    if cuts.are_listed(years, changes.size) { are_right(result, tanks, changes, cuts) }
-  }
-
-  tanks.map(tank => plain_shortage(changes, years, tank))
-}
-
-fn plain_shortage(changes: [Change], years: [Year], tank: Litres) -> Shortage {
-  claim result.tank == tank and result.dry_hours == plain.dry_hours(changes, volume_of(tank))
-  claim every cuts: Years {
-    if cuts.are_listed(years, changes.size) { is_right(result, changes, cuts) }
-  }
-
-  capacity = volume_of(tank)
-  spells = plain.dry_spells(changes, capacity)
-  proof spells_give_the_figures(spells, changes, capacity, changes.size)
-  proof spells_have_the_dry_hours(spells, changes, capacity, changes.size)
-  prove every cuts: Years {
-    if cuts.are_listed(years, changes.size) {
-      years.count(year => overlaps(year, spells))
-        == figures.dry_years(changes, capacity, cuts, changes.size)
-    }
-  } by {
-    spells_give_the_years(spells, changes, capacity, cuts, years)
-    figures.enough_years(changes, capacity, cuts, years.size)
-  }
-
-  Shortage {
-    tank,
-    dry_hours: spells.sum(spell => spell.hours()),
-    dry_spells: spells.size,
-    dry_years: years.count(year => has_dry_hour(year, spells)),
-    longest: spells.max_by(spell => spell.hours()),
-  }
-}
-
-fn has_dry_hour(year: Year, spells: [Spell]) -> Bool {
-  claim if are_apart(spells) { result == overlaps(year, spells) }
-
-  finished_before = spells.partition_point(spell => spell.end <= year.start)
-  spells.get(finished_before) is some(spell) and spell.start < year.end
 }

@@ -1,9 +1,13 @@
 import random
 import ./advice { smallest_tank }
-import ./calendar { Hour, YearHours }
+import ./calendar { Year, YearHours }
+import ./rainfall { Record }
 import ./samples { any_holding, any_record, hour, record_of }
 import ./seasons { MonthlyUse, no_seasons }
-import ./units { Rain, max_litres }
+import ./slow/hourly { changes_of, rain_of }
+import ./slow/plain_shortages { plain_measure, plain_measure_record }
+import ./slow/surveyed { measure }
+import ./units { Rain, Shortage, Spell, max_litres }
 import ./weather
 
 // A change of a few litres, which leans toward losses so that small tanks run dry.
@@ -97,7 +101,7 @@ fn expect_plain_shortages(
     Year { start: year_hours * year, end: year_hours * (year + 1) }
   })
 
-  expected = plain_measure(holding.changes(record.period.start, record.hourly()), years, tanks)
+  expected = plain_measure(changes_of(holding, record.period.start, rain_of(record)), years, tanks)
   for at_once in [3, 256] {
     expect measure_in(record, holding, year_hours, tanks, at_once) == expected
   }
@@ -166,7 +170,7 @@ test "made-up weather gives the plain simulation's shortages" {
   )
   tanks: List<Litres> = [0, 10, 500, 510, 7500, 30_000]
   expect measure(record, holding, tanks, each(List<Size>(), [0, 1, 700, 0, 64])) == plain_measure(
-    holding.changes(record.period.start, record.hourly()),
+    changes_of(holding, record.period.start, rain_of(record)),
     record.period.years(),
     tanks,
   )

@@ -1,11 +1,12 @@
 import ./samples { record_of }
+import ./slow/hourly { rain_of }
 
 const temperate = Climate { annual_rain: 800, wettest_month: 1 }
 
 // Adds up the millimetres of rain that fall on the dates of each group.
 fn totals_by(record: Record, group: fn(Date) -> Int) -> Map<Int, Int> {
   var micrometres = Map<Int, Int>()
-  hourly = record.hourly()
+  hourly = rain_of(record)
   for day in 0..hourly.size / 24 {
     fallen = hourly[24 * day..24 * (day + 1)].sum(rain => Int(rain))
     micrometres.get_or_insert(group(record.period.hour(24 * day).date), 0) += fallen
@@ -40,8 +41,8 @@ test "the wettest month has several times the rain of the one opposite" {
 }
 
 test "the driest and wettest climates work" {
-  expect make_up(Climate { ..temperate, annual_rain: 0 }, 1, 1).hourly().all(rain => rain == 0)
-  expect make_up(Climate { ..temperate, annual_rain: 12_000 }, 1, 1).hourly().any(rain => rain > 0)
+  expect rain_of(make_up(Climate { ..temperate, annual_rain: 0 }, 1, 1)).all(rain => rain == 0)
+  expect rain_of(make_up(Climate { ..temperate, annual_rain: 12_000 }, 1, 1)).any(rain => rain > 0)
 }
 
 test "storms that overlap never add up to more than a file may hold" (seed: Int) {

@@ -3,11 +3,12 @@
 import ../holding { Holding }
 import ../rainfall { Record }
 import ../samples { budget_header }
+import ../slow/hourly { rain_of }
 
 // Works out what each hour catches, from README.md's rules alone.
 fn catch_model(record: Record, holding: Holding) -> List<Int> {
   var catches = List<Int>(), hundredths = 0
-  for rain in record.hourly() {
+  for rain in rain_of(record) {
     hundredths += rain * holding.roof * holding.runoff
     catches.push(hundredths / 100)
     hundredths %= 100

@@ -1,4 +1,4 @@
-part of shortage
+part of plain_shortages
 
 spec fn are_apart(spells: [Spell]) -> Bool {
   every later in 0..spells.size {
