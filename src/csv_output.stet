@@ -1,12 +1,25 @@
-// Writes results as CSV, for spreadsheets and other programs.
+// Writes rainfall and results as CSV, for spreadsheets and other programs.
 import ./budget { Row }
 import ./calendar { Period }
 import ./holding { Holding }
 import ./levels
-import ./rainfall { Record }
+import ./rainfall { Record, block_hours }
+import ./rainfall_file { header }
 import ./sweep { Shortages }
 import ./timed_lines { Cell, TimedLines }
-import ./units { Volume }
+import ./units { Rain, Volume }
+
+// Passes a rainfall file to `add`, with a line for each of the record's hours.
+pub fn write_rainfall<E>(record: Record, add: fn([u8]) fails E) {
+  add("{header}\n")
+  var lines = TimedLines.starting_at(record.period.start), rain = [Rain(0); block_hours]
+  for first in 0..record.period.hours by block_hours {
+    block = record.block(first)
+    rain.fill(0)
+    for shower in block.showers { rain[shower.hour - first] = shower.rain }
+    lines.write(rain[..block.hours], amount => Cell.of_thousandths_trimmed(amount), add)
+  }
+}
 
 // Passes a CSV file to `add`, with the level at the end of each of the record's hours.
 pub fn write_levels<E>(record: Record, holding: Holding, capacity: Volume, add: fn([u8]) fails E) {

@@ -1,5 +1,6 @@
 import random
-import ./samples { any_holding, any_record, sizes_header }
+import ./calendar { Hour }
+import ./samples { any_holding, any_record, record_of, sizes_header, written }
 import ./shortage { Survey }
 import ./units { Hours, Litres }
 
@@ -21,4 +22,18 @@ test "shortages are written as plain formatting would" (seed: Int) {
   var file = List<u8>()
   write_shortages(period, shortages, piece => file.extend(piece))
   expect file == plain.bytes
+}
+
+type Thousandths = Decimal(3)
+
+test "a record of several blocks is written as plain formatting would" (start: Hour, seed: Int) {
+  var rng = random.new(seed), plain = "time,rain_mm\n", hourly = List<Rain>()
+  for index in 0..rng.between(1, 3 * block_hours) {
+    hour = start.plus(index) else break
+    rain = Rain(rng.below(2) * rng.below(3000))
+    hourly.push(rain)
+    plain.add("{hour},{Thousandths.units(rain).text().without_trailing_zeros()}\n")
+  }
+
+  expect written(record_of(start, hourly)) == plain
 }

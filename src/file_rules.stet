@@ -3,7 +3,7 @@
 part proofs/file_rules
 
 import ./calendar { Hour, spelled_hour }
-import ./rainfall { byte_order_mark, header, parse_rain }
+import ./rainfall_file { byte_order_mark, header, parse_rain }
 import ./units { Hours, Rain, Shower, are_in_order, max_hours, rain_in }
 
 // What the bytes so far have said.

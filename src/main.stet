@@ -6,6 +6,7 @@ import ./budget
 import ./csv_output
 import ./holding { Holding, Runoff, SquareMetres }
 import ./rainfall { Record }
+import ./rainfall_file
 import ./reading
 import ./report
 import ./seasons { SeasonLists }
@@ -138,7 +139,7 @@ fn print_budget(path: Path?, options: BudgetOptions) {
 fn print_weather(options: WeatherOptions) {
   climate = Climate { annual_rain: options.annual_rain, wettest_month: options.wettest_month }
   record = weather.make_up(climate, options.years, options.seed)
-  io.with_stdout(add => record.write(add))
+  io.with_stdout(add => csv_output.write_rainfall(record, add))
 }
 
 fn run(command: Command) {
@@ -166,7 +167,7 @@ fn main() -> u8 {
 
   run(command) catch failure {
     message: Text = match failure {
-      rainfall.Error(e) => "bad rainfall file: {e.message()}"
+      rainfall_file.Error(e) => "bad rainfall file: {e.message()}"
       io.Error(e) => "{e}"
     }
 

@@ -2,7 +2,7 @@
 //
 // Every line's time follows from the one before, and most hours have no rain. So the file is
 // compared, 64 bytes at a time, with the text of a rainless month, and only what differs is parsed.
-// It stops at any line that it isn't sure of, which rainfall.Parser then reads or refuses.
+// It stops at any line that it isn't sure of, which parsing.Parser then reads or refuses.
 part proofs/amounts, proofs/month_page
 
 import masks

@@ -3,7 +3,8 @@
 import cores
 import io
 import ./calendar { Hour }
-import ./rainfall { Parser, Part, Summary }
+import ./parsing { Parser, Part }
+import ./rainfall { Summary }
 import ./units { Shower }
 
 // How a file is cut up, in bytes. Tests use small sizes.

@@ -2,7 +2,7 @@ import random { Rng }
 import system { FakeDisk, FakeStdin }
 import ./calendar { Period }
 import ./gauge { Totals }
-import ./rainfall
+import ./rainfall_file
 import ./samples { any_file, any_record, damage, hour, written }
 import ./units { Hours, Rain }
 
@@ -18,7 +18,7 @@ fn outcome(cuts: Cuts) -> Outcome {
     cuts,
   ) catch e {
     return match e {
-      rainfall.Error(problem) => :refused(problem.message())
+      rainfall_file.Error(problem) => :refused(problem.message())
       io.Error(problem) => panic("{problem}")
     }
   }

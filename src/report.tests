@@ -1,7 +1,7 @@
 import random
 import time
 import ./calendar { Hour }
-import ./rainfall { Parser }
+import ./parsing { Parser }
 import ./samples { any_holding, dry_in, hour, record_of, written }
 import ./seasons { MonthlyUse }
 import ./units { Rain, Spell, max_litres, max_rain }

@@ -2,6 +2,7 @@
 import random { Rng }
 import time { Date }
 import ./calendar { Hour, Period }
+import ./csv_output
 import ./holding { Holding }
 import ./rainfall { Record }
 import ./units { Hours, Litres, Rain, Shortage, Shower, Spell, max_litres, max_rain }
@@ -27,7 +28,7 @@ pub fn file_of(amounts: [Str]) -> Text { file_from("2020-01-01T00:00", amounts) 
 // Returns the file that `weather` would print for this record.
 pub fn written(record: Record) -> Text {
   var file = List<u8>()
-  record.write(piece => file.extend(piece))
+  csv_output.write_rainfall(record, piece => file.extend(piece))
   file.into_text() else panic("a record's file is ASCII")
 }
 

@@ -1,7 +1,10 @@
 import random
 import ./calendar { Year }
+import ./gauge { Totals }
+import ./rainfall { Record }
 import ./samples { any_file, damage, record_of, written }
 import ./slow/hourly { rain_of }
+import ./units { Rain }
 
 fn parse(file: [u8]) -> Record { parse_in_pieces(file, file.size + 1) }
 
@@ -201,16 +204,4 @@ test "a CR alone ends no other line, and only the first line may have a byte-ord
   after = each("\r", "2004-01-01T02:00,0", "2004-01-01T02:00,0\r")
   expect parse("{two_hours}2004-01-01T01:00,0\r{after}") fails :bad_line(4, :bad_rain)
   expect parse("\n{byte_order_mark}{two_hours}") fails :bad_line(2, :no_header)
-}
-
-test "a record of several blocks is written as plain formatting would" (start: Hour, seed: Int) {
-  var rng = random.new(seed), plain = "{header}\n", hourly = List<Rain>()
-  for index in 0..rng.between(1, 3 * block_hours) {
-    hour = start.plus(index) else break
-    rain = Rain(rng.below(2) * rng.below(3000))
-    hourly.push(rain)
-    plain.add("{hour},{Millimetres.units(rain).text().without_trailing_zeros()}\n")
-  }
-
-  expect written(record_of(start, hourly)) == plain
 }
