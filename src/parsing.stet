@@ -2,7 +2,7 @@
 part parsing_parts
 
 import time
-import ./calendar { Hour, Period, spelled_hour }
+import ./calendar { Hour, Period, date_bytes, spelled_hour, time_bytes }
 import ./file_rules { Contents, spelled_line, spelled_rain, without_cr }
 import ./gauge { Gauge }
 import ./month_page { MonthPage, Progress }
@@ -19,8 +19,10 @@ pub type Parser {
   first_index: Hours = 0,  // of the first hour that this has read, which is 0 except in a part
   progress: Progress? = none,
 
-  // The showers that have been passed on, and those that haven't.
-  passed: Gauge = Gauge.new(),
+  // This adds up the rain for the report's averages. It gets each shower as that's passed on.
+  gauge: Gauge = Gauge.new(),
+
+  // The showers that haven't been passed on yet.
   showers: List<Shower> = [],
 
   // The start of a line that the last piece of the file cut short.
@@ -34,7 +36,7 @@ pub type Parser {
   claim @progress is not none or @showers.is_empty()
   claim if @has_header { @line_number > 0 } else { @start is none }
   claim every start: Hour {
-    if @start is none or @start == start { @passed.counts_from(start) }
+    if @start is none or @start == start { @gauge.counts_from(start) }
   }
   claim if @progress is some(so_far) {
     @start is some(start)
@@ -50,18 +52,18 @@ pub spec fn Parser.contents(self) -> Contents {
     start: @start,
     first_index: @first_index,
     hours: @progress?.hours else 0,
-    showers: @passed.showers + @showers,
+    showers: @gauge.showers + @showers,
     unfinished: @unfinished,
   }
 }
 
-// Every call of a `handle` is made here.
-fn pass(edit passed: Gauge, start: Hour, showers: [Shower], handle: fn(Hour, [Shower])) {
-  proved require passed.counts_from(start), are_in_order(showers)
-  claim passed.counts_from(start) and passed.showers == old passed.showers + showers
+// Every call of a `handle` is made here, so that the gauge misses no shower.
+fn pass(edit gauge: Gauge, start: Hour, showers: [Shower], handle: fn(Hour, [Shower])) {
+  proved require gauge.counts_from(start), are_in_order(showers)
+  claim gauge.counts_from(start) and gauge.showers == old gauge.showers + showers
 
   handle(start, showers)
-  passed.add(start, showers)
+  gauge.add(start, showers)
 }
 
 pub fn Parser.new() -> Parser {
@@ -74,7 +76,7 @@ pub fn Parser.new() -> Parser {
 pub fn Parser.add(edit self, piece: [u8], handle: fn(Hour, [Shower])) {
   spec expected = (old @contents()).after(piece)
   claim if succeeds {
-    @contents() == expected and @passed.showers == expected.showers
+    @contents() == expected and @gauge.showers == expected.showers
   }
 
   claim if fails error { expected.is_refused and error.is_for(expected) }
@@ -87,7 +89,7 @@ fn Parser.pass_on(edit self, handle: fn(Hour, [Shower])) {
   claim @contents() == old @contents() and @showers.is_empty()
 
   start = @start else return
-  pass(edit @passed, start, @showers, handle)
+  pass(edit @gauge, start, @showers, handle)
   @showers.clear()
 }
 
@@ -115,10 +117,10 @@ fn Parser.add_lines(edit self, piece: [u8]) {
     }
 
     if @unfinished.is_empty() {
-      @add_ended_line(line)
+      @add_whole_line(line)
     } else {
       @unfinished.extend(line)
-      @add_ended_line(@unfinished.take())
+      @add_whole_line(@unfinished.take())
     }
 
     spec before = @contents()
@@ -143,8 +145,8 @@ fn Parser.add_usual_lines(edit self, lines: [u8]) -> Size {
   bytes
 }
 
-// Takes a line without its LF.
-fn Parser.add_ended_line(edit self, line: [u8]) {
+// Takes a line without its LF, or the file's last line, which needn't have one.
+fn Parser.add_whole_line(edit self, line: [u8]) {
   spec expected = (old @contents()).after_line(without_cr(line))
   proved require not line.has('\n')
   claim if succeeds { @contents() == expected } else { expected.is_refused }
@@ -154,15 +156,25 @@ fn Parser.add_ended_line(edit self, line: [u8]) {
   had_hours = @start is not none
   @add_line(line.strip_suffix("\r") else line)
   if not had_hours and @start is not none {
-    ending = if line.ends_with("\r") { "0\r" } else { "0" }
-    zero = if @showers.is_empty() { line["2001-01-31T09:00,".size..] } else { ending.bytes }
-    proof {
-      unfold spelled_rain("0")
-      prove without_cr(line)[17..] == without_cr(line[17..])
-    }
-
-    @page = MonthPage.of(line["2001-01-31".size], zero).map(page => Frozen.of(page))
+    @page = page_like(line, is_rainless: @showers.is_empty()).map(page => Frozen.of(page))
   }
+}
+
+// Returns a page whose lines are spelled like this one, which is the first hour's. If that hour has
+// rain, it doesn't show how the file writes none, so this takes that to be a plain 0.
+fn page_like(line: [u8], is_rainless: Bool) -> MonthPage? {
+  proved require not line.has('\n')
+  proved require spelled_line(without_cr(line)) is some((_, rain)) and is_rainless == (rain == 0)
+
+  separator = line[date_bytes]  // a T or a space
+  after_comma = line[time_bytes + 1..]
+  plain_zero = if line.ends_with("\r") { "0\r" } else { "0" }
+  proof {
+    unfold spelled_rain("0")
+    prove without_cr(line)[time_bytes + 1..] == without_cr(after_comma)
+  }
+
+  MonthPage.of(separator, if is_rainless { after_comma } else { plain_zero.bytes })
 }
 
 // Reads any line, without its ending. This decides what a file may hold.
@@ -191,7 +203,7 @@ fn Parser.add_hour(edit self, line: [u8]) {
     fails
   }
 
-  prove if spelled_line(line) is not none { line.find(',') == 16 }
+  prove if spelled_line(line) is not none { line.find(',') == time_bytes }
   (hour_text, some(amount)) = line.cut(',') else fail Problem.bad_time
   hour = Hour.parse(hour_text) else fail Problem.bad_time
   if @progress is some(so_far) and not hour.follows(so_far.latest) {
@@ -225,9 +237,9 @@ pub fn Parser.finish(take self, handle: fn(Hour, [Shower])) -> Summary {
       and result.averaged.are_for(result.period, expected.showers)
   }
 
-  @add_ended_line(@unfinished.take())
+  @add_whole_line(@unfinished.take())
   @pass_on(handle)
   (some(start), some(progress)) = (@start, @progress) else fail Error.no_hours
   period = Period { start, hours: progress.hours }
-  Summary { period, averaged: @passed.totals(period) }
+  Summary { period, averaged: @gauge.totals(period) }
 }

@@ -15,7 +15,7 @@ pub type Part {
 }
   claim @size == @bytes.size and @head.is_prefix_of(@bytes)
   claim @head.last() == '\n' or @head.size == @size
-  claim if @rest is some(rest) { rest.passed.showers.is_empty() }
+  claim if @rest is some(rest) { rest.gauge.showers.is_empty() }
   claim if @rest is some(rest) {
     rest.start is some(start)
       and rest.contents() == Contents.midway(start).after(@bytes[@head.size..])
@@ -61,7 +61,7 @@ pub fn Parser.join(edit self, part: Part, handle: fn(Hour, [Shower])) -> Size {
   claim if succeeds {
     result <= part.bytes.size
       and @contents() == before.after(part.bytes[..result])
-      and @passed.showers == @contents().showers
+      and @gauge.showers == @contents().showers
   }
 
   claim if fails error {
@@ -84,7 +84,7 @@ pub fn Parser.join(edit self, part: Part, handle: fn(Hour, [Shower])) -> Size {
     file_rules.showers_stay_in_order(@contents(), tail)
   }
 
-  pass(edit @passed, start, rest.showers, handle)
+  pass(edit @gauge, start, rest.showers, handle)
   @line_number += rest.line_number - 1
   (@progress, @unfinished) = (later, rest.unfinished)
   part.size
