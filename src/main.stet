@@ -28,55 +28,54 @@ type Command =
 
 Command is cli.Cli
 
+// The options that `size`, `levels` and `budget` share. They differ only in the largest roof.
+data HoldingOptions<Roof> {
+  roof: Roof,            // the area that drains to the tank, in square metres
+  runoff: Runoff = 100,  // the share of its rain that reaches the tank, 1 to 100
+  use: Litres,           // the water that's used each day
+  season: SeasonLists,   // the daily use in some months, as in jun-sep=250,dec=0
+}
+
+HoldingOptions<Roof: cli.Cli> is cli.Cli {
+  roof as "--roof M2",
+  runoff as "--runoff PERCENT",
+  use as "--use LITRES",
+  season as "--season MONTHS=LITRES"
+}
+
+// The caller passes the options' roof too, since generic code can't treat a `Roof` as an integer.
+fn holding_of<Roof>(options: HoldingOptions<Roof>, roof: SquareMetres) -> Holding {
+  Holding {
+    roof,
+    runoff: options.runoff,
+    daily_use: options.use,
+    seasons: seasons.by_month(options.season),
+  }
+}
+
 data SizeOptions {
-  roof: SquareMetres,                    // the area that drains to the tank, in square metres
-  runoff: Runoff = 100,                  // the share of its rain that reaches the tank, 1 to 100
-  use: Litres,                           // the water that's used each day
-  season: SeasonLists,                   // the daily use in some months, as in jun-sep=250,dec=0
+  holding: HoldingOptions<SquareMetres>,
   tanks: TankSizes = TankSizes.usual(),  // sizes in litres, or FIRST-LAST/STEP, with commas between
   csv: Bool,                             // print every size as CSV, in place of the report
 }
 
-SizeOptions is cli.Cli {
-  roof as "--roof M2",
-  runoff as "--runoff PERCENT",
-  use as "--use LITRES",
-  season as "--season MONTHS=LITRES",
-  tanks as "--tanks SIZES"
-}
+SizeOptions is cli.Cli { tanks as "--tanks SIZES" }
 
 data LevelsOptions {
-  roof: SquareMetres,    // the area that drains to the tank, in square metres
-  runoff: Runoff = 100,  // the share of its rain that reaches the tank, 1 to 100
-  use: Litres,           // the water that's used each day
-  season: SeasonLists,   // the daily use in some months, as in jun-sep=250,dec=0
-  tank: Litres,          // the tank's size
+  holding: HoldingOptions<SquareMetres>,
+  tank: Litres,  // the tank's size
 }
 
-LevelsOptions is cli.Cli {
-  roof as "--roof M2",
-  runoff as "--runoff PERCENT",
-  use as "--use LITRES",
-  season as "--season MONTHS=LITRES",
-  tank as "--tank LITRES"
-}
+LevelsOptions is cli.Cli { tank as "--tank LITRES" }
 
+// A budget adds up all the rain that's caught, so it allows a smaller roof than the others do.
 data BudgetOptions {
-  roof: budget.Roof,     // the area that drains to the tank, in square metres
-  runoff: Runoff = 100,  // the share of its rain that reaches the tank, 1 to 100
-  use: Litres,           // the water that's used each day
-  season: SeasonLists,   // the daily use in some months, as in jun-sep=250,dec=0
-  tank: Litres,          // the tank's size
-  yearly: Bool,          // print a row for each of the record's years, in place of each month
+  holding: HoldingOptions<budget.Roof>,
+  tank: Litres,  // the tank's size
+  yearly: Bool,  // print a row for each of the record's years, in place of each month
 }
 
-BudgetOptions is cli.Cli {
-  roof as "--roof M2",
-  runoff as "--runoff PERCENT",
-  use as "--use LITRES",
-  season as "--season MONTHS=LITRES",
-  tank as "--tank LITRES"
-}
+BudgetOptions is cli.Cli { tank as "--tank LITRES" }
 
 data WeatherOptions {
   years: weather.Years = 50,              // how many years to make up
@@ -87,17 +86,8 @@ data WeatherOptions {
 
 WeatherOptions is cli.Cli { annual_rain as "--annual-rain MM" }
 
-fn holding_of(
-  roof: SquareMetres,
-  runoff: Runoff,
-  daily_use: Litres,
-  season: SeasonLists,
-) -> Holding {
-  Holding { roof, runoff, daily_use, seasons: seasons.by_month(season) }
-}
-
 fn print_sizes(path: Path?, options: SizeOptions) {
-  holding = holding_of(options.roof, options.runoff, options.use, options.season)
+  holding = holding_of(options.holding, options.holding.roof)
   (survey, summary) = reading.read<Survey?>(path, none, (edit begun, start, showers) => {
     if begun is none {
       begun = Survey.new(holding, start, :from(start.date), options.tanks.list())
@@ -123,13 +113,13 @@ fn read_record(path: Path?) -> Record {
 }
 
 fn print_levels(path: Path?, options: LevelsOptions) {
-  holding = holding_of(options.roof, options.runoff, options.use, options.season)
+  holding = holding_of(options.holding, options.holding.roof)
   record = read_record(path)
   io.with_stdout(add => csv_output.write_levels(record, holding, volume_of(options.tank), add))
 }
 
 fn print_budget(path: Path?, options: BudgetOptions) {
-  holding = holding_of(options.roof, options.runoff, options.use, options.season)
+  holding = holding_of(options.holding, options.holding.roof)
   record = read_record(path)
   interval: budget.Interval = if options.yearly { :year } else { :month }
   rows = budget.rows(record, holding, volume_of(options.tank), interval)
@@ -151,8 +141,10 @@ fn run(command: Command) {
   }
 }
 
-// cli has one message for all sizes that can't be read, which wouldn't explain 10,000.
-fn explained(take e: cli.Error) -> cli.Error {
+// Rewords the refusal of a `--tanks` such as 10,000, and returns any other error as it is. cli has
+// one message for all sizes that can't be read. Its error has only the value's position, since a
+// value could be a secret, so this has to look the value up in the arguments.
+fn explain_thousands_in_tanks(take e: cli.Error) -> cli.Error {
   (:invalid, some(at)) = (e.reason, e.position) else return e
   if e.name != "--tanks" or not tank_sizes.has_thousands_mark(Env.args()[at]) { return e }
   advice: LogLine = "write each size with no comma inside it, as in 22500"
@@ -162,7 +154,7 @@ fn explained(take e: cli.Error) -> cli.Error {
 
 fn main() -> u8 {
   command = cli.read<Command>("raintank", reject_repeats: true) catch e {
-    return cli.report(explained(e))
+    return cli.report(explain_thousands_in_tanks(e))
   }
 
   run(command) catch failure {
