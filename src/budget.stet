@@ -1,7 +1,7 @@
 // Accounts for all of one tank's water, month by month or year by year.
 part budget_rules, proofs/budget
 
-import ./calendar { Hour, Years }
+import ./calendar { Hour, YearCuts }
 import ./holding { Carry, Holding, an_hour_passes_on_its_carry, hour_use, use_in }
 import ./plain { is_dry, level_at }
 import ./rainfall { Record }
@@ -52,7 +52,7 @@ pub fn rows(record: Record, holding: Holding, capacity: Volume, interval: Interv
     invariant start == end_of(found) and start <= period.hours
     invariant level == (found.last()?.level else capacity) and level == tank.level(start)
     invariant interval is :month
-      or start == min(Years.from(period.start.date).start(found.size), period.hours)
+      or start == min(YearCuts.from(period.start.date).start(found.size), period.hours)
     invariant found.sum(row => row.dry_hours) == plain.dry_hours(tank.changes()[..start], capacity)
 
     end = Hours(min(row_end(period.start, interval, found.size, start), period.hours))
@@ -69,7 +69,7 @@ pub fn rows(record: Record, holding: Holding, capacity: Volume, interval: Interv
 fn row_end(first_hour: Hour, interval: Interval, index: Size, start: Hours) -> Size {
   match interval {
     :month => first_hour.month_at(start).1
-    :year => Years.from(first_hour.date).end(index)
+    :year => YearCuts.from(first_hour.date).end(index)
   }
 }
 

@@ -53,7 +53,7 @@ spec fn Tank.has_row(self, row: Row) -> Bool {
 // ends.
 spec fn Tank.is_one_interval(self, row: Row, interval: Interval, index: Int) -> Bool {
   (first, hours) = (@record.period.start, @record.period.hours)
-  (month, years) = (first.month_after(row.start), Years.from(first.date))
+  (month, years) = (first.month_after(row.start), YearCuts.from(first.date))
   row.start < row.end and match interval {
     :month => (every hour in row.start..row.end { first.month_after(hour) == month })
       and (row.end == hours or first.month_after(row.end) != month)

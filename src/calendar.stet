@@ -198,12 +198,12 @@ proof fn calendar_repeats(year: Int, month: time.Month, day: Int, cycles: Int) {
 }
 
 // How a record is cut into years: at the anniversaries of its first day, or in tests, evenly.
-pub type Years = from(Date) | lasting(YearHours)
+pub type YearCuts = from(Date) | lasting(YearHours)
 
 pub type YearHours = Size where it > 0
 
 // The record's hour that begins the year with this index.
-pub spec fn Years.start(self, year: Int) -> Int {
+pub spec fn YearCuts.start(self, year: Int) -> Int {
   opaque
 
   match self {
@@ -213,7 +213,7 @@ pub spec fn Years.start(self, year: Int) -> Int {
 }
 
 // Returns the hour after the year with this index.
-pub fn Years.end(self, year: Size) -> Size {
+pub fn YearCuts.end(self, year: Size) -> Size {
   claim result == @start(year + 1)
 
   match self {
@@ -222,7 +222,7 @@ pub fn Years.end(self, year: Size) -> Size {
   }
 }
 
-pub proof fn years_are_in_order(years: Years, earlier: Int, later: Int) {
+pub proof fn years_are_in_order(years: YearCuts, earlier: Int, later: Int) {
   require 0 <= earlier <= later
   decreases later
   claim years.start(0) == 0
@@ -251,14 +251,14 @@ pub fn Period.hour(self, index: Size) -> Hour {
 pub data Year { start: Size, end: Size }
 
 // The list has the first of these years, and enough of them to cover that many hours.
-pub spec fn Years.are_listed(self, list: [Year], hours: Int) -> Bool {
+pub spec fn YearCuts.are_listed(self, list: [Year], hours: Int) -> Bool {
   hours <= @start(list.size)
     and every at, year in list { year.start == @start(at) and year.end == @start(at + 1) }
 }
 
 // Returns the years that the period reaches, which begin on the anniversaries of its first hour.
 pub fn Period.years(self) -> List<Year> {
-  spec cuts = Years.from(@start.date)
+  spec cuts = YearCuts.from(@start.date)
   claim cuts.are_listed(result, @hours)
   claim result.size > 0 and cuts.start(result.size - 1) < @hours
 
@@ -266,7 +266,7 @@ pub fn Period.years(self) -> List<Year> {
   while start < @hours {
     invariant start == cuts.start(years.size)
 
-    end = Years.from(@start.date).end(years.size)
+    end = YearCuts.from(@start.date).end(years.size)
     years.push(Year { start, end })
     start = end
   }
@@ -276,7 +276,7 @@ pub fn Period.years(self) -> List<Year> {
 
 // Returns how many of its years the period finishes.
 pub fn Period.whole_years(self) -> Size {
-  spec cuts = Years.from(@start.date)
+  spec cuts = YearCuts.from(@start.date)
   claim cuts.start(result) <= @hours < cuts.start(result + 1)
 
   years = @years()

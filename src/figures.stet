@@ -2,7 +2,7 @@
 // runs. Both the sweep and the plain way of measuring are proved to give these figures.
 part proofs/figures
 
-import ./calendar { Years, years_are_in_order }
+import ./calendar { YearCuts, years_are_in_order }
 import ./plain { is_dry }
 import ./units { Change, Litres, Shortage, Volume, volume_of }
 
@@ -11,14 +11,14 @@ pub spec fn are_right(
   shortages: [Shortage],
   tanks: [Litres],
   changes: [Change],
-  years: Years,
+  years: YearCuts,
 ) -> Bool {
   shortages.size == tanks.size and every at, shortage in shortages {
     shortage.tank == tanks[at] and is_right(shortage, changes, years)
   }
 }
 
-pub spec fn is_right(shortage: Shortage, changes: [Change], years: Years) -> Bool {
+pub spec fn is_right(shortage: Shortage, changes: [Change], years: YearCuts) -> Bool {
   capacity = volume_of(shortage.tank)
 
   // A record has no more years than hours.
@@ -75,7 +75,7 @@ pub spec fn dry_streak(changes: [Change], capacity: Volume, end: Int) -> Int {
 }
 
 // How many of the record's first `count` years have a dry hour.
-pub spec fn dry_years(changes: [Change], capacity: Volume, years: Years, count: Int) -> Int {
+pub spec fn dry_years(changes: [Change], capacity: Volume, years: YearCuts, count: Int) -> Int {
   if count <= 0 { return 0 }
   dry_years(changes, capacity, years, count - 1)
     + Int(is_ever_dry(changes, capacity, years.start(count - 1), years.start(count)))
@@ -135,7 +135,11 @@ pub proof fn hours_are_the_plain_count(changes: [Change], capacity: Volume, hour
 }
 
 // A tank that's suggested as never dry has no dry hour at all.
-pub proof fn every_dry_hour_is_in_a_dry_year(shortage: Shortage, changes: [Change], years: Years) {
+pub proof fn every_dry_hour_is_in_a_dry_year(
+  shortage: Shortage,
+  changes: [Change],
+  years: YearCuts,
+) {
   require is_right(shortage, changes, years), shortage.dry_years == 0
   claim shortage.dry_hours == 0
 
@@ -148,7 +152,7 @@ pub proof fn bigger_is_never_worse(
   small: Shortage,
   big: Shortage,
   changes: [Change],
-  years: Years,
+  years: YearCuts,
 ) {
   require small.tank <= big.tank, is_right(small, changes, years), is_right(big, changes, years)
   claim big.dry_hours <= small.dry_hours and big.dry_years <= small.dry_years

@@ -84,28 +84,28 @@ pub spec fn without_cr(line: [u8]) -> [u8] {
 spec fn without_mark(line: [u8]) -> [u8] { line.strip_prefix(byte_order_mark) else line }
 
 // A file cut at its LFs, with no regard to what the lines say.
-spec data Lines { count: Int = 0, not_blank: List<List<u8>> = [], unfinished: List<u8> = [] }
+spec data SplitFile { count: Int = 0, not_blank: List<List<u8>> = [], unfinished: List<u8> = [] }
 
-spec fn Lines.of(bytes: [u8]) -> Lines {
-  last = bytes.last() else return Lines {}
-  before = Lines.of(bytes[..bytes.size - 1])
+spec fn SplitFile.of(bytes: [u8]) -> SplitFile {
+  last = bytes.last() else return SplitFile {}
+  before = SplitFile.of(bytes[..bytes.size - 1])
   if last == '\n' {
     before.and_then(without_cr(before.unfinished))
   } else {
-    Lines { ..before, unfinished: before.unfinished + [last] }
+    SplitFile { ..before, unfinished: before.unfinished + [last] }
   }
 }
 
-spec fn Lines.and_then(self, text: [u8]) -> Lines {
+spec fn SplitFile.and_then(self, text: [u8]) -> SplitFile {
   line = if @count == 0 { without_mark(text) } else { text }
-  Lines {
+  SplitFile {
     count: @count + 1,
     not_blank: if line.is_empty() { @not_blank } else { @not_blank + [line] },
   }
 }
 
 spec fn lines_in(file: [u8]) -> [List<u8>] {
-  Lines.of(file).and_then(without_cr(Lines.of(file).unfinished)).not_blank
+  SplitFile.of(file).and_then(without_cr(SplitFile.of(file).unfinished)).not_blank
 }
 
 // After the header, these lines are for the hours from `start` on, once each and in order.
@@ -162,8 +162,8 @@ pub proof fn a_good_file_is_accepted(file: [u8], start: Hour) {
   good_bytes_pass(file, start)
   a_good_line_passes(
     Contents {}.after(file),
-    Lines.of(file),
-    without_cr(Lines.of(file).unfinished),
+    SplitFile.of(file),
+    without_cr(SplitFile.of(file).unfinished),
     start,
   )
 }

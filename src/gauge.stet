@@ -1,6 +1,6 @@
 // Adds up a record's rain as it's read, for the report's averages. They leave out a last,
 // unfinished year, since that has only some of the seasons.
-import ./calendar { Hour, Period, Year, Years, years_are_in_order }
+import ./calendar { Hour, Period, Year, YearCuts, years_are_in_order }
 import ./units { Shower, are_in_order }
 
 // Some hours, and all of their rain, in micrometres.
@@ -8,7 +8,7 @@ pub data Totals { period: Period, rain: Size }
 
 // These are the totals of the record's whole years, or of all of it if it has none.
 pub spec fn Totals.are_for(self, record: Period, showers: [Shower]) -> Bool {
-  years = Years.from(record.start.date)
+  years = YearCuts.from(record.start.date)
   has_right_hours = if record.hours < years.start(1) {
     @period.hours == record.hours
   } else {
@@ -48,7 +48,7 @@ pub type Gauge {
 
 // Its years begin on this hour's anniversaries.
 pub spec fn Gauge.counts_from(self, start: Hour) -> Bool {
-  years = Years.from(start.date)
+  years = YearCuts.from(start.date)
   if @years_begun == 0 { return @year == Year { start: 0, end: 0 } }
   @year.start == years.start(@years_begun - 1) and @year.end == years.start(@years_begun)
 }
@@ -66,7 +66,7 @@ pub fn Gauge.add(edit self, start: Hour, showers: [Shower]) {
 
   latest = showers.last() else return
   while @year.end <= latest.hour {
-    @year = Year { start: @year.end, end: Years.from(start.date).end(@years_begun) }
+    @year = Year { start: @year.end, end: YearCuts.from(start.date).end(@years_begun) }
     @years_begun += 1
     (@earlier_rain, @year_rain) = (@earlier_rain + @year_rain, 0)
   }
@@ -90,7 +90,7 @@ pub fn Gauge.totals(self, record: Period) -> Totals {
   proved require @counts_from(record.start), every shower in @showers { shower.hour < record.hours }
   claim result.are_for(record, @showers)
 
-  years = Years.from(record.start.date)
+  years = YearCuts.from(record.start.date)
   whole_years = record.whole_years()
   hours = if whole_years > 0 { years.end(whole_years - 1) } else { record.hours }
   proof {

@@ -103,7 +103,7 @@ pub fn MonthPage.read_lines(
       and (old showers).is_prefix_of(showers)
       and before.reads(input[..at], progress.hours - before.hours, showers[old showers.size..])
 
-    lines = Lines {
+    lines = MonthLines {
       year,
       month,
       first,
@@ -132,13 +132,13 @@ pub fn MonthPage.read_lines(
 type Line = Int where 0 <= it <= hours_in_longest_month
 
 // The page's lines that are left in this month, and the record's hour for the first of them.
-data Lines { year: time.Year, month: time.Month, first: Line, end: Line, first_hour: Hours }
+data MonthLines { year: time.Year, month: time.Month, first: Line, end: Line, first_hour: Hours }
 
 // Returns how many bytes it read, and the page's first line that it didn't reach.
 simd fn MonthPage.read_month(
   self,
   input: [u8],
-  lines: Lines,
+  lines: MonthLines,
   edit showers: List<Shower>,
   before: ProofOnly<Contents>,
 ) -> (Size, Line) {
@@ -231,7 +231,7 @@ inline fn matching_bytes(
   expected: [u8],
   blanks: [u8; vector_bytes],
   stride: Size,
-  layout: ProofOnly<(Lines, LineSize)>,
+  layout: ProofOnly<(MonthLines, LineSize)>,
 ) -> Size {
   require stride > 0
   spec lines = layout.0

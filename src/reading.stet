@@ -59,7 +59,7 @@ fn Reading.add_all<S>(edit self, take input: io.Reader, handle: fn(edit S, Hour,
   }
 }
 
-data Range { start: Size, end: Size }
+data ByteRange { start: Size, end: Size }
 
 fn read_parts<S: Owned>(
   take reading: Reading<S>,
@@ -68,11 +68,11 @@ fn read_parts<S: Owned>(
   handle: concurrent fn(edit S, Hour, [Shower]),
   cuts: Cuts,
 ) -> Reading<S> {
-  each_piece(file, Range { start: 0, end: cuts.opening }, piece => reading.add(piece, handle))
+  each_piece(file, ByteRange { start: 0, end: cuts.opening }, piece => reading.add(piece, handle))
   blank_part = reading.parser.new_part()
   ranges = List.filled_by((size - cuts.opening).ceil_div(cuts.part), index => {
     start = cuts.opening + index * cuts.part
-    Range { start, end: min(start + cuts.part, size) }
+    ByteRange { start, end: min(start + cuts.part, size) }
   })
 
   cores.fold(
@@ -90,14 +90,14 @@ fn read_parts<S: Owned>(
         so_far.parser.join(part, (start, showers) => handle(edit so_far.state, start, showers))
 
       // Reading the rest in order finds what's wrong with it, and on which line.
-      rest = Range { start: range.start + joined, end: range.end }
+      rest = ByteRange { start: range.start + joined, end: range.end }
       if rest.start < rest.end { each_piece(file, rest, piece => so_far.add(piece, handle)) }
     },
   )
 }
 
 // Like an `io.Reader`, this fails if the file has become shorter.
-fn each_piece<E>(file: io.File, range: Range, add: fn([u8]) fails E | io.Error) {
+fn each_piece<E>(file: io.File, range: ByteRange, add: fn([u8]) fails E | io.Error) {
   var buffer = List.filled(min(buffer_bytes, range.end - range.start), u8(0))
   for at in range.start..range.end by buffer_bytes {
     edit piece = buffer[..min(buffer_bytes, range.end - at)]

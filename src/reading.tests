@@ -117,7 +117,7 @@ test "a part that's longer than the buffer loses no bytes" {
 
 test "a file that has become shorter is refused" {
   io.save("rain.csv", "time,rain_mm\n")
-  expect each_piece(io.open("rain.csv"), Range { start: 0, end: 14 }, _ => {}) fails io.Error {
+  expect each_piece(io.open("rain.csv"), ByteRange { start: 0, end: 14 }, _ => {}) fails io.Error {
     reason: :busy,
     ..,
   }

@@ -1,5 +1,5 @@
 // Measures how often, and for how long, each size of tank runs dry. This is how `size` works.
-import ./calendar { Hour, Years }
+import ./calendar { Hour, YearCuts }
 import ./draws { Draws, History, end_before }
 import ./figures { figures_after, is_right }
 import ./holding { Holding }
@@ -14,7 +14,7 @@ pub type Survey {
   // All that it has been given.
   pub readonly holding: ProofOnly<Holding>,
   pub readonly start: ProofOnly<Hour>,
-  pub readonly years: ProofOnly<Years>,
+  pub readonly years: ProofOnly<YearCuts>,
   pub readonly tanks: ProofOnly<List<Litres>>,
   pub readonly showers: ProofOnly<List<Shower>> = proof_only([]),
 }
@@ -23,7 +23,7 @@ pub type Survey {
   claim @draws.history().holding == @holding and @draws.history().start == @start
   claim @sweep.has_followed(@draws.history(), @draws.ready_to)
 
-pub fn Survey.new(holding: Holding, start: Hour, years: Years, tanks: [Litres]) -> Survey {
+pub fn Survey.new(holding: Holding, start: Hour, years: YearCuts, tanks: [Litres]) -> Survey {
   require tanks.is_sorted()
   claim result.holding == holding and result.start == start and result.years == years
   claim result.tanks == tanks and result.showers.is_empty()

@@ -11,7 +11,7 @@
 // `stet doc src/sweep.stet --code` prints this without its proof, which is in proofs/sweep.stet.
 part proofs/layers, proofs/sweep, proofs/tallies
 
-import ./calendar { Years, years_are_in_order }
+import ./calendar { YearCuts, years_are_in_order }
 import ./divisor { Divisor }
 import ./draws { Draw, History, during_a_draw, end_before }
 import ./figures { Figures, dry_years, figures_after, is_always_dry, is_ever_dry }
@@ -38,7 +38,7 @@ data Tally {
 data Layer { floor: i32, peak: i32, dry: u32 }
 
 pub type Sweep {
-  pub readonly years: Years,
+  pub readonly years: YearCuts,
 
   // The tanks' volumes, from the smallest up.
   pub readonly sizes: ProofOnly<List<Volume>>,
@@ -58,7 +58,7 @@ pub type Sweep {
   most_dry: Int = 0,
 }
 
-pub fn Sweep.new(years: Years, tanks: [Litres], history: ProofOnly<History>) -> Sweep {
+pub fn Sweep.new(years: YearCuts, tanks: [Litres], history: ProofOnly<History>) -> Sweep {
   require tanks.is_sorted()
   proved require history.capacity == volume_of(tanks.last() else 0) and history.changes.is_empty()
   claim result.years == years and result.sizes == tanks.map(tank => volume_of(tank))
@@ -364,7 +364,7 @@ pub fn Sweep.finish(take self, history: ProofOnly<History>, from: ProofOnly<Hour
   Shortages { tallies }
 }
 
-pub spec fn Shortages.are_right(self, sizes: [Volume], changes: [Change], years: Years) -> Bool {
+pub spec fn Shortages.are_right(self, sizes: [Volume], changes: [Change], years: YearCuts) -> Bool {
   @tallies.size == sizes.size + 1 and every tank, size in sizes {
     @tallies[tank].next_volume == size
       and @tallies[tank + 1].figures() == figures_after(changes, size, changes.size)

@@ -2,19 +2,19 @@
 import ./units { Litres }
 
 // Sizes and ranges with commas between them, as in 1000,2500,5000-30000/500.
-pub type TankSizes { ranges: List<Range> }
+pub type TankSizes { ranges: List<SizeRange> }
 
 // A single size is a range whose two ends are the same.
-data Range { first: Litres, last: Litres, step: Litres } where first <= last and step > 0
+data SizeRange { first: Litres, last: Litres, step: Litres } where first <= last and step > 0
 
 // A range asks for both of its ends, and for every step from the first that lies between them.
-spec fn Range.asks_for(self, size: Int) -> Bool {
+spec fn SizeRange.asks_for(self, size: Int) -> Bool {
   size == @last or (@first <= size <= @last and (size - @first) % @step == 0)
 }
 
 // Returns 300 sizes, which span the tanks that a smallholder can buy.
 pub fn TankSizes.usual() -> TankSizes {
-  TankSizes { ranges: [Range { first: 500, last: 150_000, step: 500 }] }
+  TankSizes { ranges: [SizeRange { first: 500, last: 150_000, step: 500 }] }
 }
 
 // Returns each size once, from the smallest up.
@@ -40,7 +40,7 @@ pub fn TankSizes.list(self) -> List<Litres> {
   sizes.keys().sorted()
 }
 
-fn Range.list(self) -> List<Litres> {
+fn SizeRange.list(self) -> List<Litres> {
   claim every at in 1..result.size { result[at - 1] < result[at] }
   claim every size: Litres { result.has(size) == @asks_for(size) }
 
@@ -57,7 +57,7 @@ pub TankSizes is Shown {
   fn text(self) -> Text { @ranges.map(range => range.text()).join(",") }
 }
 
-fn Range.text(self) -> Text {
+fn SizeRange.text(self) -> Text {
   if @first == @last { "{@first}" } else { "{@first}-{@last}/{@step}" }
 }
 
@@ -66,7 +66,7 @@ pub TankSizes is FromText {
 
   fn read(text: Str) -> TankSizes? {
     if has_thousands_mark(text) { return none }
-    var ranges = List<Range>()
+    var ranges = List<SizeRange>()
     for part in text.split(',') { ranges.push(try parse_range(part)) }
     TankSizes { ranges }
   }
@@ -89,14 +89,14 @@ pub fn has_thousands_mark(text: Str) -> Bool {
   false
 }
 
-fn parse_range(text: Str) -> Range? {
+fn parse_range(text: Str) -> SizeRange? {
   (first_text, range_text) = text.cut('-')
   first = try parse_litres(first_text)
-  rest = range_text else return Range { first, last: first, step: 1 }
+  rest = range_text else return SizeRange { first, last: first, step: 1 }
   (last_text, step_text) = rest.cut('/')
   last = try parse_litres(last_text)
   step = try parse_litres(try step_text)
-  if first <= last and step > 0 { Range { first, last, step } } else { none }
+  if first <= last and step > 0 { SizeRange { first, last, step } } else { none }
 }
 
 fn parse_litres(text: Str) -> Litres? { Litres.of(try text.parse_digits(10)) }

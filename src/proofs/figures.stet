@@ -29,7 +29,13 @@ pub proof fn over_a_spell(changes: [Change], capacity: Volume, start: Int, end: 
   if start < end - 1 { over_a_spell(changes, capacity, start, end - 1) }
 }
 
-pub proof fn over_met_years(changes: [Change], capacity: Volume, years: Years, from: Int, to: Int) {
+pub proof fn over_met_years(
+  changes: [Change],
+  capacity: Volume,
+  years: YearCuts,
+  from: Int,
+  to: Int,
+) {
   require 0 <= from <= to, not is_ever_dry(changes, capacity, years.start(from), changes.size)
   decreases to
   claim dry_years(changes, capacity, years, to) == dry_years(changes, capacity, years, from)
@@ -41,7 +47,7 @@ pub proof fn over_met_years(changes: [Change], capacity: Volume, years: Years, f
 }
 
 // Counting can stop at any year after the last dry hour.
-pub proof fn enough_years(changes: [Change], capacity: Volume, years: Years, count: Int) {
+pub proof fn enough_years(changes: [Change], capacity: Volume, years: YearCuts, count: Int) {
   require count >= 0, not is_ever_dry(changes, capacity, years.start(count), changes.size)
   claim dry_years(changes, capacity, years, count)
     == dry_years(changes, capacity, years, changes.size)
@@ -87,7 +93,7 @@ proof fn years_fall_with_size(
   changes: [Change],
   small: Volume,
   big: Volume,
-  years: Years,
+  years: YearCuts,
   count: Int,
 ) {
   require small <= big, count >= 0
@@ -116,7 +122,7 @@ pub proof fn years_stay(
   first: [Change],
   all: [Change],
   capacity: Volume,
-  years: Years,
+  years: YearCuts,
   count: Int,
 ) {
   require first.is_prefix_of(all), count >= 0, years.start(count) <= first.size
@@ -128,7 +134,7 @@ pub proof fn years_stay(
   }
 }
 
-proof fn years_cover_the_hours(changes: [Change], capacity: Volume, years: Years, count: Int) {
+proof fn years_cover_the_hours(changes: [Change], capacity: Volume, years: YearCuts, count: Int) {
   require count >= 0
   claim dry_years(changes, capacity, years, count)
     >= Int(is_ever_dry(changes, capacity, 0, years.start(count)))

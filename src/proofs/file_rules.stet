@@ -1,6 +1,6 @@
 part of file_rules
 
-spec fn Contents.agrees_with(self, cut: Lines) -> Bool {
+spec fn Contents.agrees_with(self, cut: SplitFile) -> Bool {
   lines = cut.not_blank
   @lines == cut.count
     and @unfinished == cut.unfinished
@@ -15,7 +15,7 @@ spec fn Contents.agrees_with(self, cut: Lines) -> Bool {
 
 proof fn bytes_agree(bytes: [u8]) {
   spec found = Contents {}.after(bytes)
-  claim found.is_refused or found.agrees_with(Lines.of(bytes))
+  claim found.is_refused or found.agrees_with(SplitFile.of(bytes))
 
   if bytes.size > 0 {
     earlier = bytes[..bytes.size - 1]
@@ -23,7 +23,7 @@ proof fn bytes_agree(bytes: [u8]) {
   }
 }
 
-proof fn a_good_line_passes(before: Contents, cut: Lines, text: [u8], start: Hour) {
+proof fn a_good_line_passes(before: Contents, cut: SplitFile, text: [u8], start: Hour) {
   require not before.is_refused,
     before.agrees_with(cut),
     has_every_hour(cut.and_then(text).not_blank, start)
@@ -34,7 +34,7 @@ proof fn a_good_line_passes(before: Contents, cut: Lines, text: [u8], start: Hou
 }
 
 proof fn good_bytes_pass(bytes: [u8], start: Hour) {
-  require has_every_hour(Lines.of(bytes).not_blank, start)
+  require has_every_hour(SplitFile.of(bytes).not_blank, start)
   claim not Contents {}.after(bytes).is_refused
 
   if bytes.size > 0 {
@@ -43,7 +43,7 @@ proof fn good_bytes_pass(bytes: [u8], start: Hour) {
     good_bytes_pass(earlier, start)
     bytes_agree(earlier)
     if bytes.last() == '\n' {
-      a_good_line_passes(before, Lines.of(earlier), without_cr(before.unfinished), start)
+      a_good_line_passes(before, SplitFile.of(earlier), without_cr(before.unfinished), start)
     }
   }
 }

@@ -8,7 +8,7 @@ spec fn digit_pair(number: Int) -> [u8] {
 }
 
 // As in "2001-01-".
-spec fn Lines.month_text(self) -> [u8] {
+spec fn MonthLines.month_text(self) -> [u8] {
   opaque
 
   claim result.size == 8
@@ -60,7 +60,7 @@ proof fn the_page_has_a_line(page: MonthPage, line: Int) {
   where_a_line_is(page.spelling, hours_in_longest_month, line)
 }
 
-proof fn the_month_word_is_its_text(lines: Lines) {
+proof fn the_month_word_is_its_text(lines: MonthLines) {
   claim month_word(lines.year, lines.month) == little_endian(lines.month_text())
 
   (century, year, month) =
@@ -69,7 +69,7 @@ proof fn the_month_word_is_its_text(lines: Lines) {
     == century + (Int(year) << 16) + (45 << 32) + (Int(month) << 40) + (45 << 56)
 }
 
-proof fn a_time_is_spelled(lines: Lines, spelling: Spelling, line: Int) {
+proof fn a_time_is_spelled(lines: MonthLines, spelling: Spelling, line: Int) {
   require spelling.is_good(), 0 <= line < 24 * time.month_length(lines.year, lines.month)
   claim spelled_hour(lines.month_text() + spelling.day_text(line)) is some(hour)
     and hour.number() == month_start(lines.year, lines.month) + line
@@ -84,7 +84,7 @@ proof fn a_time_is_spelled(lines: Lines, spelling: Spelling, line: Int) {
 }
 
 // The first of these lines is for the hour that comes next.
-spec fn Lines.come_after(self, before: Contents) -> Bool {
+spec fn MonthLines.come_after(self, before: Contents) -> Bool {
   @first <= @end
     and @end == 24 * time.month_length(@year, @month)
     and @first_hour == before.hours
@@ -102,7 +102,7 @@ spec fn with_shower(found: [Shower], index: Int, rain: Rain) -> [Shower] {
 
 proof fn one_more_line(
   before: Contents,
-  lines: Lines,
+  lines: MonthLines,
   spelling: Spelling,
   input: [u8],
   at: Int,
@@ -131,7 +131,7 @@ proof fn one_more_line(
 
 proof fn equal_words_are_equal_text(
   page: MonthPage,
-  lines: Lines,
+  lines: MonthLines,
   input: [u8],
   at: Size,
   line: Int,
@@ -150,13 +150,13 @@ proof fn equal_words_are_equal_text(
 }
 
 // The month's text where each line starts, and zeros for the rest.
-spec fn blank_at(lines: Lines, line_size: LineSize, at: Int) -> u8 {
+spec fn blank_at(lines: MonthLines, line_size: LineSize, at: Int) -> u8 {
   opaque
 
   lines.month_text().get(at % line_size) else 0
 }
 
-proof fn blanks_repeat(lines: Lines, line_size: LineSize, start: Int) {
+proof fn blanks_repeat(lines: MonthLines, line_size: LineSize, start: Int) {
   require start >= 0, start % line_size == 0
   claim every k in 0..vector_bytes {
     blank_at(lines, line_size, start + k) == blank_at(lines, line_size, k)
@@ -169,7 +169,7 @@ proof fn blanks_repeat(lines: Lines, line_size: LineSize, start: Int) {
 
 proof fn rainless_lines(
   before: Contents,
-  lines: Lines,
+  lines: MonthLines,
   page: MonthPage,
   input: [u8],
   at: Int,

@@ -2,7 +2,7 @@
 part of sweep
 
 // All that decides the figures.
-pub spec data Scene { history: History, sizes: List<Volume>, years: Years }
+pub spec data Scene { history: History, sizes: List<Volume>, years: YearCuts }
 
 pub spec fn Scene.is_valid(self) -> Bool {
   (every size in @sizes { size <= @history.capacity }) and every big in 0..@sizes.size {

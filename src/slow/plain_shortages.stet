@@ -2,7 +2,7 @@
 // It's a check on shortage.Survey, so the two must share no logic.
 part proofs/plain_shortages
 
-import ../calendar { Year, Years }
+import ../calendar { Year, YearCuts }
 import ../figures { Figures, are_right, figures_after, is_right }
 import ../holding { Holding }
 import ../plain
@@ -22,7 +22,7 @@ pub fn plain_measure_record(record: Record, holding: Holding, tanks: [Litres]) -
 }
 
 pub fn plain_measure(changes: [Change], years: [Year], tanks: [Litres]) -> List<Shortage> {
-  claim every cuts: Years {
+  claim every cuts: YearCuts {
     if cuts.are_listed(years, changes.size) { are_right(result, tanks, changes, cuts) }
   }
 
@@ -31,7 +31,7 @@ pub fn plain_measure(changes: [Change], years: [Year], tanks: [Litres]) -> List<
 
 fn plain_shortage(changes: [Change], years: [Year], tank: Litres) -> Shortage {
   claim result.tank == tank and result.dry_hours == plain.dry_hours(changes, volume_of(tank))
-  claim every cuts: Years {
+  claim every cuts: YearCuts {
     if cuts.are_listed(years, changes.size) { is_right(result, changes, cuts) }
   }
 
@@ -39,7 +39,7 @@ fn plain_shortage(changes: [Change], years: [Year], tank: Litres) -> Shortage {
   spells = plain.dry_spells(changes, capacity)
   proof spells_give_the_figures(spells, changes, capacity, changes.size)
   proof spells_have_the_dry_hours(spells, changes, capacity, changes.size)
-  prove every cuts: Years {
+  prove every cuts: YearCuts {
     if cuts.are_listed(years, changes.size) {
       years.count(year => overlaps(year, spells))
         == figures.dry_years(changes, capacity, cuts, changes.size)

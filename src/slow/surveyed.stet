@@ -1,6 +1,6 @@
 // Runs the real Survey on a whole record that's in memory, so that a claim and the tests can set it
 // beside the plain way. The program never runs this, since `size` feeds a Survey as it reads.
-import ../calendar { Years }
+import ../calendar { YearCuts }
 import ../holding { Holding }
 import ../rainfall { Record }
 import ../shortage { Survey }
@@ -17,7 +17,7 @@ pub fn measure(
   require tanks.is_sorted()
   claim if plain_measure_record(record, holding, tanks) returns expected { result == expected }
 
-  years = Years.from(record.period.start.date)
+  years = YearCuts.from(record.period.start.date)
   var survey = Survey.new(holding, record.period.start, years, tanks), at: Size = 0
   for size in pieces {
     invariant at <= record.showers.size and survey.showers == record.showers[..at]

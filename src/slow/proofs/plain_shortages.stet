@@ -60,7 +60,7 @@ proof fn spells_give_the_years(
   spells: [Spell],
   changes: [Change],
   capacity: Volume,
-  cuts: Years,
+  cuts: YearCuts,
   years: [Year],
 ) {
   require plain.are_the_spells(spells, changes, capacity, changes.size)
