@@ -88,6 +88,9 @@ pub fn dry_spells(changes: [Change], capacity: Volume) -> List<Spell> {
   spells
 }
 
+// This is SPEC.md's rule about bigger tanks, for the plain simulation itself and any capacity in
+// millilitres. `Survey.finish` and figures.bigger_is_never_worse say it of the figures that are
+// reported, which are only for whole litres.
 pub proof fn bigger_tank_is_never_drier(changes: [Change], small: Volume, big: Volume) {
   require small <= big
   claim dry_spells(changes, big).sum(spell => spell.hours())

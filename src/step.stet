@@ -40,6 +40,8 @@ pub proof fn grouping_does_not_matter(a: Step, b: Step, c: Step, level: Volume) 
 }
 
 // Hours that all add water, or all take it, act like one hour with their total, in every tank.
+// No other proof needs this. It's here to show why draws.stet can take all the rainless hours
+// between two showers as one change, whatever the tank's size.
 pub proof fn like_hours_add_up(first: Change, second: Change, capacity: Volume, level: Volume) {
   require (first < 0) == (second < 0), level <= capacity
   claim Step.of_hour(add_changes(first, second), capacity).apply(level)

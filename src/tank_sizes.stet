@@ -27,7 +27,9 @@ pub fn TankSizes.list(self) -> List<Litres> {
   // No size that was typed goes untried.
   claim every range in @ranges { result.has(range.first) and result.has(range.last) }
 
+  // This is only for speed. One range is already in order and has no repeats, so it needs no set.
   if @ranges is [only] { return only.list() }
+
   var sizes = Set<Litres>()
   for at, range in @ranges {
     invariant every size: Litres {
