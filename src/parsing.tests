@@ -205,3 +205,11 @@ test "a CR alone ends no other line, and only the first line may have a byte-ord
   expect parse("{two_hours}2004-01-01T01:00,0\r{after}") fails :bad_line(4, :bad_rain)
   expect parse("\n{byte_order_mark}{two_hours}") fails :bad_line(2, :no_header)
 }
+
+test "a file in UTF-16, with quotes, or with other line endings is refused" {
+  utf16 = two_hours.bytes.flat_map(byte => concat([[byte, 0]]))
+  expect parse(concat([[u8(0xff), 0xfe], utf16])) fails :bad_line(1, :no_header)
+  expect parse(two_hours.replace(header, `"time","rain_mm"`)) fails :bad_line(1, :no_header)
+  expect parse(two_hours.replace("500", `"500"`)) fails :bad_line(3, :bad_rain)
+  expect parse(two_hours.replace("\n", each("\r", "\r\r\n"))) fails :bad_line(1, :no_header)
+}
