@@ -34,13 +34,7 @@ None.
   record that isn't whole days, a shortfall of under a millilitre may get it only without seasons.
 - A figure in `--season` is plain digits, and a part has no spaces. `feb-jan` is the whole year.
 - The number before a comma in `--tanks` goes by its value, so 022,500 is refused like 22,500.
-- Made-up weather starts in 2001, and its rain is in tenths of a millimetre. `--annual-rain` is for a
-  year with no drought, so the whole record averages a little less.
+- Made-up weather starts in 2001, and its rain is in tenths of a millimetre. `--annual-rain` is for
+  a year with no drought, so the whole record averages a little less.
 - A bad command line exits with 2. Rainfall that can't be read, or output that can't be written,
   exits with 1. A closed pipe, as after `| head`, ends it quietly with 141.
-- A last, unfinished year counts against "at most 1 year in N" if it's dry, but earns no allowance.
-  With under N whole years, that goal isn't shown.
-- The report warns if the record has under 20 whole years.
-- A rainfall file may have blank lines, CR LF, a byte-order mark, and a space in place of the T.
-- An amount of rain may have a sign, an exponent or extra zeros, as in +2, 25e-3 or 0.1000.
-- A command prints nothing until it has read the whole rainfall file.
