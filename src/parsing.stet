@@ -152,7 +152,6 @@ fn Parser.add_whole_line(edit self, line: [u8]) {
   claim if succeeds { @contents() == expected } else { expected.is_refused }
   claim if fails error { error.is_for(expected) }
 
-  proof unfold @contents().after_line(without_cr(line))
   had_hours = @start is not none
   @add_line(line.strip_suffix("\r") else line)
   if not had_hours and @start is not none {
@@ -169,10 +168,6 @@ fn page_like(line: [u8], is_rainless: Bool) -> MonthPage? {
   separator = line[date_bytes]  // a T or a space
   after_comma = line[time_bytes + 1..]
   plain_zero = if line.ends_with("\r") { "0\r" } else { "0" }
-  proof {
-    unfold spelled_rain("0")
-    prove without_cr(line)[time_bytes + 1..] == without_cr(after_comma)
-  }
 
   MonthPage.of(separator, if is_rainless { after_comma } else { plain_zero.bytes })
 }
